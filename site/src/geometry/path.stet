@@ -1,0 +1,44 @@
+// Closed paths as a person draws them, and the edges that they're flattened to.
+import ./curve { Curve, Steps }
+import ./grid { Edge, Point }
+
+// A point that a path passes through. Its handles are the control points of the curves that come
+// before and after it, and a handle that isn't pulled out is at the point itself.
+pub data Node { at: Point, before: Point, after: Point }
+
+pub fn Node.corner(at: Point) -> Node { Node { at, before: at, after: at } }
+pub fn Node.is_corner(self) -> Bool { @before == @at and @after == @at }
+pub fn Node.reversed(self) -> Node { Node { at: @at, before: @after, after: @before } }
+
+// A path is always closed, by the curve from its last node to its first.
+pub data Path { nodes: List<Node> }
+
+pub fn Path.index_after(self, index: Int) -> Int {
+  require 0 <= index < @nodes.size
+
+  if index + 1 == @nodes.size { 0 } else { index + 1 }
+}
+
+// The curve that leaves this node.
+pub fn Path.curve(self, index: Int) -> Curve {
+  require 0 <= index < @nodes.size
+
+  (from, to) = (@nodes[index], @nodes[@index_after(index)])
+  Curve { start: from.at, first_control: from.after, second_control: to.before, end: to.at }
+}
+
+pub fn Path.curves(self) -> List<Curve> { List.filled_by(@nodes.size, index => @curve(index)) }
+
+pub fn Path.edges(self, steps: Steps) -> List<Edge> {
+  @curves().flat_map(curve => curve.edges(steps))
+}
+
+pub fn Path.reversed(self) -> Path {
+  Path { nodes: @nodes.reversed().map(node => node.reversed()) }
+}
+
+pub fn reverse_all(paths: [Path]) -> List<Path> { paths.map(path => path.reversed()) }
+
+pub fn flatten(paths: [Path], steps: Steps) -> List<Edge> {
+  paths.flat_map(path => path.edges(steps))
+}
