@@ -1,4 +1,4 @@
-// What's true of the winding numbers of any drawing, from its curves on.
+// The proof that reversing a drawing negates its winding numbers, from its curves on.
 import ./curve { Curve, Steps, flattens_the_same_backward }
 import ./grid { Edge, Position }
 import ./path { Path, flatten, reverse_all }
