@@ -30,7 +30,7 @@ test "touching corners make no face between them" {
 
 test "an island belongs to the innermost face around it" {
   faces = find_faces(split(square(4, 4, 2) + square(0, 0, 20) + square(2, 2, 6) + square(12, 4, 2)))
-  expect faces.map(face => face.islands.size) == [1, 2, 1, 0, 0]
+  expect faces.map(face => face.rings.count(ring => not ring.is_rim)) == [1, 2, 1, 0, 0]
   expect faces.find_where(face => face.holds(position(3.0, 5.0))) == 2
 }
 

@@ -1,0 +1,108 @@
+// A face's border in floats. It's good for measuring, and for guessing where the face has room, but
+// what's inside the face is only ever decided by exact tests.
+import math
+import ./faces { Face }
+import ./grid
+import ./rings { Ring }
+
+pub data Spot { x: F64, y: F64 }
+
+data Segment { from: Spot, to: Spot }
+
+pub type Outline { segments: List<Segment> }
+
+// No spot is said to be further than this from an outline, even from an empty one.
+const far = 1000.0
+const scan_heights = [0.5013, 0.3571, 0.6443, 0.2137, 0.7873, 0.0719, 0.9277]
+
+const compass = [
+  (1.0, 0.0), (0.7, 0.7), (0.0, 1.0), (-0.7, 0.7), (-1.0, 0.0), (-0.7, -0.7), (0.0, -1.0),
+  (0.7, -0.7),
+]
+
+pub fn Outline.of(face: Face) -> Outline { Outline { segments: face.rings.flat_map(segments_of) } }
+
+fn segments_of(ring: Ring) -> List<Segment> {
+  ring.sides.map(side => Segment {
+    from: Spot { x: side.from.rough_x(), y: side.from.rough_y() },
+    to: Spot { x: side.to.rough_x(), y: side.to.rough_y() },
+  })
+}
+
+// Measuring from one of its own corners keeps a sliver's area from being lost in rounding.
+pub fn Outline.area(self) -> F64 {
+  origin = @segments.first()?.from else return 0.0
+  math.sum_of(@segments, it => {
+    (it.from.x - origin.x) * (it.to.y - origin.y) - (it.from.y - origin.y) * (it.to.x - origin.x)
+  }) / 2.0
+}
+
+// The distance from a spot to the nearest part of the outline.
+pub fn Outline.clearance(self, spot: Spot) -> F64 {
+  var least = far * far
+  for segment in @segments { least = min(least, segment.squared_distance(spot)) }
+  least.sqrt()
+}
+
+fn Segment.squared_distance(self, spot: Spot) -> F64 {
+  (dx, dy) = (@to.x - @from.x, @to.y - @from.y)
+  (x, y) = (spot.x - @from.x, spot.y - @from.y)
+  along = ((x * dx + y * dy) / (dx * dx + dy * dy)).clamp(0.0, 1.0)
+  (x - along * dx) * (x - along * dx) + (y - along * dy) * (y - along * dy)
+}
+
+// A spot a little to the left of everything, and halfway down it.
+pub fn Outline.spot_outside(self) -> Spot {
+  (top, bottom) = @heights()
+  var left = F64(grid.width)
+  for segment in @segments { left = min(left, segment.from.x) }
+  Spot { x: left - 20.0, y: (top + bottom) / 2.0 }
+}
+
+// A spot that's about as far inside as any. It's the best of a few, improved by short steps.
+pub fn Outline.roomiest_spot(self) -> Spot {
+  (top, bottom) = @heights()
+  var best = Spot { x: 0.0, y: 0.0 }, room = 0.0
+  for height in scan_heights {
+    for spot in @middles_at(top + (bottom - top) * height) {
+      // A near tie goes to the earlier spot, which is closer to the middle.
+      clearance = @clearance(spot)
+      if clearance > room * 1.05 { (best, room) = (spot, clearance) }
+    }
+  }
+
+  // A step that's shorter than the clearance can't leave the face.
+  for reach in [0.9, 0.5, 0.25, 0.1] {
+    for (dx, dy) in compass {
+      spot = Spot { x: best.x + dx * reach * room, y: best.y + dy * reach * room }
+      clearance = @clearance(spot)
+      if clearance > room * 1.01 { (best, room) = (spot, clearance) }
+    }
+  }
+
+  best
+}
+
+fn Outline.heights(self) -> (F64, F64) {
+  var top = F64(grid.height), bottom = 0.0
+  for segment in @segments {
+    (top, bottom) = (min(top, segment.from.y), max(bottom, segment.from.y))
+  }
+
+  (top, bottom)
+}
+
+// The middle of each stretch of a level line that's inside the outline.
+fn Outline.middles_at(self, y: F64) -> List<Spot> {
+  var crossings = List<F64>()
+  for it in @segments {
+    if (it.from.y <= y) == (it.to.y <= y) { continue }
+    crossings.push(it.from.x + (it.to.x - it.from.x) * (y - it.from.y) / (it.to.y - it.from.y))
+  }
+
+  crossings.sort_with((a, b) => a < b)
+  List.filled_by(crossings.size / 2, i => Spot {
+    x: (crossings[2 * i] + crossings[2 * i + 1]) / 2.0,
+    y,
+  })
+}
