@@ -1,0 +1,74 @@
+// Everything that the page knows about a flattened drawing: its regions, and the borders between.
+import ./faces { Face, find_faces }
+import ./fill_rule { FillRule }
+import ./grid { Edge, Position }
+import ./outline { Outline }
+import ./pieces { Piece, split }
+import ./probe { Probe, find_probe }
+import ./winding { is_on_path, winding_number }
+
+pub data Region { face: Face, probe: Probe, winding: Int, area: F64 }
+
+pub fn Region.is_outside(self) -> Bool { @face.is_outside() }
+
+// A piece, and the winding numbers on each hand of someone who walks it from its start.
+pub data Border { piece: Piece, left: Int, right: Int }
+
+// An edge is only part of the shape's boundary where there's paint on just one side of it.
+pub fn Border.is_boundary(self, rule: FillRule) -> Bool { rule.fills(@left) != rule.fills(@right) }
+
+pub type Tangle {
+  pub readonly edges: List<Edge>,
+  pub readonly regions: List<Region>,  // The outside, and then the others in reading order.
+  pub readonly borders: List<Border>,
+}
+  claim every region in @regions { is_sound(region, @edges) }
+
+// A region's probe is inside it and on no edge, and its winding number is the one at that probe.
+pub spec fn is_sound(region: Region, edges: [Edge]) -> Bool {
+  at = region.probe.position
+  region.face.holds(at)
+    and not is_on_path(edges, at)
+    and region.winding == winding_number(edges, at)
+}
+
+pub fn Tangle.of(edges: [Edge]) -> Tangle {
+  claim result.edges == edges
+
+  pieces = split(edges)
+  var regions = List<Region>()
+  for face in take find_faces(pieces) { regions.push(region_of(face, edges)) }
+  regions.sort_by(it => (not it.is_outside(), it.probe.position.y, it.probe.position.x))
+  Tangle { edges, borders: borders_of(pieces, regions), regions }
+}
+
+fn region_of(take face: Face, edges: [Edge]) -> Region {
+  claim is_sound(result, edges)
+
+  outline = Outline.of(face)
+  probe = find_probe(face, outline, edges)
+  area = if face.is_outside() { 0.0 } else { outline.area() }
+  Region { face, probe, winding: winding_number(edges, probe.position), area }
+}
+
+fn borders_of(pieces: [Piece], regions: [Region]) -> List<Border> {
+  var borders = pieces.map(piece => Border { piece, left: 0, right: 0 })
+  for region in regions {
+    for ring in region.face.rings {
+      for side in ring.sides {
+        edit border = borders[side.piece]
+        if side.is_forward { border.right = region.winding } else { border.left = region.winding }
+      }
+    }
+  }
+
+  borders
+}
+
+pub fn Tangle.enclosed(self) -> [Region] { @regions[1..] }
+
+// The index of the region that holds a position, or none if that's on an edge.
+pub fn Tangle.region_at(self, position: Position) -> Size? {
+  if is_on_path(@edges, position) { return none }
+  @regions.find_where(region => region.face.holds(position))
+}
