@@ -4,8 +4,7 @@ import math
 import ./faces { Face }
 import ./grid
 import ./rings { Ring }
-
-pub data Spot { x: F64, y: F64 }
+import ./spot { Spot }
 
 data Segment { from: Spot, to: Spot }
 

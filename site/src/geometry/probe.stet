@@ -1,7 +1,8 @@
 // Chooses the point that answers for a face. Floats propose one, and exact tests decide.
 import ./faces { Face }
 import ./grid { Edge, Position, Ticks, max_ticks, ticks_per_unit }
-import ./outline { Outline, Spot }
+import ./outline { Outline }
+import ./spot { Spot }
 import ./winding { is_on_path }
 
 pub data Probe {
@@ -9,12 +10,7 @@ pub data Probe {
   clearance: F64,  // Roughly how far it is from the nearest edge, in grid units.
 }
 
-pub fn Probe.spot(self) -> Spot { spot_of(@position) }
-
-// This loses nothing, since a position has at most 43 bits.
-fn spot_of(position: Position) -> Spot {
-  Spot { x: F64(position.x) / F64(ticks_per_unit), y: F64(position.y) / F64(ticks_per_unit) }
-}
+pub fn Probe.spot(self) -> Spot { Spot.at(@position) }
 
 // The probe is the middle of a pixel if the face has room for that, and otherwise of a half, a
 // quarter or a smaller part of one, so that it takes few digits to write exactly.
@@ -27,7 +23,7 @@ pub fn find_probe(face: Face, outline: Outline, edges: [Edge]) -> Probe {
   var cell = ticks_per_unit
   while cell > 0 {
     position = Position { x: middle_of_cell(ideal.x, cell), y: middle_of_cell(ideal.y, cell) }
-    clearance = outline.clearance(spot_of(position))
+    clearance = outline.clearance(Spot.at(position))
     if clearance >= room / 2.0 and face.holds(position) and not is_on_path(edges, position) {
       return Probe { position, clearance }
     }

@@ -1,0 +1,84 @@
+// Reads the commands of SVG path data, such as "M0 0 h10 q5 5 0 10 z".
+import ../geometry/spot { Spot }
+import ./pen { Arc, LooseNode, Pen }
+import ./scanner { Scanner }
+
+// S and T mirror the last control point, but only after a curve of their own kind.
+type LastControl = cubic(Spot) | quadratic(Spot) | neither
+
+type Reader {
+  scanner: Scanner,
+  pen: Pen,
+  last_control: LastControl = :neither,
+  is_relative: Bool = false,
+}
+
+// Returns the nodes of each subpath.
+pub fn read_strokes(text: Str) -> List<List<LooseNode>> {
+  var reader = Reader { scanner: Scanner(text), pen: Pen() }
+  if not text.is_blank() and text.trim()[0] is not 'M' | 'm' { fail reader.scanner.expected("M") }
+  while not reader.scanner.is_done() { reader.read_command() }
+  reader.pen.strokes
+}
+
+// A command is repeated for as long as numbers follow it, and a repeated move is a line.
+fn Reader.read_command(edit self) {
+  letter = @scanner.command()
+  @is_relative = letter >= 'a'
+  kind = if @is_relative { letter - ('a' - 'A') } else { letter }
+  @draw(kind)
+  while kind != 'Z' and @scanner.is_at_number() {
+    @draw(if kind == 'M' { 'L' } else { kind })
+  }
+}
+
+fn Reader.draw(edit self, kind: u8) {
+  (at, last_control) = (@pen.at, replace(edit @last_control, :neither))
+  match kind {
+    'M' => @pen.move_to(@spot())
+    'L' => @pen.line_to(@spot())
+    'H' => @pen.line_to(Spot { x: @coordinate(at.x), y: at.y })
+    'V' => @pen.line_to(Spot { x: at.x, y: @coordinate(at.y) })
+    'C' => @draw_cubic(@spot())
+    'S' => @draw_cubic(if last_control is :cubic(spot) { spot.toward(at, 2.0) } else { at })
+    'Q' => @draw_quadratic(@spot())
+    'T' => @draw_quadratic(if last_control is :quadratic(spot) { spot.toward(at, 2.0) } else { at })
+    'A' => @draw_arc()
+    else => @pen.close()
+  }
+}
+
+fn Reader.draw_cubic(edit self, first_control: Spot) {
+  second_control = @spot()
+  end = @spot()
+  @pen.cubic_to(first_control, second_control, end)
+  @last_control = :cubic(second_control)
+}
+
+fn Reader.draw_quadratic(edit self, control: Spot) {
+  end = @spot()
+  @pen.quadratic_to(control, end)
+  @last_control = :quadratic(control)
+}
+
+fn Reader.draw_arc(edit self) {
+  arc = Arc {
+    radius_x: @scanner.number(),
+    radius_y: @scanner.number(),
+    degrees: @scanner.number(),
+    is_large: @scanner.flag(),
+    is_clockwise: @scanner.flag(),
+  }
+
+  end = @spot()
+  @pen.arc_to(arc, end)
+}
+
+fn Reader.spot(edit self) -> Spot {
+  at = @pen.at
+  Spot { x: @coordinate(at.x), y: @coordinate(at.y) }
+}
+
+fn Reader.coordinate(edit self, current: F64) -> F64 {
+  @scanner.number() + if @is_relative { current } else { 0.0 }
+}

@@ -1,0 +1,61 @@
+import ./scanner { BadPathData }
+
+// Each stroke's nodes, with any handles that are pulled out, rounded to whole numbers.
+fn traced(text: Str) -> List<Text> {
+  read_strokes(text).map(stroke => stroke.map(described).join(" "))
+}
+
+fn described(node: LooseNode) -> Text {
+  before = if node.before == node.at { "" } else { "{place(node.before)}<" }
+  after = if node.after == node.at { "" } else { ">{place(node.after)}" }
+  "{before}{place(node.at)}{after}"
+}
+
+fn place(spot: Spot) -> Text {
+  "{spot.x.round().to_int() else 0},{spot.y.round().to_int() else 0}"
+}
+
+test "lines may be absolute or relative, and repeat" {
+  expect traced("M10 10 20 10 V30 h-5 l1 2 3 4") == ["10,10 20,10 20,30 15,30 16,32 19,36"]
+  expect traced("m10 10 5 0 z l0 5 Z m1 1 H0") == ["10,10 15,10", "10,10 10,15", "11,11 0,11"]
+  expect traced("") == [] and traced(" M1 1 M2 2 z") == []
+}
+
+test "numbers may be packed together" {
+  expect traced("M1e1-2.2.9.9+3,4E+1 5.") fails BadPathData {
+    message: "Expected a number at the end.",
+  }
+
+  expect traced("M1e1-2.2.9.9+3,4E+1") == ["10,-2 1,1 3,40"]
+}
+
+test "S and T mirror the last control point of their own kind" {
+  expect traced("M0 0C0 9 6 9 9 9S20 5 20 0") == ["0,0>0,9 6,9<9,9>12,9 20,5<20,0"]
+  expect traced("M0 0Q9 9 18 0t18 0") == ["0,0>6,6 12,6<18,0>24,-6 30,-6<36,0"]
+  expect traced("M0 0Q9 9 18 0S20 5 20 0") == ["0,0>6,6 12,6<18,0 20,5<20,0"]
+}
+
+test "an arc's flags choose among its four ways" {
+  expect traced("M100 0A100 100 0 0 1 200 100") == ["100,0>155,0 200,45<200,100"]
+  expect traced("M100 0A100 100 0 0 0 200 100") == ["100,0>100,55 145,100<200,100"]
+  expect traced("M100 0a100 100 0 10100 100")
+    == ["100,0>45,0 0,45<0,100>0,155 45,200<100,200>155,200 200,155<200,100"]
+}
+
+test "an arc may be tilted, too small or flat" {
+  expect traced("M0 0A2 1 90 0 1 0 200") == ["0,0>28,0 50,45<50,100>50,155 28,200<0,200"]
+  expect traced("M0 0A0 5 0 0 1 9 9A5 5 0 0 1 9 9") == ["0,0 9,9"]
+}
+
+test "a mistake is pointed out" {
+  expect traced("L1 1") fails BadPathData { message: "Expected M at “L1 1”." }
+  expect traced("M1 1 L2 é") fails BadPathData { message: "Expected a number at “é”." }
+  expect traced("M1 1 L2 2 Z 3") fails BadPathData { message: "Expected a command at “3”." }
+  expect traced("M1 1 A1 1 0 2 0 3 3") fails BadPathData {
+    message: "Expected 0 or 1 at “2 0 3 3”.",
+  }
+
+  expect traced("M1 1 L1e99 0") fails BadPathData {
+    message: "Expected a smaller number at “1e99 0”.",
+  }
+}
