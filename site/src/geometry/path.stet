@@ -42,3 +42,9 @@ pub fn reverse_all(paths: [Path]) -> List<Path> { paths.map(path => path.reverse
 pub fn flatten(paths: [Path], steps: Steps) -> List<Edge> {
   paths.flat_map(path => path.edges(steps))
 }
+
+// The most nodes that a drawing may have. Regions grow with the square of this, and it keeps the
+// worst scribble from hanging the page.
+pub const max_nodes = 200
+
+pub fn node_count(paths: [Path]) -> Int { paths.sum(path => path.nodes.size) }

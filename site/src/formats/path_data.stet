@@ -1,0 +1,105 @@
+// Turns paths into the text of an SVG `d` attribute, and back.
+import ../geometry/curve { Steps }
+import ../geometry/grid { Point }
+import ../geometry/path { Node, Path, max_nodes, node_count }
+import ../geometry/spot { Spot }
+import ./commands { read_strokes }
+import ./pen { LooseNode }
+import ./scanner { BadPathData }
+
+// One line for each path, with its curves.
+pub fn write(paths: [Path]) -> Text { paths.map(write_path).join("\n") }
+
+pub fn write_path(path: Path) -> Text {
+  first = path.nodes.first() else return ""
+  var text = "M{pair(first.at)}"
+  for index, curve in path.curves() {
+    // Z draws the last line. But a reader would merge two nodes in one place, unless it's written.
+    is_implied = index + 1 == path.nodes.size and curve.start != curve.end
+    if not curve.is_straight() {
+      text.add(" C{pair(curve.first_control)} {pair(curve.second_control)} {pair(curve.end)}")
+    } else if not is_implied {
+      text.add(" L{pair(curve.end)}")
+    }
+  }
+
+  "{text} Z"
+}
+
+// The same paths once they're flattened, with only straight lines.
+pub fn write_flattened(paths: [Path], steps: Steps) -> Text {
+  outlines = paths.map(path => path.edges(steps).map(edge => pair(edge.from)).join(" L"))
+  outlines.map(outline => "M{outline} Z").join(" ")
+}
+
+fn pair(point: Point) -> Text { "{point.x},{point.y}" }
+
+// What had to be done to path data to put it on the grid.
+pub type Adjustment = unchanged | rounded | scaled
+
+pub data Reading { paths: List<Path>, adjustment: Adjustment }
+
+// A subpath that's left open is closed, as it is when it's filled.
+pub fn read(text: Str) -> Reading {
+  strokes = read_strokes(text)
+  spots = strokes.flat_map(stroke => stroke.flat_map(node => [node.at, node.before, node.after]))
+  (fit, adjustment) = fit_for(spots)
+  paths = strokes.map(stroke => closed_path(stroke.map(node => fit.node(node))))
+  if node_count(paths) > max_nodes {
+    fail BadPathData {
+      message: "That has {node_count(paths)} points, and the most is {max_nodes}.",
+    }
+  }
+
+  Reading { paths, adjustment }
+}
+
+fn closed_path(take nodes: List<Node>) -> Path {
+  last = nodes[nodes.size - 1]
+  if last.at == nodes[0].at {
+    nodes[0].before = last.before
+    nodes.truncate(nodes.size - 1)
+  }
+
+  Path { nodes }
+}
+
+data Fit { scale: F64 = 1.0, dx: F64 = 0.0, dy: F64 = 0.0 }
+
+fn Fit.node(self, node: LooseNode) -> Node {
+  Node { at: @point(node.at), before: @point(node.before), after: @point(node.after) }
+}
+
+fn Fit.point(self, spot: Spot) -> Point {
+  Point.nearest(spot.x * @scale + @dx, spot.y * @scale + @dy)
+}
+
+// Rounding would wreck a drawing that's smaller than this, such as an icon, so that's enlarged.
+const smallest_to_round = 100.0
+const fit_margin = 20.0
+
+fn fit_for(spots: [Spot]) -> (Fit, Adjustment) {
+  if spots.all(spot => Spot.of(Point.nearest(spot.x, spot.y)) == spot) {
+    return (Fit {}, :unchanged)
+  }
+
+  var low = spots[0], high = spots[0]
+  for spot in spots {
+    low = Spot { x: min(low.x, spot.x), y: min(low.y, spot.y) }
+    high = Spot { x: max(high.x, spot.x), y: max(high.y, spot.y) }
+  }
+
+  (width, height) = (F64(grid.width), F64(grid.height))
+  is_on_grid = low.x >= 0.0 and low.y >= 0.0 and high.x <= width and high.y <= height
+  if is_on_grid and max(high.x - low.x, high.y - low.y) >= smallest_to_round {
+    return (Fit {}, :rounded)
+  }
+
+  shrink = max(
+    (high.x - low.x) / (width - 2.0 * fit_margin),
+    (high.y - low.y) / (height - 2.0 * fit_margin),
+  )
+  scale = if shrink > 1.0e-12 { 1.0 / shrink } else { 1.0 }
+  middle = low.toward(high, 0.5)
+  (Fit { scale, dx: width / 2.0 - middle.x * scale, dy: height / 2.0 - middle.y * scale }, :scaled)
+}

@@ -1,0 +1,54 @@
+import ../geometry/path { flatten }
+
+fn reread(text: Str) -> (Text, Adjustment) {
+  reading = read(text)
+  (write(reading.paths), reading.adjustment)
+}
+
+test "what's written reads back the same" (drawn: List<Path>) {
+  paths = drawn.filter(path => not path.nodes.is_empty())
+  if node_count(paths) > max_nodes { return }
+  expect read(write(paths)) == Reading { paths, adjustment: :unchanged }
+}
+
+test "flattened path data has the very edges that are analyzed" (path: Path, steps: Steps) {
+  if path.nodes.is_empty() or path.edges(steps).size > max_nodes { return }
+  edges = flatten(read(write_flattened([path], steps)).paths, 1)
+  expect edges.filter(it => it.from != it.to) == path.edges(steps).filter(it => it.from != it.to)
+}
+
+test "whole numbers on the grid are kept, and an open subpath is closed" {
+  expect reread("M0 0h4v4 m2 2 L9 9 6 9 6 6") == ("M0,0 L4,0 L4,4 Z\nM6,6 L9,9 L6,9 Z", :unchanged)
+  expect reread("M5 5 L5 5") == ("M5,5 L5,5 Z", :unchanged)
+  expect reread(" ") == ("", :unchanged)
+}
+
+test "fractions are rounded in a large drawing" {
+  expect reread("M0.4 0 H200.6 V99.5z") == ("M0,0 L201,0 L201,100 Z", :rounded)
+}
+
+test "a drawing that's tiny or off the grid is scaled to fit" {
+  expect reread("M0.5 0.5 h2 v2 z") == ("M100,20 L540,20 L540,460 Z", :scaled)
+  expect reread("M-3000 0 H3000 V1000 z") == ("M20,190 L620,190 L620,290 Z", :scaled)
+  expect reread("M-5 -5 h0") == ("M320,240 L320,240 Z", :scaled)
+}
+
+test "a drawing may have 200 points and no more" {
+  expect node_count(read("M0 0" + " h1".repeat(199)).paths) == 200
+  expect read("M0 0" + " h1".repeat(200)) fails BadPathData {
+    message: "That has 201 points, and the most is 200.",
+  }
+}
+
+const odd_numbers = ["0", "-1", "1e15", "-1e15", "1e-300", "1e-9", ".5", "640", "1"]
+
+test "odd numbers in any command are read or refused" (commands: List<(u8, List<u8>)>) {
+  var text = "M1 1"
+  for (letter, numbers) in commands {
+    text.push("LHVCSQTAaZm".bytes[letter % 11])
+    text.add(numbers.map(n => odd_numbers[n % 9]).join(" "))
+  }
+
+  reading = read(text) catch _ { return }
+  expect reading.paths.all(path => not path.nodes.is_empty())
+}
