@@ -1,0 +1,77 @@
+// A drawing's test case: its flattened path, and a probe for each region with the right answers.
+import ../geometry/curve { Steps }
+import ../geometry/fill_rule { FillRule }
+import ../geometry/grid { Edge, Position, Ticks, ticks_per_unit }
+import ../geometry/path { Path, flatten }
+import ../geometry/probe { Probe }
+import ../geometry/tangle { Region, Tangle }
+import ../geometry/winding { is_on_path, winding_number }
+import ./path_data
+
+pub data Answer { probe: Probe, winding: Int, nonzero: Bool, even_odd: Bool }
+
+pub data TestCase { path: Text, source: Text, steps: Steps, answers: List<Answer> }
+
+pub fn TestCase.of(paths: [Path], steps: Steps) -> TestCase {
+  claim every answer in result.answers { is_right(answer, flatten(paths, steps)) }
+
+  TestCase {
+    path: path_data.write_flattened(paths, steps),
+    source: paths.map(path_data.write_path).join(" "),
+    steps,
+    answers: answers_for(Tangle.of(flatten(paths, steps))),
+  }
+}
+
+pub fn answers_for(tangle: Tangle) -> List<Answer> {
+  claim result.size == tangle.regions.size
+  claim every i, answer in result { answer.probe.position == tangle.regions[i].probe.position }
+  claim every answer in result { is_right(answer, tangle.edges) }
+
+  tangle.regions.map(answer_for)
+}
+
+fn answer_for(region: Region) -> Answer {
+  Answer {
+    probe: region.probe,
+    winding: region.winding,
+    nonzero: FillRule.nonzero.fills(region.winding),
+    even_odd: FillRule.even_odd.fills(region.winding),
+  }
+}
+
+// A test never asks about a point on an edge, and never expects an answer that's wrong.
+pub spec fn is_right(answer: Answer, edges: [Edge]) -> Bool {
+  winding = winding_number(edges, answer.probe.position)
+  not is_on_path(edges, answer.probe.position)
+    and answer.winding == winding
+    and answer.nonzero == (winding != 0)
+    and answer.even_odd == (winding.floor_mod(2) == 1)
+}
+
+// A renderer that works in 32-bit floats may fairly misjudge a probe this close to an edge.
+pub fn Answer.is_delicate(self) -> Bool { @probe.clearance < 0.01 }
+
+// A coordinate as a decimal, with every digit. It always ends, since a tick is a power of a half.
+pub fn exact_decimal(ticks: Ticks) -> Text {
+  sign = if ticks < 0 { "-" } else { "" }
+  var text = "{sign}{ticks.abs() / ticks_per_unit}", rest = ticks.abs() % ticks_per_unit
+  if rest > 0 { text.add(".") }
+  while rest > 0 {
+    text.add("{rest * 10 / ticks_per_unit}")
+    rest = rest * 10 % ticks_per_unit
+  }
+
+  text
+}
+
+pub fn coordinates(position: Position) -> Text {
+  "{exact_decimal(position.x)}, {exact_decimal(position.y)}"
+}
+
+expect exact_decimal(0) == "0" and exact_decimal(-ticks_per_unit / 4) == "-0.25"
+expect exact_decimal(7 * ticks_per_unit + 1) == "7.00000000023283064365386962890625"
+
+test "a coordinate reads back as the very same double" (ticks: Ticks) {
+  expect exact_decimal(ticks).to_float() == F64(ticks) / F64(ticks_per_unit)
+}
