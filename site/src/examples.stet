@@ -1,0 +1,57 @@
+// Drawings to start from. Each shows something that a renderer could get wrong.
+import ./formats/path_data
+import ./geometry/path { Path }
+
+pub table Example | title: Str          | lesson: Str {
+  tangle          | "Two tangles"       | "One runs clockwise, and the other against it"
+  pentagram       | "Pentagram"         | "The classic case where the rules disagree"
+  rings           | "Two rings"         | "Direction decides whether nonzero leaves a hole"
+  overlaps        | "Overlapping edges" | "Shared, doubled and retraced edges"
+  corners         | "Touching corners"  | "Shapes that meet at single points"
+  rosette         | "Rosette"           | "One curve that winds five times"
+  sliver          | "Near miss"         | "Three edges that enclose almost nothing"
+}
+
+pub fn Example.paths(self) -> List<Path> {
+  (path_data.read(source_of(self)) catch e { panic("an example is misspelled: {e.message}") }).paths
+}
+
+fn source_of(example: Example) -> Str {
+  match example {
+    :tangle => """
+      M236,37 C292,37 329,148 290,268 C251,387 156,455 111,422 C66,390 101,278 202,204
+      C304,130 421,131 439,184 C456,237 362,307 236,307 C110,307 16,237 33,184
+      C51,131 168,130 270,204 C371,278 406,390 361,422 C316,455 221,387 182,268
+      C143,148 180,37 236,37 Z
+      M314,250 C314,362 414,433 511,404 C608,376 630,273 581,217 C532,161 454,193 454,250
+      C454,307 532,339 581,283 C630,227 608,124 511,96 C414,67 314,138 314,250 Z
+      """
+    :pentagram => "M320,40 L450,440 L110,190 L530,190 L190,440 Z"
+    :rings => """
+      M30,240 A135,135 0 0 1 300,240 A135,135 0 0 1 30,240 Z
+      M95,240 A70,70 0 0 1 235,240 A70,70 0 0 1 95,240 Z
+      M340,240 A135,135 0 0 1 610,240 A135,135 0 0 1 340,240 Z
+      M405,240 A70,70 0 0 0 545,240 A70,70 0 0 0 405,240 Z
+      """
+    :overlaps => """
+      M40,60 H180 V220 H40 Z M180,100 H300 V180 H180 Z
+      M360,60 H520 V220 H360 Z M440,60 H600 V220 H440 Z
+      M40,280 H300 V440 H40 V360 H110 V400 H230 V320 H110 V360 H40 Z
+      M360,440 L440,280 L520,440 H600 Z
+      """
+    :corners => """
+      M40,100 H180 V240 H40 Z M180,240 V380 H320 V240 Z
+      M360,120 H600 V360 H360 Z M480,120 L600,240 L480,360 L360,240 Z
+      M180,100 L320,100 L250,240 Z
+      """
+    :rosette => """
+      M320,20 C356,20 381,123 359,247 C338,371 279,459 245,447 C211,434 222,329 285,220
+      C348,111 434,48 461,71 C489,95 442,190 346,271 C249,351 148,381 129,350
+      C111,319 188,245 306,202 C424,159 530,166 537,202 C543,237 446,280 320,280
+      C194,280 97,237 103,202 C110,166 216,159 334,202 C452,245 529,319 511,350
+      C492,381 391,351 294,271 C198,190 151,95 179,71 C206,48 292,111 355,220
+      C418,329 429,434 395,447 C361,459 302,371 281,247 C259,123 284,20 320,20 Z
+      """
+    :sliver => "M9,8 L633,475 L27,460 L626,7 L640,221 L0,258 Z"
+  }
+}

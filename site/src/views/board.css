@@ -1,0 +1,9 @@
+#board { position: absolute; inset: 0; width: 100%; height: 100%; user-select: none }
+
+.paper { fill: var(--paper); stroke: var(--border); vector-effect: non-scaling-stroke }
+.grid-lines { fill: none; stroke: var(--ink); opacity: 0.05; vector-effect: non-scaling-stroke }
+
+.labels { fill: var(--ink); font-weight: 650; text-anchor: middle; font-variant-numeric: tabular-nums }
+.labels text { dominant-baseline: central }
+.labels circle { stroke: var(--paper) }
+.labels .on-bare { fill: var(--muted-foreground) }

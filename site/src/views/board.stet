@@ -1,0 +1,68 @@
+// The large picture.
+import page
+import ../display/lens { signed }
+import ../geometry/grid
+import ../geometry/spot { Spot }
+import ../state/sketch
+import ../state/viewing
+import ./picture { Picture }
+
+pub view Board() {
+  live origin = viewing.camera.to_screen(Spot { x: 0.0, y: 0.0 })
+  live scale = viewing.camera.scale()
+
+  task measure {
+    await page.watch_rect("#board", box => if box is some(it) {
+      viewing.resize(it.width, it.height)
+    })
+  }
+
+  <svg id="board" role="img" aria-label="Drawing">
+    <g transform="translate({@origin.x} {@origin.y}) scale({@scale})">
+      <Paper scale={@scale}/>
+      <Picture lens={viewing.lens} scale={@scale} number={0}/>
+    </g>
+    <Labels/>
+  </svg>
+}
+
+const every_tenth_line = grid_lines(10)
+const every_line = grid_lines(1)
+
+fn grid_lines(gap: Int) -> Text {
+  var lines = ""
+  for x in 0..=grid.width / gap { lines.add("M{x * gap},0V{grid.height}") }
+  for y in 0..=grid.height / gap { lines.add("M0,{y * gap}H{grid.width}") }
+  lines
+}
+
+view Paper(scale: F64) {
+  <rect class="paper" width={grid.width} height={grid.height}/>
+  <path class="grid-lines" d={every_tenth_line}/>
+  if scale >= 8.0 { <path class="grid-lines" d={every_line}/> }
+}
+
+// A region that has less room than this, in pixels, gets a dot in place of its number.
+const label_room = 6.0
+
+view Labels() {
+  <g class="labels">
+    for index, region in sketch.tangle.enclosed() key index {
+      at = viewing.camera.to_screen(region.probe.spot())
+      room = region.probe.clearance * viewing.camera.scale()
+      if not viewing.camera.shows(at) { continue }
+      if room >= label_room {
+        <text
+          x={at.x}
+          y={at.y}
+          font-size={(room * 1.1).clamp(9.0, 17.0)}
+          class="on-{viewing.lens.paint(region.winding).name}"
+        >
+          {signed(region.winding)}
+        </text>
+      } else {
+        <circle cx={at.x} cy={at.y} r="2"/>
+      }
+    }
+  </g>
+}
