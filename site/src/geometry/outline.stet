@@ -4,9 +4,7 @@ import math
 import ./faces { Face }
 import ./grid
 import ./rings { Ring }
-import ./spot { Spot }
-
-data Segment { from: Spot, to: Spot }
+import ./spot { Segment, Spot }
 
 pub type Outline { segments: List<Segment> }
 
@@ -41,13 +39,6 @@ pub fn Outline.clearance(self, spot: Spot) -> F64 {
   var least = far * far
   for segment in @segments { least = min(least, segment.squared_distance(spot)) }
   least.sqrt()
-}
-
-fn Segment.squared_distance(self, spot: Spot) -> F64 {
-  (dx, dy) = (@to.x - @from.x, @to.y - @from.y)
-  (x, y) = (spot.x - @from.x, spot.y - @from.y)
-  along = ((x * dx + y * dy) / (dx * dx + dy * dy)).clamp(0.0, 1.0)
-  (x - along * dx) * (x - along * dx) + (y - along * dy) * (y - along * dy)
 }
 
 // A spot a little to the left of everything, and halfway down it.

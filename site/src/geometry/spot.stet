@@ -14,3 +14,22 @@ pub fn Spot.at(position: Position) -> Spot {
 pub fn Spot.toward(self, other: Spot, fraction: F64) -> Spot {
   Spot { x: @x + (other.x - @x) * fraction, y: @y + (other.y - @y) * fraction }
 }
+
+pub fn Spot.distance_to(self, other: Spot) -> F64 { (other.x - @x).hypot(other.y - @y) }
+
+pub fn Spot.nearest_point(self) -> Point { Point.nearest(@x, @y) }
+
+pub data Segment { from: Spot, to: Spot }
+
+// How far along the segment it comes closest to a spot, from 0 to 1.
+pub fn Segment.fraction_nearest(self, spot: Spot) -> F64 {
+  (dx, dy) = (@to.x - @from.x, @to.y - @from.y)
+  if dx == 0.0 and dy == 0.0 { return 0.0 }
+  (((spot.x - @from.x) * dx + (spot.y - @from.y) * dy) / (dx * dx + dy * dy)).clamp(0.0, 1.0)
+}
+
+pub fn Segment.squared_distance(self, spot: Spot) -> F64 {
+  nearest = @from.toward(@to, @fraction_nearest(spot))
+  (dx, dy) = (spot.x - nearest.x, spot.y - nearest.y)
+  dx * dx + dy * dy
+}
