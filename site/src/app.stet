@@ -1,7 +1,9 @@
 import widgets/tabs
+import widgets/tooltips
 import ./views/board { Board }
 import ./views/header { Header }
 import ./views/lenses { Lenses }
+import ./views/toolbar { Toolbar }
 
 view Page() {
   <div class="app">
@@ -9,8 +11,10 @@ view Page() {
     <main>
       <Lenses/>
       <tabs.Panel id="lenses" class="stage">
+        <Toolbar/>
         <div class="frame"><Board/></div>
       </tabs.Panel>
     </main>
+    <tooltips.Tooltips/>
   </div>
 }

@@ -29,3 +29,41 @@ pub fn drawn(tab: BrowserTab, style: Str) -> List<Text> {
   outline = tab.attribute(target, "d") else ""
   outline.split('M').list()[1..].map(part => "{part}").sorted()
 }
+
+// Where a place on the grid is drawn, in pixels from the board's corner. It's measured from the
+// paper, so that a mistake in the camera can't cancel itself out.
+pub fn pixel_of(tab: BrowserTab, x: Int, y: Int) -> (F64, F64) {
+  (board, paper) = (tab.bounding_box(css("#board")), tab.bounding_box(css("#board .paper")))
+  (
+    paper.x - board.x + F64(x) * paper.width / 640.0,
+    paper.y - board.y + F64(y) * paper.height / 480.0,
+  )
+}
+
+pub fn point_at(tab: BrowserTab, x: Int, y: Int) {
+  (across, down) = pixel_of(tab, x, y)
+  tab.point_at(css("#board"), across, down)
+}
+
+pub fn click_at(tab: BrowserTab, x: Int, y: Int) {
+  point_at(tab, x, y)
+  tab.pointer_down()
+  tab.pointer_up()
+}
+
+// Presses and moves, and leaves the button down.
+pub fn start_drag(tab: BrowserTab, from: (Int, Int), to: (Int, Int)) {
+  point_at(tab, from.0, from.1)
+  tab.pointer_down()
+  point_at(tab, to.0, to.1)
+}
+
+pub fn drag(tab: BrowserTab, from: (Int, Int), to: (Int, Int)) {
+  start_drag(tab, from, to)
+  tab.pointer_up()
+}
+
+// Whether one of the lines that are drawn on the board ends at this point of the grid.
+pub fn has_corner(tab: BrowserTab, x: Int, y: Int) -> Bool {
+  drawn(tab, "edge").any(line => line.split('L').any(end => end == "{x},{y}"))
+}

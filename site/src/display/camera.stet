@@ -1,7 +1,10 @@
 // Which part of the grid is on the board, and how its units compare with the screen's pixels.
+import extra/gestures { Motion }
 import extra/zoomable/zoom { Extent, Zoom, point_at }
 import ../geometry/grid
 import ../geometry/spot { Spot }
+
+pub const most_zoom = 256.0
 
 // The grid is shown with this many units of room around it.
 const margin = 16.0
@@ -34,6 +37,11 @@ pub fn Camera.to_screen(self, spot: Spot) -> Spot {
 
 pub fn Camera.shows(self, pixel: Spot) -> Bool {
   0.0 <= pixel.x <= @width and 0.0 <= pixel.y <= @height
+}
+
+pub fn Camera.follow(edit self, motion: Motion) {
+  (across, down) = (@across(), @down())
+  @zoom.follow(motion, across, down, most_zoom)
 }
 
 test "a pixel and a place on the grid convert both ways" {

@@ -1,12 +1,53 @@
-// The drawing that's on the board, and all that follows from it.
+// The drawing that's on the board, its history, and all that follows from it.
+import extra/undo
 import ../display/tracing { Tracing }
+import ../editing/drawing { Drawing, NodeId }
 import ../examples { Example }
 import ../geometry/path { flatten }
 import ../geometry/tangle { Tangle }
 
-pub var paths = Example.tangle.paths()
+pub var kept = Drawing { paths: Example.tangle.paths() }
 
-pub live tangle = Tangle.of(flatten(@paths, 16))
+// While something is dragged, this shows in place of the kept drawing.
+var preview: Drawing? = none
+var history = undo.History<Drawing>.new(max_steps: 200)
+
+pub live drawing = @preview else @kept
+live edges = flatten(@drawing.paths, @drawing.steps)
+pub live tangle = Tangle.of(@edges)
 pub live tracing = Tracing.of(@tangle)
+pub live can_undo = @history.can_undo()
+pub live can_redo = @history.can_redo()
 
-pub fn open(example: Example) { @paths = example.paths() }
+// Makes a change as one step of the history, unless it changes nothing that's drawn.
+pub fn change(make_change: fn(edit Drawing)) {
+  var changed = copy @kept
+  make_change(edit changed)
+  keep(changed)
+}
+
+pub fn keep(take changed: Drawing) {
+  if changed.paths != @kept.paths or changed.steps != @kept.steps { @history.record(@kept) }
+  (@kept, @preview) = (changed, none)
+}
+
+pub fn show_preview(take drawing: Drawing) { @preview = drawing }
+pub fn drop_preview() { @preview = none }
+
+pub fn keep_preview() {
+  if @preview.take() is some(changed) { keep(changed) }
+}
+
+pub fn select(id: NodeId?) { change(it => it.selected = id) }
+
+pub fn open(example: Example) { keep(Drawing { paths: example.paths() }) }
+
+pub fn undo() {
+  drop_preview()
+  @history.undo(edit @kept)
+}
+
+pub fn redo() {
+  drop_preview()
+  @history.redo(edit @kept)
+}

@@ -1,10 +1,15 @@
-// The large picture.
+// The large picture, where the drawing is edited.
 import page
+import extra/gestures
+import extra/zoomable/buttons
+import ../display/camera { most_zoom }
 import ../display/lens { signed }
 import ../geometry/grid
 import ../geometry/spot { Spot }
+import ../state/pointer
 import ../state/sketch
 import ../state/viewing
+import ./nodes { Arrows, Nodes }
 import ./picture { Picture }
 
 pub view Board() {
@@ -17,13 +22,32 @@ pub view Board() {
     })
   }
 
-  <svg id="board" role="img" aria-label="Drawing">
+  <svg
+    id="board"
+    role="application"
+    aria-label="Drawing"
+    tabindex="0"
+    class.over-part={pointer.hovered_target is not none}
+    on.pointerdown={pointer.put_down(event)}
+    on.pointermove={pointer.move(event)}
+    on.pointerup={pointer.lift(event)}
+    on.pointercancel={pointer.cancel(event)}
+    on.pointerleave={pointer.leave()}
+    on.wheel.prevent={viewing.follow(gestures.wheel(event, always_zooms: true))}
+  >
     <g transform="translate({@origin.x} {@origin.y}) scale({@scale})">
       <Paper scale={@scale}/>
       <Picture lens={viewing.lens} scale={@scale} number={0}/>
     </g>
+    <Arrows/>
     <Labels/>
+    <Nodes/>
   </svg>
+  <buttons.Buttons
+    can_zoom_in={viewing.camera.zoom.scale < most_zoom}
+    can_zoom_out={viewing.camera.zoom.scale > 1.0}
+    on.zoom={viewing.zoom_by(value)}
+  />
 }
 
 const every_tenth_line = grid_lines(10)

@@ -1,0 +1,4 @@
+.toolbar { display: flex; flex-wrap: wrap; align-items: center; gap: 0.25rem; padding: 0.6rem 1rem 0 }
+.segmented { margin-inline-end: 0.5rem }
+.end { margin-inline-start: auto }
+.ghost[aria-pressed=true] { background: var(--selected); color: var(--primary-text) }
