@@ -3,6 +3,7 @@ import widgets/tooltips
 import ./views/board { Board }
 import ./views/header { Header }
 import ./views/lenses { Lenses }
+import ./views/status_bar { StatusBar }
 import ./views/toolbar { Toolbar }
 
 view Page() {
@@ -13,6 +14,7 @@ view Page() {
       <tabs.Panel id="lenses" class="stage">
         <Toolbar/>
         <div class="frame"><Board/></div>
+        <StatusBar/>
       </tabs.Panel>
     </main>
     <tooltips.Tooltips/>

@@ -1,13 +1,15 @@
 // What a drag does. It's always worked out from the drawing as it was at the press, so going past
 // the edge of the grid and coming back loses nothing.
 import ../geometry/grid { Point }
+import ../geometry/path { Node }
 import ../geometry/spot { Spot }
 import ./drawing { Drawing }
 import ./reshaping { bend, handle_of, move_handle, move_node, move_path }
 import ./targets { Target }
 
-// What was pressed: a part of a path, or a whole path by one of its parts.
-pub type Grip = part(Target) | path(Target)
+// What was pressed: a part of a path, a whole path by one of its parts, or the place for a new
+// node.
+pub type Grip = part(Target) | path(Target) | pen(Point)
 
 pub data Drag { grip: Grip, from: Spot, to: Spot, snap: Int = 1, is_alone: Bool = false }
 
@@ -20,6 +22,7 @@ pub fn snapped(spot: Spot, snap: Int) -> Point {
 pub fn Drag.applied_to(self, take drawing: Drawing) -> Drawing {
   match @grip {
     :part(target) => @move_part(edit drawing, target)
+    :pen(at) => @pull_out_node(edit drawing, at)
     :path(target) => {
       // The path moves by whole steps, so one that was on the coarser grid stays on it.
       id = target.node_id()
@@ -38,6 +41,19 @@ fn Drag.move_part(self, edit drawing: Drawing, target: Target) {
     :handle(_, hand) =>
       move_handle(edit drawing.node(id), hand, @carry(handle_of(node, hand)), is_alone: @is_alone)
     :curve(_, t) => bend(edit drawing.paths[id.path], id.index, t, @to.x - @from.x, @to.y - @from.y)
+  }
+}
+
+// A new node's handles are pulled out on both sides, so that the path runs smoothly through it.
+fn Drag.pull_out_node(self, edit drawing: Drawing, at: Point) {
+  if drawing.is_full() { return }
+  drawing.add_corner(at)
+  id = copy drawing.selected else return
+  after = snapped(@to, @snap)
+  drawing.node(id) = Node {
+    at,
+    before: Spot.of(after).toward(Spot.of(at), 2.0).nearest_point(),
+    after,
   }
 }
 

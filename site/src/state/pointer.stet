@@ -1,7 +1,7 @@
 // Turns presses, drags and pinches on the board into changes to the drawing and the camera.
 import extra/gestures
-import ../editing/dragging { Drag, Grip }
-import ../editing/drawing { Drawing }
+import ../editing/dragging { Drag, Grip, snapped }
+import ../editing/drawing { Drawing, NodeId }
 import ../editing/reshaping { toggle_corner }
 import ../editing/targets { Target, target_at }
 import ../geometry/spot { Spot }
@@ -45,10 +45,30 @@ pub fn put_down(event: PointerEvent) {
   if @pointers.count() > 1 { return sketch.drop_preview() }
 
   spot = spot_of(event)
-  target = target_near(spot, if event.touch { finger_reach } else { mouse_reach }) else return
-  sketch.select(target.node_id())
-  grip: Grip = if tools.tool == :move { :path(target) } else { :part(target) }
-  @press = :holding(Hold { grip, from: spot, drawing: sketch.kept })
+  target = target_near(spot, if event.touch { finger_reach } else { mouse_reach })
+  if tools.tool == :draw { return put_pen_down(spot, target) }
+  part = target else return
+  sketch.select(part.node_id())
+  take_hold(if tools.tool == :move { :path(part) } else { :part(part) }, spot)
+}
+
+fn take_hold(grip: Grip, from: Spot) {
+  @press = :holding(Hold { grip, from, drawing: sketch.kept })
+}
+
+// A press on either end of the path that's being drawn finishes it. One on any other node puts the
+// new node exactly there, which is how corners are made to touch.
+fn put_pen_down(spot: Spot, target: Target?) {
+  if target is some(:node(id)) {
+    if sketch.kept.selected is some(last) and (id == last or id == NodeId { ..last, index: 0 }) {
+      @press = :called_off
+      return tools.finish_path()
+    }
+
+    return take_hold(:pen(sketch.kept.node(id).at), spot)
+  }
+
+  take_hold(:pen(snapped(spot, tools.snap)), spot)
 }
 
 pub fn move(event: PointerEvent) {
@@ -79,25 +99,26 @@ live current_press: Press = if @press is :holding(hold) and hold.drawing != sket
 }
 
 pub fn lift(event: PointerEvent) {
-  if event.button != 0 { return }
   is_tap = @pointers.lift(event)
   ended = copy @current_press
   @press = :free
   match ended {
     :free => if is_tap { sketch.select(none) }
-    :holding(hold) => if not is_tap {
+    :holding(hold) => if is_tap {
+      tap(hold.grip, @taps.is_double(event))
+    } else {
       sketch.keep_preview()
-    } else if @taps.is_double(event) {
-      double_tap(hold.grip)
     }
     :called_off => {}
   }
 }
 
-fn double_tap(grip: Grip) {
+fn tap(grip: Grip, is_double: Bool) {
   match grip {
-    :part(:node(id)) => sketch.change(it => toggle_corner(edit it.paths[id.path], id.index))
-    :part(:curve(id, t)) => sketch.change(it => it.divide(id, t))
+    :pen(at) => sketch.change(it => it.add_corner(at))
+    :part(:node(id)) if is_double =>
+      sketch.change(it => toggle_corner(edit it.paths[id.path], id.index))
+    :part(:curve(id, t)) if is_double => sketch.change(it => it.divide(id, t))
     else => {}
   }
 }

@@ -103,3 +103,31 @@ test "after zooming and panning, a point still follows the pointer" {
   drag(tab, (320, 40), (333, 77))
   expect has_corner(tab, 333, 77)
 }
+
+test "a path is drawn by clicks, and finished at its first point" {
+  tab = open_example("Blank grid")
+  expect summaries(tab) == ["0 regions", "fills 0 of 0", "fills 0 of 0", "in 0 of 0"]
+  for (x, y) in [(100, 100), (300, 300), (300, 100), (100, 300), (102, 101)] { click_at(tab, x, y) }
+  expect labels(tab).sorted() == ["+1", "−1"] and tab.count(css(".node")) == 4
+  click_at(tab, 500, 400)
+  expect tab.count(css(".node")) == 4
+}
+
+test "a drag draws a smooth point, and Undo takes back one point at a time" {
+  tab = open_example("Blank grid")
+  click_at(tab, 100, 300)
+  drag(tab, (300, 300), (300, 380))
+  expect tab.count(css(".handle")) == 2 and labels(tab) == ["+1"]
+  tab.click("Undo")
+  for (x, y) in [(100, 400), (200, 400)] { click_at(tab, x, y) }
+  expect labels(tab) == ["−1"] and tab.count(css(".node")) == 3
+}
+
+test "a new path can touch an old one exactly" {
+  tab = open_example("Pentagram")
+  click_at(tab, 110, 190)
+  tab.click("Draw")
+  for (x, y) in [(323, 38), (400, 20), (400, 80)] { click_at(tab, x, y) }
+  tab.click("Finish path")
+  expect drawn(tab, "edge").has("320,40L400,20") and summaries(tab)[0] == "7 regions"
+}

@@ -51,3 +51,8 @@ pub fn redo() {
   drop_preview()
   @history.redo(edit @kept)
 }
+
+// Changes the selected node, if there is one.
+pub fn change_selected(make_change: fn(edit Drawing, NodeId)) {
+  if copy @kept.selected is some(id) { change(it => make_change(edit it, id)) }
+}

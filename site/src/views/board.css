@@ -1,5 +1,6 @@
 #board { position: absolute; inset: 0; width: 100%; height: 100%; user-select: none; touch-action: none; outline-offset: -2px }
 #board.over-part { cursor: grab }
+#board.drawing { cursor: crosshair }
 
 .paper { fill: var(--paper); stroke: var(--border); vector-effect: non-scaling-stroke }
 .grid-lines { fill: none; stroke: var(--ink); opacity: 0.05; vector-effect: non-scaling-stroke }

@@ -8,6 +8,7 @@ import ../geometry/grid
 import ../geometry/spot { Spot }
 import ../state/pointer
 import ../state/sketch
+import ../state/tools
 import ../state/viewing
 import ./nodes { Arrows, Nodes }
 import ./picture { Picture }
@@ -27,6 +28,7 @@ pub view Board() {
     role="application"
     aria-label="Drawing"
     tabindex="0"
+    class.drawing={tools.tool == :draw}
     class.over-part={pointer.hovered_target is not none}
     on.pointerdown={pointer.put_down(event)}
     on.pointermove={pointer.move(event)}

@@ -1,7 +1,14 @@
 import icons { Icon }
 import widgets/menus
+import ../editing/drawing { Drawing }
 import ../examples { Example }
 import ../state/sketch
+import ../state/tools
+
+fn start_blank() {
+  sketch.keep(Drawing { paths: [] })
+  tools.choose(:draw)
+}
 
 pub view Header() {
   <header>
@@ -16,6 +23,8 @@ pub view Header() {
           <span class="example">{example.title} <small>{example.lesson}</small></span>
         </menus.MenuItem>
       }
+      <hr/>
+      <menus.MenuItem on.click={start_blank()}>"Blank grid"</menus.MenuItem>
     </menus.Menu>
   </header>
 }

@@ -6,6 +6,7 @@ fn icon_of(tool: Tool) -> icons.Drawing {
   match tool {
     :shape => icons.spline
     :move => icons.move
+    :draw => icons.pen_tool
   }
 }
 
