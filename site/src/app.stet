@@ -1,19 +1,23 @@
 import widgets/tabs
 import widgets/tooltips
+import ./state/keys
+import ./state/viewing
 import ./views/board { Board }
 import ./views/header { Header }
+import ./views/legend { Legend }
 import ./views/lenses { Lenses }
 import ./views/status_bar { StatusBar }
 import ./views/toolbar { Toolbar }
 
 view Page() {
-  <div class="app">
+  <div class="app" on.keydown={keys.press_anywhere(event)}>
     <Header/>
     <main>
       <Lenses/>
       <tabs.Panel id="lenses" class="stage">
         <Toolbar/>
         <div class="frame"><Board/></div>
+        <Legend lens={viewing.lens}/>
         <StatusBar/>
       </tabs.Panel>
     </main>

@@ -19,6 +19,8 @@ pub fn move_node(edit node: Node, to: Point) {
   node = Node { at: to, before: shifted(node.before, dx, dy), after: shifted(node.after, dx, dy) }
 }
 
+pub fn nudge(edit node: Node, dx: Int, dy: Int) { move_node(edit node, shifted(node.at, dx, dy)) }
+
 // If the path runs smoothly through the node, the other handle turns too, unless `is_alone`.
 pub fn move_handle(edit node: Node, hand: Hand, to: Point, is_alone: Bool = false) {
   if hand == :before {
@@ -54,7 +56,7 @@ pub fn move_path(edit path: Path, dx: Int, dy: Int) {
     }
   }
 
-  for edit node in path.nodes { move_node(edit node, shifted(node.at, across, down)) }
+  for edit node in path.nodes { nudge(edit node, across, down) }
 }
 
 // Pulls the curve that leaves a node, so that its point at `t` moves by (dx, dy).

@@ -6,6 +6,7 @@ import ../display/camera { most_zoom }
 import ../display/lens { signed }
 import ../geometry/grid
 import ../geometry/spot { Spot }
+import ../state/keys
 import ../state/pointer
 import ../state/sketch
 import ../state/tools
@@ -35,6 +36,7 @@ pub view Board() {
     on.pointerup={pointer.lift(event)}
     on.pointercancel={pointer.cancel(event)}
     on.pointerleave={pointer.leave()}
+    on.keydown={keys.press_on_board(event)}
     on.wheel.prevent={viewing.follow(gestures.wheel(event, always_zooms: true))}
   >
     <g transform="translate({@origin.x} {@origin.y}) scale({@scale})">

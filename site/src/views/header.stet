@@ -4,6 +4,7 @@ import ../editing/drawing { Drawing }
 import ../examples { Example }
 import ../state/sketch
 import ../state/tools
+import ./help { Help }
 
 fn start_blank() {
   sketch.keep(Drawing { paths: [] })
@@ -11,6 +12,8 @@ fn start_blank() {
 }
 
 pub view Header() {
+  var shows_help = false
+
   <header>
     <hgroup>
       <h1>"Inside a Tangled Path"</h1>
@@ -26,5 +29,14 @@ pub view Header() {
       <hr/>
       <menus.MenuItem on.click={start_blank()}>"Blank grid"</menus.MenuItem>
     </menus.Menu>
+    <button
+      class="ghost icon"
+      aria-label="How it works"
+      data-tip="How it works"
+      on.click={@shows_help = true}
+    >
+      <Icon name={icons.circle_help}/>
+    </button>
   </header>
+  if @shows_help { <Help on.close={@shows_help = false}/> }
 }

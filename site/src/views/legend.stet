@@ -1,0 +1,44 @@
+// Says what the board's colors and lines mean, for the lens that's in use.
+import ../display/lens { Lens, Paint, Stroke, signed, tint_of }
+
+pub view Legend(lens: Lens) {
+  <ul class="legend" aria-label="Legend">
+    match lens {
+      :winding => {
+        <li class="scale">
+          "Counterclockwise"
+          <span>
+            for winding in -4..=4 {
+              <b class="tint {tint_of(winding).name}">{signed(winding)}</b>
+            }
+          </span>
+          "Clockwise"
+        </li>
+        <Line stroke={:canceled}>"Edges that cancel"</Line>
+      }
+      :nonzero | :even_odd => {
+        <Swatch paint={:filled}>
+          if lens == :nonzero { "Filled: the number isn’t 0" } else { "Filled: the number is odd" }
+        </Swatch>
+        <Line stroke={:boundary}>"Boundary"</Line>
+        <Line stroke={:interior}>"Not a boundary"</Line>
+      }
+      :difference => {
+        <Swatch paint={:disputed}>"Only nonzero fills"</Swatch>
+        <Swatch paint={:agreed}>"Both fill"</Swatch>
+        <Line stroke={:boundary}>"Boundary for both"</Line>
+        <Line stroke={:even_odd_only}>"Even-odd only"</Line>
+        <Line stroke={:nonzero_only}>"Nonzero only"</Line>
+        <Line stroke={:interior}>"Neither"</Line>
+      }
+    }
+  </ul>
+}
+
+view Swatch(paint: Paint, children: view()) {
+  <li><i class="swatch {paint.name}"></i>children()</li>
+}
+
+view Line(stroke: Stroke, children: view()) {
+  <li><i class="line {stroke.name}"></i>children()</li>
+}
