@@ -32,7 +32,7 @@
 .nonzero_only { --line: light-dark(#1565d8, #6db3ff); --line-width: 2.6 }
 
 .app { display: grid; grid-template: auto minmax(0, 1fr) / minmax(0, 1fr); height: 100dvh }
-.app > main { display: grid; grid-template: minmax(0, 1fr) / 10.5rem minmax(0, 1fr) }
+.app > main { display: grid; grid-template: minmax(0, 1fr) / 10.5rem minmax(0, 1fr) 23rem }
 
 .stage { display: flex; flex-direction: column; padding: 0; background: var(--desk) }
 .frame { position: relative; flex: 1; min-height: 0 }

@@ -6,6 +6,7 @@ import ./views/board { Board }
 import ./views/header { Header }
 import ./views/legend { Legend }
 import ./views/lenses { Lenses }
+import ./views/sidebar { Sidebar }
 import ./views/status_bar { StatusBar }
 import ./views/toolbar { Toolbar }
 
@@ -20,6 +21,7 @@ view Page() {
         <Legend lens={viewing.lens}/>
         <StatusBar/>
       </tabs.Panel>
+      <Sidebar/>
     </main>
     <tooltips.Tooltips/>
   </div>

@@ -23,8 +23,8 @@ fn source_of(example: Example) -> Str {
       C304,130 421,131 439,184 C456,237 362,307 236,307 C110,307 16,237 33,184
       C51,131 168,130 270,204 C371,278 406,390 361,422 C316,455 221,387 182,268
       C143,148 180,37 236,37 Z
-      M314,250 C314,362 414,433 511,404 C608,376 630,273 581,217 C532,161 454,193 454,250
-      C454,307 532,339 581,283 C630,227 608,124 511,96 C414,67 314,138 314,250 Z
+      M330,250 C330,440 612,460 612,290 C612,140 470,150 470,255 C470,345 580,330 580,170
+      C580,40 330,60 330,250 Z
       """
     :pentagram => "M320,40 L450,440 L110,190 L530,190 L190,440 Z"
     :rings => """
@@ -54,4 +54,8 @@ fn source_of(example: Example) -> Str {
       """
     :sliver => "M9,8 L633,475 L27,460 L626,7 L640,221 L0,258 Z"
   }
+}
+
+test "every example is on the grid as it's written" {
+  expect path_data.read(source_of(Example.all[each(0..Example.all.size)])).adjustment != :scaled
 }

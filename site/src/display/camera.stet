@@ -44,6 +44,12 @@ pub fn Camera.follow(edit self, motion: Motion) {
   @zoom.follow(motion, across, down, most_zoom)
 }
 
+// Centers a spot, and zooms so that `radius` units around it take up a good part of the board.
+pub fn Camera.close_in_on(edit self, spot: Spot, radius: F64) {
+  scale = (full_height / (6.0 * radius)).clamp(1.0, most_zoom)
+  @zoom = Zoom(scale, (spot.x + margin) / full_width, (spot.y + margin) / full_height)
+}
+
 test "a pixel and a place on the grid convert both ways" {
   camera = Camera { width: 1344.0, height: 1200.0 }
   expect camera.scale() == 2.0

@@ -1,5 +1,5 @@
 // A place in floats, for the pointer, for drawing and for guesses.
-import ./grid { Point, Position, ticks_per_unit }
+import ./grid { Point, Position, max_ticks, ticks_per_unit }
 
 pub data Spot { x: F64, y: F64 }
 
@@ -18,6 +18,14 @@ pub fn Spot.toward(self, other: Spot, fraction: F64) -> Spot {
 pub fn Spot.distance_to(self, other: Spot) -> F64 { (other.x - @x).hypot(other.y - @y) }
 
 pub fn Spot.nearest_point(self) -> Point { Point.nearest(@x, @y) }
+
+pub fn Spot.nearest_position(self) -> Position {
+  ticks = F64(ticks_per_unit)
+  Position {
+    x: (@x * ticks).round().to_int_clamped(-max_ticks, max_ticks),
+    y: (@y * ticks).round().to_int_clamped(-max_ticks, max_ticks),
+  }
+}
 
 pub data Segment { from: Spot, to: Spot }
 

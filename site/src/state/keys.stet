@@ -3,6 +3,7 @@ import extra/gestures
 import widgets/shortcuts { Command }
 import ../display/lens { Lens }
 import ../editing/reshaping { nudge }
+import ./inspection
 import ./pointer
 import ./sketch
 import ./tools { Tool }
@@ -52,6 +53,7 @@ fn step_selection(direction: Int) {
 
 fn let_go() {
   if tools.tool == :draw { tools.finish_path() } else { sketch.select(none) }
+  inspection.clear()
 }
 
 // These keys mean other things to other controls, so they only work while the board has the focus.

@@ -5,6 +5,7 @@ import ../editing/drawing { Drawing, NodeId }
 import ../editing/reshaping { toggle_corner }
 import ../editing/targets { Target, target_at }
 import ../geometry/spot { Spot }
+import ./inspection
 import ./sketch
 import ./tools
 import ./viewing
@@ -103,7 +104,10 @@ pub fn lift(event: PointerEvent) {
   ended = copy @current_press
   @press = :free
   match ended {
-    :free => if is_tap { sketch.select(none) }
+    :free => if is_tap {
+      sketch.select(none)
+      inspection.inspect_at(spot_of(event))
+    }
     :holding(hold) => if is_tap {
       tap(hold.grip, @taps.is_double(event))
     } else {

@@ -40,8 +40,6 @@ pub fn keep_preview() {
 
 pub fn select(id: NodeId?) { change(it => it.selected = id) }
 
-pub fn open(example: Example) { keep(Drawing { paths: example.paths() }) }
-
 pub fn undo() {
   drop_preview()
   @history.undo(edit @kept)

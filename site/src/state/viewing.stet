@@ -2,6 +2,7 @@
 import extra/gestures { Motion }
 import ../display/camera { Camera }
 import ../display/lens { Lens }
+import ../geometry/probe { Probe }
 
 pub var lens = Lens.winding
 pub var camera = Camera {}
@@ -16,3 +17,5 @@ pub fn follow(motion: Motion) { @camera.follow(motion) }
 pub fn zoom_by(factor: F64) {
   follow(Motion { x: @camera.width / 2.0, y: @camera.height / 2.0, scale: factor })
 }
+
+pub fn close_in_on(probe: Probe) { @camera.close_in_on(probe.spot(), probe.clearance) }

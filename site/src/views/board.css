@@ -1,4 +1,5 @@
-#board { position: absolute; inset: 0; width: 100%; height: 100%; user-select: none; touch-action: none; outline-offset: -2px }
+#board { position: absolute; inset: 0; width: 100%; height: 100%; user-select: none; touch-action: none; outline: none }
+#board:focus-visible .paper { stroke: var(--ring); stroke-width: 2 }
 #board.over-part { cursor: grab }
 #board.drawing { cursor: crosshair }
 
@@ -9,3 +10,5 @@
 .labels text { dominant-baseline: central }
 .labels circle { stroke: var(--paper) }
 .labels .on-bare { fill: var(--muted-foreground) }
+
+.inspected { fill: none; stroke: var(--ink); stroke-width: 8; stroke-linejoin: round; opacity: 0.22; vector-effect: non-scaling-stroke }

@@ -6,6 +6,7 @@ import ../display/camera { most_zoom }
 import ../display/lens { signed }
 import ../geometry/grid
 import ../geometry/spot { Spot }
+import ../state/inspection
 import ../state/keys
 import ../state/pointer
 import ../state/sketch
@@ -13,6 +14,7 @@ import ../state/tools
 import ../state/viewing
 import ./nodes { Arrows, Nodes }
 import ./picture { Picture }
+import ./ray { Ray }
 
 pub view Board() {
   live origin = viewing.camera.to_screen(Spot { x: 0.0, y: 0.0 })
@@ -42,9 +44,13 @@ pub view Board() {
     <g transform="translate({@origin.x} {@origin.y}) scale({@scale})">
       <Paper scale={@scale}/>
       <Picture lens={viewing.lens} scale={@scale} number={0}/>
+      if inspection.index is some(index) and index > 0 {
+        <path class="inspected" d={sketch.tracing.regions[index]}/>
+      }
     </g>
     <Arrows/>
     <Labels/>
+    if inspection.index is some(index) { <Ray probe={sketch.tangle.regions[index].probe}/> }
     <Nodes/>
   </svg>
   <buttons.Buttons
@@ -80,8 +86,10 @@ view Labels() {
       room = region.probe.clearance * viewing.camera.scale()
       if not viewing.camera.shows(at) { continue }
       if room >= label_room {
+        // The inspected region's number makes way for the start of its ray.
+        shift = if inspection.index == index + 1 { 17.0 } else { 0.0 }
         <text
-          x={at.x}
+          x={at.x - shift}
           y={at.y}
           font-size={(room * 1.1).clamp(9.0, 17.0)}
           class="on-{viewing.lens.paint(region.winding).name}"

@@ -2,14 +2,8 @@ import icons { Icon }
 import widgets/menus
 import ../editing/drawing { Drawing }
 import ../examples { Example }
-import ../state/sketch
-import ../state/tools
+import ../state/opening
 import ./help { Help }
-
-fn start_blank() {
-  sketch.keep(Drawing { paths: [] })
-  tools.choose(:draw)
-}
 
 pub view Header() {
   var shows_help = false
@@ -22,12 +16,15 @@ pub view Header() {
     <menus.Menu class="ghost" popup_label="Examples">
       view label() { "Examples" <Icon name={icons.chevron_down}/> }
       for example in Example.all {
-        <menus.MenuItem aria-label={example.title} on.click={sketch.open(example)}>
+        <menus.MenuItem
+          aria-label={example.title}
+          on.click={opening.open(Drawing { paths: example.paths() })}
+        >
           <span class="example">{example.title} <small>{example.lesson}</small></span>
         </menus.MenuItem>
       }
       <hr/>
-      <menus.MenuItem on.click={start_blank()}>"Blank grid"</menus.MenuItem>
+      <menus.MenuItem on.click={opening.open(Drawing { paths: [] })}>"Blank grid"</menus.MenuItem>
     </menus.Menu>
     <button
       class="ghost icon"

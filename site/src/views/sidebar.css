@@ -1,0 +1,1 @@
+aside { display: flex; flex-direction: column; min-height: 0; border-inline-start: 1px solid var(--border) }
