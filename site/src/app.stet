@@ -1,4 +1,5 @@
 import widgets/tabs
+import widgets/toasts
 import widgets/tooltips
 import ./state/keys
 import ./state/viewing
@@ -23,6 +24,7 @@ view Page() {
       </tabs.Panel>
       <Sidebar/>
     </main>
+    <toasts.ToastList/>
     <tooltips.Tooltips/>
   </div>
 }

@@ -1,0 +1,2 @@
+section { --code-max-height: 18rem }
+.danger:empty { display: none }
