@@ -1,5 +1,4 @@
 import json { Json }
-import ../geometry/curve { Steps }
 import ../geometry/helpers { position }
 import ../geometry/path { Path, flatten }
 import ../geometry/winding { is_on_path, winding_number }

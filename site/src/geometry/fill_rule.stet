@@ -1,8 +1,8 @@
 // The two ways to decide from a winding number whether to paint.
 
-pub table FillRule | label: Str | keyword: Str {
-  nonzero          | "Nonzero"  | "nonzero"
-  even_odd         | "Even-odd" | "evenodd"
+pub table FillRule | label: Str {
+  nonzero          | "Nonzero"
+  even_odd         | "Even-odd"
 }
 
 pub fn FillRule.fills(self, winding: Int) -> Bool {

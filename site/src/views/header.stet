@@ -3,10 +3,12 @@ import widgets/menus
 import ../editing/drawing { Drawing }
 import ../examples { Example }
 import ../state/opening
+import ./export { Export }
 import ./help { Help }
 
 pub view Header() {
   var shows_help = false
+  var shows_export = false
 
   <header>
     <hgroup>
@@ -34,6 +36,10 @@ pub view Header() {
     >
       <Icon name={icons.circle_help}/>
     </button>
+    <button class="primary" aria-label="Export test" on.click={@shows_export = true}>
+      <Icon name={icons.flask_conical}/><span class="wide-only">"Export test"</span>
+    </button>
   </header>
+  if @shows_export { <Export on.close={@shows_export = false}/> }
   if @shows_help { <Help on.close={@shows_help = false}/> }
 }

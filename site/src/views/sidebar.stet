@@ -1,4 +1,5 @@
 import widgets/tabs
+import ./browser_check { BrowserCheck }
 import ./explanation { Explanation }
 import ./path_list { Flattening, PathList }
 import ./region_table { RegionTable }
@@ -28,6 +29,7 @@ pub view Sidebar() {
         :regions => {
           <Explanation/>
           <RegionTable/>
+          <BrowserCheck/>
         }
         :paths => {
           <PathList/>

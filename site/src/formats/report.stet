@@ -1,0 +1,34 @@
+// How a renderer did on a test case.
+import ../geometry/fill_rule { FillRule }
+import ../geometry/spot { Spot }
+import ./test_case { Answer }
+
+// `wrong` has the numbers of the regions that the renderer fills differently.
+pub data Report { asked: Int = 0, skipped: Int = 0, wrong: List<Int> = [] }
+
+pub fn Report.of(answers: [Answer], fills: fn(Spot, FillRule) -> Bool) -> Report {
+  var report = Report {}
+  for number, answer in answers {
+    if answer.is_delicate() {
+      report.skipped += 1
+      continue
+    }
+
+    at = answer.probe.spot()
+    report.asked += 1
+    if fills(at, :nonzero) != answer.nonzero or fills(at, :even_odd) != answer.even_odd {
+      report.wrong.push(number)
+    }
+  }
+
+  report
+}
+
+pub fn Report.verdict(self) -> Text {
+  if @wrong.first() is some(first) {
+    return "is wrong at {@wrong.size} of {@asked} probes, first in region {first}"
+  }
+
+  skipped = if @skipped > 0 { ", with {@skipped} skipped as too close to an edge" } else { "" }
+  "agrees at {@asked} of {@asked} probes{skipped}"
+}
