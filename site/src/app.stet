@@ -1,6 +1,7 @@
 import widgets/tabs
 import widgets/toasts
 import widgets/tooltips
+import ./state/address { Address }
 import ./state/keys
 import ./state/viewing
 import ./views/board { Board }
@@ -24,6 +25,7 @@ view Page() {
       </tabs.Panel>
       <Sidebar/>
     </main>
+    <Address/>
     <toasts.ToastList/>
     <tooltips.Tooltips/>
   </div>

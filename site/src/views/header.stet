@@ -2,6 +2,7 @@ import icons { Icon }
 import widgets/menus
 import ../editing/drawing { Drawing }
 import ../examples { Example }
+import ../state/address
 import ../state/opening
 import ./export { Export }
 import ./help { Help }
@@ -35,6 +36,14 @@ pub view Header() {
       on.click={@shows_help = true}
     >
       <Icon name={icons.circle_help}/>
+    </button>
+    <button
+      class="ghost icon"
+      aria-label="Copy link"
+      data-tip="Copy a link to this drawing"
+      on.click={address.copy_link()}
+    >
+      <Icon name={icons.link}/>
     </button>
     <button class="primary" aria-label="Export test" on.click={@shows_export = true}>
       <Icon name={icons.flask_conical}/><span class="wide-only">"Export test"</span>

@@ -1,0 +1,52 @@
+// Keeps the drawing in the page's address. So it outlasts a reload, each tab has its own, and the
+// address is a link that can go in a bug report.
+import browser
+import router
+import widgets/toasts
+import ../formats/link
+import ./opening
+import ./sketch
+
+// The drawing that the address stands for. An address with no `#` stands for the first example.
+var addressed = link.write(sketch.kept)
+
+live current = link.write(sketch.kept)
+
+pub view Address() {
+  task read_address {
+    restart on router.fragment()
+
+    fragment = router.fragment()
+    if fragment.is_empty() or fragment == @addressed { return }
+    if link.read(fragment) is some(drawing) {
+      opening.open(drawing)
+    } else {
+      toasts.show("That link is damaged, so its drawing couldn’t be opened.", kind: :error)
+    }
+  }
+
+  // Browsers limit how often an address may change, and a key that's held would go past that.
+  task write_address {
+    loop {
+      await until @current != @addressed
+      write_now()
+      await sleep(400ms)
+    }
+  }
+}
+
+fn write_now() {
+  @addressed = @current
+  router.replace("#{@addressed}")
+}
+
+pub action copy_link() {
+  skip if running
+
+  write_now()
+  if await Clipboard.write(window.location.href) {
+    toasts.show("A link to this drawing was copied.", kind: :success)
+  } else {
+    toasts.show("This browser wouldn’t copy it. The link is in the address bar.", kind: :error)
+  }
+}

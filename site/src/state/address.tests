@@ -1,0 +1,48 @@
+import test_tabs { wait }
+import ../page_helpers { drag, has_corner, labels, open_example, open_page, summaries }
+
+with test_tabs
+
+const triangle = "/#4_M100_100_L100_300_L300_300_Z"
+
+test "a drawing outlasts a reload" {
+  tab = open_example("Pentagram")
+  drag(tab, (320, 40), (300, 60))
+  wait(1s)
+  tab.reload()
+  expect has_corner(tab, 300, 60) and summaries(tab)[0] == "6 regions"
+}
+
+test "a link opens its drawing, and the next change is copied at once" {
+  tab = open_page(triangle)
+  expect labels(tab) == ["−1"]
+  for _ in 0..3 { tab.click("Reverse all") }
+  tab.click("Copy link")
+  copied = tab.copied() else ""
+  expect copied.starts_with("http") and copied.ends_with("/#4_M300_300_L100_300_L100_100_Z")
+}
+
+test "a link that's followed in the same tab opens, and Back returns" {
+  tab = open_example("Pentagram")
+  wait(1s)
+  tab.visit(triangle)
+  wait(1s)
+  expect labels(tab) == ["−1"]
+  tab.back()
+  wait(1s)
+  expect labels(tab).size == 6
+}
+
+test "a damaged link is reported, and the first example shows" {
+  tab = open_page("/#4_M100_100_L10")
+  expect tab.is_visible("That link is damaged, so its drawing couldn’t be opened.")
+  expect summaries(tab)[0] == "16 regions"
+}
+
+test "two tabs keep their own drawings" {
+  (first, second) = (open_page(triangle), open_example("Pentagram"))
+  wait(1s)
+  first.reload()
+  second.reload()
+  expect labels(first) == ["−1"] and labels(second).size == 6
+}
