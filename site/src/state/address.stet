@@ -3,12 +3,16 @@
 import browser
 import router
 import widgets/toasts
+import ../editing/drawing { Drawing }
+import ../examples { Example }
 import ../formats/link
 import ./opening
 import ./sketch
 
-// The drawing that the address stands for. An address with no `#` stands for the first example.
-var addressed = link.write(sketch.kept)
+// An address with no `#` stands for the first example.
+const first_example = link.write(Drawing { paths: Example.tangle.paths() })
+
+var addressed = first_example
 
 live current = link.write(sketch.kept)
 
@@ -16,9 +20,10 @@ pub view Address() {
   task read_address {
     restart on router.fragment()
 
-    fragment = router.fragment()
-    if fragment.is_empty() or fragment == @addressed { return }
+    fragment = if router.fragment().is_empty() { first_example } else { router.fragment() }
+    if fragment == @addressed { return }
     if link.read(fragment) is some(drawing) {
+      @addressed = link.write(drawing)
       opening.open(drawing)
     } else {
       toasts.show("That link is damaged, so its drawing couldn’t be opened.", kind: :error)

@@ -46,3 +46,12 @@ test "two tabs keep their own drawings" {
   second.reload()
   expect labels(first) == ["−1"] and labels(second).size == 6
 }
+
+test "Back to the bare address shows the first example again" {
+  tab = open_page()
+  tab.visit(triangle)
+  wait(1s)
+  tab.back()
+  wait(1s)
+  expect summaries(tab)[0] == "16 regions"
+}
