@@ -34,5 +34,17 @@
 .app { display: grid; grid-template: auto minmax(0, 1fr) / minmax(0, 1fr); height: 100dvh }
 .app > main { display: grid; grid-template: minmax(0, 1fr) / 10.5rem minmax(0, 1fr) 23rem }
 
-.stage { display: flex; flex-direction: column; padding: 0; background: var(--desk) }
+.stage { container-type: inline-size; display: flex; flex-direction: column; padding: 0; background: var(--desk) }
 .frame { position: relative; flex: 1; min-height: 0 }
+
+/* In a narrower window the lenses go along the top, and then the sidebar goes underneath. */
+@media (width < 70rem) {
+  .app > main { grid-template: auto minmax(0, 1fr) / minmax(0, 1fr) 23rem }
+  .app > main > aside { grid-area: 1 / 2 / 3 }
+}
+
+@media (width < 54rem), (height < 32rem) {
+  .app { height: auto }
+  .app > main { display: block }
+  .frame { flex: none; width: 100%; max-height: 75dvh; aspect-ratio: 8 / 7 }
+}

@@ -43,3 +43,13 @@ test "a region that's too small for a number gets a dot" {
   tab = open_example("Near miss")
   expect tab.count(css("#board .labels circle")) == 1
 }
+
+test "the page fits a phone, a tablet and a laptop" {
+  tab = open_page()
+  (width, height) = each((360, 740), (900, 700), (1280, 640))
+  tab.resize(width, height)
+  expect not tab.overflows_horizontally(css("html"))
+    and not tab.overflows_horizontally(css(".regions"))
+  (board, paper) = (tab.bounding_box(css("#board")), tab.bounding_box(css(".paper")))
+  expect 300.0 < paper.width < board.width and paper.height < board.height
+}

@@ -80,6 +80,8 @@ view Paper(scale: F64) {
 const label_room = 6.0
 
 view Labels() {
+  live largest = 9.0 + 7.0 * viewing.camera.scale()
+
   <g class="labels">
     for index, region in sketch.tangle.enclosed() key index {
       at = viewing.camera.to_screen(region.probe.spot())
@@ -91,7 +93,7 @@ view Labels() {
         <text
           x={at.x - shift}
           y={at.y}
-          font-size={(room * 1.1).clamp(9.0, 17.0)}
+          font-size={min(room * 1.1, @largest).clamp(9.0, 17.0)}
           class="on-{viewing.lens.paint(region.winding).name}"
         >
           {signed(region.winding)}

@@ -12,3 +12,11 @@ hgroup p { margin: 0; color: var(--muted-foreground) }
 
 .example { display: grid; padding-block: 0.2rem; text-align: start }
 .example small { color: var(--muted-foreground) }
+
+@media (width < 62rem) { hgroup p { display: none } }
+
+@media (width < 30rem) {
+  header { gap: 0; padding-inline: 0.75rem }
+  h1 { font-size: 1.05rem }
+  .primary { margin-inline-start: 0.25rem }
+}

@@ -14,7 +14,7 @@ pub view Header() {
   <header>
     <hgroup>
       <h1>"Inside a Tangled Path"</h1>
-      <p class="wide-only">"Exact winding numbers, and what each fill rule makes of them"</p>
+      <p>"Exact winding numbers, and what each fill rule makes of them"</p>
     </hgroup>
     <menus.Menu class="ghost" popup_label="Examples">
       view label() { "Examples" <Icon name={icons.chevron_down}/> }

@@ -12,7 +12,7 @@
 }
 
 li { display: flex; align-items: center; gap: 0.4rem; margin: 0 }
-.scale span { display: flex; border-radius: 4px; background: var(--paper); overflow: hidden }
+.tints { display: flex; border-radius: 4px; background: var(--paper); overflow: hidden }
 .tint { width: 1.75rem; background: var(--paint); color: var(--ink); font-weight: 600; text-align: center }
 
 .swatch { width: 0.9rem; height: 0.9rem; border: 1px solid var(--input); border-radius: 3px; background: var(--paint) }
@@ -20,3 +20,5 @@ li { display: flex; align-items: center; gap: 0.4rem; margin: 0 }
 
 .line { width: 1.2rem; border-top: 3px solid var(--line) }
 .line.canceled, .line.interior { border-top: 1.5px dashed var(--line) }
+
+@container (width < 28rem) { .direction { display: none } }

@@ -6,13 +6,13 @@ pub view Legend(lens: Lens) {
     match lens {
       :winding => {
         <li class="scale">
-          "Counterclockwise"
-          <span>
+          <span class="direction">"Counterclockwise"</span>
+          <span class="tints">
             for winding in -4..=4 {
               <b class="tint {tint_of(winding).name}">{signed(winding)}</b>
             }
           </span>
-          "Clockwise"
+          <span class="direction">"Clockwise"</span>
         </li>
         <Line stroke={:canceled}>"Edges that cancel"</Line>
       }
@@ -27,9 +27,9 @@ pub view Legend(lens: Lens) {
         <Swatch paint={:disputed}>"Only nonzero fills"</Swatch>
         <Swatch paint={:agreed}>"Both fill"</Swatch>
         <Line stroke={:boundary}>"Boundary for both"</Line>
-        <Line stroke={:even_odd_only}>"Even-odd only"</Line>
-        <Line stroke={:nonzero_only}>"Nonzero only"</Line>
-        <Line stroke={:interior}>"Neither"</Line>
+        <Line stroke={:even_odd_only}>"Only for even-odd"</Line>
+        <Line stroke={:nonzero_only}>"Only for nonzero"</Line>
+        <Line stroke={:interior}>"For neither"</Line>
       }
     }
   </ul>

@@ -27,3 +27,9 @@
 .thumbnail { --pen: 0.45px; width: 100%; height: auto; margin-bottom: 0.2rem }
 strong { color: var(--foreground); font-weight: 600 }
 small { color: var(--muted-foreground); font-weight: 400 }
+
+@media (width < 70rem), (height < 32rem) {
+  .lenses { grid-template-columns: repeat(4, minmax(0, 1fr)); gap: 0.1rem; padding: 0.4rem; border-inline-end: 0 }
+  .lenses :global([role=tab]) { justify-items: center; padding: 0.3rem 0.1rem; font-size: 0.78rem }
+  .thumbnail { --pen: 0.3px; max-width: 5.5rem }
+}

@@ -19,7 +19,9 @@ pub view Arrows() {
     count = curve.edge_count(sketch.drawing.steps)
     edge = curve.edge_at(count / 2, count)
     (from, to) = (on_screen(edge.from), on_screen(edge.to))
-    at = from.toward(to, 0.5)
+
+    // It's past the middle, so that a line that's retraced shows both of its arrows.
+    at = from.toward(to, 0.62)
     if edge.from == edge.to or at.distance_to(on_screen(curve.start)) < arrow_room { continue }
     degrees = F64(edge.dy()).atan2(F64(edge.dx())) * 180.0 / pi
     <path

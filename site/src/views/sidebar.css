@@ -7,3 +7,8 @@ aside { display: flex; flex-direction: column; min-height: 0; border-inline-star
 .topic-paths :global(section) { display: grid; grid-template-columns: minmax(0, 1fr); gap: 0.5rem }
 .topic-paths :global(h2) { margin: 0; font-size: 1.05rem }
 .topic-paths :global(p) { margin: 0 }
+
+@media (width < 54rem), (height < 32rem) {
+  aside { border-inline-start: 0 }
+  aside :global(.regions) { max-height: 60dvh }
+}

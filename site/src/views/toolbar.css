@@ -2,3 +2,11 @@
 .segmented { margin-inline-end: 0.5rem }
 .end { margin-inline-start: auto }
 .ghost[aria-pressed=true] { background: var(--selected); color: var(--primary-text) }
+
+@container (width < 36rem) { .words { display: none } }
+
+@container (width < 28rem) {
+  .toolbar { gap: 0; padding-inline: 0.5rem }
+  .segmented { margin-inline-end: 0 }
+  .segmented :global(svg) { display: none }
+}

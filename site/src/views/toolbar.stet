@@ -26,7 +26,7 @@ pub view Toolbar() {
       data-tip="Snap points to every tenth line"
       on.click={tools.toggle_snapping()}
     >
-      <Icon name={icons.magnet}/><span class="wide-only">"Snap"</span>
+      <Icon name={icons.magnet}/><span class="words">"Snap"</span>
     </button>
     <button
       class="ghost"
@@ -35,7 +35,7 @@ pub view Toolbar() {
       disabled={sketch.kept.paths.is_empty()}
       on.click={sketch.change(it => it.reverse_all())}
     >
-      <Icon name={icons.arrow_left_right}/><span class="wide-only">"Reverse all"</span>
+      <Icon name={icons.arrow_left_right}/><span class="words">"Reverse all"</span>
     </button>
     <button
       class="ghost icon end"
