@@ -32,14 +32,14 @@
 .nonzero_only { --line: light-dark(#1565d8, #6db3ff); --line-width: 2.6 }
 
 .app { display: grid; grid-template: auto minmax(0, 1fr) / minmax(0, 1fr); height: 100dvh }
-.app > main { display: grid; grid-template: minmax(0, 1fr) / 10.5rem minmax(0, 1fr) 23rem }
+.app > main { display: grid; grid-template: minmax(0, 1fr) / 10.5rem minmax(0, 1fr) 24rem }
 
 .stage { container-type: inline-size; display: flex; flex-direction: column; padding: 0; background: var(--desk) }
 .frame { position: relative; flex: 1; min-height: 0 }
 
 /* In a narrower window the lenses go along the top, and then the sidebar goes underneath. */
 @media (width < 70rem) {
-  .app > main { grid-template: auto minmax(0, 1fr) / minmax(0, 1fr) 23rem }
+  .app > main { grid-template: auto minmax(0, 1fr) / minmax(0, 1fr) 24rem }
   .app > main > aside { grid-area: 1 / 2 / 3 }
 }
 

@@ -53,3 +53,8 @@ test "the page fits a phone, a tablet and a laptop" {
   (board, paper) = (tab.bounding_box(css("#board")), tab.bounding_box(css(".paper")))
   expect 300.0 < paper.width < board.width and paper.height < board.height
 }
+
+test "clicking and typing at random breaks nothing" {
+  set_time_limit(2m)
+  open_page().run_random_steps(120)
+}

@@ -82,9 +82,10 @@ pub fn signed(winding: Int) -> Text {
 pub fn Lens.summary(self, tangle: Tangle) -> Text {
   regions = tangle.enclosed()
   painted = regions.count(region => @paint(region.winding) is :filled | :disputed)
+  share = "{painted.with_commas()} of {regions.size.with_commas()}"
   match self {
     :winding => regions.size.with_noun("region", "regions")
-    :nonzero | :even_odd => "fills {painted} of {regions.size}"
-    :difference => "in {painted} of {regions.size}"
+    :nonzero | :even_odd => "fills {share}"
+    :difference => "in {share}"
   }
 }

@@ -43,8 +43,8 @@ pub fn flatten(paths: [Path], steps: Steps) -> List<Edge> {
   paths.flat_map(path => path.edges(steps))
 }
 
-// The most nodes that a drawing may have. Regions grow with the square of this, and it keeps the
-// worst scribble from hanging the page.
+// The most nodes that a drawing may have. Regions grow with the square of this, and it keeps a
+// wild scribble down to a few seconds.
 pub const max_nodes = 200
 
 pub fn node_count(paths: [Path]) -> Int { paths.sum(path => path.nodes.size) }

@@ -13,7 +13,7 @@
 
 li { display: flex; align-items: center; gap: 0.4rem; margin: 0 }
 .tints { display: flex; border-radius: 4px; background: var(--paper); overflow: hidden }
-.tint { width: 1.75rem; background: var(--paint); color: var(--ink); font-weight: 600; text-align: center }
+.tint { width: 1.9rem; background: var(--paint); color: var(--ink); font-weight: 600; text-align: center }
 
 .swatch { width: 0.9rem; height: 0.9rem; border: 1px solid var(--input); border-radius: 3px; background: var(--paint) }
 .swatch.disputed { background: repeating-linear-gradient(135deg, var(--paint) 0 3px, var(--disputed-ink) 3px 4px) }

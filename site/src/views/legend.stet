@@ -9,7 +9,7 @@ pub view Legend(lens: Lens) {
           <span class="direction">"Counterclockwise"</span>
           <span class="tints">
             for winding in -4..=4 {
-              <b class="tint {tint_of(winding).name}">{signed(winding)}</b>
+              <b class="tint {tint_of(winding).name}">{scale_label(winding)}</b>
             }
           </span>
           <span class="direction">"Clockwise"</span>
@@ -33,6 +33,11 @@ pub view Legend(lens: Lens) {
       }
     }
   </ul>
+}
+
+// The colors stop changing at four turns.
+fn scale_label(winding: Int) -> Text {
+  if winding == 4 { "≥4" } else if winding == -4 { "≤−4" } else { signed(winding) }
 }
 
 view Swatch(paint: Paint, children: view()) {
