@@ -57,3 +57,10 @@ test "the help lists the keys, and closes" {
   tab.click("Close")
   expect not tab.is_visible("Next point")
 }
+
+test "a letter that's typed in the menu only finds an example" {
+  tab = open_example("Pentagram")
+  tab.click("Examples")
+  tab.press("r")
+  expect tab.is_focused("Rosette") and labels(tab).has("+2")
+}

@@ -1,9 +1,11 @@
 // Turns presses, drags and pinches on the board into changes to the drawing and the camera.
 import extra/gestures
+import widgets/toasts
 import ../editing/dragging { Drag, Grip, snapped }
 import ../editing/drawing { Drawing, NodeId }
 import ../editing/reshaping { toggle_corner }
 import ../editing/targets { Target, target_at }
+import ../geometry/path { max_nodes }
 import ../geometry/spot { Spot }
 import ./inspection
 import ./sketch
@@ -22,7 +24,7 @@ type Press = free | holding(Hold) | called_off
 var press = Press.free
 
 // Where the pointer is on the grid, while it's over the board with no button down.
-pub var hovered: Spot? = none
+var hovered: Spot? = none
 
 // How close a pointer has to be to something, in pixels.
 const mouse_reach = 9.0
@@ -54,6 +56,7 @@ pub fn put_down(event: PointerEvent) {
 }
 
 fn take_hold(grip: Grip, from: Spot) {
+  if grip is :pen(_) and not has_room() { return }
   @press = :holding(Hold { grip, from, drawing: sketch.kept })
 }
 
@@ -122,9 +125,18 @@ fn tap(grip: Grip, is_double: Bool) {
     :pen(at) => sketch.change(it => it.add_corner(at))
     :part(:node(id)) if is_double =>
       sketch.change(it => toggle_corner(edit it.paths[id.path], id.index))
-    :part(:curve(id, t)) if is_double => sketch.change(it => it.divide(id, t))
+    :part(:curve(id, t)) if is_double => if has_room() { sketch.change(it => it.divide(id, t)) }
     else => {}
   }
+}
+
+// Tells the person if there's no room for another node.
+fn has_room() -> Bool {
+  if sketch.kept.is_full() {
+    toasts.show("A drawing can’t have more than {max_nodes} points.", kind: :warning)
+  }
+
+  not sketch.kept.is_full()
 }
 
 pub fn cancel(event: PointerEvent) {

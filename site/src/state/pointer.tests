@@ -1,7 +1,7 @@
 import test_tabs { css }
 import ../page_helpers {
-  click_at, drag, drawn, has_corner, labels, open_example, pixel_of, point_at, start_drag,
-  summaries,
+  click_at, drag, drawn, has_corner, labels, open_example, open_page, pixel_of, point_at,
+  start_drag, summaries,
 }
 
 with test_tabs
@@ -130,4 +130,12 @@ test "a new path can touch an old one exactly" {
   for (x, y) in [(323, 38), (400, 20), (400, 80)] { click_at(tab, x, y) }
   tab.click("Finish path")
   expect drawn(tab, "edge").has("320,40L400,20") and summaries(tab)[0] == "7 regions"
+}
+
+test "a full drawing says why it takes no more points" {
+  corners = List.filled_by(199, i => "_L{100 + i}_400").join("")
+  tab = open_page("/#1_M100_100{corners}_Z")
+  for _ in 0..2 { click_at(tab, 100, 250) }
+  expect tab.count(css(".node")) == 200
+    and tab.is_visible("A drawing can’t have more than 200 points.")
 }

@@ -2,33 +2,23 @@
 import icons { Icon }
 import ../editing/reshaping { move_node, toggle_corner }
 import ../geometry/grid { Point }
-import ../geometry/path { Node, max_nodes }
+import ../geometry/path { Node }
 import ../state/sketch
 import ../state/tools
 
 pub view StatusBar() {
   <div class="status-bar">
     if tools.tool == :draw {
-      <Hint/>
+      <p class="hint">{tools.tool.hint}</p>
       if sketch.kept.selected is not none {
         <button class="small" on.click={tools.finish_path()}>"Finish path"</button>
       }
     } else if sketch.drawing.selected is some(id) {
       <PointControls node={sketch.drawing.node(id)} key={(id.path, id.index)}/>
     } else {
-      <Hint/>
+      <p class="hint">{tools.tool.hint}</p>
     }
   </div>
-}
-
-view Hint() {
-  <p class="hint">
-    if sketch.kept.is_full() {
-      "This drawing has {max_nodes} points, which is the most it can have."
-    } else {
-      {tools.tool.hint}
-    }
-  </p>
 }
 
 fn move_selected(to: Point) {
