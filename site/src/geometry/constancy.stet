@@ -1,5 +1,6 @@
 // The proof that counting a ray's crossings behaves as a winding number must: it's zero off the
-// grid, and changes only across an edge. So one probe can answer for its whole region.
+// grid, and changes by one across an edge and nowhere else. So one probe can answer for its whole
+// region.
 import ./curve { Curve, Steps }
 import ./grid { Edge, Point, Position, ticks_per_unit }
 import ./path { Path, flatten }
@@ -48,6 +49,26 @@ pub proof fn constant_between_edges(paths: [Path], steps: Steps, a: Position, b:
   )
 }
 
+// A level step across just one edge, from its right hand to its left, lowers the number by one.
+pub proof fn one_less_across_an_edge(edges: [Edge], crossed: Size, a: Position, b: Position) {
+  require crossed < edges.size and a.y == b.y
+  require edges[crossed].side_of(a) > 0 and edges[crossed].side_of(b) < 0
+  require below(edges[crossed].from, a) != below(edges[crossed].to, a)
+  require every i, edge in edges {
+    i == crossed or if a.x <= b.x { misses(edge, a, b) } else { misses(edge, b, a) }
+  }
+
+  claim winding_number(edges, b) == winding_number(edges, a) - 1
+
+  prove every i, edge in edges { i == crossed or crossing(edge, a) == crossing(edge, b) } by {
+    if i != crossed {
+      if a.x <= b.x { crossing_after_step(edge, a, b) } else { crossing_after_step(edge, b, a) }
+    }
+  }
+
+  sum_differs_at(edges, crossed, edge => crossing(edge, a), edge => crossing(edge, b))
+}
+
 // Whether an edge misses the step from `a` to `b`. It does if the whole step is on one side of its
 // line, or if the whole edge is above, below, left or right of the step.
 pub spec fn misses(edge: Edge, a: Position, b: Position) -> Bool {
@@ -60,7 +81,7 @@ pub spec fn misses(edge: Edge, a: Position, b: Position) -> Bool {
     or min(start.y, end.y) > b.y
 }
 
-spec fn below(point: Point, position: Position) -> Int {
+pub spec fn below(point: Point, position: Position) -> Int {
   if point.y * ticks_per_unit > position.y { 1 } else { 0 }
 }
 

@@ -6,6 +6,12 @@ pub table FillRule | label: Str {
 }
 
 pub fn FillRule.fills(self, winding: Int) -> Bool {
+  claim if self == :nonzero {
+    result == (winding != 0)
+  } else {
+    result == (winding.floor_mod(2) == 1)
+  }
+
   match self {
     :nonzero => winding != 0
     :even_odd => winding % 2 != 0

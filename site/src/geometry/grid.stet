@@ -55,13 +55,3 @@ pub fn Edge.touches(self, position: Position) -> Bool {
 }
 
 fn is_between(value: Int, a: Int, b: Int) -> Bool { a <= value <= b or b <= value <= a }
-
-// `touches` misses nothing: it's true of a position that's any fraction of the way along an edge.
-pub proof fn touches_all_along(edge: Edge, position: Position, part: Int, whole: Int) {
-  require 0 <= part <= whole and whole > 0
-  require whole * (position.x - edge.from.x * ticks_per_unit)
-    == part * (edge.to.x - edge.from.x) * ticks_per_unit
-  require whole * (position.y - edge.from.y * ticks_per_unit)
-    == part * (edge.to.y - edge.from.y) * ticks_per_unit
-  claim edge.touches(position)
-}

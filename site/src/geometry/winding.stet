@@ -25,3 +25,26 @@ pub fn is_on_path(edges: [Edge], position: Position) -> Bool {
 pub proof fn reversed_edge_crosses_back(edge: Edge, position: Position) {
   claim crossing(edge.reversed(), position) == -crossing(edge, position)
 }
+
+// `is_on_path` misses nothing: it's true of a position that's any fraction of the way along an
+// edge.
+pub proof fn is_on_path_all_along(
+  edges: [Edge],
+  index: Size,
+  position: Position,
+  part: Int,
+  whole: Int,
+) {
+  require index < edges.size and 0 <= part <= whole and whole > 0
+
+  spec edge = edges[index]
+
+  require whole * (position.x - edge.from.x * ticks_per_unit)
+    == part * (edge.to.x - edge.from.x) * ticks_per_unit
+  require whole * (position.y - edge.from.y * ticks_per_unit)
+    == part * (edge.to.y - edge.from.y) * ticks_per_unit
+
+  claim is_on_path(edges, position)
+
+  prove edge.touches(position)
+}
