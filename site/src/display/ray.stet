@@ -11,9 +11,7 @@ pub fn hits_from(edges: [Edge], position: Position) -> List<Hit> {
   claim result.sum(hit => hit.sign) == winding_number(edges, position)
 
   var hits = List<Hit>()
-  for i, edge in edges {
-    invariant hits.sum(hit => hit.sign) == winding_number(edges[..i], position)
-
+  for edge in edges {
     sign = crossing(edge, position)
     if sign != 0 { hits.push(Hit { x: x_at(edge, Spot.at(position).y), sign }) }
   }

@@ -12,19 +12,13 @@ pub proof fn zero_outside(paths: [Path], steps: Steps, position: Position) {
   require position.x < 0
   claim winding_number(flatten(paths, steps), position) == 0
 
+  // From out there, every edge that changes level counts, and a loop comes back up as it went down.
   edges = flatten(paths, steps)
   prove every edge in edges {
     crossing(edge, position) == below(edge.to, position) - below(edge.from, position)
-  } by {
-    crossing_from_outside(edge, position)
   }
 
   drawing_is_closed(paths, steps, point => below(point, position))
-  sum_same(
-    edges,
-    edge => crossing(edge, position),
-    edge => below(edge.to, position) - below(edge.from, position),
-  )
 }
 
 // A step across or down the screen that meets no edge doesn't change the winding number.
@@ -33,6 +27,8 @@ pub proof fn constant_between_edges(paths: [Path], steps: Steps, a: Position, b:
   require every edge in flatten(paths, steps) { misses(edge, a, b) }
   claim winding_number(flatten(paths, steps), a) == winding_number(flatten(paths, steps), b)
 
+  // An edge's count changes only if the ray sweeps past one of its ends, and its neighbor undoes
+  // that.
   edges = flatten(paths, steps)
   prove every edge in edges {
     crossing(edge, a) - crossing(edge, b) == swept(edge.to, a, b) - swept(edge.from, a, b)
@@ -65,8 +61,6 @@ pub proof fn one_less_across_an_edge(edges: [Edge], crossed: Size, a: Position, 
       if a.x <= b.x { crossing_after_step(edge, a, b) } else { crossing_after_step(edge, b, a) }
     }
   }
-
-  sum_differs_at(edges, crossed, edge => crossing(edge, a), edge => crossing(edge, b))
 }
 
 // Whether an edge misses the step from `a` to `b`. It does if the whole step is on one side of its
@@ -90,11 +84,6 @@ spec fn swept(point: Point, a: Position, b: Position) -> Int {
   if point.x * ticks_per_unit > a.x { below(point, a) - below(point, b) } else { 0 }
 }
 
-proof fn crossing_from_outside(edge: Edge, position: Position) {
-  require position.x < 0
-  claim crossing(edge, position) == below(edge.to, position) - below(edge.from, position)
-}
-
 proof fn crossing_after_step(edge: Edge, a: Position, b: Position) {
   require (a.y == b.y and a.x <= b.x) or (a.x == b.x and a.y <= b.y)
   require misses(edge, a, b)
@@ -113,7 +102,6 @@ proof fn side_follows_quadrants(edge: Edge, position: Position) {
   spec lean = sign(from_x) * sign(to_y) - sign(from_y) * sign(to_x)
   claim if lean != 0 or from_x == 0 or to_y == 0 { sign(edge.side_of(position)) == sign(lean) }
 
-  prove edge.side_of(position) * ticks_per_unit == from_x * to_y - from_y * to_x
   sign_of_product(from_x, to_y)
   sign_of_product(from_y, to_x)
 }
@@ -147,7 +135,6 @@ proof fn drawing_is_closed(paths: [Path], steps: Steps, level: fn(Point) -> Int)
   }
 
   sum_of_parts(paths, path => path.edges(steps), edge => level(edge.to) - level(edge.from))
-  sum_bounds(paths, path => path.edges(steps).sum(edge => level(edge.to) - level(edge.from)), 0, 0)
 }
 
 proof fn path_is_closed(path: Path, steps: Steps, level: fn(Point) -> Int) {

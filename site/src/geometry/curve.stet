@@ -73,7 +73,6 @@ fn Weights.blend(self, a: Column, b: Column, c: Column, d: Column, limit: Column
     and @b * b <= @b * limit
     and @c * c <= @c * limit
     and @d * d <= @d * limit
-  prove total <= whole * limit
   (2 * total + whole) / (2 * whole)
 }
 

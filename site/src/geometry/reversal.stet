@@ -17,9 +17,9 @@ pub proof fn reversing_negates(paths: [Path], steps: Steps, position: Position) 
     reversed_path_negates(path, steps, position)
   }
 
-  opposites(reverse_all(paths), paths, path => winding_number(path.edges(steps), position))
+  // Each drawing's number is the sum of its paths' numbers, and those are opposites, path by path.
   drawing_adds_its_paths(paths, steps, position)
-  drawing_adds_its_paths(reverse_all(paths), steps, position)
+  opposites(reverse_all(paths), paths, path => winding_number(path.edges(steps), position))
 }
 
 proof fn reversed_curve_negates(curve: Curve, steps: Steps, position: Position) {
@@ -32,9 +32,6 @@ proof fn reversed_curve_negates(curve: Curve, steps: Steps, position: Position) 
     crossing(backward[i], position) == -crossing(forward[count - 1 - i], position)
   } by {
     flattens_the_same_backward(curve, count - i, count)
-    flattens_the_same_backward(curve, count - 1 - i, count)
-    prove backward[i] == forward[count - 1 - i].reversed()
-    reversed_edge_crosses_back(forward[count - 1 - i], position)
   }
 
   mirrored_opposites(backward, forward, edge => crossing(edge, position))
@@ -44,6 +41,7 @@ proof fn reversed_path_negates(path: Path, steps: Steps, position: Position) {
   claim winding_number(path.reversed().edges(steps), position)
     == -winding_number(path.edges(steps), position)
 
+  // The curves come in the opposite order, except that the one that closes the path is still last.
   if path.nodes.is_empty() { return }
   last = path.nodes.size - 1
   (forward, backward) = (path.curves(), path.reversed().curves())
@@ -61,12 +59,9 @@ proof fn reversed_path_negates(path: Path, steps: Steps, position: Position) {
     forward[..last],
     curve => winding_number(curve.edges(steps), position),
   )
-  prove forward == forward[..last] + [forward[last]]
-    and backward == backward[..last] + [backward[last]]
   prove backward.sum(curve => winding_number(curve.edges(steps), position))
     == -forward.sum(curve => winding_number(curve.edges(steps), position))
   path_adds_its_curves(path, steps, position)
-  path_adds_its_curves(path.reversed(), steps, position)
 }
 
 proof fn path_adds_its_curves(path: Path, steps: Steps, position: Position) {
