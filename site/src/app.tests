@@ -1,5 +1,7 @@
 import test_tabs { css }
-import ./page_helpers { choose_lens, drawn, labels, open_example, open_page, summaries }
+import ./page_helpers {
+  are_near, choose_lens, drawn, labels, open_example, open_page, places_of, summaries,
+}
 
 with test_tabs
 
@@ -42,6 +44,31 @@ test "touching corners add no region" {
 test "a region that's too small for a number gets a dot" {
   tab = open_example("Near miss")
   expect tab.count(css("#board .labels circle")) == 1
+}
+
+test "each number and each point is drawn where it belongs" {
+  tab = open_page("/#1_M100_100_L200_100_L200_200_L100_200_Z_M400_300_L400_360_L460_360_L460_300_Z")
+  expect labels(tab) == ["+1", "−1"]
+  places = places_of(tab, ".labels text")
+  expect are_near(places[..1], [(150, 150)]) and are_near(places[1..], [(430, 330)])
+  expect are_near(places_of(tab, ".node")[..4], [(100, 100), (200, 100), (200, 200), (100, 200)])
+}
+
+test "each winding number has its own color, up to four turns" {
+  tab = open_example("Rosette")
+  for sign in ["plus", "minus"] {
+    expect [1, 2, 3, 4].map(turns => drawn(tab, "{sign}_{turns}").size) == [9, 9, 9, 10]
+    tab.click("Reverse all")
+  }
+}
+
+test "each tab's picture is seen through its own lens" {
+  tab = open_example("Pentagram")
+  for i, style in ["plus_2", "interior", "filled", "disputed"] {
+    expect tab.count(css(".lenses [role=tab]:nth-child({i + 1}) .{style}")) == 1
+  }
+
+  expect tab.count(css(".lenses .interior")) == 1
 }
 
 test "the page fits a phone, a tablet and a laptop" {

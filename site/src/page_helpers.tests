@@ -67,3 +67,19 @@ pub fn drag(tab: BrowserTab, from: (Int, Int), to: (Int, Int)) {
 pub fn has_corner(tab: BrowserTab, x: Int, y: Int) -> Bool {
   drawn(tab, "edge").any(line => line.split('L').any(end => end == "{x},{y}"))
 }
+
+// The grid coordinates at which the middle of each matching element is drawn.
+pub fn places_of(tab: BrowserTab, selector: Str) -> List<(F64, F64)> {
+  paper = tab.bounding_box(css("#board .paper"))
+  tab.bounding_boxes(css(selector)).map(
+    box => (
+      (box.x + box.width / 2.0 - paper.x) * 640.0 / paper.width,
+      (box.y + box.height / 2.0 - paper.y) * 480.0 / paper.height,
+    )
+  )
+}
+
+pub fn are_near(places: [(F64, F64)], expected: [(Int, Int)]) -> Bool {
+  places.size == expected.size
+    and expected.all(((x, y)) => places.any(it => (it.0 - F64(x)).hypot(it.1 - F64(y)) < 2.5))
+}

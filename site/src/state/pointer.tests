@@ -1,7 +1,7 @@
 import test_tabs { css }
 import ../page_helpers {
-  click_at, drag, drawn, has_corner, labels, open_example, open_page, pixel_of, point_at,
-  start_drag, summaries,
+  are_near, click_at, drag, drawn, has_corner, labels, open_example, open_page, pixel_of, places_of,
+  point_at, start_drag, summaries,
 }
 
 with test_tabs
@@ -42,6 +42,16 @@ test "a line that's dragged bends, and its handle can then be dragged" {
   expect has_corner(tab, 320, 130)
   drag(tab, (250, 110), (250, 270))
   expect has_corner(tab, 320, 190) and tab.count(css(".handle")) == 1
+}
+
+test "a smooth point's other handle turns too, unless Alt is held" {
+  tab = open_page("/#8_M300_200_C360_200_300_400_300_400_C300_400_260_200_300_200_Z")
+  click_at(tab, 300, 200)
+  drag(tab, (360, 200), (300, 120))
+  expect are_near(places_of(tab, ".handle"), [(300, 120), (300, 240)])
+  tab.key_down("alt")
+  drag(tab, (300, 120), (380, 200))
+  expect are_near(places_of(tab, ".handle"), [(380, 200), (300, 240)])
 }
 
 test "the Move tool moves a whole path" {

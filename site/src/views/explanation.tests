@@ -1,5 +1,5 @@
 import test_tabs { BrowserTab, css }
-import ../page_helpers { click_at, drag, open_example }
+import ../page_helpers { are_near, click_at, drag, open_example, places_of }
 
 with test_tabs
 
@@ -30,7 +30,12 @@ test "edges that overlap share a mark on the ray" {
   tab = open_example("Overlapping edges")
   click_at(tab, 100, 140)
   expect tab.texts(css(".ray text")) == ["+1", "−1", "+1", "−1", "−1", "+1", "+1"]
-  expect tab.count(css(".ray circle:not(.probe)")) == 6
+  expect are_near(places_of(tab, ".ray .probe"), [(110, 140)])
+  expect are_near(places_of(tab, ".inspected"), [(110, 140)])
+  expect are_near(
+    places_of(tab, ".ray circle:not(.probe)"),
+    [180, 300, 360, 440, 520, 600].map(x => (x, 140)),
+  )
 }
 
 test "the explanation follows the drawing as it changes" {
