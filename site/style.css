@@ -46,5 +46,5 @@
 @media (width < 54rem), (height < 32rem) {
   .app { height: auto }
   .app > main { display: block }
-  .frame { flex: none; width: 100%; max-height: 75dvh; aspect-ratio: 8 / 7 }
+  .frame { flex: none; width: 100%; max-height: 75dvh; aspect-ratio: 1 / 0.96 }
 }

@@ -45,12 +45,12 @@ fn source_of(example: Example) -> Str {
       M180,100 L320,100 L250,240 Z
       """
     :rosette => """
-      M320,20 C356,20 381,123 359,247 C338,371 279,459 245,447 C211,434 222,329 285,220
-      C348,111 434,48 461,71 C489,95 442,190 346,271 C249,351 148,381 129,350
-      C111,319 188,245 306,202 C424,159 530,166 537,202 C543,237 446,280 320,280
-      C194,280 97,237 103,202 C110,166 216,159 334,202 C452,245 529,319 511,350
-      C492,381 391,351 294,271 C198,190 151,95 179,71 C206,48 292,111 355,220
-      C418,329 429,434 395,447 C361,459 302,371 281,247 C259,123 284,20 320,20 Z
+      M320,16 C383,16 427,124 405,253 C382,382 303,468 244,447 C185,425 180,308 246,195
+      C311,82 415,28 463,68 C511,108 476,220 375,304 C275,388 159,403 128,349
+      C96,295 168,202 291,157 C414,112 528,138 539,199 C549,261 451,324 320,324
+      C189,324 91,261 101,199 C112,138 226,112 349,157 C472,202 544,295 512,349
+      C481,403 365,388 265,304 C164,220 129,108 177,68 C225,28 329,82 394,195
+      C460,308 455,425 396,447 C337,468 258,382 235,253 C213,124 257,16 320,16 Z
       """
     :sliver => "M9,8 L633,475 L27,460 L626,7 L640,221 L0,258 Z"
   }

@@ -9,7 +9,7 @@ pub data Report { asked: Int = 0, skipped: Int = 0, wrong: List<Int> = [] }
 pub fn Report.of(answers: [Answer], fills: fn(Spot, FillRule) -> Bool) -> Report {
   var report = Report {}
   for number, answer in answers {
-    if answer.is_delicate() {
+    if answer.probe.is_delicate() {
       report.skipped += 1
       continue
     }

@@ -49,9 +49,6 @@ pub spec fn is_right(answer: Answer, edges: [Edge]) -> Bool {
     and answer.even_odd == (winding.floor_mod(2) == 1)
 }
 
-// A renderer that works in 32-bit floats may fairly misjudge a probe this close to an edge.
-pub fn Answer.is_delicate(self) -> Bool { @probe.clearance < 0.01 }
-
 // A coordinate as a decimal, with every digit. It always ends, since a tick is a power of a half.
 pub fn exact_decimal(ticks: Ticks) -> Text {
   sign = if ticks < 0 { "-" } else { "" }

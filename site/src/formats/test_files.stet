@@ -33,7 +33,7 @@ fn probe_line(answer: Answer) -> Text {
   at = answer.probe.position
   place = "\"x\": {exact_decimal(at.x)}, \"y\": {exact_decimal(at.y)}"
   fills = "\"nonzero\": {answer.nonzero}, \"evenodd\": {answer.even_odd}"
-  caution = if answer.is_delicate() { ", \"delicate\": true" } else { "" }
+  caution = if answer.probe.is_delicate() { ", \"delicate\": true" } else { "" }
   "    \{{place}, \"winding\": {answer.winding}, {fills}{caution}}"
 }
 

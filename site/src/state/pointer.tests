@@ -149,3 +149,9 @@ test "a full drawing says why it takes no more points" {
   expect tab.count(css(".node")) == 200
     and tab.is_visible("A drawing can’t have more than 200 points.")
 }
+
+test "nothing covers a point in the grid's far corner" {
+  tab = open_page("/#1_M640_480_L500_480_L640_300_Z")
+  drag(tab, (640, 480), (600, 440))
+  expect has_corner(tab, 600, 440)
+}

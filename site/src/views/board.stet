@@ -1,8 +1,6 @@
 // The large picture, where the drawing is edited.
 import page
 import extra/gestures
-import extra/zoomable/buttons
-import ../display/camera { most_zoom }
 import ../display/lens { signed }
 import ../geometry/grid
 import ../geometry/spot { Spot }
@@ -53,11 +51,6 @@ pub view Board() {
     if inspection.index is some(index) { <Ray probe={sketch.tangle.regions[index].probe}/> }
     <Nodes/>
   </svg>
-  <buttons.Buttons
-    can_zoom_in={viewing.camera.zoom.scale < most_zoom}
-    can_zoom_out={viewing.camera.zoom.scale > 1.0}
-    on.zoom={viewing.zoom_by(value)}
-  />
 }
 
 const every_tenth_line = grid_lines(10)

@@ -41,7 +41,12 @@ view Account(number: Int, region: Region) {
     </button>
   </header>
   <p class="count">{count_of(inspection.hits)}</p>
-  <p class="probe">"Probe at " <code>{coordinates(region.probe.position)}</code></p>
+  <p class="probe">
+    "Probe at " <code>{coordinates(region.probe.position)}</code>
+    if region.probe.is_delicate() {
+      ". This region is real, but so thin that its probe is only {region.probe.clearance.to_fixed(10)} from an edge."
+    }
+  </p>
 }
 
 fn verdict(winding: Int) -> Str {

@@ -66,6 +66,7 @@ test "a sliver can be reached from the table, and zoomed to" {
   tab.click("Area")
   expect column(tab, 5)[1] == "< 0.01"
   tab.click("Region {column(tab, 1)[1]}")
+  expect tab.has_text(css(".explanation"), "only 0.0000000009 from an edge")
   tab.click("Zoom to this region")
   (board, probe) = (tab.bounding_box(css("#board")), tab.bounding_box(css(".ray .probe")))
   expect tab.is_disabled("Zoom in")

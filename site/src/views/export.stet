@@ -13,7 +13,7 @@ var format = Format.json
 pub view Export(on.close) {
   live case = TestCase.of(sketch.kept.paths, sketch.kept.steps)
   live text = @format.write(@case)
-  live delicate_count = @case.answers.count(answer => answer.is_delicate())
+  live delicate_count = @case.answers.count(answer => answer.probe.is_delicate())
 
   <dialog.Dialog class="export" aria-label="Export a test case" on.close={on.close()}>
     <h2>"Export a test case"</h2>

@@ -1,7 +1,7 @@
 .legend {
   display: flex;
   flex-wrap: wrap;
-  place-content: center;
+  align-content: center;
   gap: 0.2rem 1.1rem;
   min-height: 2.4rem;
   margin: 0;
@@ -21,4 +21,7 @@ li { display: flex; align-items: center; gap: 0.4rem; margin: 0 }
 .line { width: 1.2rem; border-top: 3px solid var(--line) }
 .line.canceled, .line.interior { border-top: 1.5px dashed var(--line) }
 
-@container (width < 28rem) { .direction { display: none } }
+@container (width < 28rem) {
+  .legend { justify-content: center }
+  .direction { display: none }
+}

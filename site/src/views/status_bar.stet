@@ -1,24 +1,38 @@
 // The line under the board. It says what the tool does, or else has the selected point's controls.
 import icons { Icon }
+import extra/zoomable/buttons
+import ../display/camera { most_zoom }
 import ../editing/reshaping { move_node, toggle_corner }
 import ../geometry/grid { Point }
 import ../geometry/path { Node }
 import ../state/sketch
 import ../state/tools
+import ../state/viewing
 
 pub view StatusBar() {
   <div class="status-bar">
-    if tools.tool == :draw {
-      <p class="hint">{tools.tool.hint}</p>
-      if sketch.kept.selected is not none {
-        <button class="small" on.click={tools.finish_path()}>"Finish path"</button>
-      }
-    } else if sketch.drawing.selected is some(id) {
-      <PointControls node={sketch.drawing.node(id)} key={(id.path, id.index)}/>
-    } else {
-      <p class="hint">{tools.tool.hint}</p>
-    }
+    <div class="status-line"><Status/></div>
+    <div class="zoom">
+      <buttons.Buttons
+        can_zoom_in={viewing.camera.zoom.scale < most_zoom}
+        can_zoom_out={viewing.camera.zoom.scale > 1.0}
+        on.zoom={viewing.zoom_by(value)}
+      />
+    </div>
   </div>
+}
+
+view Status() {
+  if tools.tool == :draw {
+    <p class="hint">{tools.tool.hint}</p>
+    if sketch.kept.selected is not none {
+      <button class="small" on.click={tools.finish_path()}>"Finish path"</button>
+    }
+  } else if sketch.drawing.selected is some(id) {
+    <PointControls node={sketch.drawing.node(id)} key={(id.path, id.index)}/>
+  } else {
+    <p class="hint">{tools.tool.hint}</p>
+  }
 }
 
 fn move_selected(to: Point) {
