@@ -52,8 +52,8 @@ another way, on small crowded grids where such cases are common. Each region als
 that's inside it and on no edge, which is checked on every call.
 
 **A point on an edge is never a probe.** Floats propose each probe, and an exact test checks it on
-every call. It's proved that no probe gets past that test, and that the test misses no point of any
-edge. If a region had no probe, the page would panic. That one is always found is only tested, down to
+every call. It's proved that every probe has passed that test, and that the test misses no point of
+any edge. If a region had no probe, the page would panic. That one is always found is only tested, down to
 slivers that are a few billionths of a unit across.
 
 **The export is right.** It's proved that each of a test case's answers is what its rule gives at that
