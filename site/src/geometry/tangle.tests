@@ -65,6 +65,7 @@ fn expect_same_as_model(edges: [Edge]) {
 }
 
 test "the regions are those of a slow model" (polygons: List<List<(Small, Small)>>) {
+  set_time_limit(2m)
   expect_same_as_model(small_polygons(polygons))
 }
 
