@@ -19,6 +19,12 @@ pub fn Curve.edge_count(self, steps: Steps) -> Steps {
 }
 
 pub fn Curve.edges(self, steps: Steps) -> List<Edge> {
+  claim result.size == if @first_control == @start and @second_control == @end { 1 } else { steps }
+  claim every step, edge in result {
+    is_nearest(edge.from, self, step, result.size)
+      and is_nearest(edge.to, self, step + 1, result.size)
+  }
+
   count = @edge_count(steps)
   List.filled_by(count, step => @edge_at(step, count))
 }
@@ -33,6 +39,7 @@ pub fn Curve.edge_at(self, step: Int, steps: Steps) -> Edge {
 // could round a tie one way going forward and the other way going back, so this uses none.
 pub fn Curve.point_at(self, step: Int, steps: Steps) -> Point {
   require 0 <= step <= steps
+  claim is_nearest(result, self, step, steps)
   claim if step == 0 { result == @start }
   claim if step == steps { result == @end }
   claim never panics
@@ -43,6 +50,24 @@ pub fn Curve.point_at(self, step: Int, steps: Steps) -> Point {
     y: weights.blend(@start.y, @first_control.y, @second_control.y, @end.y, grid.height),
   }
 }
+
+// Whether a point is within half a unit of the curve at that step, both across and down.
+pub spec fn is_nearest(point: Point, curve: Curve, step: Int, steps: Int) -> Bool {
+  (a, b, c, d) = (curve.start, curve.first_control, curve.second_control, curve.end)
+  scale = steps * steps * steps
+  across = point.x * scale - scaled_coordinate(a.x, b.x, c.x, d.x, step, steps)
+  down = point.y * scale - scaled_coordinate(a.y, b.y, c.y, d.y, step, steps)
+  -scale <= 2 * across <= scale and -scale <= 2 * down <= scale
+}
+
+// De Casteljau's construction, which shares nothing with the weights that the code uses. Each of
+// its three rounds leaves out a division by `steps`.
+spec fn scaled_coordinate(a: Int, b: Int, c: Int, d: Int, step: Int, steps: Int) -> Int {
+  (ab, bc, cd) = (mix(a, b, step, steps), mix(b, c, step, steps), mix(c, d, step, steps))
+  mix(mix(ab, bc, step, steps), mix(bc, cd, step, steps), step, steps)
+}
+
+spec fn mix(from: Int, to: Int, step: Int, steps: Int) -> Int { from * steps + (to - from) * step }
 
 // How hard each of a cubic's four points pulls on a point of the curve.
 type Weight = Int where 0 <= it <= max_steps * max_steps * max_steps * 3
@@ -65,6 +90,8 @@ fn Weights.at(step: Int, steps: Steps) -> Weights {
 fn Weights.blend(self, a: Column, b: Column, c: Column, d: Column, limit: Column) -> Column {
   require a <= limit and b <= limit and c <= limit and d <= limit
   claim result <= limit
+  claim if @b == 0 and @c == 0 and @d == 0 { result == a }
+  claim if @a == 0 and @b == 0 and @c == 0 { result == d }
   claim never panics
 
   whole = @a + @b + @c + @d

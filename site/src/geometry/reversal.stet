@@ -32,6 +32,7 @@ proof fn reversed_curve_negates(curve: Curve, steps: Steps, position: Position) 
     crossing(backward[i], position) == -crossing(forward[count - 1 - i], position)
   } by {
     flattens_the_same_backward(curve, count - i, count)
+    flattens_the_same_backward(curve, count - 1 - i, count)
   }
 
   mirrored_opposites(backward, forward, edge => crossing(edge, position))
