@@ -1,10 +1,11 @@
 // Turns paths into the text of an SVG `d` attribute, and back.
 import ../geometry/curve { Steps }
-import ../geometry/grid { Point }
-import ../geometry/path { Node, Path, max_nodes, node_count }
+import ../geometry/grid { Edge, Point }
+import ../geometry/path { Node, Path, flatten, is_loop, is_unbroken, max_nodes, node_count }
 import ../geometry/spot { Spot }
 import ./commands { read_strokes }
 import ./pen { LooseNode }
+import ./plot { Plot, edges_drawn_by, plot_of, point_in, words_of }
 import ./scanner { BadPathData }
 
 // One line for each path, with its curves.
@@ -33,11 +34,51 @@ pub fn write_path(path: Path) -> Text {
 
 // The same paths once they're flattened, with only straight lines.
 pub fn write_flattened(paths: [Path], steps: Steps) -> Text {
-  outlines = paths.map(path => path.edges(steps).map(edge => pair(edge.from)).join(" L"))
-  outlines.map(outline => "M{outline} Z").join(" ")
+  claim edges_drawn_by(result) == some(flatten(paths, steps))
+
+  var text = ""
+  for done, path in paths {
+    invariant edges_drawn_by(text) == some(paths[..done].flat_map(it => it.edges(steps)))
+
+    proof is_unbroken(path, steps)
+    add_loop(edit text, path.edges(steps))
+  }
+
+  text
 }
 
-fn pair(point: Point) -> Text { "{point.x},{point.y}" }
+// A path with no nodes is left out, since a browser would stop reading at a bare "M".
+fn add_loop(edit text: Text, edges: [Edge]) {
+  spec drawn = edges_drawn_by(old text) else []
+  proved require edges_drawn_by(text) is not none and is_loop(edges)
+  claim edges_drawn_by(text) == some(drawn + edges)
+
+  first = edges.first() else return
+  add_word(edit text, "M{pair(first.from)}")
+  for i in 1..edges.size {
+    invariant plot_of(words_of(text))
+      == some(Plot { edges: drawn + edges[..i - 1], open: (first.from, edges[i - 1].from) })
+
+    add_word(edit text, "L{pair(edges[i].from)}")
+  }
+
+  add_word(edit text, "Z")
+}
+
+fn add_word(edit text: Text, word: Str) {
+  proved require word.size > 0 and not word.bytes.has(' ')
+  claim words_of(text) == words_of(old text) + [word.bytes]
+
+  proof parts_join(text, ' ', word)
+  if not text.is_empty() { text.add(" ") }
+  text.add(word)
+}
+
+fn pair(point: Point) -> Text {
+  claim point_in(result) == point and not result.bytes.has(' ')
+
+  "{point.x},{point.y}"
+}
 
 // What had to be done to path data to put it on the grid.
 pub type Adjustment = unchanged | rounded | scaled

@@ -17,6 +17,11 @@ test "flattened path data has the very edges that are analyzed" (path: Path, ste
   expect edges.filter(it => it.from != it.to) == path.edges(steps).filter(it => it.from != it.to)
 }
 
+test "a path with no nodes is left out of flattened path data" {
+  paths = [Path { nodes: [] }] + read("M1 2 3 4 5 0").paths
+  expect write_flattened(paths, 4) == "M1,2 L3,4 L5,0 Z"
+}
+
 test "whole numbers on the grid are kept, and an open subpath is closed" {
   expect reread("M0 0h4v4 m2 2 L9 9 6 9 6 6") == ("M0,0 L4,0 L4,4 Z\nM6,6 L9,9 L6,9 Z", :unchanged)
   expect reread("M5 5 L5 5") == ("M5,5 L5,5 Z", :unchanged)

@@ -7,13 +7,20 @@ import ../geometry/probe { Probe }
 import ../geometry/tangle { Region, Tangle }
 import ../geometry/winding { is_on_path, winding_number }
 import ./path_data
+import ./plot { edges_drawn_by }
 
 pub data Answer { probe: Probe, winding: Int, nonzero: Bool, even_odd: Bool }
 
 pub data TestCase { path: Text, source: Text, steps: Steps, answers: List<Answer> }
 
 pub fn TestCase.of(paths: [Path], steps: Steps) -> TestCase {
-  claim every answer in result.answers { is_right(answer, flatten(paths, steps)) }
+  spec edges = flatten(paths, steps)
+  claim edges_drawn_by(result.path) == some(edges) and result.steps == steps
+  claim every answer in result.answers { is_right(answer, edges) }
+
+  // There's an answer for each region, in the order that the page lists them.
+  claim result.answers.map(it => it.probe.position)
+    == Tangle.of(edges).regions.map(it => it.probe.position)
 
   TestCase {
     path: path_data.write_flattened(paths, steps),

@@ -43,6 +43,33 @@ pub fn flatten(paths: [Path], steps: Steps) -> List<Edge> {
   paths.flat_map(path => path.edges(steps))
 }
 
+// Each edge ends where the next one starts, and the last where the first does.
+pub spec fn is_loop(edges: [Edge]) -> Bool {
+  edges.size == 0 or (is_joined(edges) and edges[edges.size - 1].to == edges[0].from)
+}
+
+spec fn is_joined(edges: [Edge]) -> Bool {
+  every i in 1..edges.size { edges[i - 1].to == edges[i].from }
+}
+
+// Flattening leaves no gap in a path.
+pub proof fn is_unbroken(path: Path, steps: Steps) {
+  claim is_loop(path.edges(steps))
+
+  if path.nodes.size > 0 { curves_join_up(path.curves(), steps) }
+}
+
+proof fn curves_join_up(curves: [Curve], steps: Steps) {
+  require curves.size > 0
+  require every i in 1..curves.size { curves[i - 1].end == curves[i].start }
+
+  spec edges = curves.flat_map(curve => curve.edges(steps))
+  claim edges.size > 0 and is_joined(edges)
+  claim edges[0].from == curves[0].start and edges[edges.size - 1].to == curves[curves.size - 1].end
+
+  if curves.size > 1 { curves_join_up(curves[..curves.size - 1], steps) }
+}
+
 // The most nodes that a drawing may have. Regions grow with the square of this, and it keeps a
 // wild scribble down to a few seconds.
 pub const max_nodes = 200
