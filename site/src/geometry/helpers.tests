@@ -24,3 +24,13 @@ pub type Small = Int where 0 <= it <= 4
 pub fn small_polygons(polygons: [List<(Small, Small)>]) -> List<Edge> {
   polygons.flat_map(corners => polygon(corners.map(((x, y)) => (Int(x), Int(y)))))
 }
+
+// Each row is three long edges that all but meet at one point. They came from a search for the
+// smallest triangles that the grid allows, and the widest circle in each is 11 ticks across.
+pub const near_misses = [
+  [(9, 16), (616, 460), (13, 470), (611, 29), (0, 67), (640, 420)],
+  [(9, 8), (633, 475), (27, 460), (626, 7), (0, 258), (640, 221)],
+  [(31, 15), (640, 452), (25, 459), (617, 38), (0, 13), (640, 434)],
+  [(21, 21), (602, 453), (34, 478), (613, 5), (0, 92), (640, 395)],
+  [(5, 28), (618, 454), (19, 459), (620, 11), (0, 149), (640, 338)],
+]

@@ -1,122 +1,175 @@
 // A second way to find the regions, which shares no step with the real one. It slices the drawing
 // into upright strips, and joins the cells of neighboring strips wherever no edge parts them. It
-// uses floats with a tolerance, so it's only right for drawings of a few dozen units.
-import ./grid { Edge }
+// decides everything in exact fractions, so it's right for any drawing, however thin its slivers.
+import ./grid { Edge, Position, ticks_per_unit }
 
-const tolerance = 0.0000001
+data Fraction { top: Int, bottom: Int } where bottom > 0
 
-data Line { x0: F64, y0: F64, x1: F64, y1: F64, weight: Int }
+fn whole(n: Int) -> Fraction { Fraction { top: n, bottom: 1 } }
+fn Fraction.rough(self) -> F64 { F64(@top) / F64(@bottom) }
 
-fn Line.y_at(self, x: F64) -> F64 { @y0 + (@y1 - @y0) * (x - @x0) / (@x1 - @x0) }
+fn Fraction.is_less(self, other: Fraction) -> Bool {
+  i128(@top) * i128(other.bottom) < i128(other.top) * i128(@bottom)
+}
 
-// The part of a strip between two lines. `left` and `right` are the tops and bottoms of its sides.
-data Cell { strip: Int, left: (F64, F64), right: (F64, F64), winding: Int, area: F64 }
+fn Fraction.is_same(self, other: Fraction) -> Bool {
+  not @is_less(other) and not other.is_less(self)
+}
+
+fn least(a: Fraction, b: Fraction) -> Fraction {
+  if b.is_less(a) { b } else { a }
+}
+
+fn most(a: Fraction, b: Fraction) -> Fraction {
+  if a.is_less(b) { b } else { a }
+}
+
+// From `left` to `right`, y is (offset + rise * x) / run. The winding number is `weight` more
+// below.
+data Line { left: Int, right: Int, offset: Int, rise: Int, run: Int, weight: Int }
+
+fn Line.y_at(self, x: Fraction) -> Fraction {
+  Fraction { top: @offset * x.bottom + @rise * x.top, bottom: @run * x.bottom }
+}
+
+fn Line.spans(self, left: Fraction, right: Fraction) -> Bool {
+  not left.is_less(whole(@left)) and not whole(@right).is_less(right)
+}
+
+// The part of a strip between two lines.
+data Cell { id: Int, top: Line, bottom: Line, winding: Int, area: F64 }
+data Strip { left: Fraction, right: Fraction, cells: List<Cell> }
 
 pub data ModelRegion { winding: Int, area: F64 }
 
-// The enclosed regions, in no particular order.
-pub fn model_regions(edges: [Edge]) -> List<ModelRegion> {
-  xs = strip_sides(edges)
-  var cells = List<Cell>()
-  for strip in 1..xs.size {
-    cells.append(cells_of(edges, strip, xs[strip - 1], xs[strip]))
+// A region is known by the lowest id among its cells, so the outside is 0.
+pub type Model { strips: List<Strip>, parents: List<Int> }
+
+pub fn Model.of(edges: [Edge]) -> Model {
+  lines = slanted_lines(edges)
+  xs = strip_sides(edges, lines)
+  var model = Model { strips: [], parents: [] }
+  for i in 1..xs.size {
+    strip = strip_of(lines, xs[i - 1], xs[i], model.parents.size)
+    for cell in strip.cells { model.parents.push(cell.id) }
+    if copy model.strips.last() is some(before) { model.join(before, strip, edges) }
+    model.strips.push(strip)
   }
 
-  var groups = List.filled_by(cells.size, i => Int(i))
-  for i, a in cells {
-    for j, b in cells {
-      if b.strip == a.strip + 1 and is_open(edges, xs[a.strip], a.right, b.left) {
-        (kept, merged) = (groups[i], groups[j])
-        for edit group in groups {
-          if group == merged { group = kept }
-        }
-      }
+  model
+}
+
+fn Model.join(edit self, before: Strip, after: Strip, edges: [Edge]) {
+  x = after.left
+  walls = edges
+    .filter(edge => edge.from.x == edge.to.x and whole(edge.from.x).is_same(x))
+    .sorted_by(edge => min(edge.from.y, edge.to.y))
+  for a in before.cells {
+    for b in after.cells {
+      if not is_open(a, b, x, walls) { continue }
+      (one, other) = (@region_of(a.id), @region_of(b.id))
+      @parents[max(one, other)] = min(one, other)
+      @parents[b.id] = min(one, other)
     }
   }
+}
 
+fn Model.region_of(self, cell: Int) -> Int {
+  var at = cell
+  while @parents[at] != at { at = @parents[at] }
+  at
+}
+
+pub fn Model.regions(self) -> Map<Int, ModelRegion> {
   var regions = Map<Int, ModelRegion>()
-  for i, cell in cells {
-    if groups[i] == groups[0] { continue }
-    regions.get_or_insert(groups[i], ModelRegion {
-      winding: cell.winding,
-      area: 0.0,
-    }).area += cell.area
+  for cell in @strips.flat_map(strip => strip.cells) {
+    id = @region_of(cell.id)
+    edit region = regions.get_or_insert(id, ModelRegion { winding: cell.winding, area: 0.0 })
+    if id != 0 { region.area += cell.area }
   }
 
-  regions.values()
+  regions
 }
+
+// For a position that's on no edge.
+pub fn Model.region_at(self, position: Position) -> Int {
+  x = Fraction { top: position.x, bottom: ticks_per_unit }
+  y = Fraction { top: position.y, bottom: ticks_per_unit }
+  strip = @strips.first_where(it => x.is_less(it.right)) else panic("it's off the model")
+  cell = strip.cells.first_where(it => y.is_less(it.bottom.y_at(x))) else panic("it's too low")
+  @region_of(cell.id)
+}
+
+// These are past any position.
+const far = 2000
 
 fn slanted_lines(edges: [Edge]) -> List<Line> {
-  edges.filter(edge => edge.from.x != edge.to.x).map(edge => Line {
-    x0: F64(edge.from.x),
-    y0: F64(edge.from.y),
-    x1: F64(edge.to.x),
-    y1: F64(edge.to.y),
-    weight: if edge.from.x < edge.to.x { 1 } else { -1 },
-  })
+  frame =
+    [-far, far].map(y => Line { left: -far, right: far, offset: y, rise: 0, run: 1, weight: 0 })
+  frame + edges.filter(edge => edge.from.x != edge.to.x).map(line_of)
 }
 
-fn strip_sides(edges: [Edge]) -> List<F64> {
-  var xs = [-1.0, 1000.0] + edges.map(edge => F64(edge.from.x))
-  lines = slanted_lines(edges)
+fn line_of(edge: Edge) -> Line {
+  (a, b, weight) = if edge.from.x < edge.to.x {
+    (edge.from, edge.to, 1)
+  } else {
+    (edge.to, edge.from, -1)
+  }
+
+  (rise, run) = (b.y - a.y, b.x - a.x)
+  Line { left: a.x, right: b.x, offset: a.y * run - rise * a.x, rise, run, weight }
+}
+
+fn strip_sides(edges: [Edge], lines: [Line]) -> List<Fraction> {
+  var xs = [whole(-far), whole(far)] + edges.map(edge => whole(edge.from.x))
   for a in lines {
     for b in lines {
-      (gap, closing) =
-        (a.y_at(0.0) - b.y_at(0.0), b.y_at(1.0) - b.y_at(0.0) - a.y_at(1.0) + a.y_at(0.0))
-      if closing.abs() < tolerance { continue }
-      x = gap / closing
-      if a.spans(x) and b.spans(x) { xs.push(x) }
+      closing = a.rise * b.run - b.rise * a.run
+      if closing <= 0 { continue }
+      x = Fraction { top: b.offset * a.run - a.offset * b.run, bottom: closing }
+      if a.spans(x, x) and b.spans(x, x) { xs.push(x) }
     }
   }
 
-  xs.sort_with((a, b) => a < b)
-  var distinct = List<F64>()
+  xs.sort_with((a, b) => a.is_less(b))
+  var distinct = List<Fraction>()
   for x in xs {
-    if x > (distinct.last() else -2.0) + tolerance { distinct.push(x) }
+    if distinct.is_empty() or distinct[distinct.size - 1].is_less(x) { distinct.push(x) }
   }
 
   distinct
 }
 
-fn Line.spans(self, x: F64) -> Bool { min(@x0, @x1) < x < max(@x0, @x1) }
-
-fn cells_of(edges: [Edge], strip: Int, left: F64, right: F64) -> List<Cell> {
-  middle = (left + right) / 2.0
-  var lines = slanted_lines(edges).filter(line => line.spans(middle))
-  for y in [-1.0, 1000.0] {
-    lines.push(Line { x0: 0.0, y0: y, x1: 1.0, y1: y, weight: 0 })
-  }
-
-  lines.sort_with((a, b) => a.y_at(middle) < b.y_at(middle))
+fn strip_of(all_lines: [Line], left: Fraction, right: Fraction, first_id: Int) -> Strip {
+  var lines = all_lines.filter(line => line.spans(left, right))
+  lines.sort_with((a, b) => is_over(a, b, left, right))
 
   var cells = List<Cell>(), winding = 0
   for i in 1..lines.size {
     (top, bottom) = (lines[i - 1], lines[i])
     winding += top.weight
-    height = bottom.y_at(middle) - top.y_at(middle)
-    if height < tolerance { continue }
-    cells.push(Cell {
-      strip,
-      winding,
-      area: height * (right - left),
-      left: (top.y_at(left), bottom.y_at(left)),
-      right: (top.y_at(right), bottom.y_at(right)),
-    })
+    if not is_over(top, bottom, left, right) { continue }
+    heights = [left, right].map(x => bottom.y_at(x).rough() - top.y_at(x).rough())
+    area = (heights[0] + heights[1]) / 2.0 * (right.rough() - left.rough())
+    cells.push(Cell { id: first_id + cells.size, top, bottom, winding, area })
   }
 
-  cells
+  Strip { left, right, cells }
 }
 
-// Whether two cells share a stretch of the line at `x` that no upright edge covers.
-fn is_open(edges: [Edge], x: F64, a: (F64, F64), b: (F64, F64)) -> Bool {
-  var top = max(a.0, b.0)
-  walls =
-    edges.filter(edge => edge.from.x == edge.to.x and (F64(edge.from.x) - x).abs() < tolerance)
-  for wall in walls.sorted_by(edge => min(edge.from.y, edge.to.y)) {
-    if F64(min(wall.from.y, wall.to.y)) < top + tolerance {
-      top = max(top, F64(max(wall.from.y, wall.to.y)))
+// No lines cross within a strip, so one that's higher at either side is higher all the way.
+fn is_over(a: Line, b: Line, left: Fraction, right: Fraction) -> Bool {
+  a.y_at(left).is_less(b.y_at(left)) or a.y_at(right).is_less(b.y_at(right))
+}
+
+// Whether two cells share a stretch of the line at `x` that none of its upright edges covers.
+fn is_open(a: Cell, b: Cell, x: Fraction, walls: [Edge]) -> Bool {
+  var top = most(a.top.y_at(x), b.top.y_at(x))
+  for wall in walls {
+    if not top.is_less(whole(min(wall.from.y, wall.to.y))) {
+      top = most(top, whole(max(wall.from.y, wall.to.y)))
     }
   }
 
-  top + tolerance < min(a.1, b.1)
+  top.is_less(least(a.bottom.y_at(x), b.bottom.y_at(x)))
 }

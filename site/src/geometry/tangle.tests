@@ -1,7 +1,10 @@
 import math
 import random
-import ./helpers { Small, polygon, position, small_polygons, square }
-import ./slow_model { ModelRegion, model_regions }
+import ../examples { Example }
+import ./curve { Steps }
+import ./path { Node, Path, flatten, node_count }
+import ./helpers { Small, near_misses, point, polygon, position, small_polygons, square }
+import ./slow_model { Model }
 
 fn windings(edges: [Edge]) -> List<Int> {
   Tangle.of(edges).enclosed().map(region => region.winding)
@@ -51,14 +54,15 @@ test "a position on an edge is in no region" {
   expect tangle.region_at(position(2.0, 3.0)) is none
 }
 
+// Each of the model's regions has to have just one probe in it, so none is a phantom or is missed.
 fn expect_same_as_model(edges: [Edge]) {
-  var unmatched = model_regions(edges)
-  for region in Tangle.of(edges).enclosed() {
-    twin = unmatched.find_where(
-      it => it.winding == region.winding and (it.area - region.area).abs() < 0.000001
-    )
-    expect twin is not none and region.area > 0.0
-    if twin is some(index) { _ = unmatched.swap_remove(index) }
+  model = Model.of(edges)
+  var unmatched = model.regions()
+  for region in Tangle.of(edges).regions {
+    id = model.region_at(region.probe.position)
+    twin = unmatched.swap_remove(id) else panic("two probes are in one region")
+    expect twin.winding == region.winding and (twin.area - region.area).abs() < 0.000001
+    expect region.is_outside() == (id == 0) and (region.area > 0.0) == (id != 0)
   }
 
   expect unmatched.is_empty()
@@ -74,6 +78,50 @@ test "the regions of crowded scribbles are those of a slow model" {
     expect_same_as_model(scribble(seed, 6, 2, 6))
     expect_same_as_model(scribble(seed, 30, 5, 2 + seed % 2))
   }
+}
+
+test "the regions of every example are those of a slow model" {
+  set_time_limit(2m)
+  expect_same_as_model(flatten(Example.all[each(0..Example.all.size)].paths(), each(3, 16, 32)))
+}
+
+type FewCurves = List<Path> where node_count(it) <= 6
+
+test "the regions of curves are those of a slow model" (paths: FewCurves, steps: Steps) {
+  set_time_limit(2m)
+  expect_same_as_model(flatten(paths, steps))
+}
+
+// Rounding makes the edges of a small curve double back, overlap and shrink to nothing.
+test "the regions of cramped and roomy curves are those of a slow model" (seed: u32) {
+  set_time_limit(2m)
+  var rng = random.new(seed)
+  size = [8, 40, 480][rng.below(3)]
+  points = List.filled_by(12, _ => point(rng.below(size + 1), rng.below(size + 1)))
+  nodes = points.chunks(3).map(it => Node { at: it[0], before: it[1], after: it[2] })
+  expect_same_as_model(flatten([Path { nodes: nodes[..3] }, Path { nodes: nodes[3..] }], 12))
+}
+
+// A polygon that goes back and forth between two places, and misses each by up to `slack`.
+fn zigzag(seed: u32, slack: Int) -> List<Edge> {
+  var rng = random.new(seed)
+  ends = [(rng.below(20), rng.below(478)), (638 - rng.below(20), rng.below(478))]
+  polygon(List.filled_by(10, i => {
+    (x, y) = ends[i % 2]
+    (Int(x + rng.below(slack + 1)), Int(y + rng.below(slack + 1)))
+  }))
+}
+
+test "the regions of long edges that nearly overlap are those of a slow model" (seed: u32) {
+  set_time_limit(2m)
+  expect_same_as_model(zigzag(seed, 2))
+  expect_same_as_model(zigzag(seed, 1) + zigzag(seed +% 1, 1))
+}
+
+test "the thinnest slivers are those of a slow model" {
+  ends = near_misses[each(0..near_misses.size)]
+  expect_same_as_model(polygon(ends))
+  expect_same_as_model(polygon(ends[0..2]) + polygon(ends[2..4]) + polygon(ends[4..6]))
 }
 
 fn expect_consistent(edges: [Edge]) {
