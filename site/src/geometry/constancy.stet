@@ -94,7 +94,7 @@ proof fn crossing_after_step(edge: Edge, a: Position, b: Position) {
 }
 
 // The side that a position is on can often be told from which way the edge's ends lie from it.
-proof fn side_follows_quadrants(edge: Edge, position: Position) {
+pub proof fn side_follows_quadrants(edge: Edge, position: Position) {
   spec from_x = edge.from.x * ticks_per_unit - position.x
   spec from_y = edge.from.y * ticks_per_unit - position.y
   spec to_x = edge.to.x * ticks_per_unit - position.x

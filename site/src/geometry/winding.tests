@@ -42,3 +42,11 @@ test "the winding number is the angle that's swept" (polygons: List<List<(Small,
     }
   }
 }
+
+test "a step across level edges that overlap changes the number by each of them" {
+  (over, under) = (position(1.0, 1.5), position(3.0, 2.5))
+  twice = square(0, 2, 4) + square(1, 2, 3)
+  expect winding_number(twice, under) - winding_number(twice, over) == 2
+  shared = square(0, 2, 4) + polygon([(0, 0), (4, 0), (4, 2), (0, 2)])
+  expect winding_number(shared, under) == 1 and winding_number(shared, over) == 1
+}
