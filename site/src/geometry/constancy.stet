@@ -110,7 +110,7 @@ spec fn sign(value: Int) -> Int {
   if value > 0 { 1 } else if value < 0 { -1 } else { 0 }
 }
 
-proof fn sign_of_product(a: Int, b: Int) { claim sign(a * b) == sign(a) * sign(b) }
+pub proof fn sign_of_product(a: Int, b: Int) { claim sign(a * b) == sign(a) * sign(b) }
 
 proof fn sum_of_differences(
   edges: [Edge],

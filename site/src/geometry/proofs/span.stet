@@ -1,8 +1,10 @@
 // Straight stretches between exact places, and chains of them that join up in loops. An edge is
 // one, and so is a piece or a side, so what's proved of spans holds for them all.
+import ../constancy { sign_of_product }
 import ../grid { Edge, Point, Position, ticks_per_unit }
 import ./place {
-  Line, Place, compare_lines, depth_is_side, is_ordered_at, ranks_order, same_place, sign,
+  Line, Place, compare_lines, crossing_rank, slopes_turn, depth_is_side, is_ordered_at, ranks_order,
+  same_place, sign,
 }
 
 pub spec data Span { from: Place, to: Place, line: Line }
@@ -114,6 +116,89 @@ pub proof fn edge_as_span(edge: Edge, position: Position) {
     same_signs(dx, y, dy, x)
     same_signs(dx, y - dy * ticks_per_unit, dy, x - dx * ticks_per_unit)
   }
+}
+
+// Whether two spans that aren't parallel share a place, which may be an end of either.
+pub spec fn meet_at_an_angle(a: Span, b: Span) -> Bool {
+  rank = crossing_rank(a.line, b.line)
+  a.low() < a.high()
+    and b.low() < b.high()
+    and a.line.slope() != b.line.slope()
+    and a.low() <= rank <= a.high()
+    and b.low() <= rank <= b.high()
+}
+
+pub proof fn line_of_edge(edge: Edge) {
+  spec span = span_of(edge)
+  spec a = if edge.from < edge.to { edge.from } else { edge.to }
+  spec b = if edge.from < edge.to { edge.to } else { edge.from }
+  claim span.is_straight() and span.is_forward() == (edge.from < edge.to)
+  claim (span.low() == span.high()) == (a == b)
+  claim a == b or span.line == Line { dx: b.x - a.x, dy: b.y - a.y, offset: a.x * b.y - a.y * b.x }
+
+  unfold line_through(span.from, span.to)
+  is_straight_between(span.from, span.to)
+  ranks_order(span.from, span.to)
+}
+
+pub proof fn edges_turn(a: Edge, b: Edge) {
+  spec (first, second) = (span_of(a), span_of(b))
+  spec turn = sign(second.line.slope() - first.line.slope())
+  claim sign(a.turn_to(b))
+    == if first.low() == first.high() or second.low() == second.high() {
+      0
+    } else if first.is_forward() == second.is_forward() {
+      turn
+    } else {
+      -turn
+    }
+
+  line_of_edge(a)
+  line_of_edge(b)
+  cases a.from < a.to, b.from < b.to, a.from == a.to, b.from == b.to
+  slopes_turn(first.line, second.line)
+}
+
+// The place that's `part / whole` of the way along an edge, or beyond it.
+pub spec fn part_way(edge: Edge, part: Int, whole: Int) -> Place {
+  require -1_000_000 <= part <= 1_000_000 and 1 <= whole <= 1_000_000
+
+  Place {
+    x: edge.from.x * whole + edge.dx() * part,
+    y: edge.from.y * whole + edge.dy() * part,
+    divisor: whole,
+  }
+}
+
+pub proof fn is_part_way(edge: Edge, part: Int, whole: Int) {
+  require -1_000_000 <= part <= 1_000_000 and 1 <= whole <= 1_000_000 and edge.from != edge.to
+
+  spec (span, place) = (span_of(edge), part_way(edge, part, whole))
+  claim span.line.depth(place) == 0 and span.has(place) == (0 <= part <= whole)
+
+  line_of_edge(edge)
+  prove span.line.side_of(place) == 0 by { cases edge.from < edge.to }
+  depth_is_side(span.line, place)
+  prove sign(place.rank() - span.from.rank())
+      == if span.is_forward() { sign(part) } else { -sign(part) } by {
+    moved_along(edge, place, span.from, part)
+  }
+
+  prove sign(span.to.rank() - place.rank())
+      == if span.is_forward() { sign(whole - part) } else { -sign(whole - part) } by {
+    moved_along(edge, span.to, place, whole - part)
+  }
+}
+
+proof fn moved_along(edge: Edge, to: Place, from: Place, part: Int) {
+  require edge.from != edge.to
+  require to.x * from.divisor - from.x * to.divisor == edge.dx() * part
+  require to.y * from.divisor - from.y * to.divisor == edge.dy() * part
+  claim sign(to.rank() - from.rank()) == if edge.from < edge.to { sign(part) } else { -sign(part) }
+
+  ranks_order(to, from)
+  sign_of_product(edge.dx(), part)
+  sign_of_product(edge.dy(), part)
 }
 
 proof fn same_signs(a: Int, b: Int, c: Int, d: Int) {
