@@ -117,6 +117,13 @@ pub proof fn compare_lines(a: Line, b: Line, place: Place) {
   }
 }
 
+pub proof fn crossing_is_mutual(a: Line, b: Line) {
+  claim crossing_rank(a, b) == crossing_rank(b, a)
+
+  unfold crossing_rank(a, b)
+  unfold crossing_rank(b, a)
+}
+
 pub proof fn ranks_order(a: Place, b: Place) {
   spec across = a.x * b.divisor - b.x * a.divisor
   spec down = a.y * b.divisor - b.y * a.divisor

@@ -128,6 +128,20 @@ pub spec fn meet_at_an_angle(a: Span, b: Span) -> Bool {
     and b.low() <= rank <= b.high()
 }
 
+// Whether the other span crosses or touches this one between its ends, or lies along it and stops
+// there.
+pub spec fn Span.is_cut_by(self, other: Span) -> Bool {
+  if other.low() < other.high() and @line.is_same(other.line) {
+    @low() < other.low() < @high() or @low() < other.high() < @high()
+  } else {
+    meet_at_an_angle(self, other) and @low() < crossing_rank(@line, other.line) < @high()
+  }
+}
+
+pub spec fn Span.is_part_of(self, other: Span) -> Bool {
+  @line == other.line and other.low() <= @low() and @high() <= other.high()
+}
+
 pub proof fn line_of_edge(edge: Edge) {
   spec span = span_of(edge)
   spec a = if edge.from < edge.to { edge.from } else { edge.to }
