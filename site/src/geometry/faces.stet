@@ -1,7 +1,7 @@
 // Groups rings into faces, which are the connected areas that the drawing cuts the plane into.
 import ./grid { Position }
 import ./pieces { Piece }
-import ./rings { Ring, trace_rings }
+import ./rings { Ring, are_proper, trace_rings }
 
 // The area inside a rim and outside some islands. The rim is the first of the rings, except that
 // the face outside the drawing has none.
@@ -16,6 +16,8 @@ pub fn Face.holds(self, position: Position) -> Bool {
 
 // The first face is the one outside the drawing.
 pub fn find_faces(pieces: [Piece]) -> List<Face> {
+  proved require are_proper(pieces)
+
   var faces: List<Face> = [Face { rings: [] }], islands = List<Ring>()
   var rings = trace_rings(pieces)
   rings.sort_with((a, b) => a.leftmost.is_before(b.leftmost))
