@@ -1,7 +1,9 @@
 // Walks along the pieces to find the closed rings that go around regions.
 import ./grid { Edge, Position }
 import ./pieces { Piece, are_apart }
-import ./proofs/span { Span, compare_ends, edges_turn, line_of_edge, span_of }
+import ./proofs/span {
+  Span, compare_ends, edge_as_span, edges_turn, line_of_edge, place_of, span_of, turns,
+}
 import ./vertex { Vertex, one_vertex_per_place }
 
 part proofs/tracing
@@ -269,12 +271,32 @@ fn ring_of(take sides: List<Side>) -> Ring {
   Ring { sides, leftmost, is_rim }
 }
 
-// Whether the ring goes around a position that isn't on it.
-pub fn Ring.surrounds(self, position: Position) -> Bool {
-  @sides.count(side => side.crosses_ray_from(position)) % 2 == 1
+pub spec fn chain_of(sides: [Side]) -> [Span] { sides.map(side => side.span()) }
+
+// How many times the ring goes clockwise around a position, counted along a ray that runs up.
+pub fn Ring.turns_around(self, position: Position) -> Int {
+  claim if every side in @sides { is_proper(side) } {
+    result == turns(chain_of(@sides), place_of(position))
+  }
+
+  var total = 0
+  for done, side in @sides {
+    invariant if every it in @sides { is_proper(it) } {
+      total == turns(chain_of(@sides[..done]), place_of(position))
+    }
+
+    total += side.passes_over(position)
+  }
+
+  total
 }
 
-fn Side.crosses_ray_from(self, position: Position) -> Bool {
-  starts_above = @from.is_above(position)
-  starts_above != @to.is_above(position) and starts_above == (@line.side_of(position) > 0)
+fn Side.passes_over(self, position: Position) -> Int {
+  claim if is_proper(self) { result == @span().passes_over(place_of(position)) }
+
+  proof edge_as_span(if @is_forward { @line } else { @line.reversed() }, position)
+  starts_left = @from.is_left_of(position)
+  if starts_left == @to.is_left_of(position) { return 0 }
+  side = @line.side_of(position)
+  if starts_left and side > 0 { 1 } else if not starts_left and side < 0 { -1 } else { 0 }
 }

@@ -2,7 +2,9 @@
 // would bend the edges, which can make or lose a region. So it's kept as a fraction.
 import ./grid { Edge, Point, Position, ticks_per_unit }
 import ./proofs/place { Place, compare_lines, ranks_order, same_place }
-import ./proofs/span { corner, meet_at_an_angle, part_way, is_part_way, span_of, edges_turn }
+import ./proofs/span {
+  corner, meet_at_an_angle, part_way, is_part_way, place_of, span_of, edges_turn,
+}
 
 part proofs/lowest_terms
 
@@ -36,12 +38,18 @@ pub fn Vertex.is_before(self, other: Vertex) -> Bool {
   across < 0 or (across == 0 and @y * other.divisor < other.y * @divisor)
 }
 
-// A vertex that's level with the position counts as above it, as it does for `winding.crossing`.
-pub fn Vertex.is_above(self, position: Position) -> Bool {
-  @y * ticks_per_unit <= position.y * @divisor
+// The same order, for a position.
+pub fn Vertex.is_left_of(self, position: Position) -> Bool {
+  claim result == (@rank() < place_of(position).rank())
+
+  proof ranks_order(@place(), place_of(position))
+  (own, other) = (@x * ticks_per_unit, position.x * @divisor)
+  own < other or (own == other and @y * ticks_per_unit < position.y * @divisor)
 }
 
 pub fn Vertex.grid_point(self) -> Point? {
+  claim if result is some(point) { @place() == corner(point) }
+
   if @divisor == 1 { Point { x: @x, y: @y } } else { none }
 }
 
