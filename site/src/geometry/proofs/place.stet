@@ -166,6 +166,17 @@ pub proof fn same_place(line: Line, a: Place, b: Place) {
   sign_of_multiple(line.side_of(b), a.divisor)
 }
 
+// So a proof that keeps moving left, or turning counterclockwise, has to end.
+pub proof fn rank_and_slope_have_a_floor(place: Place, line: Line) {
+  claim place.rank() > -(1 << 800) and line.slope() > -(1 << 800)
+
+  unfold place.rank()
+  unfold line.slope()
+  unfold scaled(-(1 << 199), 1)
+  scaling_keeps_order(tilted(place.x, place.y), place.divisor, -(1 << 199), 1)
+  scaling_keeps_order(line.dy, tilted(line.dx, line.dy), -(1 << 199), 1)
+}
+
 proof fn scaling_keeps_order(a: Int, b: Int, c: Int, d: Int) {
   require 0 < b <= 1 << 290 and 0 < d <= 1 << 290
   claim sign(scaled(a, b) - scaled(c, d)) == sign(a * d - c * b)
