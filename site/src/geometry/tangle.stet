@@ -1,10 +1,13 @@
 // Everything that the page knows about a flattened drawing: its regions, and the borders between.
-import ./faces { Face, find_faces }
+import ./faces { Face, are_faces, find_faces }
 import ./fill_rule { FillRule }
 import ./grid { Edge, Position }
 import ./outline { Outline }
-import ./pieces { Piece, split }
+import ./pieces { Piece, is_split, split }
 import ./probe { Probe, find_probe }
+
+import ./regions { is_in_exactly_one_region }
+import ./rings { all_sides }
 import ./winding { is_on_path, winding_number }
 
 pub data Region { face: Face, probe: Probe, winding: Int, area: F64 }
@@ -23,6 +26,12 @@ pub type Tangle {
   pub readonly borders: List<Border>,
 }
   claim every region in @regions { is_sound(region, @edges) }
+  claim is_split(pieces_of(@borders), @edges)
+  claim are_faces(faces_of(@regions), all_sides(pieces_of(@borders)))
+  claim @regions.size > 0 and @regions[0].is_outside()
+
+pub spec fn pieces_of(borders: [Border]) -> [Piece] { borders.map(border => border.piece) }
+pub spec fn faces_of(regions: [Region]) -> [Face] { regions.map(region => region.face) }
 
 // A region's probe is inside it and on no edge, and its winding number is the one at that probe.
 pub spec fn is_sound(region: Region, edges: [Edge]) -> Bool {
@@ -36,14 +45,30 @@ pub fn Tangle.of(edges: [Edge]) -> Tangle {
   claim result.edges == edges
 
   pieces = split(edges)
+  regions = in_reading_order(regions_of(find_faces(pieces), edges))
+  borders = borders_of(pieces, regions)
+  prove pieces_of(borders) == pieces
+  Tangle { edges, borders, regions }
+}
+
+fn regions_of(take faces: List<Face>, edges: [Edge]) -> List<Region> {
+  claim identical(faces_of(result), faces) and every region in result { is_sound(region, edges) }
+
   var regions = List<Region>()
-  for face in take find_faces(pieces) { regions.push(region_of(face, edges)) }
+  for face in take faces { regions.push(region_of(face, edges)) }
+  regions
+}
+
+fn in_reading_order(take regions: List<Region>) -> List<Region> {
+  claim is_permutation(result, regions) and is_permutation(faces_of(result), faces_of(regions))
+  claim if regions.size > 0 and regions[0].is_outside() { result[0].is_outside() }
+
   regions.sort_by(it => (not it.is_outside(), it.probe.position.y, it.probe.position.x))
-  Tangle { edges, borders: borders_of(pieces, regions), regions }
+  regions
 }
 
 fn region_of(take face: Face, edges: [Edge]) -> Region {
-  claim is_sound(result, edges)
+  claim is_sound(result, edges) and result.face == face
 
   outline = Outline.of(face)
   probe = find_probe(face, outline, edges)
@@ -52,6 +77,8 @@ fn region_of(take face: Face, edges: [Edge]) -> Region {
 }
 
 fn borders_of(pieces: [Piece], regions: [Region]) -> List<Border> {
+  claim pieces_of(result) == pieces
+
   var borders = pieces.map(piece => Border { piece, left: 0, right: 0 })
   for region in regions {
     for ring in region.face.rings {
@@ -69,6 +96,13 @@ pub fn Tangle.enclosed(self) -> [Region] { @regions[1..] }
 
 // The index of the region that holds a position, or none if that's on an edge.
 pub fn Tangle.region_at(self, position: Position) -> Size? {
+  claim (result is none) == is_on_path(@edges, position)
+  claim if result is some(index) {
+    index < @regions.size
+      and every i, region in @regions { region.face.holds(position) == (i == index) }
+  }
+
+  proof is_in_exactly_one_region(self, position)
   if is_on_path(@edges, position) { return none }
   @regions.find_where(region => region.face.holds(position))
 }

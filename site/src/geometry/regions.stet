@@ -1,0 +1,75 @@
+// What's proved of a tangle's regions, for any drawing. The working is in proofs/.
+import ./curve { Steps }
+import ./faces { has_only_these_sides }
+import ./grid { Edge, Position }
+import ./path { Path, flatten }
+import ./proofs/beside { is_drawn }
+import ./proofs/face_chains { chain_around }
+import ./proofs/partition { face_at, is_in_one_face, is_map, same_all_over_a_face }
+import ./proofs/span { Span, place_of, spans_of, turns }
+import ./proofs/steps { change_across, either_ray_will_do }
+import ./proofs/tangles {
+  index_at, is_a_map, edges_are_drawn, holds_just_there, sides_in, step_stays_in_face,
+}
+import ./tangle { Tangle, faces_of }
+import ./winding { is_on_path, winding_number }
+
+// The regions leave no gap, and don't overlap.
+pub proof fn is_in_exactly_one_region(tangle: Tangle, position: Position) {
+  claim any index in 0..tangle.regions.size {
+    every i, region in tangle.regions { region.face.holds(position) == (i == index) }
+  }
+
+  holds_just_there(tangle, position)
+}
+
+// A region's number is the winding number of every position in it, and not only of its probe.
+pub proof fn has_its_regions_number(
+  paths: [Path],
+  steps: Steps,
+  tangle: Tangle,
+  index: Size,
+  position: Position,
+) {
+  require tangle.edges == flatten(paths, steps) and not is_on_path(tangle.edges, position)
+  require index < tangle.regions.size and tangle.regions[index].face.holds(position)
+  claim winding_number(tangle.edges, position) == tangle.regions[index].winding
+
+  probe = tangle.regions[index].probe.position
+  edges_are_drawn(paths, steps, tangle)
+  no_loop_parts_a_region(tangle, index, position, probe, spans_of(tangle.edges))
+  either_ray_will_do(tangle.edges, position)
+  either_ray_will_do(tangle.edges, probe)
+}
+
+// No region is a phantom. Each has a probe of its own, and no two are parts of one connected area,
+// since a straight step that crosses no edge ends in the region where it starts.
+pub proof fn only_an_edge_parts_regions(tangle: Tangle, a: Position, b: Position) {
+  require not is_on_path(tangle.edges, a) and not is_on_path(tangle.edges, b)
+  require every edge in tangle.edges { change_across(edge, a, b) == 0 }
+  claim every region in tangle.regions { region.face.holds(a) == region.face.holds(b) }
+
+  holds_just_there(tangle, a)
+  holds_just_there(tangle, b)
+  step_stays_in_face(tangle, a, b)
+}
+
+// No region is missed by being taken for part of another. Whatever closed route is taken along the
+// pieces, it goes the same number of times around any two positions of one region.
+pub proof fn no_loop_parts_a_region(
+  tangle: Tangle,
+  index: Size,
+  a: Position,
+  b: Position,
+  route: [Span],
+) {
+  require index < tangle.regions.size and is_drawn(route, sides_in(tangle))
+  require tangle.regions[index].face.holds(a) and tangle.regions[index].face.holds(b)
+  claim turns(route, place_of(a)) == turns(route, place_of(b))
+
+  is_a_map(tangle)
+  holds_just_there(tangle, a)
+  holds_just_there(tangle, b)
+  same_all_over_a_face(route, faces_of(tangle.regions), sides_in(tangle), place_of(a))
+  same_all_over_a_face(route, faces_of(tangle.regions), sides_in(tangle), place_of(b))
+}
