@@ -16,6 +16,8 @@ pub data Face { rings: List<Ring> }
 
 pub fn Face.is_outside(self) -> Bool { not @rings.any(ring => ring.is_rim) }
 
+pub spec fn Face.sides(self) -> [Side] { @rings.flat_map(ring => ring.sides) }
+
 // Whether the face holds a position that's on no edge. Its rim goes once around that, and none of
 // its islands undoes it by going around the other way.
 pub fn Face.holds(self, position: Position) -> Bool {

@@ -4,14 +4,18 @@ import ./faces { has_only_these_sides }
 import ./grid { Edge, Position }
 import ./path { Path, flatten }
 import ./proofs/beside { is_drawn }
+import ./proofs/borders { label_is_the_number_beside, same_as_the_side_in_sight }
+import ./proofs/place { Place }
+import ./rings { side_along }
+import ./pieces { is_piece }
 import ./proofs/face_chains { chain_around }
 import ./proofs/partition { face_at, is_in_one_face, is_map, same_all_over_a_face }
-import ./proofs/span { Span, place_of, spans_of, turns }
-import ./proofs/steps { change_across, either_ray_will_do }
+import ./proofs/span { Span, edge_as_span, span_between, span_of, place_of, spans_of, turns }
+import ./proofs/steps { change_across, crossed_by, either_ray_will_do }
 import ./proofs/tangles {
   index_at, is_a_map, edges_are_drawn, holds_just_there, sides_in, step_stays_in_face,
 }
-import ./tangle { Tangle, faces_of }
+import ./tangle { Tangle, faces_of, pieces_of }
 import ./winding { is_on_path, winding_number }
 
 // The regions leave no gap, and don't overlap.
@@ -72,4 +76,41 @@ pub proof fn no_loop_parts_a_region(
   holds_just_there(tangle, b)
   same_all_over_a_face(route, faces_of(tangle.regions), sides_in(tangle), place_of(a))
   same_all_over_a_face(route, faces_of(tangle.regions), sides_in(tangle), place_of(b))
+}
+
+// A border's two numbers are right. If a position can see a place part way along the border, with
+// no edge in between, its winding number is the one that the border has on that hand.
+pub proof fn border_has_the_number_beside_it(
+  paths: [Path],
+  steps: Steps,
+  tangle: Tangle,
+  index: Size,
+  position: Position,
+  seen: Place,
+) {
+  require tangle.edges == flatten(paths, steps) and not is_on_path(tangle.edges, position)
+  require index < tangle.borders.size
+
+  spec border = tangle.borders[index]
+  spec (span, hand) = (border.piece.span(), border.piece.line.side_of(position))
+
+  require span.has(seen) and span.low() < seen.rank() < span.high() and hand != 0
+  require every edge in tangle.edges {
+    crossed_by(span_of(edge), span_between(place_of(position), seen)) == 0
+  }
+
+  claim winding_number(tangle.edges, position) == if hand > 0 { border.right } else { border.left }
+
+  (chain, side) = (spans_of(tangle.edges), side_along(border.piece, index, hand > 0))
+  edges_are_drawn(paths, steps, tangle)
+  prove side == sides_in(tangle)[2 * index + Int(hand < 0)]
+  prove is_piece(pieces_of(tangle.borders)[index], tangle.edges)
+  edge_as_span(border.piece.line, position)
+  prove every edge in tangle.edges { not span_of(edge).has(place_of(position)) } by {
+    edge_as_span(edge, position)
+  }
+
+  same_as_the_side_in_sight(chain, side.span(), place_of(position), seen)
+  label_is_the_number_beside(tangle, 2 * index + Int(hand < 0))
+  either_ray_will_do(tangle.edges, position)
 }

@@ -6,8 +6,9 @@ import ./outline { Outline }
 import ./pieces { Piece, is_split, split }
 import ./probe { Probe, find_probe }
 
+import ./proofs/borders { is_relabeled, share_no_side, sides_have_one_region }
 import ./regions { is_in_exactly_one_region }
-import ./rings { all_sides }
+import ./rings { Side, all_sides }
 import ./winding { is_on_path, winding_number }
 
 pub data Region { face: Face, probe: Probe, winding: Int, area: F64 }
@@ -29,9 +30,22 @@ pub type Tangle {
   claim is_split(pieces_of(@borders), @edges)
   claim are_faces(faces_of(@regions), all_sides(pieces_of(@borders)))
   claim @regions.size > 0 and @regions[0].is_outside()
+  claim every region in @regions { are_labeled(@borders, region) }
 
 pub spec fn pieces_of(borders: [Border]) -> [Piece] { borders.map(border => border.piece) }
 pub spec fn faces_of(regions: [Region]) -> [Face] { regions.map(region => region.face) }
+
+// Each border of the region has the region's number on that hand.
+pub spec fn are_labeled(borders: [Border], region: Region) -> Bool {
+  every k, border in borders {
+    (if has_side(region.face.sides(), k, true) { border.right == region.winding })
+      and if has_side(region.face.sides(), k, false) { border.left == region.winding }
+  }
+}
+
+pub spec fn has_side(sides: [Side], piece: Int, is_forward: Bool) -> Bool {
+  any side in sides { side.piece == piece and side.is_forward == is_forward }
+}
 
 // A region's probe is inside it and on no edge, and its winding number is the one at that probe.
 pub spec fn is_sound(region: Region, edges: [Edge]) -> Bool {
@@ -46,6 +60,7 @@ pub fn Tangle.of(edges: [Edge]) -> Tangle {
 
   pieces = split(edges)
   regions = in_reading_order(regions_of(find_faces(pieces), edges))
+  proof sides_have_one_region(regions, pieces)
   borders = borders_of(pieces, regions)
   prove pieces_of(borders) == pieces
   Tangle { edges, borders, regions }
@@ -77,19 +92,29 @@ fn region_of(take face: Face, edges: [Edge]) -> Region {
 }
 
 fn borders_of(pieces: [Piece], regions: [Region]) -> List<Border> {
-  claim pieces_of(result) == pieces
+  proved require share_no_side(regions, pieces.size)
+  claim pieces_of(result) == pieces and every region in regions { are_labeled(result, region) }
 
   var borders = pieces.map(piece => Border { piece, left: 0, right: 0 })
-  for region in regions {
-    for ring in region.face.rings {
-      for side in ring.sides {
-        edit border = borders[side.piece]
-        if side.is_forward { border.right = region.winding } else { border.left = region.winding }
-      }
-    }
+  for done, region in regions {
+    invariant pieces_of(borders) == pieces
+      and every i in 0..done { are_labeled(borders, regions[i]) }
+
+    label(edit borders, region.face.rings.flat_map(ring => ring.sides), region.winding)
   }
 
   borders
+}
+
+fn label(edit borders: List<Border>, sides: [Side], winding: Int) {
+  claim is_relabeled(borders, old borders, sides, winding)
+
+  for done, side in sides {
+    invariant is_relabeled(borders, old borders, sides[..done], winding)
+
+    edit border = borders[side.piece]
+    if side.is_forward { border.right = winding } else { border.left = winding }
+  }
 }
 
 pub fn Tangle.enclosed(self) -> [Region] { @regions[1..] }

@@ -151,3 +151,15 @@ test "small drawings are consistent" (polygons: List<List<(Small, Small)>>) {
 test "scribbles across the whole grid are consistent" {
   for seed in 0..8 { expect_consistent(scribble(seed, 480, 3, 10)) }
 }
+
+// On so small a grid, nothing comes between the middle of a piece and a spot this close to it.
+test "a border's numbers are those just beside it" (polygons: List<List<(Small, Small)>>) {
+  edges = small_polygons(polygons)
+  for border in Tangle.of(edges).borders {
+    (start, end, line) = (border.piece.start, border.piece.end, border.piece.line)
+    (x, y) = ((start.rough_x() + end.rough_x()) / 2.0, (start.rough_y() + end.rough_y()) / 2.0)
+    (dx, dy) = (F64(line.dx()) / 1.0e7, F64(line.dy()) / 1.0e7)
+    expect winding_number(edges, position(x - dy, y + dx)) == border.right
+    expect winding_number(edges, position(x + dy, y - dx)) == border.left
+  }
+}
