@@ -4,6 +4,8 @@ import ../geometry/fill_rule { FillRule }
 import ../geometry/grid { Edge, Position, Ticks, ticks_per_unit }
 import ../geometry/path { Path, flatten }
 import ../geometry/probe { Probe }
+import ../geometry/proofs/tangles { has_the_number_there, index_at }
+
 import ../geometry/tangle { Region, Tangle }
 import ../geometry/winding { is_on_path, winding_number }
 import ./path_data
@@ -22,11 +24,26 @@ pub fn TestCase.of(paths: [Path], steps: Steps) -> TestCase {
   claim result.answers.map(it => it.probe.position)
     == Tangle.of(edges).regions.map(it => it.probe.position)
 
+  // So no winding number that the drawing has anywhere goes untested.
+  claim every position: Position {
+    is_on_path(edges, position) or is_asked(result.answers, edges, position)
+  }
+
+  tangle = Tangle.of(flatten(paths, steps))
+  answers = answers_for(tangle)
+  prove every position: Position {
+    is_on_path(tangle.edges, position) or is_asked(answers, tangle.edges, position)
+  } by {
+    index = index_at(tangle, position)
+    has_the_number_there(paths, steps, tangle, position)
+    prove answers[index].winding == tangle.regions[index].winding
+  }
+
   TestCase {
     path: path_data.write_flattened(paths, steps),
     source: paths.map(path_data.write_path).join(" "),
     steps,
-    answers: answers_for(Tangle.of(flatten(paths, steps))),
+    answers,
   }
 }
 
@@ -54,6 +71,10 @@ pub spec fn is_right(answer: Answer, edges: [Edge]) -> Bool {
     and answer.winding == winding
     and answer.nonzero == (winding != 0)
     and answer.even_odd == (winding.floor_mod(2) == 1)
+}
+
+pub spec fn is_asked(answers: [Answer], edges: [Edge], position: Position) -> Bool {
+  any answer in answers { answer.winding == winding_number(edges, position) }
 }
 
 // A coordinate as a decimal, with every digit. It always ends, since a tick is a power of a half.

@@ -13,7 +13,7 @@ import ./proofs/partition { face_at, is_in_one_face, is_map, same_all_over_a_fac
 import ./proofs/span { Span, edge_as_span, span_between, span_of, place_of, spans_of, turns }
 import ./proofs/steps { change_across, crossed_by, either_ray_will_do }
 import ./proofs/tangles {
-  index_at, is_a_map, edges_are_drawn, holds_just_there, sides_in, step_stays_in_face,
+  has_the_number_there, is_a_map, edges_are_drawn, holds_just_there, sides_in, step_stays_in_face,
 }
 import ./tangle { Tangle, faces_of, pieces_of }
 import ./winding { is_on_path, winding_number }
@@ -39,11 +39,8 @@ pub proof fn has_its_regions_number(
   require index < tangle.regions.size and tangle.regions[index].face.holds(position)
   claim winding_number(tangle.edges, position) == tangle.regions[index].winding
 
-  probe = tangle.regions[index].probe.position
-  edges_are_drawn(paths, steps, tangle)
-  no_loop_parts_a_region(tangle, index, position, probe, spans_of(tangle.edges))
-  either_ray_will_do(tangle.edges, position)
-  either_ray_will_do(tangle.edges, probe)
+  holds_just_there(tangle, position)
+  has_the_number_there(paths, steps, tangle, position)
 }
 
 // No region is a phantom. Each has a probe of its own, and no two are parts of one connected area,

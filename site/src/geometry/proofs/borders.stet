@@ -12,7 +12,7 @@ import ./span {
   spans_of, turns,
 }
 import ./steps { crossed_by, either_ray_will_do, span_after_step, swept }
-import ./tangles { holds_just_there, is_a_map, sides_in }
+import ./tangles { is_a_map, probe_answers_for_face, sides_in }
 
 // No two regions are on the same hand of a piece.
 pub spec fn share_no_side(regions: [Region], count: Int) -> Bool {
@@ -75,11 +75,8 @@ pub proof fn label_is_the_number_beside(tangle: Tangle, k: Int) {
   is_a_map(tangle)
   home = home_of(faces, sides[k])
   region = tangle.regions[home.face]
-  probe = region.probe.position
-  prove is_sound(region, tangle.edges) and are_labeled(tangle.borders, region)
-  holds_just_there(tangle, probe)
-  either_ray_will_do(tangle.edges, probe)
-  same_all_over_a_face(chain, faces, sides, place_of(probe))
+  prove are_labeled(tangle.borders, region)
+  probe_answers_for_face(tangle, home.face)
   same_beside_a_face(chain, faces, sides, home, sides[k])
   prove beside(chain, sides[k].span()) == region.winding
   prove region.face.sides().has(sides[k])

@@ -6,17 +6,18 @@ import ../path { Path, flatten }
 import ../pieces { Piece, covers, is_covered, is_piece, is_split }
 import ../rings { Side, all_sides, sides_are_paired }
 import ../tangle { Tangle, faces_of, pieces_of }
-import ../winding { is_on_path }
+import ../winding { is_on_path, winding_number }
 import ./beside { is_drawn, is_planar, runs_along }
 import ./face_chains { chain_around, rings_add_up, rings_are_drawn }
-import ./partition { face_at, is_in_one_face, is_map }
+import ./partition { face_at, is_in_one_face, is_map, same_all_over_a_face, turns_around }
 import ./place { compare_lines }
 import ./span {
   Span, is_closed, turns, compare_ends, is_straight_between, line_of_edge, place_of, span_between,
   span_of, spans_of,
 }
 import ./steps {
-  change_across, crossed_by, flattened_is_closed, is_ready, step_as_span, turns_after_step,
+  change_across, crossed_by, either_ray_will_do, flattened_is_closed, is_ready, step_as_span,
+  turns_after_step,
 }
 
 pub spec fn sides_in(tangle: Tangle) -> [Side] { all_sides(pieces_of(tangle.borders)) }
@@ -55,6 +56,40 @@ pub proof fn holds_just_there(tangle: Tangle, position: Position) {
   prove every i, region in tangle.regions { region.face.has_proper_sides() } by {
     has_only_these_sides(faces_of(tangle.regions)[i], sides_in(tangle))
   }
+}
+
+pub proof fn has_the_number_there(paths: [Path], steps: Steps, tangle: Tangle, position: Position) {
+  spec index = index_at(tangle, position)
+
+  require tangle.edges == flatten(paths, steps) and not is_on_path(tangle.edges, position)
+
+  claim 0 <= index < tangle.regions.size
+    and winding_number(tangle.edges, position) == tangle.regions[index].winding
+
+  is_a_map(tangle)
+  edges_are_drawn(paths, steps, tangle)
+  same_all_over_a_face(
+    spans_of(tangle.edges),
+    faces_of(tangle.regions),
+    sides_in(tangle),
+    place_of(position),
+  )
+  either_ray_will_do(tangle.edges, position)
+  probe_answers_for_face(tangle, index)
+}
+
+pub proof fn probe_answers_for_face(tangle: Tangle, index: Int) {
+  spec chain = spans_of(tangle.edges)
+
+  require is_drawn(chain, sides_in(tangle)) and 0 <= index < tangle.regions.size
+
+  claim tangle.regions[index].winding == turns_around(chain, tangle.regions[index].face)
+
+  probe = tangle.regions[index].probe.position
+  is_a_map(tangle)
+  holds_just_there(tangle, probe)
+  either_ray_will_do(tangle.edges, probe)
+  same_all_over_a_face(chain, faces_of(tangle.regions), sides_in(tangle), place_of(probe))
 }
 
 pub proof fn edges_are_drawn(paths: [Path], steps: Steps, tangle: Tangle) {
