@@ -69,7 +69,6 @@ fn add_word(edit text: Text, word: Str) {
   proved require word.size > 0 and not word.bytes.has(' ')
   claim words_of(text) == words_of(old text) + [word.bytes]
 
-  proof parts_join(text, ' ', word)
   if not text.is_empty() { text.add(" ") }
   text.add(word)
 }

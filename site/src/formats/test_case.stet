@@ -4,8 +4,7 @@ import ../geometry/fill_rule { FillRule }
 import ../geometry/grid { Edge, Position, Ticks, ticks_per_unit }
 import ../geometry/path { Path, flatten }
 import ../geometry/probe { Probe }
-import ../geometry/proofs/tangles { has_the_number_there, index_at }
-
+import ../geometry/proofs/tangles { has_the_number_there }
 import ../geometry/tangle { Region, Tangle }
 import ../geometry/winding { is_on_path, winding_number }
 import ./path_data
@@ -34,9 +33,7 @@ pub fn TestCase.of(paths: [Path], steps: Steps) -> TestCase {
   prove every position: Position {
     is_on_path(tangle.edges, position) or is_asked(answers, tangle.edges, position)
   } by {
-    index = index_at(tangle, position)
     has_the_number_there(paths, steps, tangle, position)
-    prove answers[index].winding == tangle.regions[index].winding
   }
 
   TestCase {

@@ -96,10 +96,6 @@ fn Weights.blend(self, a: Column, b: Column, c: Column, d: Column, limit: Column
 
   whole = @a + @b + @c + @d
   total = @a * a + @b * b + @c * c + @d * d
-  prove @a * a <= @a * limit
-    and @b * b <= @b * limit
-    and @c * c <= @c * limit
-    and @d * d <= @d * limit
   (2 * total + whole) / (2 * whole)
 }
 

@@ -4,7 +4,7 @@ import ./pieces { Piece }
 import ./proofs/place { Place, ranks_order, same_place }
 import ./proofs/span { corner, place_of, turns }
 import ./rings {
-  Ring, Side, all_sides, are_paired, are_proper, chain_of, is_proper, is_ring, side_after, follows,
+  Ring, Side, all_sides, are_paired, are_proper, chain_of, follows, is_proper, is_ring, side_after,
   sides_are_paired, trace_rings,
 }
 
@@ -94,7 +94,6 @@ pub fn find_faces(pieces: [Piece]) -> List<Face> {
     } else {
       host = host_of(ring, faces)
       spec before = faces[host]
-      prove is_face(before, sides) and is_ring(sorted[done], sides)
       proof has_only_these_sides(before, sides)
       faces[host].rings.push(ring)
       proof island_is_hosted(before, faces[host], sorted[done], sides)

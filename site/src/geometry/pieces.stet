@@ -142,11 +142,10 @@ fn mark_cuts(edit strands: List<Strand>) {
   }
 
   for i in 0..strands.size {
-    invariant are_marked_up_to(strands, lines, i, i + 1)
-
     a = strands[i].line
     spec var tried = i + 1
     for j in i + 1..strands.size {
+      // Every earlier pair has cut each other, and no strand has a cut that it shouldn't.
       invariant tried == j and are_marked_up_to(strands, lines, i, tried)
 
       if strands[j].line.from.x > a.to.x { break }
@@ -179,12 +178,9 @@ fn mark_pair(edit strands: List<Strand>, i: Size, j: Size) {
     strands[j].cuts.push(vertex)
     proof crossing_is_mutual(span_of(a).line, span_of(b).line)
     proof meeting_is_met(strands[i], first, b, vertex)
-    proof meeting_is_met(strands[j], second, a, vertex)
   } else if a.turn_to(b) == 0 {
     strands[i].cut_at_ends_of(b)
     strands[j].cut_at_ends_of(a)
-  } else {
-    proof crossing_is_mutual(span_of(a).line, span_of(b).line)
   }
 }
 
@@ -209,9 +205,6 @@ fn sort_cuts(edit strands: List<Strand>) {
   claim every strand in strands { is_marked(strand, lines) and is_sorted(strand.cuts) }
 
   for i in 0..strands.size {
-    invariant has_lines(strands, lines) and every strand in strands { is_marked(strand, lines) }
-    invariant every k in 0..i { is_sorted(strands[k].cuts) }
-
     spec before = strands[i]
     strands[i].cuts.sort_with((a, b) => a.is_before(b))
     proof order_of_cuts_is_free(before, strands[i], lines)
@@ -229,7 +222,6 @@ fn merge(strands: [Strand]) -> List<Piece> {
   var pieces = Map<(Vertex, Vertex), Piece>()
   for done, strand in strands {
     invariant is_keyed(pieces, strands)
-    invariant every k in 0..done { has_keys(pieces, strands[k].cuts, strands[k].cuts.size) }
 
     for i in 1..strand.cuts.size {
       invariant is_keyed(pieces, strands) and has_keys(pieces, strand.cuts, i)

@@ -1,20 +1,18 @@
 // What's proved of a tangle's regions, for any drawing. The working is in proofs/.
 import ./curve { Steps }
-import ./faces { has_only_these_sides }
-import ./grid { Edge, Position }
+import ./grid { Position }
 import ./path { Path, flatten }
+import ./pieces { is_piece }
 import ./proofs/beside { is_drawn }
 import ./proofs/borders { label_is_the_number_beside, same_as_the_side_in_sight }
+import ./proofs/partition { same_all_over_a_face }
 import ./proofs/place { Place }
-import ./rings { side_along }
-import ./pieces { is_piece }
-import ./proofs/face_chains { chain_around }
-import ./proofs/partition { face_at, is_in_one_face, is_map, same_all_over_a_face }
-import ./proofs/span { Span, edge_as_span, span_between, span_of, place_of, spans_of, turns }
+import ./proofs/span { Span, edge_as_span, place_of, span_between, span_of, spans_of, turns }
 import ./proofs/steps { change_across, crossed_by, either_ray_will_do }
 import ./proofs/tangles {
-  has_the_number_there, is_a_map, edges_are_drawn, holds_just_there, sides_in, step_stays_in_face,
+  edges_are_drawn, has_the_number_there, holds_just_there, is_a_map, sides_in, step_stays_in_face,
 }
+import ./rings { side_along }
 import ./tangle { Tangle, faces_of, pieces_of }
 import ./winding { is_on_path, winding_number }
 
@@ -71,6 +69,8 @@ pub proof fn no_loop_parts_a_region(
   is_a_map(tangle)
   holds_just_there(tangle, a)
   holds_just_there(tangle, b)
+
+  // Each has the count that's found at the region's rim.
   same_all_over_a_face(route, faces_of(tangle.regions), sides_in(tangle), place_of(a))
   same_all_over_a_face(route, faces_of(tangle.regions), sides_in(tangle), place_of(b))
 }

@@ -1,9 +1,9 @@
 // The proof that reversing a drawing negates its winding numbers, from its curves on.
 import ./curve { Curve, Steps, flattens_the_same_backward }
-import ./grid { Edge, Position }
+import ./grid { Position }
 import ./path { Path, flatten, reverse_all }
 import ./sums { mirrored_opposites, opposites, sum_of_parts }
-import ./winding { crossing, reversed_edge_crosses_back, winding_number }
+import ./winding { crossing, winding_number }
 
 // Reversing every path negates the winding number everywhere.
 pub proof fn reversing_negates(paths: [Path], steps: Steps, position: Position) {

@@ -110,8 +110,6 @@ pub fn trace_rings(pieces: [Piece]) -> List<Ring> {
   proof no_side_follows_two(sides, next)
   var is_walked = List.filled(sides.size, false), rings = List<Ring>()
   for first in 0..sides.size {
-    invariant has_whole_rings(is_walked, next) and every k in 0..first { is_walked[k] }
-    invariant every ring in rings { is_ring(ring, sides) }
     invariant every k, side in sides {
       rings.sum(ring => ring.sides.count_of(side)) == Int(is_walked[k])
     }
@@ -139,10 +137,6 @@ fn walk_from(first: Size, sides: [Side], next: [Int], edit is_walked: List<Bool>
     invariant if is_walked[at] { at == first }
     invariant every k, it in next {
       is_walked[k] == (it == at or (it != first and is_walked[it]))
-    }
-
-    invariant every k, side in sides {
-      Int(is_walked[k]) == Int((old is_walked)[k]) + walk.count_of(side)
     }
 
     invariant walk.size > 0 and walk[0] == sides[first] and every side in walk { sides.has(side) }
@@ -177,7 +171,6 @@ fn successors(sides: [Side]) -> List<Int> {
   fans = fans_of(sides)
   var next = List.filled(sides.size, 0)
   for _, fan in fans {
-    invariant next.size == sides.size
     invariant every k, side in sides { _rest.has(side.to) or is_successor(next[k], k, sides) }
 
     link_fan(edit next, in_clockwise_order(fan, sides), sides)
@@ -225,7 +218,6 @@ fn link_fan(edit next: List<Int>, fan: [Int], sides: [Side]) {
   }
 
   for i, side in fan {
-    invariant next.size == sides.size
     invariant every j in 0..i {
       is_successor(next[opposite(fan[j])], opposite(fan[j]), sides)
     }

@@ -5,7 +5,6 @@ import ./grid { Edge, Position }
 import ./outline { Outline }
 import ./pieces { Piece, is_split, split }
 import ./probe { Probe, find_probe }
-
 import ./proofs/borders { is_relabeled, share_no_side, sides_have_one_region }
 import ./regions { is_in_exactly_one_region }
 import ./rings { Side, all_sides }
@@ -62,7 +61,6 @@ pub fn Tangle.of(edges: [Edge]) -> Tangle {
   regions = in_reading_order(regions_of(find_faces(pieces), edges))
   proof sides_have_one_region(regions, pieces)
   borders = borders_of(pieces, regions)
-  prove pieces_of(borders) == pieces
   Tangle { edges, borders, regions }
 }
 
@@ -109,9 +107,7 @@ fn borders_of(pieces: [Piece], regions: [Region]) -> List<Border> {
 fn label(edit borders: List<Border>, sides: [Side], winding: Int) {
   claim is_relabeled(borders, old borders, sides, winding)
 
-  for done, side in sides {
-    invariant is_relabeled(borders, old borders, sides[..done], winding)
-
+  for side in sides {
     edit border = borders[side.piece]
     if side.is_forward { border.right = winding } else { border.left = winding }
   }

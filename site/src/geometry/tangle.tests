@@ -2,8 +2,8 @@ import math
 import random
 import ../examples { Example }
 import ./curve { Steps }
-import ./path { Node, Path, flatten, node_count }
 import ./helpers { Small, near_misses, point, polygon, position, small_polygons, square }
+import ./path { Node, Path, flatten, node_count }
 import ./slow_model { Model }
 
 fn windings(edges: [Edge]) -> List<Int> {

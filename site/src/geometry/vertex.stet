@@ -3,7 +3,7 @@
 import ./grid { Edge, Point, Position, ticks_per_unit }
 import ./proofs/place { Place, compare_lines, ranks_order, same_place }
 import ./proofs/span {
-  corner, meet_at_an_angle, part_way, is_part_way, place_of, span_of, edges_turn,
+  corner, edges_turn, is_part_way, meet_at_an_angle, part_way, place_of, span_of,
 }
 
 part proofs/lowest_terms

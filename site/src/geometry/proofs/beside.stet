@@ -1,13 +1,12 @@
 // The proof that a closed chain of edges or sides winds the same number of times around every place
 // that's just beside a ring. Nothing cuts a side, and nothing comes between it and the next.
-import ../rings {
-  Ring, Side, are_paired, follows, is_in_angle, is_earlier, is_ring, side_after, opposite,
-  are_opposite,
-}
 import ../pieces { covers }
+import ../rings {
+  Ring, Side, are_opposite, are_paired, follows, is_earlier, is_in_angle, is_ring, opposite,
+}
 import ../vertex { one_vertex_per_place }
 import ./place { Place, compare_lines, same_place }
-import ./span { Span, compare_ends, is_closed, rises_cancel, turns }
+import ./span { Span, compare_ends, is_closed, rises_cancel }
 
 pub spec fn is_planar(sides: [Side]) -> Bool {
   are_paired(sides) and every a in sides {
@@ -82,8 +81,6 @@ proof fn span_keeps_its_place(span: Span, side: Span, place: Place) {
 
   compare_ends(side, span)
   compare_lines(side.line, span.line, place)
-  same_place(side.line, span.from, span.to)
-  cases span.is_forward(), side.is_forward()
 }
 
 pub proof fn same_around_a_ring(chain: [Span], ring: Ring, sides: [Side]) {
@@ -96,7 +93,6 @@ pub proof fn same_around_a_ring(chain: [Span], ring: Ring, sides: [Side]) {
     beside(chain, ring.sides[i].span()) == beside(chain, ring.sides[0].span())
   } by {
     if i > 0 {
-      prove ring.sides[i] == side_after(ring.sides, i - 1)
       same_around_a_corner(chain, ring.sides[i - 1], ring.sides[i], sides)
     }
   }
@@ -138,12 +134,7 @@ proof fn same_near_an_end(chain: [Span], side: Span, end: Place) {
   require every span in chain { span.is_straight() and not side.is_cut_by(span) }
   claim chain.sum(span => count_near(span, side, end)) == beside(chain, side)
 
-  if end == side.start() {
-    sum_same(chain, span => count_near(span, side, end), span => count_at_start(span, side))
-  } else {
-    sum_same(chain, span => count_near(span, side, end), span => count_before(span, side, end))
-    same_along_a_side(chain, side, end)
-  }
+  if end != side.start() { same_along_a_side(chain, side, end) }
 }
 
 // 1 for the corner itself, if the way around it passes underneath, so that the ray sweeps over it.
@@ -183,7 +174,6 @@ proof fn span_around_a_corner(span: Span, arriving: Span, leaving: Span) {
 
   same_place(span.line, span.from, leaving.from)
   same_place(span.line, span.to, leaving.from)
-  cases span.is_forward(), arriving.is_forward(), leaving.is_forward()
 }
 
 pub proof fn corner_is_clear(chain: [Span], side: Side, next: Side, sides: [Side]) {
@@ -192,7 +182,6 @@ pub proof fn corner_is_clear(chain: [Span], side: Side, next: Side, sides: [Side
   claim is_corner(side.span(), next.span())
   claim every span in chain { keeps_out(span, side.span(), next.span()) }
 
-  unfold follows(side, next, sides)
   prove every span in chain { keeps_out(span, side.span(), next.span()) } by {
     at = next.from.rank()
     if at < span.high() { side_leaves_along(span, true, next, sides) }

@@ -1,17 +1,16 @@
 // The proof that a border's two numbers are the winding numbers on each hand of it.
-import ../faces { Face, are_faces, is_face }
+import ../faces { Face, are_faces }
 import ../pieces { Piece }
-import ../rings { Side, all_sides, is_ring }
-import ../tangle { Border, Region, Tangle, are_labeled, faces_of, has_side, is_sound }
+import ../rings { Side, all_sides }
+import ../tangle { Border, Region, Tangle, are_labeled, faces_of, has_side }
 import ./beside { beside, count_before, is_drawn, same_along_a_side }
-import ./face_chains { Home, has_one_home, home_of, is_home }
-import ./partition { same_all_over_a_face, same_beside_a_face }
-import ./place { Place, compare_lines, same_place }
+import ./face_chains { Home, has_one_home, home_of }
+import ./partition { same_beside_a_face }
+import ./place { Place, compare_lines }
 import ./span {
-  Span, compare_ends, is_closed, is_straight_between, place_of, rises_cancel, span_between,
-  spans_of, turns,
+  Span, compare_ends, is_closed, is_straight_between, rises_cancel, span_between, spans_of, turns,
 }
-import ./steps { crossed_by, either_ray_will_do, span_after_step, swept }
+import ./steps { crossed_by, span_after_step, swept }
 import ./tangles { is_a_map, probe_answers_for_face, sides_in }
 
 // No two regions are on the same hand of a piece.
@@ -58,7 +57,6 @@ proof fn side_is_owned(faces: [Face], pieces: [Piece], i: Int, side: Side) {
   sides = all_sides(pieces)
   ring = faces[i].rings.find_where(it => it.sides.has(side)) else 0
   has_one_home(faces, sides, Home { face: i, ring }, side)
-  has_one_home(faces, sides, home_of(faces, side), side)
   k = sides.find(side) else 0
   prove k == 2 * side.piece + Int(not side.is_forward)
 }
@@ -137,6 +135,4 @@ proof fn span_on_the_way(span: Span, side: Span, step: Span) {
   compare_ends(span, step)
   compare_lines(side.line, span.line, step.from)
   compare_lines(side.line, span.line, step.to)
-  same_place(side.line, step.from, step.to)
-  same_place(step.line, span.from, span.to)
 }

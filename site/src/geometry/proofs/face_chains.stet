@@ -1,12 +1,9 @@
 // Lemmas that treat all of a face's rings as one closed chain, and find the face that a side is in.
 import ../faces { Face, are_faces, is_face, turns_of }
-import ../rings {
-  Ring, Side, are_opposite, chain_of, do_part, follows, is_ring, opposite, side_after,
-}
-import ../pieces { covers }
+import ../rings { Ring, Side, are_opposite, chain_of, do_part, is_ring, opposite, side_after }
 import ../vertex { one_vertex_per_place }
 import ./beside { beside, count_at_start, is_drawn, is_planar, runs_along }
-import ./place { Place, compare_lines }
+import ./place { Place }
 import ./span { Span, compare_ends, is_closed, joined_is_closed, loop_is_closed, turns }
 
 pub spec fn chain_around(rings: [Ring]) -> [Span] {
@@ -34,9 +31,7 @@ proof fn ring_is_closed(ring: Ring, sides: [Side]) {
   require is_ring(ring, sides)
   claim is_closed(chain_of(ring.sides))
 
-  prove every i, side in ring.sides { side.to == side_after(ring.sides, i).from } by {
-    unfold follows(side, side_after(ring.sides, i), sides)
-  }
+  prove every i, side in ring.sides { side.to == side_after(ring.sides, i).from }
 
   loop_is_closed(chain_of(ring.sides))
 }
@@ -44,13 +39,6 @@ proof fn ring_is_closed(ring: Ring, sides: [Side]) {
 proof fn side_runs_along(side: Side, sides: [Side]) {
   require is_planar(sides) and sides.has(side)
   claim runs_along(side.span(), sides)
-
-  k = sides.find(side) else 0
-  prove are_opposite(sides[k], sides[opposite(k)])
-  forward = if side.is_forward { sides[k] } else { sides[opposite(k)] }
-  prove every rank in side.span().low()..side.span().high() {
-    forward.is_forward and covers(forward.span(), side.span(), rank)
-  }
 }
 
 pub proof fn rings_add_up(rings: [Ring], place: Place) {
@@ -148,11 +136,7 @@ pub proof fn has_one_home(faces: [Face], sides: [Side], home: Home, side: Side) 
     and every j, face in faces { face.times_walked(side) == Int(j == home.face) }
 
   prove is_face(faces[home.face], sides)
-  prove is_ring(faces[home.face].rings[home.ring], sides)
-  prove every face in faces { face.times_walked(side) >= 0 }
 
-  sum_without(faces[home.face].rings, home.ring, ring => ring.sides.count_of(side))
-  prove faces[home.face].times_walked(side) >= 1
   only_one(faces, home.face, face => face.times_walked(side))
 }
 
@@ -160,10 +144,4 @@ pub proof fn only_one<T: Exact>(items: [T], at: Int, f: fn(T) -> Int) {
   require 0 <= at < items.size and items.sum(f) == 1 and f(items[at]) >= 1
   require every item in items { f(item) >= 0 }
   claim every i, item in items { f(item) == Int(i == at) }
-
-  sum_without(items, at, f)
-  prove every item in items.without(at) { f(item) == 0 }
-  prove every i, item in items {
-    i == at or item == items.without(at)[if i < at { i } else { i - 1 }]
-  }
 }

@@ -20,7 +20,6 @@ proof fn island_is_hosted(before: Face, after: Face, island: Ring, sides: [Side]
     after.times_walked(side) == before.times_walked(side) + island.sides.count_of(side)
   }
 
-  prove after.is_outside() == before.is_outside()
   prove every ring in after.rings { ring.is_rim or after.has(ring.leftmost.place()) } by {
     nothing_before_ring(island, sides, ring.leftmost.place())
   }
@@ -31,7 +30,6 @@ pub proof fn ring_starts_at_leftmost(ring: Ring, sides: [Side]) {
   claim every i, side in ring.sides { ring.leftmost.rank() <= side.span().low() } by {
     before = if i == 0 { ring.sides.size - 1 } else { i - 1 }
     unfold follows(ring.sides[before], side_after(ring.sides, before), sides)
-    prove ring.sides[before].to == side.from
   }
 }
 
@@ -40,7 +38,6 @@ proof fn nothing_before_ring(ring: Ring, sides: [Side], place: Place) {
   claim turns(chain_of(ring.sides), place) == 0
 
   ring_starts_at_leftmost(ring, sides)
-  prove every span in chain_of(ring.sides) { span.passes_over(place) == 0 }
 }
 
 proof fn same_turns(rings: [Ring], a: Place, b: Place) {

@@ -7,6 +7,8 @@ pub proof fn one_vertex_per_place(a: Vertex, b: Vertex) {
   if a.rank() != b.rank() { return }
   ranks_order(a.place(), b.place())
   common = common_measure(a.place(), b.place())
+
+  // Neither is a multiple of anything but itself, so both are that unit.
   is_own_unit(a, common.unit, common.in_a)
   is_own_unit(b, common.unit, common.in_b)
 }
@@ -48,9 +50,6 @@ proof fn multiple_has_same_rank(place: Place, unit: Place, times: Int) {
   require is_multiple(place, unit, times)
   claim place.rank() == unit.rank()
 
-  prove place.x * unit.divisor == unit.x * place.divisor
-  prove place.y * unit.divisor == unit.y * place.divisor
-
   ranks_order(place, unit)
 }
 
@@ -58,9 +57,7 @@ proof fn is_own_unit(vertex: Vertex, unit: Place, times: Int) {
   require is_multiple(vertex.place(), unit, times)
   claim vertex.place() == unit
 
-  prove 1 <= times <= vertex.divisor
   prove vertex.x % times == 0 and vertex.y % times == 0 and vertex.divisor % times == 0
-  prove times == 1
 }
 
 proof fn gcd_leaves_lowest_terms(x: Numerator, y: Numerator, divisor: Divisor) {
@@ -68,33 +65,16 @@ proof fn gcd_leaves_lowest_terms(x: Numerator, y: Numerator, divisor: Divisor) {
   claim x % common == 0 and y % common == 0 and divisor % common == 0
   claim is_in_lowest_terms(x / common, y / common, divisor / common)
 
-  if x.gcd(y) > 0 {
-    divides_in_turn(common, x.gcd(y), x)
-    divides_in_turn(common, x.gcd(y), y)
-  }
-
   prove every d in 2..=divisor / common {
     x / common % d != 0 or y / common % d != 0 or divisor / common % d != 0
   } by {
     divides_together(common, d, x)
     divides_together(common, d, y)
     divides_together(common, d, divisor)
-    prove common < common * d <= divisor
-    prove x.gcd(y) % (common * d) == 0
-    prove common % (common * d) == 0
   }
-}
-
-proof fn divides_in_turn(a: Int, b: Int, c: Int) {
-  require a > 0 and b > 0 and c >= 0 and b % a == 0 and c % b == 0
-  claim c % a == 0
-
-  prove c == c / b * (b / a) * a
 }
 
 proof fn divides_together(a: Int, b: Int, c: Int) {
   require a > 0 and b > 0 and c >= 0 and c % a == 0 and c / a % b == 0
   claim c % (a * b) == 0
-
-  prove c == c / a / b * (a * b)
 }

@@ -1,7 +1,7 @@
 // The proof that a place has the same winding number as the underside of the nearest side over it.
-import ../rings { Ring, Side, is_ring, side_after, sides_turn, turns_away }
 import ../faces { ring_starts_at_leftmost }
 import ../pieces { covers }
+import ../rings { Ring, Side, is_ring, side_after, sides_turn, turns_away }
 import ./beside {
   beside, corner_is_clear, count_at_start, count_before, is_corner, is_drawn, is_planar, keeps_out,
   runs_along, same_along_a_side,

@@ -10,8 +10,7 @@ import ../rings { Side, are_opposite, is_ring, opposite, side_after, sides_turn,
 import ../vertex { one_vertex_per_place }
 import ./beside { beside, corner_is_clear, is_drawn, is_planar, same_around_a_ring }
 import ./face_chains {
-  Home, across_a_piece, chain_around, has_one_home, home_of, is_home, only_one, rings_add_up,
-  rings_are_drawn,
+  Home, across_a_piece, chain_around, has_one_home, home_of, is_home, rings_add_up, rings_are_drawn,
 }
 import ./overhead { same_as_overhead, same_as_the_leftmost, side_over }
 import ./place { Place, rank_and_slope_have_a_floor }
@@ -68,9 +67,6 @@ proof fn is_in_the_face_overhead(faces: [Face], sides: [Side], place: Place) {
 
   if side_over(sides, place) is some(side) {
     has_one_home(faces, sides, home_of(faces, side), side)
-  } else {
-    prove faces.sum(face => Int(face.is_outside())) == 1
-    only_one(faces, face_at(faces, sides, place), face => Int(face.is_outside()))
   }
 }
 
@@ -101,13 +97,13 @@ proof fn settle(faces: [Face], sides: [Side], side: Side) {
 
   home = home_of(faces, side)
   ring = faces[home.face].rings[home.ring]
-  prove is_face(faces[home.face], sides) and is_ring(ring, sides)
   ring_starts_at_leftmost(ring, sides)
   i = ring.sides.find(side) else 0
+
+  // Go to the ring's leftmost vertex, and on around it if that's a right turn. Else it's an island.
   if side.to != ring.leftmost {
     earlier = ring.sides[ring.sides.find_where(it => it.to == ring.leftmost) else 0]
     one_vertex_per_place(side.to, ring.leftmost)
-    rank_and_slope_have_a_floor(earlier.span().start(), earlier.span().line)
     settle(faces, sides, earlier)
     ring_is_settled(faces, sides, home, earlier, side)
   } else if not turns_away(ring.sides, i, ring.leftmost) {
@@ -118,10 +114,7 @@ proof fn settle(faces: [Face], sides: [Side], side: Side) {
     settle(faces, sides, next)
     ring_is_settled(faces, sides, home, next, side)
   } else {
-    if side_over(sides, ring.leftmost.place()) is some(over) {
-      rank_and_slope_have_a_floor(over.span().start(), over.span().line)
-      settle(faces, sides, over)
-    }
+    if side_over(sides, ring.leftmost.place()) is some(over) { settle(faces, sides, over) }
 
     is_in_the_face_overhead(faces, sides, ring.leftmost.place())
     island_is_settled(faces, sides, home, i)
@@ -137,7 +130,6 @@ proof fn opposite_is_settled(faces: [Face], sides: [Side], k: Int) {
         - beside(chain_around(face.rings), sides[opposite(k)].span())
       == face.times_walked(sides[k]) - face.times_walked(sides[opposite(k)])
   } by {
-    prove is_face(face, sides)
     across_a_piece(face.rings, sides, k)
   }
 }
@@ -150,7 +142,6 @@ proof fn ring_is_settled(faces: [Face], sides: [Side], home: Home, known: Side, 
   has_one_home(faces, sides, home, known)
   has_one_home(faces, sides, home, side)
   ring = faces[home.face].rings[home.ring]
-  prove is_face(faces[home.face], sides) and is_ring(ring, sides)
   prove every face in faces {
     beside(chain_around(face.rings), side.span()) == beside(chain_around(face.rings), known.span())
   } by {
@@ -172,7 +163,6 @@ proof fn island_is_settled(faces: [Face], sides: [Side], home: Home, i: Int) {
   claim is_settled(ring.sides[i], faces)
 
   prove is_face(faces[home.face], sides) and is_ring(ring, sides) and not ring.is_rim
-  prove face_at(faces, sides, ring.leftmost.place()) == home.face
   has_one_home(faces, sides, home, ring.sides[i])
   prove every face in faces {
     beside(chain_around(face.rings), ring.sides[i].span())
@@ -199,12 +189,10 @@ pub proof fn same_all_over_a_face(chain: [Span], faces: [Face], sides: [Side], p
 
   claim 0 <= at < faces.size and turns(chain, place) == turns_around(chain, faces[at])
 
-  is_in_one_face(faces, sides, place)
   same_as_overhead(chain, sides, place)
   side = side_over(sides, place) else return
   home = home_of(faces, side)
   ring = faces[at].rings[home.ring]
-  prove is_face(faces[at], sides) and is_ring(ring, sides)
   same_as_rim_or_leftmost(chain, faces, sides, home, side)
   if not ring.is_rim {
     ring_starts_at_leftmost(ring, sides)

@@ -95,12 +95,10 @@ pub proof fn compare_lines(a: Line, b: Line, place: Place) {
 
   (run_a, run_b) = (tilted(a.dx, a.dy), tilted(b.dx, b.dy))
   (turn, lead, along) = (a.turn_to(b), lead_of(a, b), tilted(place.x, place.y))
+
+  // The gap between two lines grows steadily along the axis, as fast as they turn apart.
   prove a.side_of(place) * run_b - b.side_of(place) * run_a == turn * along + lead * place.divisor
   slopes_turn(a, b)
-  unfold a.depth(place)
-  unfold b.depth(place)
-  unfold place.rank()
-  unfold crossing_rank(a, b)
   scaling_keeps_order(a.side_of(place), run_a, b.side_of(place), run_b)
   prove sign(a.depth(place) - b.depth(place)) == sign(turn * along + lead * place.divisor)
   product_is_bounded(a.dx, b.dy, 1 << 125)
@@ -113,15 +111,11 @@ pub proof fn compare_lines(a: Line, b: Line, place: Place) {
     unfold a.height()
     unfold b.height()
     scaling_keeps_order(a.offset, run_a, b.offset, run_b)
-    sign_of_multiple(lead, place.divisor)
   }
 }
 
 pub proof fn crossing_is_mutual(a: Line, b: Line) {
   claim crossing_rank(a, b) == crossing_rank(b, a)
-
-  unfold crossing_rank(a, b)
-  unfold crossing_rank(b, a)
 }
 
 pub proof fn ranks_order(a: Place, b: Place) {
@@ -129,8 +123,6 @@ pub proof fn ranks_order(a: Place, b: Place) {
   spec down = a.y * b.divisor - b.y * a.divisor
   claim sign(a.rank() - b.rank()) == if across != 0 { sign(across) } else { sign(down) }
 
-  unfold a.rank()
-  unfold b.rank()
   scaling_keeps_order(tilted(a.x, a.y), a.divisor, tilted(b.x, b.y), b.divisor)
   product_is_bounded(a.y, b.divisor, limit)
   product_is_bounded(b.y, a.divisor, limit)
@@ -139,17 +131,11 @@ pub proof fn ranks_order(a: Place, b: Place) {
 pub proof fn slopes_turn(a: Line, b: Line) {
   claim sign(b.slope() - a.slope()) == sign(a.turn_to(b))
 
-  unfold a.slope()
-  unfold b.slope()
   scaling_keeps_order(b.dy, tilted(b.dx, b.dy), a.dy, tilted(a.dx, a.dy))
 }
 
 pub proof fn depth_is_side(line: Line, place: Place) {
   claim sign(line.depth(place)) == sign(line.side_of(place))
-
-  unfold line.depth(place)
-  unfold scaled(0, 1)
-  scaling_keeps_order(line.side_of(place), tilted(line.dx, line.dy), 0, 1)
 }
 
 // Two places of the same rank are one place, though they may be written differently.
@@ -162,19 +148,11 @@ pub proof fn same_place(line: Line, a: Place, b: Place) {
   depth_is_side(line, b)
   prove line.side_of(a) * b.divisor - line.side_of(b) * a.divisor
     == line.dx * (a.y * b.divisor - b.y * a.divisor) - line.dy * (a.x * b.divisor - b.x * a.divisor)
-  sign_of_multiple(line.side_of(a), b.divisor)
-  sign_of_multiple(line.side_of(b), a.divisor)
 }
 
 // So a proof that keeps moving left, or turning counterclockwise, has to end.
 pub proof fn rank_and_slope_have_a_floor(place: Place, line: Line) {
   claim place.rank() > -(1 << 800) and line.slope() > -(1 << 800)
-
-  unfold place.rank()
-  unfold line.slope()
-  unfold scaled(-(1 << 199), 1)
-  scaling_keeps_order(tilted(place.x, place.y), place.divisor, -(1 << 199), 1)
-  scaling_keeps_order(line.dy, tilted(line.dx, line.dy), -(1 << 199), 1)
 }
 
 proof fn scaling_keeps_order(a: Int, b: Int, c: Int, d: Int) {
@@ -191,15 +169,12 @@ proof fn scaling_keeps_gap(a: Int, b: Int, c: Int, d: Int) {
   claim if a * d < c * b { scaled(a, b) < scaled(c, d) }
 
   (low, high) = (scaled(a, b), scaled(c, d))
-  unfold scaled(a, b)
-  unfold scaled(c, d)
-  prove low * b <= a * (1 << 600) and c * (1 << 600) < (high + 1) * d
+
+  // Two fractions differ by at least 1 / (b * d), which the scale makes more than a whole unit.
+  product_is_bounded(b, d, 1 << 290)
   mul_monotonic(low * b, a * (1 << 600), d)
   sign_of_multiple((high + 1) * d - c * (1 << 600), b)
-  product_is_bounded(b, d, 1 << 290)
-  prove (high + 1 - low) * (b * d) > (c * b - a * d) * (1 << 600)
   sign_of_multiple(high + 1 - low, b * d)
-  sign_of_multiple(high - low, b * d)
 }
 
 pub proof fn sign_of_multiple(value: Int, times: Int) {

@@ -1,10 +1,9 @@
 // Straight stretches between exact places, and chains of them that join up in loops. An edge is
 // one, and so is a piece or a side, so what's proved of spans holds for them all.
-import ../constancy { sign_of_product }
 import ../grid { Edge, Point, Position, ticks_per_unit }
 import ./place {
-  Line, Place, compare_lines, crossing_rank, slopes_turn, depth_is_side, is_ordered_at, ranks_order,
-  same_place, sign,
+  Line, Place, compare_lines, crossing_rank, depth_is_side, is_ordered_at, ranks_order, same_place,
+  sign, slopes_turn,
 }
 
 pub spec data Span { from: Place, to: Place, line: Line }
@@ -65,7 +64,6 @@ pub proof fn hand_is_cross_product(a: Place, b: Place, place: Place) {
     or span_between(a, b).hand_of(place)
       == sign(dx * place.y - dy * place.x + (a.x * b.y - a.y * b.x) * place.divisor)
 
-  unfold line_through(a, b)
   ranks_order(b, a)
   depth_is_side(line_through(a, b), place)
 }
@@ -73,11 +71,8 @@ pub proof fn hand_is_cross_product(a: Place, b: Place, place: Place) {
 pub proof fn is_straight_between(a: Place, b: Place) {
   claim span_between(a, b).is_straight()
 
-  unfold line_through(a, b)
-  ranks_order(a, b)
   depth_is_side(line_through(a, b), a)
   depth_is_side(line_through(a, b), b)
-  same_place(line_through(a, b), a, b)
 }
 
 pub spec fn corner(point: Point) -> Place { Place { x: point.x, y: point.y, divisor: 1 } }
@@ -150,7 +145,6 @@ pub proof fn line_of_edge(edge: Edge) {
   claim (span.low() == span.high()) == (a == b)
   claim a == b or span.line == Line { dx: b.x - a.x, dy: b.y - a.y, offset: a.x * b.y - a.y * b.x }
 
-  unfold line_through(span.from, span.to)
   is_straight_between(span.from, span.to)
   ranks_order(span.from, span.to)
 }
@@ -169,7 +163,6 @@ pub proof fn edges_turn(a: Edge, b: Edge) {
 
   line_of_edge(a)
   line_of_edge(b)
-  cases a.from < a.to, b.from < b.to, a.from == a.to, b.from == b.to
   slopes_turn(first.line, second.line)
 }
 
@@ -191,7 +184,6 @@ pub proof fn is_part_way(edge: Edge, part: Int, whole: Int) {
   claim span.line.depth(place) == 0 and span.has(place) == (0 <= part <= whole)
 
   line_of_edge(edge)
-  prove span.line.side_of(place) == 0 by { cases edge.from < edge.to }
   depth_is_side(span.line, place)
   prove sign(place.rank() - span.from.rank())
       == if span.is_forward() { sign(part) } else { -sign(part) } by {
@@ -211,8 +203,6 @@ proof fn moved_along(edge: Edge, to: Place, from: Place, part: Int) {
   claim sign(to.rank() - from.rank()) == if edge.from < edge.to { sign(part) } else { -sign(part) }
 
   ranks_order(to, from)
-  sign_of_product(edge.dx(), part)
-  sign_of_product(edge.dy(), part)
 }
 
 proof fn same_signs(a: Int, b: Int, c: Int, d: Int) {
@@ -261,7 +251,6 @@ pub proof fn loop_is_closed(chain: [Span]) {
   if chain.size == 0 { return }
   (starts, ends) = (chain.map(span => span.from), chain.map(span => span.to))
   prove ends == starts[1..] + starts[..1]
-  prove starts == starts[..1] + starts[1..]
 }
 
 pub proof fn joined_is_closed(a: [Span], b: [Span]) {
@@ -269,7 +258,6 @@ pub proof fn joined_is_closed(a: [Span], b: [Span]) {
   claim is_closed(a + b)
 
   map_join(a, b, span => span.from)
-  map_join(a, b, span => span.to)
 }
 
 // What a span adds to the winding number of a place, when that's counted along a ray that runs up.
@@ -284,6 +272,7 @@ pub proof fn compare_ends(a: Span, b: Span) {
   claim is_ordered_at(a.line, b.line, a.from) and is_ordered_at(a.line, b.line, a.to)
   claim is_ordered_at(a.line, b.line, b.from) and is_ordered_at(a.line, b.line, b.to)
 
+  // It's the same fact at each end.
   compare_lines(a.line, b.line, a.from)
   compare_lines(a.line, b.line, a.to)
   compare_lines(a.line, b.line, b.from)

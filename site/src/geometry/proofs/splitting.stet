@@ -95,9 +95,6 @@ proof fn uncut_is_sound(strand: Strand, lines: [Edge]) {
   claim has_no_stray_cut(strand, lines) and knows(strand, strand.line)
 
   line_of_edge(strand.line)
-  prove cuts_at(strand.line, strand.line, strand.cuts[0])
-  prove cuts_at(strand.line, strand.line, strand.cuts[1])
-  unfold knows(strand, strand.line)
 }
 
 proof fn meeting_is_met(strand: Strand, before: Strand, other: Edge, vertex: Vertex) {
@@ -111,8 +108,6 @@ proof fn meeting_is_met(strand: Strand, before: Strand, other: Edge, vertex: Ver
 
   compare_lines(span.line, it.line, vertex.place())
   prove strand.cuts[before.cuts.size].rank() == crossing_rank(span.line, it.line)
-  unfold knows(strand, other)
-  unfold cuts_at(other, strand.line, vertex)
 }
 
 proof fn touches_corner(edge: Edge, point: Point) {
@@ -123,24 +118,12 @@ proof fn touches_corner(edge: Edge, point: Point) {
   same_place(span_of(edge).line, place_of(point.position()), corner(point))
 }
 
-proof fn more_cuts_do_no_harm(before: Strand, after: Strand, other: Edge) {
-  require after.line == before.line and every vertex in before.cuts { after.cuts.has(vertex) }
-  claim if knows(before, other) { knows(after, other) }
-
-  unfold knows(before, other)
-  unfold knows(after, other)
-}
-
 proof fn meeting_adds_to(before: Strand, after: Strand, met: Edge, lines: [Edge]) {
   require has_met(after, before, met) and lines.has(met) and has_no_stray_cut(before, lines)
   claim has_no_stray_cut(after, lines)
   claim every other in lines {
     if knows(before, other) { knows(after, other) }
-  } by {
-    more_cuts_do_no_harm(before, after, other)
   }
-
-  prove every k, vertex in before.cuts { after.cuts[k] == vertex }
 }
 
 proof fn pair_is_marked(before: [Strand], after: [Strand], lines: [Edge], i: Int, j: Int) {
@@ -173,8 +156,6 @@ proof fn apart_need_no_cuts(a: Strand, b: Strand) {
   line_of_edge(a.line)
   line_of_edge(b.line)
   ranks_order(corner(a.line.to), corner(b.line.from))
-  unfold knows(a, b.line)
-  unfold knows(b, a.line)
 }
 
 spec fn is_sorted(cuts: [Vertex]) -> Bool {
@@ -187,11 +168,6 @@ proof fn order_of_cuts_is_free(before: Strand, after: Strand, lines: [Edge]) {
   require after.line == before.line and is_permutation(after.cuts, before.cuts)
   require is_marked(before, lines)
   claim is_marked(after, lines)
-
-  prove every vertex in before.cuts { after.cuts.has(vertex) }
-  prove every other in lines { knows(after, other) } by {
-    more_cuts_do_no_harm(before, after, other)
-  }
 }
 
 spec fn is_between_cuts(piece: Piece, strands: [Strand]) -> Bool {
@@ -270,14 +246,6 @@ spec fn ends_at_cuts(piece: Piece, lines: [Edge]) -> Bool {
 proof fn cuts_are_on_their_strand(strand: Strand, lines: [Edge]) {
   require has_no_stray_cut(strand, lines)
   claim every vertex in strand.cuts { span_of(strand.line).has(vertex.place()) }
-
-  prove every vertex in strand.cuts {
-    every other in lines {
-      if cuts_at(other, strand.line, vertex) { span_of(strand.line).has(vertex.place()) }
-    }
-  } by {
-    unfold cuts_at(other, strand.line, vertex)
-  }
 }
 
 proof fn neighbors_make_a_piece(piece: Piece, strand: Strand, i: Int, lines: [Edge]) {
@@ -287,10 +255,7 @@ proof fn neighbors_make_a_piece(piece: Piece, strand: Strand, i: Int, lines: [Ed
   claim is_piece(piece, lines) and ends_at_cuts(piece, lines)
 
   span = piece.span()
-  cuts_are_on_their_strand(strand, lines)
   one_vertex_per_place(piece.start, piece.end)
-  prove span.is_forward() and span.is_straight() and span.is_part_of(span_of(strand.line))
-  prove every vertex in strand.cuts { not (span.low() < vertex.rank() < span.high()) }
   prove every other in lines { not span.is_cut_by(span_of(other)) } by {
     unfold knows(strand, other)
   }
@@ -306,17 +271,14 @@ proof fn strand_is_covered(strand: Strand, pieces: [Piece], lines: [Edge]) {
 
   cuts_are_on_their_strand(strand, lines)
   unfold knows(strand, strand.line)
-  prove has_cut(strand, span.low()) and has_cut(strand, span.high())
   prove every rank in span.low()..span.high() {
     any piece in pieces { covers(piece.span(), span, rank) }
   } by {
     i = strand.cuts.find_where(vertex => vertex.rank() > rank) else 0
-    prove i > 0 and strand.cuts[i - 1].rank() <= rank < strand.cuts[i].rank()
     k = pieces.find_where(
       piece => piece.start == strand.cuts[i - 1] and piece.end == strand.cuts[i]
     ) else 0
     compare_ends(pieces[k].span(), span)
-    prove covers(pieces[k].span(), span, rank)
   }
 }
 
@@ -334,8 +296,6 @@ proof fn pieces_leave_each_other_whole(a: Piece, b: Piece, lines: [Edge]) {
 
   prove every other in lines {
     not cuts_at(other, b.line, b.end) or not (a.span().low() < b.end.rank() < a.span().high())
-  } by {
-    cut_is_shared(a.span(), other, b.line, b.end)
   }
 }
 
@@ -344,7 +304,6 @@ proof fn cut_is_shared(span: Span, other: Edge, line: Edge, vertex: Vertex) {
   require span.low() < vertex.rank() < span.high()
   claim span.is_cut_by(span_of(other))
 
-  unfold cuts_at(other, line, vertex)
   compare_lines(span.line, span_of(line).line, vertex.place())
   compare_lines(span.line, span_of(other).line, vertex.place())
 }
@@ -353,9 +312,7 @@ proof fn turning_changes_nothing(pieces: [Piece], lines: [Edge], edges: [Edge]) 
   require is_split(pieces, lines) and are_turned(lines, edges)
   claim is_split(pieces, edges)
 
-  prove every edge in edges { is_alike(span_of(edge), span_of(turned(edge))) } by {
-    turned_is_alike(edge)
-  }
+  prove every edge in edges { is_alike(span_of(edge), span_of(turned(edge))) }
 
   prove every edge in edges {
     edge.from != edge.to or span_of(edge).low() == span_of(edge).high()
@@ -367,13 +324,6 @@ proof fn turning_changes_nothing(pieces: [Piece], lines: [Edge], edges: [Edge]) 
 
 spec fn is_alike(a: Span, b: Span) -> Bool {
   a.line == b.line and a.low() == b.low() and a.high() == b.high()
-}
-
-proof fn turned_is_alike(edge: Edge) {
-  claim is_alike(span_of(edge), span_of(turned(edge)))
-
-  line_of_edge(edge)
-  line_of_edge(turned(edge))
 }
 
 proof fn piece_has_place(pieces: [Piece], span: Span, place: Place) {

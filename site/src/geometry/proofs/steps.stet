@@ -1,11 +1,11 @@
 // The proof that a straight step, in any direction, changes the winding number by the edges that it
 // crosses. Those may be level, overlap, or meet right on the step.
+import ../constancy { side_follows_quadrants }
 import ../curve { Steps }
 import ../grid { Edge, Point, Position, ticks_per_unit }
-import ../constancy { side_follows_quadrants }
 import ../path { Path, flatten, is_unbroken }
 import ../winding { crossing, is_on_path, winding_number }
-import ./place { Place, ranks_order, same_place }
+import ./place { Place, ranks_order }
 import ./span {
   Span, compare_ends, corner, edge_as_span, hand_is_cross_product, is_closed, is_straight_between,
   joined_is_closed, loop_is_closed, place_of, rises_cancel, span_between, span_of, spans_of,
@@ -22,6 +22,8 @@ pub proof fn changes_by_the_edges_crossed(paths: [Path], steps: Steps, a: Positi
 
   (chain, step) = (spans_of(edges), span_between(place_of(a), place_of(b)))
   flattened_is_closed(paths, steps)
+
+  // Both ends of the step are counted along a ray that runs up.
   either_ray_will_do(edges, a)
   either_ray_will_do(edges, b)
   prove every edge in edges {
@@ -120,7 +122,6 @@ pub proof fn span_after_step(span: Span, step: Span) {
     == swept(span.to, step) - swept(span.from, step)
 
   compare_ends(span, step)
-  same_place(span.line, step.from, step.to)
 }
 
 // The code counts winding numbers along a ray that runs right, and `turns` along one that runs up.

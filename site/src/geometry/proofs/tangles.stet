@@ -1,19 +1,18 @@
 // Lemmas that carry what's proved of faces and sides over to a tangle and its edges.
 import ../curve { Steps }
-import ../faces { has_only_these_sides, is_face, turns_of }
+import ../faces { has_only_these_sides }
 import ../grid { Edge, Position }
 import ../path { Path, flatten }
-import ../pieces { Piece, covers, is_covered, is_piece, is_split }
+import ../pieces { Piece, covers, is_piece, is_split }
 import ../rings { Side, all_sides, sides_are_paired }
 import ../tangle { Tangle, faces_of, pieces_of }
 import ../winding { is_on_path, winding_number }
 import ./beside { is_drawn, is_planar, runs_along }
 import ./face_chains { chain_around, rings_add_up, rings_are_drawn }
 import ./partition { face_at, is_in_one_face, is_map, same_all_over_a_face, turns_around }
-import ./place { compare_lines }
 import ./span {
-  Span, is_closed, turns, compare_ends, is_straight_between, line_of_edge, place_of, span_between,
-  span_of, spans_of,
+  Span, compare_ends, is_closed, is_straight_between, line_of_edge, place_of, span_between, span_of,
+  spans_of, turns,
 }
 import ./steps {
   change_across, crossed_by, either_ray_will_do, flattened_is_closed, is_ready, step_as_span,
@@ -130,7 +129,6 @@ pub proof fn step_stays_in_face(tangle: Tangle, a: Position, b: Position) {
   step = span_between(place_of(a), place_of(b))
   is_a_map(tangle)
   is_in_one_face(faces, sides, step.from)
-  is_in_one_face(faces, sides, step.to)
   is_straight_between(step.from, step.to)
   prove every edge in tangle.edges { is_missed(span_of(edge), step) } by {
     step_as_span(edge, a, b)
@@ -138,7 +136,6 @@ pub proof fn step_stays_in_face(tangle: Tangle, a: Position, b: Position) {
 
   sides_are_missed(pieces_of(tangle.borders), tangle.edges, step)
   rings = faces[index_at(tangle, a)].rings
-  prove is_face(faces[index_at(tangle, a)], sides)
   rings_are_drawn(rings, sides)
   missed_chain_is_unchanged(chain_around(rings), step)
   rings_add_up(rings, step.from)
@@ -161,7 +158,6 @@ proof fn sides_are_missed(pieces: [Piece], edges: [Edge], step: Span) {
   require every edge in edges { is_missed(span_of(edge), step) }
   claim every k, side in all_sides(pieces) { is_missed(side.span(), step) } by {
     span = pieces[k / 2].span()
-    prove is_piece(pieces[k / 2], edges)
     whole = span_of(edges[edges.find_where(edge => span.is_part_of(span_of(edge))) else 0])
     part_is_missed(span, whole, step)
   }

@@ -64,8 +64,6 @@ pub proof fn sides_turn(a: Side, b: Side) {
     == if a.is_forward == b.is_forward { first < second } else { second < first }
 
   edges_turn(a.line, b.line)
-  line_of_edge(a.line)
-  line_of_edge(b.line)
   line_of_edge(a.line.reversed())
   line_of_edge(b.line.reversed())
 }
@@ -115,8 +113,6 @@ proof fn neighbor_follows(fan: [Int], i: Int, sides: [Side]) {
   prove every k in fan {
     not is_in_angle(sides[k].span(), next.span(), sides[fan[i]].span())
   }
-
-  unfold follows(side, next, sides)
 }
 
 spec fn is_one_to_one(next: [Int]) -> Bool {
@@ -133,11 +129,8 @@ proof fn no_side_follows_two(sides: [Side], next: [Int]) {
     every j, b in next { i == j or a != b }
   } by {
     unfold follows(sides[i], sides[a], sides)
-    unfold follows(sides[j], sides[a], sides)
     (one, other) = (sides[opposite(i)], sides[opposite(j)])
     prove are_opposite(sides[i], one) and are_opposite(sides[j], other) and do_part(one, other)
-    prove not is_in_angle(one.span(), sides[a].span(), other.span())
-    prove not is_in_angle(other.span(), sides[a].span(), one.span())
   }
 }
 
