@@ -1,4 +1,5 @@
 import ./faces { find_faces }
+import ./grid { Point }
 import ./helpers { near_misses, polygon, position, square }
 import ./pieces { split }
 
@@ -30,4 +31,29 @@ test "even the thinnest sliver gets a probe" {
   [_, sliver] =
     probes(polygon(ends[0..2]) + polygon(ends[2..4]) + polygon(ends[4..6])) else panic("two faces")
   expect 0.0 < sliver.clearance < 0.000000002
+}
+
+// The distance to an edge's line if the spot is alongside it, and else to its nearer end.
+fn distance_between(spot: Spot, edge: Edge) -> F64 {
+  (from, to) = (Spot.of(edge.from), Spot.of(edge.to))
+  (dx, dy, length) = (to.x - from.x, to.y - from.y, from.distance_to(to))
+  along = ((spot.x - from.x) * dx + (spot.y - from.y) * dy) / length
+  if not (0.0 < along < length) { return min(spot.distance_to(from), spot.distance_to(to)) }
+  ((spot.y - from.y) * dx - (spot.x - from.x) * dy).abs() / length
+}
+
+type Corners = List<Point> where it.size <= 12
+
+// A delicate probe is skipped by the exported pages, so a wrong mark would hide a renderer's bug.
+test "a probe is delicate just if it's within 0.01 of some edge" (corners: Corners) {
+  edges = polygon(corners.map(it => (Int(it.x), Int(it.y))))
+  for probe in probes(edges) {
+    var nearest = 1000.0
+    for edge in edges.filter(it => it.from != it.to) {
+      nearest = min(nearest, distance_between(probe.spot(), edge))
+    }
+
+    expect (probe.clearance - nearest).abs() < 0.000001
+    expect probe.is_delicate() == (probe.clearance < 0.01)
+  }
 }
