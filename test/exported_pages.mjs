@@ -25,7 +25,7 @@ try {
 } finally {
   await tab.close();
   server.close();
-  fs.rmSync(folder, { recursive: true, force: true, maxRetries: 10 });
+  await fs.promises.rm(folder, { recursive: true, force: true, maxRetries: 10 });
 }
 
 async function checkExports() {

@@ -24,8 +24,9 @@ export async function launch(profile) {
     return (await send("Runtime.evaluate", options)).result.value;
   }
 
+  // If it's killed, its helper processes go on writing to the profile while that's being removed.
   async function close() {
-    child.kill();
+    call("Browser.close");
     await once(child, "exit");
   }
 
