@@ -36,40 +36,62 @@ It's written in Stet, whose pages are experimental. It has only been tried in Ch
 
 ## The rules, and how they're kept
 
-**Winding numbers are exact integers.** They're counted with no floats. It's proved, for any drawing,
-that the count is 0 to the left of the grid, doesn't change on a level or upright step that meets no
-edge, and changes by one, with the right sign, on a level step across a single edge
-([constancy.stet](site/src/geometry/constancy.stet)). It's proved that each region's number is the
-count at its probe. That a flattened point is the nearest to its curve is only tested.
+Each proof covers any drawing, and says what's true if an answer is given. That the code always gives
+one, and doesn't panic, is only tested. A position is any multiple of 2⁻³² of a unit.
+
+**Flattening.** It's proved that a curve's points are within half a unit, across and down, of the true
+curve at equal steps, that a straight line stays one edge, and that a path's edges make an unbroken
+loop. Making a path's curves from its points and handles is only tested.
+
+**Winding numbers are exact integers.** They're counted with no floats. It's proved that the count is
+0 to the left of the grid ([constancy.stet](site/src/geometry/constancy.stet)), and that a straight
+step in any direction changes it by one for each edge that's crossed, with the right sign. That
+includes level edges, overlapping ones and steps through a corner
+([steps.stet](site/src/geometry/proofs/steps.stet)).
 
 **Reversing every path negates them all.** This is proved at every position, from the curves on, so
 it covers the rounding too ([reversal.stet](site/src/geometry/reversal.stet)). That the same regions
 and probes are found again is only tested.
 
-**Overlapping edges and touching corners never create a phantom region.** Overlaps are merged, and
-regions are traced, by exact tests. That's *not* proved. It's tested against a slow model that works
-another way, on small crowded grids where such cases are common. Each region also has to yield a point
-that's inside it and on no edge, which is checked on every call.
+**Overlapping edges and touching corners never create a phantom region.** These are proved, the last
+four in [regions.stet](site/src/geometry/regions.stet):
+
+- The pieces cover just the edges that have some length, and meet only at their ends. Each side of a
+  piece is in one ring, which closes and takes the sharpest right turn at each vertex.
+- Every position is in exactly one region, and if it's on no edge, it has that region's number.
+- A straight step that crosses no edge stays in its region, so one area is never counted as two.
+- No loop of pieces goes around part of a region and not the rest, so two areas that such a loop
+  parts are never counted as one.
+- A border's two numbers are those of any position that can see that hand of it, with no edge between.
+
+They rest on two things that are checked on every call, and would panic: that some region holds the
+corner of each island, and that each region has a probe inside it, and so isn't empty. The regions
+are also tested against a slow model that works another way, in exact fractions, on crowded grids,
+curves, the examples, slivers, and long edges that nearly overlap.
 
 **A point on an edge is never a probe.** Floats propose each probe, and an exact test checks it on
 every call. It's proved that every probe has passed that test, and that the test misses no point of
-any edge. If a region had no probe, the page would panic. That one is always found is only tested, down to
-slivers that are a few billionths of a unit across.
+any edge. That a probe is always found is only tested, down to slivers that are a few billionths of a
+unit across, and so is which probes are `delicate`.
 
-**The export is right.** It's proved that each of a test case's answers is what its rule gives at that
-probe. Writing the files is only tested: they're read back, and the two pages are run in Chromium on
-over 3,000 probes. The web platform test is run there with a stand-in for testharness.js.
+**The export is right.** It's proved that a test case has an answer for each region, and so for every
+winding number in the drawing, and that each is what its rule gives at that probe. It's proved that
+its `path` draws just the edges that were analyzed, by a reading of SVG's M, L and Z that's in
+[plot.stet](site/src/formats/plot.stet). Its `source`, the probes' digits and the rest of each file
+are only tested: they're read back, and the two pages are run in Chromium on over 3,000 probes. The
+web platform test is run there with a stand-in for testharness.js.
 
 It's also proved that the rules disagree just where the number is even and not 0, that a rule's
 picture gives a border the boundary's stroke just when one of its two numbers is filled, and that the
-crossings listed for a ray add up to the winding number. Finding a border's two numbers is only
-tested, as are areas, reading path data, editing, and all that's drawn. The page's tests need Chromium.
+crossings listed for a ray add up to the winding number. Areas, reading path data, editing, and all
+that's drawn are only tested. The page's tests need Chromium.
 
 ## The code
 
 | In site/src | |
 |-|-|
-| geometry/ | The rules: flattening, splitting, tracing regions, probes, and the proofs |
+| geometry/ | The rules: flattening, splitting, tracing regions, probes, and what's proved of them |
+| geometry/proofs/ | The working. Start at place.stet and span.stet for its words, and partition.stet for the argument |
 | formats/ | SVG path data, test cases and links |
 | editing/, display/ | What each edit does, and how a drawing is shown, as plain functions |
 | state/, views/ | The page |
