@@ -1,4 +1,5 @@
 import ../geometry/path { flatten }
+import ../geometry/tangle { Tangle }
 
 fn reread(text: Str) -> (Text, Adjustment) {
   reading = read(text)
@@ -36,6 +37,14 @@ test "a drawing that's tiny or off the grid is scaled to fit" {
   expect reread("M0.5 0.5 h2 v2 z") == ("M100,20 L540,20 L540,460 Z", :scaled)
   expect reread("M-3000 0 H3000 V1000 z") == ("M20,190 L620,190 L620,290 Z", :scaled)
   expect reread("M-5 -5 h0") == ("M320,240 L320,240 Z", :scaled)
+}
+
+fn windings(text: Str) -> List<Int> {
+  Tangle.of(flatten(read(text).paths, 16)).enclosed().map(region => region.winding).sorted()
+}
+
+test "two triangles that share part of an edge get no region between them" {
+  expect windings("M-30 -10 L30 10 L0 47 Z M-9 -3 L15 5 L10 -20 Z") == [-1, 1]
 }
 
 test "a drawing may have 200 points and no more" {
