@@ -47,6 +47,35 @@ test "two triangles that share part of an edge get no region between them" {
   expect windings("M-30 -10 L30 10 L0 47 Z M-9 -3 L15 5 L10 -20 Z") == [-1, 1]
 }
 
+type Corners = List<Point> where 2 <= it.size <= 8
+
+// A copy that's only moved and enlarged has the same overlaps, touches and regions.
+test "whole numbers that would fit on the grid keep their exact shape, wherever they lie" (
+  drawn: Corners,
+  dx: i32,
+  dy: i32,
+) {
+  smaller = each(1, 3, 10, 100)
+  corners = drawn.map(it => (it.x / smaller + Int(dx), it.y / smaller + Int(dy)))
+  start = "M{corners[0].0},{corners[0].1}"
+
+  // The arc's handles are fractions, which mustn't disturb the other path.
+  arc = if smaller > 1 { each("", "{start} a1,1 0 0 1 1,1") } else { "" }
+  text = "{start} {corners.map(((x, y)) => "L{x},{y}").join(" ")} Z {arc}"
+  placed = read(text).paths[0].nodes[1..].map(it => (Int(it.at.x), Int(it.at.y)))
+  (size, placed_size) = (extent(corners), extent(placed))
+  expect placed_size >= size
+  for i, (x, y) in placed {
+    expect (x - placed[0].0) * size == (corners[i].0 - corners[0].0) * placed_size
+    expect (y - placed[0].1) * size == (corners[i].1 - corners[0].1) * placed_size
+  }
+}
+
+// How far the places reach from the first of them, across or down.
+fn extent(places: [(Int, Int)]) -> Int {
+  places.map(((x, y)) => max((x - places[0].0).abs(), (y - places[0].1).abs())).max() else 0
+}
+
 test "a drawing may have 200 points and no more" {
   expect node_count(read("M0 0" + " h1".repeat(199)).paths) == 200
   expect read("M0 0" + " h1".repeat(200)) fails BadPathData {
