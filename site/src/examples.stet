@@ -57,5 +57,6 @@ fn source_of(example: Example) -> Str {
 }
 
 test "every example is on the grid as it's written" {
-  expect path_data.read(source_of(Example.all[each(0..Example.all.size)])).adjustment != :scaled
+  example = Example.all[each(0..Example.all.size)]
+  expect path_data.read(source_of(example)).adjustment is :unchanged | :rounded
 }

@@ -80,7 +80,7 @@ fn pair(point: Point) -> Text {
 }
 
 // What had to be done to path data to put it on the grid.
-pub type Adjustment = unchanged | rounded | scaled
+pub type Adjustment = unchanged | rounded | moved | scaled
 
 pub data Reading { paths: List<Path>, adjustment: Adjustment }
 
@@ -140,11 +140,18 @@ fn fit_for(spots: [Spot]) -> (Fit, Adjustment) {
     return (Fit {}, :rounded)
   }
 
-  shrink = max(
-    (high.x - low.x) / (width - 2.0 * fit_margin),
-    (high.y - low.y) / (height - 2.0 * fit_margin),
-  )
-  scale = if shrink > 1.0e-12 { 1.0 / shrink } else { 1.0 }
+  // It's moved by whole units, for the same reason that it's enlarged by a whole number.
+  scale = scale_for(high.x - low.x, high.y - low.y)
   middle = low.toward(high, 0.5)
-  (Fit { scale, dx: width / 2.0 - middle.x * scale, dy: height / 2.0 - middle.y * scale }, :scaled)
+  (dx, dy) = ((width / 2.0 - middle.x * scale).round(), (height / 2.0 - middle.y * scale).round())
+  (Fit { scale, dx, dy }, if scale == 1.0 { :moved } else { :scaled })
+}
+
+// This is a whole number unless the drawing has to shrink. Then whole coordinates need no rounding,
+// which could open a sliver between edges that overlap.
+fn scale_for(across: F64, down: F64) -> F64 {
+  (width, height) = (F64(grid.width), F64(grid.height))
+  shrink = max(across / (width - 2.0 * fit_margin), down / (height - 2.0 * fit_margin))
+  if across > width or down > height { return 1.0 / shrink }
+  if shrink > 1.0e-12 { max((1.0 / shrink).floor(), 1.0) } else { 1.0 }
 }

@@ -36,7 +36,11 @@ test "fractions are rounded in a large drawing" {
 test "a drawing that's tiny or off the grid is scaled to fit" {
   expect reread("M0.5 0.5 h2 v2 z") == ("M100,20 L540,20 L540,460 Z", :scaled)
   expect reread("M-3000 0 H3000 V1000 z") == ("M20,190 L620,190 L620,290 Z", :scaled)
-  expect reread("M-5 -5 h0") == ("M320,240 L320,240 Z", :scaled)
+}
+
+test "a drawing that's off the grid is only moved, if it can't be doubled and needn't shrink" {
+  expect reread("M-5 -5 h0") == ("M320,240 L320,240 Z", :moved)
+  expect reread("M-320 -240 h640 v480 z") == ("M0,0 L640,0 L640,480 Z", :moved)
 }
 
 fn windings(text: Str) -> List<Int> {

@@ -37,6 +37,7 @@ fn apply() {
   match reading.adjustment {
     :unchanged => {}
     :rounded => toasts.show("The coordinates were rounded to the grid.")
+    :moved => toasts.show("The paths were moved onto the grid, and rounded.")
     :scaled => toasts.show("The paths were scaled to fit the grid, and rounded.")
   }
 }
