@@ -57,3 +57,9 @@ test "a probe is delicate just if it's within 0.01 of some edge" (corners: Corne
     expect probe.is_delicate() == (probe.clearance < 0.01)
   }
 }
+
+test "a wide bar with a long hair is probed in the bar" {
+  bar = polygon([(20, 10), (620, 10), (620, 40), (101, 40), (530, 470), (100, 39), (20, 40)])
+  probe = probes(bar)[1]
+  expect not probe.is_delicate() and probe.clearance > 10.0
+}
