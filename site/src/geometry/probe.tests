@@ -1,3 +1,4 @@
+import random
 import ./faces { find_faces }
 import ./grid { Point }
 import ./helpers { near_misses, polygon, position, square }
@@ -42,18 +43,22 @@ fn distance_between(spot: Spot, edge: Edge) -> F64 {
   ((spot.y - from.y) * dx - (spot.x - from.x) * dy).abs() / length
 }
 
+fn room_at(spot: Spot, edges: [Edge]) -> F64 {
+  var nearest = 1000.0
+  for edge in edges.filter(it => it.from != it.to) {
+    nearest = min(nearest, distance_between(spot, edge))
+  }
+
+  nearest
+}
+
 type Corners = List<Point> where it.size <= 12
 
 // A delicate probe is skipped by the exported pages, so a wrong mark would hide a renderer's bug.
 test "a probe is delicate just if it's within 0.01 of some edge" (corners: Corners) {
   edges = polygon(corners.map(it => (Int(it.x), Int(it.y))))
   for probe in probes(edges) {
-    var nearest = 1000.0
-    for edge in edges.filter(it => it.from != it.to) {
-      nearest = min(nearest, distance_between(probe.spot(), edge))
-    }
-
-    expect (probe.clearance - nearest).abs() < 0.000001
+    expect (probe.clearance - room_at(probe.spot(), edges)).abs() < 0.000001
     expect probe.is_delicate() == (probe.clearance < 0.01)
   }
 }
@@ -62,4 +67,66 @@ test "a wide bar with a long hair is probed in the bar" {
   bar = polygon([(20, 10), (620, 10), (620, 40), (101, 40), (530, 470), (100, 39), (20, 40)])
   probe = probes(bar)[1]
   expect not probe.is_delicate() and probe.clearance > 10.0
+}
+
+// A box with long thin spikes on two of its sides and at the corner between, and the middle of the
+// box. It may be upside down, or turned on its side.
+fn spiky_box(seed: u32) -> (List<Edge>, Spot) {
+  var rng = random.new(seed)
+  (width, height) = (2 + rng.below([4, 30, 200][rng.below(3)]), 2 + rng.below(40))
+  (gap, reach) = (1 + rng.below(12), 50 + rng.below(180))
+  var corners: List<(Int, Int)> = [(0, 0)]
+  for y in 0..height by gap {
+    corners.push((width, y))
+    if rng.below(4) > 0 { corners.extend([(width + reach, y), (width, y + 1)]) }
+  }
+
+  corners.push((width, height))
+  if rng.below(2) == 0 {
+    corners.extend([(width + 2 * reach / 3, height + 2 * reach / 3 + 1), (width - 1, height - 1)])
+  }
+
+  for x in reverse 1..width {
+    if x % gap == 0 and rng.below(4) > 0 {
+      corners.extend([(x, height), (x, height + 200), (x - 1, height)])
+    }
+  }
+
+  corners.push((0, height))
+  (is_mirrored, is_turned) = (rng.below(2) == 0, rng.below(2) == 0)
+  placed = (corners + [(width / 2, height / 2)])
+    .map(((x, y)) => if is_mirrored { (480 - x, 480 - y) } else { (x, y) })
+    .map(((x, y)) => if is_turned { (y, x) } else { (x, y) })
+  middle = placed[corners.size]
+  (polygon(placed[..corners.size]), Spot { x: F64(middle.0), y: F64(middle.1) })
+}
+
+// A probe has about half the room of any spot in its region, or more, less the 0.71 that it may
+// move to reach the middle of a pixel.
+fn expect_a_fair_probe(edges: [Edge], spots: [Spot]) {
+  faces = find_faces(split(edges)).filter(face => not face.is_outside())
+  found = faces.map(face => find_probe(face, Outline.of(face), edges))
+  for spot in spots {
+    room = room_at(spot, edges)
+    if room < 0.75 { continue }
+    probe = found[faces.find_where(face => face.holds(spot.nearest_position())) else continue]
+    expect not probe.is_delicate() and probe.clearance > room / 2.1 - 0.71
+    if room >= 3.0 {
+      expect [probe.position.x, probe.position.y].all(
+        it => it % ticks_per_unit == ticks_per_unit / 2
+      )
+    }
+  }
+}
+
+test "spikes never draw a probe away from where its region has room" (seed: u32) {
+  (edges, middle) = spiky_box(seed)
+  expect_a_fair_probe(edges, [middle])
+}
+
+test "no point of a region has far more room than its probe" (corners: Corners) {
+  expect_a_fair_probe(
+    polygon(corners.map(it => (Int(it.x), Int(it.y)))),
+    List.filled_by(32 * 24, i => Spot { x: F64(i % 32 * 20 + 7), y: F64(i / 32 * 20 + 7) }),
+  )
 }
