@@ -33,7 +33,8 @@ It's written in Stet, whose pages are experimental. It has only been tried in Ch
   data may not: rounding can open a sliver between edges that overlapped, or close one.
 - A probe is the middle of a pixel where there's room, and is always exact as a double. The one for
   the outside may be left of the grid. One within 0.01 of an edge is marked `delicate`, and isn't put
-  to a browser, whose 32-bit floats may fairly miss it.
+  to a browser, whose 32-bit floats may fairly miss it. That happens only in a region that has no
+  room for a circle 1.5 units across.
 - A drawing has at most 200 points. A wild scribble of that size takes seconds for each change.
 
 ## The rules, and how they're kept
@@ -74,7 +75,7 @@ curves, the examples, slivers, and long edges that nearly overlap.
 **A point on an edge is never a probe.** Floats propose each probe, and an exact test checks it on
 every call. It's proved that every probe has passed that test, and that the test misses no point of
 any edge. That a probe is always found is only tested, down to slivers that are a few billionths of a
-unit across, and so is which probes are `delicate`.
+unit across. So are how much room it has, and which probes are `delicate`.
 
 **The export is right.** It's proved that a test case has an answer for each region, and so for every
 winding number in the drawing, and that each is what its rule gives at that probe. It's proved that

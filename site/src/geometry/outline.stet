@@ -12,6 +12,9 @@ pub type Outline { segments: List<Segment> }
 const far = 1000.0
 const scan_heights = [0.5013, 0.3571, 0.6443, 0.2137, 0.7873, 0.0719, 0.9277]
 
+// Sweeping for less room than this would take too many steps in a long sliver.
+const least_swept = 0.5
+
 const compass = [
   (1.0, 0.0), (0.7, 0.7), (0.0, 1.0), (-0.7, 0.7), (-1.0, 0.0), (-0.7, -0.7), (0.0, -1.0),
   (0.7, -0.7),
@@ -49,19 +52,29 @@ pub fn Outline.spot_outside(self) -> Spot {
   Spot { x: left - 20.0, y: (top + bottom) / 2.0 }
 }
 
-// A spot that's about as far inside as any. It's the best of a few, improved by short steps.
-pub fn Outline.roomiest_spot(self) -> Spot {
+// A spot with about half the room of any other, or more. In a face that's nowhere as much as a
+// unit and a half across, it's only the best of a few.
+pub fn Outline.roomiest_spot(self) -> Spot { @much_roomier_than(@improved(@best_middle())) }
+
+fn Outline.best_middle(self) -> Spot {
   (top, bottom) = @heights()
   var best = Spot { x: 0.0, y: 0.0 }, room = 0.0
   for height in scan_heights {
-    for spot in @middles_at(top + (bottom - top) * height) {
+    y = top + (bottom - top) * height
+    for (left, right) in @stretches_at(y) {
       // A near tie goes to the earlier spot, which is closer to the middle.
+      spot = Spot { x: (left + right) / 2.0, y }
       clearance = @clearance(spot)
       if clearance > room * 1.05 { (best, room) = (spot, clearance) }
     }
   }
 
-  // A step that's shorter than the clearance can't leave the face.
+  best
+}
+
+// A step that's shorter than the clearance can't leave the face.
+fn Outline.improved(self, start: Spot) -> Spot {
+  var best = start, room = @clearance(start)
   for reach in [0.9, 0.5, 0.25, 0.1] {
     for (dx, dy) in compass {
       spot = Spot { x: best.x + dx * reach * room, y: best.y + dy * reach * room }
@@ -73,6 +86,45 @@ pub fn Outline.roomiest_spot(self) -> Spot {
   best
 }
 
+// A few middles may all fall in a face's spikes. So this sweeps the whole face for a spot with half
+// as much room again, in steps too short to pass over one with twice as much. It returns `start` if
+// there's none.
+fn Outline.much_roomier_than(self, start: Spot) -> Spot {
+  var best = start, wanted = max(1.5 * @clearance(start), least_swept)
+  if @area() < math.pi * wanted * wanted { return start }
+
+  (top, bottom) = @heights()
+  var y = top + wanted
+  while y <= bottom - wanted {
+    // Most spots are ruled out by the few segments that come near their level.
+    nearby = @between(y - wanted, y + wanted)
+    for (left, right) in nearby.stretches_at(y) {
+      var x = left + wanted
+      while x <= right - wanted {
+        spot = Spot { x, y }
+        if nearby.clearance(spot) >= wanted and @clearance(spot) >= wanted {
+          best = @improved(spot)
+          wanted = 1.5 * @clearance(best)
+        }
+
+        x += wanted / 2.0
+      }
+    }
+
+    y += wanted / 2.0
+  }
+
+  best
+}
+
+fn Outline.between(self, top: F64, bottom: F64) -> Outline {
+  Outline {
+    segments: @segments.filter(
+      it => max(it.from.y, it.to.y) >= top and min(it.from.y, it.to.y) <= bottom
+    ),
+  }
+}
+
 fn Outline.heights(self) -> (F64, F64) {
   var top = F64(grid.height), bottom = 0.0
   for segment in @segments {
@@ -82,8 +134,8 @@ fn Outline.heights(self) -> (F64, F64) {
   (top, bottom)
 }
 
-// The middle of each stretch of a level line that's inside the outline.
-fn Outline.middles_at(self, y: F64) -> List<Spot> {
+// The two ends of each stretch of a level line that's inside the outline.
+fn Outline.stretches_at(self, y: F64) -> List<(F64, F64)> {
   var crossings = List<F64>()
   for it in @segments {
     if (it.from.y <= y) == (it.to.y <= y) { continue }
@@ -91,8 +143,5 @@ fn Outline.middles_at(self, y: F64) -> List<Spot> {
   }
 
   crossings.sort_with((a, b) => a < b)
-  List.filled_by(crossings.size / 2, i => Spot {
-    x: (crossings[2 * i] + crossings[2 * i + 1]) / 2.0,
-    y,
-  })
+  List.filled_by(crossings.size / 2, i => (crossings[2 * i], crossings[2 * i + 1]))
 }
