@@ -80,6 +80,16 @@ fn extent(places: [(Int, Int)]) -> Int {
   places.map(((x, y)) => max((x - places[0].0).abs(), (y - places[0].1).abs())).max() else 0
 }
 
+test "an edge that two boxes share stays shared, though one reaches it by adding decimals" {
+  boxes = read("M.1 10 h64.1 h36.3 v200 H.1 z M100.5 10 h100 v200 h-100 z").paths
+  expect boxes[0].nodes[2].at == boxes[1].nodes[0].at
+}
+
+test "a circle that touches the side of the grid stays where it is" {
+  circle = read("M150,0 A150,150 0 0 1 150,300 A150,150 0 0 1 150,0 Z")
+  expect circle.adjustment == :rounded and circle.paths[0].nodes[0].at == Point { x: 150, y: 0 }
+}
+
 test "a drawing may have 200 points and no more" {
   expect node_count(read("M0 0" + " h1".repeat(199)).paths) == 200
   expect read("M0 0" + " h1".repeat(200)) fails BadPathData {
