@@ -1,3 +1,4 @@
+import random
 import ../geometry/path { flatten }
 import ../geometry/tangle { Tangle }
 
@@ -88,6 +89,37 @@ test "an edge that two boxes share stays shared, though one reaches it by adding
 test "a circle that touches the side of the grid stays where it is" {
   circle = read("M150,0 A150,150 0 0 1 150,300 A150,150 0 0 1 150,0 Z")
   expect circle.adjustment == :rounded and circle.paths[0].nodes[0].at == Point { x: 150, y: 0 }
+}
+
+fn in_tenths(x: Int, y: Int) -> Text {
+  "{(F64(x) / 10.0).to_fixed(1)},{(F64(y) / 10.0).to_fixed(1)}"
+}
+
+// Many of the corners are halfway between two lines of the grid, or on one of its sides.
+test "a shape is read the same in relative commands as in absolute ones" (seed: u32) {
+  var rng = random.new(seed)
+  var absolute = "M0,0", relative = "M0,0", last = (0, 0)
+  for _ in 0..30 {
+    (x, y) = match rng.below(4) {
+      0 => (6400 * Int(rng.below(2)), 4800 * Int(rng.below(2)))
+      1 => (10 * Int(rng.below(640)) + 5, 10 * Int(rng.below(480)) + 5)
+      else => (Int(rng.below(6401)), Int(rng.below(4801)))
+    }
+
+    absolute.add(" L{in_tenths(x, y)}")
+    relative.add(" l{in_tenths(x - last.0, y - last.1)}")
+    last = (x, y)
+  }
+
+  expect read(relative) == read(absolute)
+}
+
+test "a circle that fits in a corner of the grid is only rounded" {
+  r = each(50..=240)
+  (x, y) = each((r, r), (640 - r, 480 - r))
+  (start, end) = each(("{x},{y - r}", "{x},{y + r}"), ("{x - r},{y}", "{x + r},{y}"))
+  half = "A{r},{r} {each(0, 30)} 0 {each(0, 1)}"
+  expect read("M{start} {half} {end} {half} {start} Z").adjustment == :rounded
 }
 
 test "a drawing may have 200 points and no more" {
