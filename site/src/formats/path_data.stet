@@ -116,8 +116,12 @@ fn Fit.node(self, node: LooseNode) -> Node {
 }
 
 fn Fit.point(self, spot: Spot) -> Point {
-  Point.nearest(spot.x * @scale + @dx, spot.y * @scale + @dy)
+  Point.nearest(settled(spot.x * @scale + @dx), settled(spot.y * @scale + @dy))
 }
+
+// Relative commands and arcs leave errors in a number's last digits. This drops them, so that they
+// can't decide which way a half is rounded, or which side of a limit a number is on.
+fn settled(number: F64) -> F64 { (number * 16384.0).round() / 16384.0 }
 
 // Rounding would wreck a drawing that's smaller than this, such as an icon, so that's enlarged.
 const smallest_to_round = 100.0
@@ -134,17 +138,20 @@ fn fit_for(spots: [Spot]) -> (Fit, Adjustment) {
     high = Spot { x: max(high.x, spot.x), y: max(high.y, spot.y) }
   }
 
-  (width, height) = (F64(grid.width), F64(grid.height))
-  is_on_grid = low.x >= 0.0 and low.y >= 0.0 and high.x <= width and high.y <= height
-  if is_on_grid and max(high.x - low.x, high.y - low.y) >= smallest_to_round {
-    return (Fit {}, :rounded)
-  }
+  (across, down) = (high.x - low.x, high.y - low.y)
+  is_on_grid = settled(min(low.x, low.y)) >= 0.0 and fits(high.x, high.y)
+  if is_on_grid and settled(max(across, down)) >= smallest_to_round { return (Fit {}, :rounded) }
 
   // It's moved by whole units, for the same reason that it's enlarged by a whole number.
-  scale = scale_for(high.x - low.x, high.y - low.y)
+  scale = scale_for(across, down)
   middle = low.toward(high, 0.5)
-  (dx, dy) = ((width / 2.0 - middle.x * scale).round(), (height / 2.0 - middle.y * scale).round())
+  dx = settled(F64(grid.width) / 2.0 - middle.x * scale).round()
+  dy = settled(F64(grid.height) / 2.0 - middle.y * scale).round()
   (Fit { scale, dx, dy }, if scale == 1.0 { :moved } else { :scaled })
+}
+
+fn fits(across: F64, down: F64) -> Bool {
+  settled(across) <= F64(grid.width) and settled(down) <= F64(grid.height)
 }
 
 // This is a whole number unless the drawing has to shrink. Then whole coordinates need no rounding,
@@ -152,6 +159,6 @@ fn fit_for(spots: [Spot]) -> (Fit, Adjustment) {
 fn scale_for(across: F64, down: F64) -> F64 {
   (width, height) = (F64(grid.width), F64(grid.height))
   shrink = max(across / (width - 2.0 * fit_margin), down / (height - 2.0 * fit_margin))
-  if across > width or down > height { return 1.0 / shrink }
+  if not fits(across, down) { return 1.0 / shrink }
   if shrink > 1.0e-12 { max((1.0 / shrink).floor(), 1.0) } else { 1.0 }
 }
