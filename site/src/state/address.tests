@@ -55,3 +55,10 @@ test "Back to the bare address shows the first example again" {
   wait(1s)
   expect summaries(tab)[0] == "16 regions"
 }
+
+test "Undo just after a link is opened leaves its drawing alone" {
+  tab = open_page(triangle)
+  tab.press("control+z")
+  wait(1s)
+  expect labels(tab) == ["−1"] and tab.address().ends_with(triangle)
+}
