@@ -1,5 +1,5 @@
 import test_tabs { wait }
-import ../page_helpers { drag, has_corner, labels, open_example, open_page, summaries }
+import ../page_helpers { drag, drawn, has_corner, labels, open_example, open_page, summaries }
 
 with test_tabs
 
@@ -61,4 +61,27 @@ test "Undo just after a link is opened leaves its drawing alone" {
   tab.press("control+z")
   wait(1s)
   expect labels(tab) == ["−1"] and tab.address().ends_with(triangle)
+}
+
+test "however the page was loaded, Undo goes back through just what it has shown since" {
+  tab = open_page(each("/", triangle, "/#4_", "/#damaged"))
+  if each(false, true) {
+    tab.press("r")
+    wait(1s)
+    tab.reload()
+  }
+
+  first = drawn(tab, "edge")
+  tab.click("Examples")
+  tab.click("Pentagram")
+  second = drawn(tab, "edge")
+  wait(1s)
+  tab.visit("/#4_M10_10_L10_90_L90_90_Z")
+  wait(1s)
+  for edges in [second, first] {
+    tab.click("Undo")
+    expect drawn(tab, "edge") == edges
+  }
+
+  expect tab.is_disabled("Undo")
 }
