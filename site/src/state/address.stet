@@ -25,6 +25,9 @@ pub view Address() {
     if link.read(fragment) is some(drawing) {
       @addressed = link.write(drawing)
       opening.open(drawing)
+
+      // A page that has just loaded had no drawing before this one, for Undo to bring back.
+      if router.arrival == :loaded { sketch.forget_history() }
     } else {
       toasts.show("That link is damaged, so its drawing couldn’t be opened.", kind: :error)
     }

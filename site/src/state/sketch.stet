@@ -50,6 +50,8 @@ pub fn redo() {
   @history.redo(edit @kept)
 }
 
+pub fn forget_history() { @history.clear() }
+
 // Changes the selected node, if there is one.
 pub fn change_selected(make_change: fn(edit Drawing, NodeId)) {
   if copy @kept.selected is some(id) { change(it => make_change(edit it, id)) }
