@@ -85,3 +85,8 @@ test "however the page was loaded, Undo goes back through just what it has shown
 
   expect tab.is_disabled("Undo")
 }
+
+test "a link that has to be scaled says so" {
+  tab = open_page("/#4_M0_0_L1000_0_L1000_700_Z")
+  expect tab.is_visible("The paths were scaled to fit the grid, and rounded.")
+}
