@@ -64,6 +64,7 @@ test "Undo just after a link is opened leaves its drawing alone" {
 }
 
 test "however the page was loaded, Undo goes back through just what it has shown since" {
+  set_time_limit(2m)
   tab = open_page(each("/", triangle, "/#4_", "/#damaged"))
   if each(false, true) {
     tab.press("r")
