@@ -28,7 +28,8 @@ It's written in Stet, whose pages are experimental. It has only been tried in Ch
 - A region is a connected area that no edge runs through. So two squares that share an edge are two
   regions, though that edge is no boundary, and a sliver is a region however thin it is.
 - Every path is closed. Pasted data is rounded to the grid, or moved and scaled if it's off the grid or
-  would be wrecked by rounding, and the page says so. Quadratics and arcs become cubics.
+  would be wrecked by rounding, and the page says so. So is a link that's written by hand. Quadratics
+  and arcs become cubics.
 - Pasted whole numbers keep their exact shape if it's no larger than the grid, wherever it lies. Other
   data may not: rounding can open a sliver between edges that overlapped, or close one.
 - A probe is the middle of a pixel where there's room, and is always exact as a double. The one for

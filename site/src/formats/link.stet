@@ -2,7 +2,7 @@
 // number is the edges for each curve, and underscores keep the rest from being percent-encoded.
 import ../editing/drawing { Drawing }
 import ../geometry/curve { Steps }
-import ./path_data
+import ./path_data { Adjustment }
 
 pub fn write(drawing: Drawing) -> Text {
   "{drawing.steps} {path_data.write(drawing.paths)}"
@@ -11,8 +11,8 @@ pub fn write(drawing: Drawing) -> Text {
     .replace("\n", "_")
 }
 
-// Returns none if the link has been damaged.
-pub fn read(fragment: Str) -> Drawing? {
+// Returns none if the link has been damaged. One that was written by hand may need adjusting.
+pub fn read(fragment: Str) -> (Drawing, Adjustment)? {
   (count, rest) = fragment.cut('_')
   steps = try Steps.of(try count.to_int())
   text = (try rest).replace("_", " ")
@@ -20,9 +20,9 @@ pub fn read(fragment: Str) -> Drawing? {
   // A link that was cut short could still be path data, but of another drawing.
   if not text.is_empty() and not text.ends_with("Z") { return none }
   reading = path_data.read(text) catch _ { return none }
-  Drawing { paths: reading.paths, steps }
+  (Drawing { paths: reading.paths, steps }, reading.adjustment)
 }
 
-expect read("16_M0_0_L9_0_L9_9_Z").map(it => write(it)) == "16_M0_0_L9_0_L9_9_Z"
-expect read("4_") == Drawing { paths: [], steps: 4 }
+expect read("16_M0_0_L9_0_L9_9_Z").map(it => write(it.0)) == "16_M0_0_L9_0_L9_9_Z"
+expect read("4_") == (Drawing { paths: [], steps: 4 }, :unchanged)
 expect read(each("", "16", "0_M0_0_L1_1_Z", "33_", "16_M0_0_L9_0_L9_9", "16_hello_Z")) is none

@@ -22,9 +22,9 @@ pub view Address() {
 
     fragment = if router.fragment().is_empty() { first_example } else { router.fragment() }
     if fragment == @addressed { return }
-    if link.read(fragment) is some(drawing) {
+    if link.read(fragment) is some((drawing, adjustment)) {
       @addressed = link.write(drawing)
-      opening.open(drawing)
+      opening.open(drawing, adjustment: adjustment)
 
       // A page that has just loaded had no drawing before this one, for Undo to bring back.
       if router.arrival == :loaded { sketch.forget_history() }

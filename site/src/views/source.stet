@@ -1,6 +1,5 @@
 // The drawing as SVG path data, to copy or to replace.
 import extra/code_view { CodeField }
-import widgets/toasts
 import ../editing/drawing { Drawing }
 import ../formats/path_data
 import ../state/opening
@@ -32,14 +31,9 @@ fn revert() {
 
 fn apply() {
   reading = path_data.read(@typed) catch _ { return }
-  opening.open(Drawing { paths: reading.paths, steps: sketch.kept.steps })
+  drawing = Drawing { paths: reading.paths, steps: sketch.kept.steps }
+  opening.open(drawing, adjustment: reading.adjustment)
   revert()
-  match reading.adjustment {
-    :unchanged => {}
-    :rounded => toasts.show("The coordinates were rounded to the grid.")
-    :moved => toasts.show("The paths were moved onto the grid, and rounded.")
-    :scaled => toasts.show("The paths were scaled to fit the grid, and rounded.")
-  }
 }
 
 pub view Source() {
