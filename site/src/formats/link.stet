@@ -4,11 +4,13 @@ import ../editing/drawing { Drawing }
 import ../geometry/curve { Steps }
 import ./path_data { Adjustment }
 
+// Only the last path has its Z, so a link that's cut short never ends in one. The others are closed
+// anyway when they're read.
 pub fn write(drawing: Drawing) -> Text {
   "{drawing.steps} {path_data.write(drawing.paths)}"
+    .replace(" Z\n", " ")
     .replace(" ", "_")
     .replace(",", "_")
-    .replace("\n", "_")
 }
 
 // Returns none if the link has been damaged. One that was written by hand may need adjusting.
