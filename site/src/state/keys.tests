@@ -64,3 +64,10 @@ test "a letter that's typed in the menu only finds an example" {
   tab.press("r")
   expect tab.is_focused("Rosette") and labels(tab).has("+2")
 }
+
+test "the browser's key for Back doesn't move the selected point" {
+  tab = open_example("Pentagram")
+  click_at(tab, 320, 40)
+  tab.press("alt+left")
+  expect has_corner(tab, 320, 40)
+}
