@@ -1,5 +1,5 @@
 import test_tabs { css }
-import ../page_helpers { click_at, has_corner, labels, open_example, point_at, start_drag }
+import ../page_helpers { click_at, drawn, has_corner, labels, open_example, point_at, start_drag }
 
 with test_tabs
 
@@ -70,4 +70,16 @@ test "the browser's key for Back doesn't move the selected point" {
   click_at(tab, 320, 40)
   tab.press("alt+left")
   expect has_corner(tab, 320, 40)
+}
+
+test "none of the board's keys changes the drawing when it's part of a browser's shortcut" {
+  tab = open_example("Pentagram")
+  click_at(tab, 320, 40)
+  before = drawn(tab, "edge")
+  for modifier in ["control", "alt", "meta"] {
+    for key in ["left", "right", "up", "down", "delete", "backspace", "enter"] {
+      tab.press("{modifier}+{key}")
+      expect drawn(tab, "edge") == before and tab.count(css(".node.chosen")) == 1
+    }
+  }
 }
