@@ -58,6 +58,8 @@ fn let_go() {
 
 // These keys mean other things to other controls, so they only work while the board has the focus.
 pub fn press_on_board(event: KeyEvent) {
+  // With one of these held, a key is the browser's, as Alt+Left is for Back.
+  if event.ctrl or event.alt or event.meta { return }
   if event.key == "Enter" {
     let_go()
   } else if event.key is "Delete" | "Backspace" {
