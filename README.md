@@ -9,6 +9,15 @@ Then export a test case with a probe in each region.
 
 It's written in Stet, whose pages are experimental. It has only been tried in Chromium.
 
+## Questions for the owner
+
+- **Should the exported pages check painted pixels too?** They could, at each probe that has a whole
+  pixel of room. Today a bug in `fill()` alone gets a PASS.
+- **Should data that has to be rounded be refused if that changes its regions?** Today it's opened
+  with a notice, which says that it was rounded and not that a sliver came or went.
+- **Should the drawing be kept in the tab's storage too?** That would save the last 0.4 s of changes,
+  and path data that's typed but not applied, from a reload.
+
 ## Using it
 
 - **Make a shape.** Drag points, handles and curves, draw new paths, start from an example, or paste
@@ -17,8 +26,11 @@ It's written in Stet, whose pages are experimental. It has only been tried in Ch
   their disagreement. Click one to put it on the board.
 - **Ask why.** Click a region to see the ray that its number is counted along. Under the list of
   regions, the page says whether your browser's `isPointInPath` agrees.
-- **Export** JSON, a page that says PASS or FAIL, or a web platform test.
-- **Share.** The drawing is kept in the address, and nowhere else, so the address is the link.
+- **Export** JSON, a page that says PASS or FAIL, or a web platform test. The two pages ask only
+  `isPointInPath`, so they pass a browser that answers rightly and paints the wrong pixels.
+- **Share.** The drawing is kept in the address, and nowhere else, so the address is the link. It can
+  be 0.4 s behind a run of quick changes, and a reload in that time loses them. Undo goes back 200
+  steps, and not past a reload.
 
 ## What it decides
 
@@ -27,9 +39,9 @@ It's written in Stet, whose pages are experimental. It has only been tried in Ch
   to the grid. Crossings aren't rounded: they're exact fractions.
 - A region is a connected area that no edge runs through. So two squares that share an edge are two
   regions, though that edge is no boundary, and a sliver is a region however thin it is.
-- Every path is closed. Pasted data is rounded to the grid, or moved and scaled if it's off the grid or
-  would be wrecked by rounding, and the page says so. So is a link that's written by hand. Quadratics
-  and arcs become cubics.
+- Every path is closed. Quadratics and arcs become cubics.
+- Path data that's pasted, or written into a link by hand, is rounded to the grid. It's first moved
+  and scaled if it's off the grid, or has fractions and is under 100 across. The page says so.
 - Pasted whole numbers keep their exact shape if it's no larger than the grid, wherever it lies. Other
   data may not: rounding can open a sliver between edges that overlapped, or close one.
 - A probe is the middle of a pixel where there's room, and is always exact as a double. The one for
@@ -40,8 +52,9 @@ It's written in Stet, whose pages are experimental. It has only been tried in Ch
 
 ## The rules, and how they're kept
 
-Each proof covers any drawing, and says what's true if an answer is given. That the code always gives
-one, and doesn't panic, is only tested. A position is any multiple of 2⁻³² of a unit.
+Each proof covers any drawing once it's on the grid, and says what's true if an answer is given. That
+the code always gives one, and doesn't panic, is only tested. A position is any multiple of 2⁻³² of a
+unit.
 
 **Flattening.** It's proved that a curve's points are within half a unit, across and down, of the true
 curve at equal steps, that a straight line stays one edge, and that a path's edges make an unbroken
@@ -79,7 +92,8 @@ any edge. That a probe is always found is only tested, down to slivers that are 
 unit across. So are how much room it has, and which probes are `delicate`.
 
 **The export is right.** It's proved that a test case has an answer for each region, and so for every
-winding number in the drawing, and that each is what its rule gives at that probe. It's proved that
+winding number in the drawing, and that each is what its rule gives at that probe. The two pages skip
+the `delicate` answers, so they may never ask about a number that only slivers have. It's proved that
 its `path` draws just the edges that were analyzed, by a reading of SVG's M, L and Z that's in
 [plot.stet](site/src/formats/plot.stet). Its `source`, the probes' digits and the rest of each file
 are only tested: they're read back, and the two pages are run in Chromium on over 3,000 probes. The

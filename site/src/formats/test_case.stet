@@ -23,7 +23,7 @@ pub fn TestCase.of(paths: [Path], steps: Steps) -> TestCase {
   claim result.answers.map(it => it.probe.position)
     == Tangle.of(edges).regions.map(it => it.probe.position)
 
-  // So no winding number that the drawing has anywhere goes untested.
+  // So every winding number that the drawing has anywhere has an answer, if only a delicate one.
   claim every position: Position {
     is_on_path(edges, position) or is_asked(result.answers, edges, position)
   }
