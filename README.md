@@ -9,15 +9,6 @@ Then export a test case with a probe in each region.
 
 It's written in Stet, whose pages are experimental. It has only been tried in Chromium.
 
-## Questions for the owner
-
-- **Should the exported pages check painted pixels too?** They could, at each probe that has a whole
-  pixel of room. Today a bug in `fill()` alone gets a PASS.
-- **Should data that has to be rounded be refused if that changes its regions?** Today it's opened
-  with a notice, which says that it was rounded and not that a sliver came or went.
-- **Should the drawing be kept in the tab's storage too?** That would save the last 0.4 s of changes,
-  and path data that's typed but not applied, from a reload.
-
 ## Using it
 
 - **Make a shape.** Drag points, handles and curves, draw new paths, start from an example, or paste
@@ -26,8 +17,9 @@ It's written in Stet, whose pages are experimental. It has only been tried in Ch
   their disagreement. Click one to put it on the board.
 - **Ask why.** Click a region to see the ray that its number is counted along. Under the list of
   regions, the page says whether your browser's `isPointInPath` agrees.
-- **Export** JSON, a page that says PASS or FAIL, or a web platform test. The two pages ask only
-  `isPointInPath`, so they pass a browser that answers rightly and paints the wrong pixels.
+- **Export** JSON, a page that says PASS or FAIL, or a web platform test. The two pages ask
+  `isPointInPath`, and check what `fill()` paints at each pixel probe. The dialog says how many of
+  those there are.
 - **Share.** The drawing is kept in the address, and nowhere else, so the address is the link. It can
   be 0.4 s behind a run of quick changes, and a reload in that time loses them. Undo goes back 200
   steps, and not past a reload.
@@ -41,13 +33,19 @@ It's written in Stet, whose pages are experimental. It has only been tried in Ch
   regions, though that edge is no boundary, and a sliver is a region however thin it is.
 - Every path is closed. Quadratics and arcs become cubics.
 - Path data that's pasted, or written into a link by hand, is rounded to the grid. It's first moved
-  and scaled if it's off the grid, or has fractions and is under 100 across. The page says so.
+  and scaled if it's off the grid, or has fractions and is under 100 across. The page says if it was
+  moved or scaled. It says "rounded" only if that shifted a point or a handle by more than a float's
+  last digits, and then warns that thin regions may have come or gone.
 - Pasted whole numbers keep their exact shape if it's no larger than the grid, wherever it lies. Other
   data may not: rounding can open a sliver between edges that overlapped, or close one.
 - A probe is the middle of a pixel where there's room, and is always exact as a double. The one for
   the outside may be left of the grid. One within 0.01 of an edge is marked `delicate`, and isn't put
   to a browser, whose 32-bit floats may fairly miss it. That happens only in a region that has no
   room for a circle 1.5 units across.
+- A *pixel probe* is a probe at the middle of a pixel that no edge touches, even along a side or at a
+  corner. Each export marks just those with `"pixel": true`. Under each rule, that pixel has to be
+  fully painted if the rule fills there, and wholly blank if not, even if it's off the grid. So a
+  browser that fills rightly never fails, and one that paints a pixel probe wrongly never passes.
 - A drawing has at most 200 points. A wild scribble of that size takes seconds for each change.
 
 ## The rules, and how they're kept
