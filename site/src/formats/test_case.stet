@@ -3,6 +3,7 @@ import ../geometry/curve { Steps }
 import ../geometry/fill_rule { FillRule }
 import ../geometry/grid { Edge, Position, Ticks, ticks_per_unit }
 import ../geometry/path { Path, flatten }
+import ../geometry/pixel { is_pixel_probe }
 import ../geometry/probe { Probe }
 import ../geometry/proofs/tangles { has_the_number_there }
 import ../geometry/tangle { Region, Tangle }
@@ -12,7 +13,13 @@ import ./plot { edges_drawn_by }
 
 pub data Answer { probe: Probe, winding: Int, nonzero: Bool, even_odd: Bool }
 
-pub data TestCase { path: Text, source: Text, steps: Steps, answers: List<Answer> }
+pub data TestCase {
+  path: Text,
+  source: Text,
+  steps: Steps,
+  answers: List<Answer>,
+  pixel_probes: Set<Position>,  // The probes whose paint is checked.
+}
 
 pub fn TestCase.of(paths: [Path], steps: Steps) -> TestCase {
   spec edges = flatten(paths, steps)
@@ -41,6 +48,9 @@ pub fn TestCase.of(paths: [Path], steps: Steps) -> TestCase {
     source: paths.map(path_data.write_path).join(" "),
     steps,
     answers,
+    pixel_probes: Set.of(
+      answers.map(it => it.probe.position).filter(it => is_pixel_probe(it, tangle.edges))
+    ),
   }
 }
 

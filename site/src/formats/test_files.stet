@@ -23,18 +23,19 @@ fn json_of(case: TestCase) -> Text {
       "source": "{case.source}",
       "edgesPerCurve": {case.steps},
       "probes": [
-    {case.answers.map(probe_line).join(",\n")}
+    {case.answers.map(answer => probe_line(case, answer)).join(",\n")}
       ]
     }
     """
 }
 
-fn probe_line(answer: Answer) -> Text {
+fn probe_line(case: TestCase, answer: Answer) -> Text {
   at = answer.probe.position
   place = "\"x\": {exact_decimal(at.x)}, \"y\": {exact_decimal(at.y)}"
   fills = "\"nonzero\": {answer.nonzero}, \"evenodd\": {answer.even_odd}"
+  pixel = if case.pixel_probes.has(at) { ", \"pixel\": true" } else { "" }
   caution = if answer.probe.is_delicate() { ", \"delicate\": true" } else { "" }
-  "    \{{place}, \"winding\": {answer.winding}, {fills}{caution}}"
+  "    \{{place}, \"winding\": {answer.winding}, {fills}{pixel}{caution}}"
 }
 
 fn html_of(case: TestCase) -> Text {

@@ -1,5 +1,5 @@
 import json { Json }
-import ../geometry/helpers { position }
+import ../geometry/helpers { is_untouched_middle, position }
 import ../geometry/path { Path, flatten }
 import ../geometry/winding { is_on_path, winding_number }
 import ./path_data
@@ -10,6 +10,7 @@ data ReadProbe is Json {
   winding: Int,
   nonzero: Bool,
   evenodd: Bool,
+  pixel: Bool? = none,
   delicate: Bool = false,
 }
 
@@ -26,9 +27,9 @@ test "a square within a square is exported with a probe for each region" {
       "source": "M100,100 L191,100 L191,191 L100,191 Z M100,100 L141,100 L141,191 L100,191 Z",
       "edgesPerCurve": 4,
       "probes": [
-        \{"x": 80.5, "y": 145.5, "winding": 0, "nonzero": false, "evenodd": false},
-        \{"x": 120.5, "y": 145.5, "winding": 2, "nonzero": true, "evenodd": false},
-        \{"x": 166.5, "y": 145.5, "winding": 1, "nonzero": true, "evenodd": true}
+        \{"x": 80.5, "y": 145.5, "winding": 0, "nonzero": false, "evenodd": false, "pixel": true},
+        \{"x": 120.5, "y": 145.5, "winding": 2, "nonzero": true, "evenodd": false, "pixel": true},
+        \{"x": 166.5, "y": 145.5, "winding": 1, "nonzero": true, "evenodd": true, "pixel": true}
       ]
     }
 
@@ -38,6 +39,26 @@ test "a square within a square is exported with a probe for each region" {
 test "a probe in a sliver is marked as delicate" {
   case = json.decode<ReadCase>(exported("M0 0 L640 1 L639 1z", :json))
   expect case.probes.map(probe => probe.delicate) == [false, true]
+}
+
+fn marks(text: Str) -> List<(F64, F64, Bool?)> {
+  json.decode<ReadCase>(exported(text, :json)).probes.map(it => (it.x, it.y, it.pixel))
+}
+
+test "a probe is marked as a pixel probe on the grid or off it" {
+  expect marks("M100 100 H300 V300 H100 Z") == [(80.5, 200.5, true), (200.5, 200.5, true)]
+  expect marks("M0 0 H640 V480 H0 Z")[0] == (-19.5, 240.5, true)
+  expect marks("M100 480 H300 Z") == [(80.5, 480.5, true)]
+}
+
+test "a probe has no mark if an edge runs along its pixel's side" {
+  expect marks("M100 100 H300 V102 H100 Z")[1] == (200.5, 101.5, none)
+  expect marks("M100 100 H300 V103 H100 Z")[1] == (200.5, 101.5, true)
+}
+
+// A path with no length borders no region, so it doesn't move the probe.
+test "a probe has no mark if a lone point is at its pixel's corner" {
+  expect marks("M100 100 H300 V300 H100 Z M201 201 h0")[1] == (200.5, 200.5, none)
 }
 
 test "both pages hold the same case as the JSON" {
@@ -61,5 +82,7 @@ test "a file's answers are right for the path in that file" (
     at = position(probe.x, probe.y)
     expect not is_on_path(edges, at) and probe.winding == winding_number(edges, at)
     expect probe.nonzero == (probe.winding != 0) and probe.evenodd == (probe.winding.abs() % 2 == 1)
+    expect probe.pixel
+      == if is_untouched_middle(probe.x, probe.y, edges) { some(true) } else { none }
   }
 }

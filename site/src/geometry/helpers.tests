@@ -34,3 +34,23 @@ pub const near_misses = [
   [(21, 21), (602, 453), (34, 478), (613, 5), (0, 92), (640, 395)],
   [(5, 28), (618, 454), (19, 459), (620, 11), (0, 149), (640, 338)],
 ]
+
+// The slow model of a pixel probe.
+pub fn is_untouched_middle(x: F64, y: F64, edges: [Edge]) -> Bool {
+  (left, top) = (x.floor().to_int() else panic("x"), y.floor().to_int() else panic("y"))
+  x == F64(left) + 0.5 and y == F64(top) + 0.5 and not edges.any(edge => meets(edge, left, top))
+}
+
+// If an edge touches a square, it first does so where it starts, or where it reaches the line of one
+// of the square's sides. So this tries each of those places, as exact fractions.
+fn meets(edge: Edge, left: Int, top: Int) -> Bool {
+  (x, y, dx, dy) = (edge.from.x, edge.from.y, edge.to.x - edge.from.x, edge.to.y - edge.from.y)
+  [(0, 1), (left - x, dx), (left + 1 - x, dx), (top - y, dy), (top + 1 - y, dy)]
+    .map(((part, whole)) => if whole < 0 { (-part, -whole) } else { (part, whole) })
+    .any(((part, whole)) => {
+      whole > 0
+        and 0 <= part <= whole
+        and left * whole <= x * whole + dx * part <= (left + 1) * whole
+        and top * whole <= y * whole + dy * part <= (top + 1) * whole
+    })
+}

@@ -1,5 +1,5 @@
 import ./grid { Point }
-import ./helpers { point, polygon, position, square }
+import ./helpers { is_untouched_middle, point, polygon, position, square }
 
 test "only the very middle of a pixel is a pixel probe, on the grid or off it" {
   (x, y) = each((5.5, 7.5), (-19.5, 240.5), (-0.5, -0.5), (620.5, 480.5))
@@ -28,23 +28,9 @@ test "an edge that passes 1/480 from a corner doesn't touch the pixel" {
   expect not is_pixel_probe(each(position(1.5, 1.5), position(478.5, 477.5)), edge)
 }
 
-// The slow model. If an edge touches a square, it first does so where it starts, or where it
-// reaches the line of one of the square's sides. So this tries each of those places, as exact
-// fractions.
-fn meets(edge: Edge, left: Int, top: Int) -> Bool {
-  (x, y, dx, dy) = (edge.from.x, edge.from.y, edge.to.x - edge.from.x, edge.to.y - edge.from.y)
-  [(0, 1), (left - x, dx), (left + 1 - x, dx), (top - y, dy), (top + 1 - y, dy)]
-    .map(((part, whole)) => if whole < 0 { (-part, -whole) } else { (part, whole) })
-    .any(((part, whole)) => {
-      whole > 0
-        and 0 <= part <= whole
-        and left * whole <= x * whole + dx * part <= (left + 1) * whole
-        and top * whole <= y * whole + dy * part <= (top + 1) * whole
-    })
-}
-
 fn expect_as_modeled(edge: Edge, x: Int, y: Int) {
-  expect is_pixel_probe(position(F64(x) + 0.5, F64(y) + 0.5), [edge]) == not meets(edge, x, y)
+  (across, down) = (F64(x) + 0.5, F64(y) + 0.5)
+  expect is_pixel_probe(position(across, down), [edge]) == is_untouched_middle(across, down, [edge])
 }
 
 test "every edge and pixel of a small grid agree with the slow model" {
