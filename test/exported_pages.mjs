@@ -1,6 +1,7 @@
 #!/usr/bin/env node
-// Gives the built site a scribble of the largest size, downloads the two pages that it exports, and
-// runs them in Chromium. So thousands of answers are compared with a renderer that isn't ours.
+// Gives the built site some drawings, downloads the two pages that it exports for each, and runs them
+// in Chromium, as it is and with a fill() that's broken. One is a scribble of the largest size, so
+// thousands of answers are compared with a renderer that isn't ours.
 import assert from "node:assert/strict";
 import { once } from "node:events";
 import fs from "node:fs";
@@ -11,9 +12,23 @@ import { launch, until } from "./support/chromium.mjs";
 
 // This stands in for testharness.js, and has only what the export uses.
 const harness = `
-  var passed = 0, failed = 0;
+  var names = [], failed = [];
   function assert_equals(a, b) { if (a !== b) throw new Error(); }
-  function test(body) { try { body(); passed++; } catch { failed++; } }`;
+  function test(body, name) { names.push(name); try { body(); } catch { failed.push(name); } }`;
+
+// Ways for a browser to fill wrongly, for withFill.
+const fills = {
+  nothing: "",
+  halfStrength: "this.globalAlpha = 0.5; fill(rule);",
+  nearlyOpaque: "this.globalAlpha = 254 / 255; fill(rule);",
+  gray: "this.fillStyle = 'gray'; fill(rule);",
+  faintLeak: "fill(rule); this.globalAlpha = 1 / 255; flood();",
+  everything: "flood();",
+  alwaysNonzero: "fill('nonzero');",
+  alwaysEvenOdd: "fill('evenodd');",
+};
+
+const saved = [];
 
 const folder = fs.mkdtempSync(path.join(os.tmpdir(), "tangle-"));
 const server = http.createServer(serve).listen(0, "127.0.0.1");
@@ -21,44 +36,117 @@ await once(server, "listening");
 const origin = `http://127.0.0.1:${server.address().port}`;
 const tab = await launch(path.join(folder, "profile"));
 try {
-  await checkExports();
+  await tab.send("Page.setDownloadBehavior", { behavior: "allow", downloadPath: folder });
+  await checkSquare();
+  await checkSquareInSquare();
+  await checkProbesOffTheGrid();
+  await checkThinShapes();
+  await checkLargestScribble();
 } finally {
   await tab.close();
   server.close();
   await fs.promises.rm(folder, { recursive: true, force: true, maxRetries: 10 });
 }
 
-async function checkExports() {
-  await tab.send("Page.setDownloadBehavior", { behavior: "allow", downloadPath: folder });
-  await visit(`/index.html#${scribble(200)}`);
-  await until("the scribble", () => tab.evaluate(`document.querySelectorAll(".node").length === 200`));
-  await click("Export test");
-  const page = await download("HTML page", "tangled-path.html");
-  await download("Web platform test", "tangled-path-wpt.html");
-
-  const probes = page.split("\n").filter(line => /"winding"/.test(line) && !/delicate/.test(line));
-  assert.ok(probes.length > 3000, `only ${probes.length} probes`);
-  assert.equal(await verdictOf("tangled-path.html"), `PASS: ${probes.length} probes`);
-  await visit("/saved/tangled-path-wpt.html");
-  assert.deepEqual(await tab.evaluate("[passed, failed]"), [2 * probes.length, 0]);
+async function checkLargestScribble() {
+  const pages = await exportsOf(scribble(200));
+  const lines = pages.html.split("\n").filter(line => /"winding"/.test(line));
+  const [pixels, skipped] = [/"pixel"/, /"delicate"/].map(mark => lines.filter(line => mark.test(line)).length);
+  const probes = lines.length - skipped;
+  assert.ok(probes > 3000 && pixels > 1000, `only ${probes} probes and ${pixels} pixels`);
+  await expectPass(pages, `${probes} probes, ${pixels} pixels, ${skipped} delicate probes skipped`, 2 * (probes + pixels));
 
   // A page that couldn't fail would pass the checks above too.
-  fs.writeFileSync(path.join(folder, "wrong.html"), page.replace('"evenodd": false', '"evenodd": true'));
-  assert.match(await verdictOf("wrong.html"), /^FAIL: evenodd at \S+ \S+ should be true$/);
+  const wrong = pages.html.replace('"evenodd": false', '"evenodd": true');
+  assert.match(
+    await verdictOf(wrong),
+    /^FAIL: evenodd fill\(\) at pixel \S+ \S+ should be painted\nFAIL: evenodd at \S+ \S+ should be true$/,
+  );
 }
 
-// The link for a polygon of random corners, which are the same on every run.
+async function checkSquare() {
+  const pages = await exportsOf("M100 100 H300 V300 H100 Z");
+  await expectPass(pages, "2 probes, 2 pixels", 8);
+  for (const fill of [fills.nothing, fills.halfStrength, fills.nearlyOpaque, fills.gray]) {
+    await expectFailures(withFill(pages, fill), underBothRules("200, 200 should be painted"), 8);
+  }
+
+  await expectFailures(withFill(pages, fills.faintLeak), underBothRules("80, 200 should be blank"), 8);
+  await expectFailures(edited(pages, "context.fill(path, rule);", ""), underBothRules("200, 200 should be painted"), 8);
+}
+
+async function checkSquareInSquare() {
+  const pages = await exportsOf("M100 100 H400 V400 H100 Z M200 200 H300 V300 H200 Z");
+  const holeIsFilled = ["evenodd fill() at pixel 250, 250 should be blank"];
+  await expectPass(pages, "3 probes, 3 pixels", 12);
+  await expectFailures(withFill(pages, fills.alwaysNonzero), holeIsFilled, 12);
+  await expectFailures(edited(pages, "context.fill(path, rule)", "context.fill(path)"), holeIsFilled, 12);
+  await expectFailures(withFill(pages, fills.alwaysEvenOdd), ["nonzero fill() at pixel 250, 250 should be painted"], 12);
+}
+
+// A read past a canvas's side is blank whatever was painted, so it would hide a leak.
+async function checkProbesOffTheGrid() {
+  for (const [data, totals, subtests, pixel] of [
+    ["M0 0 H640 V480 H0 Z", "2 probes, 2 pixels", 8, "-20, 240"],
+    ["M19 100 H22 V103 H19 Z", "2 probes, 2 pixels", 8, "-1, 101"],
+    ["M100 480 H300 Z", "1 probe, 1 pixel", 4, "80, 480"],
+  ]) {
+    const pages = await exportsOf(data);
+    await expectPass(pages, totals, subtests);
+    await expectFailures(withFill(pages, fills.everything), underBothRules(`${pixel} should be blank`), subtests);
+  }
+}
+
+async function checkThinShapes() {
+  await expectPass(await exportsOf("M100 100 H300 V102 H100 Z"), "2 probes, 1 pixel", 6);
+  await expectPass(await exportsOf("M100 100 H300 V103 H100 Z"), "2 probes, 2 pixels", 8);
+  await expectPass(await exportsOf("M0 0 L480 479 L479 478 Z"), "1 probe, 1 pixel, 1 delicate probe skipped", 4);
+}
+
+async function expectPass({ html, wpt }, totals, subtests) {
+  assert.equal(await verdictOf(html), `PASS: ${totals}`);
+  assert.deepEqual(await resultsOf(wpt), { subtests, failed: [] });
+}
+
+// A pixel's subtest is named as the other page words its failure.
+async function expectFailures({ html, wpt }, failed, subtests) {
+  assert.equal(await verdictOf(html), failed.map(line => `FAIL: ${line}`).join("\n"));
+  assert.deepEqual(await resultsOf(wpt), { subtests, failed });
+}
+
+function underBothRules(failure) {
+  return ["nonzero", "evenodd"].map(rule => `${rule} fill() at pixel ${failure}`);
+}
+
+function edited({ html, wpt }, from, to) {
+  return { html: html.replace(from, to), wpt: wpt.replace(from, to) };
+}
+
+// The pages as they'd run in a browser that has this for the body of fill().
+function withFill(pages, body) {
+  return edited(pages, "<script>", `<script>{
+    const realFill = CanvasRenderingContext2D.prototype.fill;
+    CanvasRenderingContext2D.prototype.fill = function (path, rule) {
+      const fill = rule => realFill.call(this, path, rule);
+      const flood = () => this.fillRect(-2000, -2000, 4000, 4000);
+      ${body}
+    };
+  }</script><script>`);
+}
+
+// A polygon of random corners, which are the same on every run.
 function scribble(corners) {
   let seed = 1;
   const below = limit => (seed = seed * 48271 % 2147483647) % limit;
-  return `16_M${Array.from({ length: corners }, () => `${below(641)}_${below(481)}`).join("_L")}_Z`;
+  return `M${Array.from({ length: corners }, () => `${below(641)} ${below(481)}`).join(" L")} Z`;
 }
 
 function serve({ url }, response) {
   if (url.startsWith("/resources/")) return response.end(harness);
-  const file = url.startsWith("/saved/") ? path.join(folder, path.basename(url)) : path.join(process.env.SITE, url);
-  if (!fs.existsSync(file)) return response.writeHead(404).end();
   response.setHeader("content-type", url.endsWith(".js") ? "text/javascript" : "text/html");
+  if (url.startsWith("/saved/")) return response.end(saved[path.basename(url)]);
+  const file = path.join(process.env.SITE, url);
+  if (!fs.existsSync(file)) return response.writeHead(404).end();
   response.end(fs.readFileSync(file));
 }
 
@@ -76,14 +164,40 @@ function click(label) {
   }`));
 }
 
+async function exportsOf(data) {
+  await open("");
+  await visit(`/index.html#16_${data.replaceAll(" ", "_")}`);
+  const start = data.match(/\d+ \d+/)[0].replace(" ", ",");
+  await click("Export test");
+  await until("the drawing", () => tab.evaluate(`document.querySelector("dialog")?.textContent.includes("M${start} ")`));
+  return {
+    html: await download("HTML page", "tangled-path.html"),
+    wpt: await download("Web platform test", "tangled-path-wpt.html"),
+  };
+}
+
 async function download(format, name) {
   await click(format);
   await click("Download");
   const file = path.join(folder, name);
-  return until(name, () => fs.existsSync(file) && fs.readFileSync(file, "utf8"));
+  const text = await until(name, () => fs.existsSync(file) && fs.readFileSync(file, "utf8"));
+  fs.rmSync(file);
+  return text;
 }
 
-async function verdictOf(name) {
-  await visit(`/saved/${name}`);
+// Each page gets an address of its own, so that the one before it can't be taken for it.
+async function open(page) {
+  await visit(`/saved/${saved.push(page) - 1}`);
+}
+
+async function verdictOf(page) {
+  await open(page);
   return tab.evaluate(`document.getElementById("result").textContent`);
+}
+
+async function resultsOf(page) {
+  await open(page);
+  const [names, failed] = await tab.evaluate("[names, failed]");
+  assert.equal(new Set(names).size, names.length, "two subtests have the same name");
+  return { subtests: names.length, failed };
 }

@@ -1,11 +1,12 @@
 // The files that a test case can be exported as. All that goes in them is numbers and path data,
 // so nothing needs escaping.
+import ../geometry/grid
 import ./test_case { Answer, TestCase, exact_decimal }
 
 pub table Format | label: Str          | file_name: Str          | language: Str | purpose: Str {
   json           | "JSON"              | "tangled-path.json"     | "json"        | "The path and its probes, for any test harness."
   html           | "HTML page"         | "tangled-path.html"     | "html"        | "Open it in any browser, and it says PASS or FAIL."
-  wpt            | "Web platform test" | "tangled-path-wpt.html" | "html"        | "A testharness.js test, with a subtest for each probe and rule."
+  wpt            | "Web platform test" | "tangled-path-wpt.html" | "html"        | "A testharness.js test, with a subtest for each probe and rule, and one more for each pixel and rule."
 }
 
 pub fn Format.write(self, case: TestCase) -> Text {
@@ -38,29 +39,68 @@ fn probe_line(case: TestCase, answer: Answer) -> Text {
   "    \{{place}, \"winding\": {answer.winding}, {fills}{pixel}{caution}}"
 }
 
+// What both pages start with. The fill is a canvas's own opaque black. The canvas doesn't ask for
+// `willReadFrequently`, which would take the painting off the GPU, where the bug may be.
+fn script_for(case: TestCase) -> Text {
+  """
+    const fixture = {json_of(case)};
+    const path = new Path2D(fixture.path);
+    const probes = fixture.probes.filter(probe => !probe.delicate);
+
+    // Fills the path on a canvas that has room for every pixel probe, even one that's off the grid.
+    // Returns each one's pixel, with what should be there and what is.
+    function paint(canvas, rule) \{
+      const pixels = fixture.probes.filter(probe => probe.pixel).map(probe => (
+        \{ x: Math.floor(probe.x), y: Math.floor(probe.y), expected: probe[rule] ? "painted" : "blank" }
+      ));
+      const left = Math.min(0, ...pixels.map(pixel => pixel.x));
+      const top = Math.min(0, ...pixels.map(pixel => pixel.y));
+      canvas.width = Math.max({grid.width}, ...pixels.map(pixel => pixel.x + 1)) - left;
+      canvas.height = Math.max({grid.height}, ...pixels.map(pixel => pixel.y + 1)) - top;
+      const context = canvas.getContext("2d");
+      context.translate(-left, -top);
+      context.fill(path, rule);
+      context.resetTransform();
+      const \{ data } = context.getImageData(0, 0, canvas.width, canvas.height);
+      return pixels.map(pixel => \{
+        const start = 4 * ((pixel.y - top) * canvas.width + pixel.x - left);
+        const rgba = data.slice(start, start + 4).join();
+        return \{ ...pixel, found: \{ "0,0,0,255": "painted", "0,0,0,0": "blank" }[rgba] ?? rgba };
+      });
+    }
+
+    """
+}
+
 fn html_of(case: TestCase) -> Text {
   """
     <!doctype html>
     <meta charset="utf-8">
     <title>Fill rules on a tangled path</title>
     <pre id="result"></pre>
-    <canvas id="nonzero" width="640" height="480"></canvas>
-    <canvas id="evenodd" width="640" height="480"></canvas>
+    <canvas id="nonzero"></canvas>
+    <canvas id="evenodd"></canvas>
     <script>
-    const fixture = {json_of(case)};
-    const path = new Path2D(fixture.path);
-    const probes = fixture.probes.filter(probe => !probe.delicate);
+    {script_for(case)}
     const failures = [];
     for (const rule of ["nonzero", "evenodd"]) \{
-      const context = document.getElementById(rule).getContext("2d");
-      context.fill(path, rule);
+      const canvas = document.getElementById(rule);
+      for (const \{ x, y, expected, found } of paint(canvas, rule)) \{
+        if (found !== expected)
+          failures.push(`FAIL: $\{rule} fill() at pixel $\{x}, $\{y} should be $\{expected}`);
+      }
+      const context = canvas.getContext("2d");
       for (const probe of probes) \{
         if (context.isPointInPath(path, probe.x, probe.y, rule) !== probe[rule])
           failures.push(`FAIL: $\{rule} at $\{probe.x}, $\{probe.y} should be $\{probe[rule]}`);
       }
     }
-    document.getElementById("result").textContent =
-      failures.join("\\n") || `PASS: $\{probes.length} probes`;
+    const count = (number, noun) => `$\{number} $\{noun}$\{number === 1 ? "" : "s"}`;
+    const pixelCount = fixture.probes.filter(probe => probe.pixel).length;
+    const skipped = fixture.probes.length - probes.length;
+    const totals = [count(probes.length, "probe"), count(pixelCount, "pixel")];
+    if (skipped > 0) totals.push(`$\{count(skipped, "delicate probe")} skipped`);
+    document.getElementById("result").textContent = failures.join("\\n") || `PASS: $\{totals.join(", ")}`;
     </script>
 
     """
@@ -70,18 +110,24 @@ fn wpt_of(case: TestCase) -> Text {
   """
     <!doctype html>
     <meta charset="utf-8">
-    <title>isPointInPath() follows both fill rules on a tangled path</title>
+    <title>isPointInPath() and fill() follow both fill rules on a tangled path</title>
     <script src="/resources/testharness.js"></script>
     <script src="/resources/testharnessreport.js"></script>
     <script>
-    const fixture = {json_of(case)};
-    const path = new Path2D(fixture.path);
+    {script_for(case)}
     const context = document.createElement("canvas").getContext("2d");
-    for (const probe of fixture.probes.filter(probe => !probe.delicate)) \{
+    for (const probe of probes) \{
       for (const rule of ["nonzero", "evenodd"]) \{
         test(() => \{
           assert_equals(context.isPointInPath(path, probe.x, probe.y, rule), probe[rule]);
         }, `$\{rule} at $\{probe.x}, $\{probe.y}, where the winding number is $\{probe.winding}`);
+      }
+    }
+    for (const rule of ["nonzero", "evenodd"]) \{
+      for (const \{ x, y, expected, found } of paint(document.createElement("canvas"), rule)) \{
+        test(() => \{
+          assert_equals(found, expected);
+        }, `$\{rule} fill() at pixel $\{x}, $\{y} should be $\{expected}`);
       }
     }
     </script>
