@@ -19,6 +19,7 @@ pub view Export(on.close) {
     <h2>"Export a test case"</h2>
     <p class="muted">
       "It has {@case.answers.size.with_noun("probe", "probes")}: one in each region, and one outside. None is on an edge. "
+      "The two pages check paint at {@case.pixel_probes.size} of the probes, where no edge touches the pixel. "
       "The answers are for the flattened path, so test that and not its source."
     </p>
     if @delicate_count > 0 {

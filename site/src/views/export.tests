@@ -1,7 +1,7 @@
 import json
 import test_tabs { BrowserTab, css, wait }
 import ../examples { Example }
-import ../page_helpers { drag, open_example }
+import ../page_helpers { drag, open_example, open_page }
 
 with test_tabs
 
@@ -39,6 +39,14 @@ test "each format is downloaded under its own name" {
 
   expect tab.downloads().map(file => file.name) == ["tangled-path.html", "tangled-path-wpt.html"]
   expect tab.downloads().map(file => file.text().contains("testharness.js")) == [false, true]
+}
+
+test "the dialog says how many of the probes check paint" {
+  (bottom, count) = each((102, 1), (103, 2))
+  tab = open_page("/#4_M100_100_H300_V{bottom}_H100_Z")
+  tab.click("Export test")
+  expect tab.has_text(css("dialog"), "It has 2 probes")
+  expect tab.has_text(css("dialog"), "check paint at {count} of the probes")
 }
 
 test "a probe in a sliver is called delicate, and isn't put to the browser" {
