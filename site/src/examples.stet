@@ -58,5 +58,5 @@ fn source_of(example: Example) -> Str {
 
 test "every example is on the grid as it's written" {
   example = Example.all[each(0..Example.all.size)]
-  expect path_data.read(source_of(example)).adjustment is :unchanged | :rounded
+  expect path_data.read(source_of(example)).adjustment.placement == :kept
 }

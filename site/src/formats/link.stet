@@ -26,5 +26,5 @@ pub fn read(fragment: Str) -> (Drawing, Adjustment)? {
 }
 
 expect read("16_M0_0_L9_0_L9_9_Z").map(it => write(it.0)) == "16_M0_0_L9_0_L9_9_Z"
-expect read("4_") == (Drawing { paths: [], steps: 4 }, :unchanged)
+expect read("4_") == (Drawing { paths: [], steps: 4 }, Adjustment {})
 expect read(each("", "16", "0_M0_0_L1_1_Z", "33_", "16_M0_0_L9_0_L9_9", "16_hello_Z")) is none

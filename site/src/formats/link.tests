@@ -16,7 +16,7 @@ test "a whole link opens its drawing, and no part of one opens any path" (
 ) {
   drawing = Drawing { paths, steps }
   link = write(drawing)
-  expect read(link) == (drawing, :unchanged)
+  expect read(link) == (drawing, Adjustment {})
   for size in 0..link.size {
     if read(link[..size]) is some((opened, _)) { expect opened.paths.is_empty() }
   }

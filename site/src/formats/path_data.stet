@@ -79,8 +79,10 @@ fn pair(point: Point) -> Text {
   "{point.x},{point.y}"
 }
 
+pub type Placement = kept | moved | scaled
+
 // What had to be done to path data to put it on the grid.
-pub type Adjustment = unchanged | rounded | moved | scaled
+pub data Adjustment { placement: Placement = :kept, is_rounded: Bool = false }
 
 pub data Reading { paths: List<Path>, adjustment: Adjustment }
 
@@ -88,7 +90,7 @@ pub data Reading { paths: List<Path>, adjustment: Adjustment }
 pub fn read(text: Str) -> Reading {
   strokes = read_strokes(text)
   spots = strokes.flat_map(stroke => stroke.flat_map(node => [node.at, node.before, node.after]))
-  (fit, adjustment) = fit_for(spots)
+  fit = fit_for(spots)
   paths = strokes.map(stroke => closed_path(stroke.map(node => fit.node(node))))
   if node_count(paths) > max_nodes {
     fail BadPathData {
@@ -96,7 +98,8 @@ pub fn read(text: Str) -> Reading {
     }
   }
 
-  Reading { paths, adjustment }
+  is_rounded = spots.any(spot => fit.rounds(spot))
+  Reading { paths, adjustment: Adjustment { placement: fit.placement(), is_rounded } }
 }
 
 fn closed_path(take nodes: List<Node>) -> Path {
@@ -115,8 +118,24 @@ fn Fit.node(self, node: LooseNode) -> Node {
   Node { at: @point(node.at), before: @point(node.before), after: @point(node.after) }
 }
 
+fn Fit.place(self, spot: Spot) -> Spot {
+  Spot { x: spot.x * @scale + @dx, y: spot.y * @scale + @dy }
+}
+
 fn Fit.point(self, spot: Spot) -> Point {
-  Point.nearest(settled(spot.x * @scale + @dx), settled(spot.y * @scale + @dy))
+  placed = @place(spot)
+  Point.nearest(settled(placed.x), settled(placed.y))
+}
+
+fn Fit.placement(self) -> Placement {
+  if @scale != 1.0 { :scaled } else if @dx != 0.0 or @dy != 0.0 { :moved } else { :kept }
+}
+
+// Whether rounding shifts the spot by more than a float's last digits, which are worth more the
+// further off the data lies. `settled` drops too much: 300.00001 may be a sliver's far side.
+fn Fit.rounds(self, spot: Spot) -> Bool {
+  last_digits = min(1.0e-12 * (F64(grid.width) + @dx.abs() + @dy.abs()), 1.0e-4)
+  @place(spot).distance_to(Spot.of(@point(spot))) > last_digits
 }
 
 // Relative commands and arcs leave errors in a number's last digits. This drops them, so that they
@@ -127,10 +146,8 @@ fn settled(number: F64) -> F64 { (number * 16384.0).round() / 16384.0 }
 const smallest_to_round = 100.0
 const fit_margin = 20.0
 
-fn fit_for(spots: [Spot]) -> (Fit, Adjustment) {
-  if spots.all(spot => Spot.of(Point.nearest(spot.x, spot.y)) == spot) {
-    return (Fit {}, :unchanged)
-  }
+fn fit_for(spots: [Spot]) -> Fit {
+  if spots.all(spot => Spot.of(Point.nearest(spot.x, spot.y)) == spot) { return Fit {} }
 
   var low = spots[0], high = spots[0]
   for spot in spots {
@@ -140,14 +157,14 @@ fn fit_for(spots: [Spot]) -> (Fit, Adjustment) {
 
   (across, down) = (high.x - low.x, high.y - low.y)
   is_on_grid = settled(min(low.x, low.y)) >= 0.0 and fits(high.x, high.y)
-  if is_on_grid and settled(max(across, down)) >= smallest_to_round { return (Fit {}, :rounded) }
+  if is_on_grid and settled(max(across, down)) >= smallest_to_round { return Fit {} }
 
   // It's moved by whole units, for the same reason that it's enlarged by a whole number.
   scale = scale_for(across, down)
   middle = low.toward(high, 0.5)
   dx = settled(F64(grid.width) / 2.0 - middle.x * scale).round()
   dy = settled(F64(grid.height) / 2.0 - middle.y * scale).round()
-  (Fit { scale, dx, dy }, if scale == 1.0 { :moved } else { :scaled })
+  Fit { scale, dx, dy }
 }
 
 fn fits(across: F64, down: F64) -> Bool {

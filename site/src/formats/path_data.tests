@@ -2,6 +2,11 @@ import random
 import ../geometry/path { flatten }
 import ../geometry/tangle { Tangle }
 
+const unchanged = Adjustment {}
+const rounded = Adjustment { is_rounded: true }
+const moved = Adjustment { placement: :moved }
+const scaled = Adjustment { placement: :scaled }
+
 fn reread(text: Str) -> (Text, Adjustment) {
   reading = read(text)
   (write(reading.paths), reading.adjustment)
@@ -10,7 +15,7 @@ fn reread(text: Str) -> (Text, Adjustment) {
 test "what's written reads back the same" (drawn: List<Path>) {
   paths = drawn.filter(path => not path.nodes.is_empty())
   if node_count(paths) > max_nodes { return }
-  expect read(write(paths)) == Reading { paths, adjustment: :unchanged }
+  expect read(write(paths)) == Reading { paths, adjustment: unchanged }
 }
 
 test "flattened path data has the very edges that are analyzed" (path: Path, steps: Steps) {
@@ -25,23 +30,67 @@ test "a path with no nodes is left out of flattened path data" {
 }
 
 test "whole numbers on the grid are kept, and an open subpath is closed" {
-  expect reread("M0 0h4v4 m2 2 L9 9 6 9 6 6") == ("M0,0 L4,0 L4,4 Z\nM6,6 L9,9 L6,9 Z", :unchanged)
-  expect reread("M5 5 L5 5") == ("M5,5 L5,5 Z", :unchanged)
-  expect reread(" ") == ("", :unchanged)
+  expect reread("M0 0h4v4 m2 2 L9 9 6 9 6 6") == ("M0,0 L4,0 L4,4 Z\nM6,6 L9,9 L6,9 Z", unchanged)
+  expect reread("M5 5 L5 5") == ("M5,5 L5,5 Z", unchanged)
+  expect reread(" ") == ("", unchanged)
 }
 
 test "fractions are rounded in a large drawing" {
-  expect reread("M0.4 0 H200.6 V99.5z") == ("M0,0 L201,0 L201,100 Z", :rounded)
+  expect reread("M0.4 0 H200.6 V99.5z") == ("M0,0 L201,0 L201,100 Z", rounded)
 }
 
 test "a drawing that's tiny or off the grid is scaled to fit" {
-  expect reread("M0.5 0.5 h2 v2 z") == ("M100,20 L540,20 L540,460 Z", :scaled)
-  expect reread("M-3000 0 H3000 V1000 z") == ("M20,190 L620,190 L620,290 Z", :scaled)
+  expect reread("M0.5 0.5 h2 v2 z") == ("M100,20 L540,20 L540,460 Z", scaled)
+  expect reread("M-3000 0 H3000 V1000 z") == ("M20,190 L620,190 L620,290 Z", scaled)
 }
 
 test "a drawing that's off the grid is only moved, if it can't be doubled and needn't shrink" {
-  expect reread("M-5 -5 h0") == ("M320,240 L320,240 Z", :moved)
-  expect reread("M-320 -240 h640 v480 z") == ("M0,0 L640,0 L640,480 Z", :moved)
+  expect reread("M-5 -5 h0") == ("M320,240 L320,240 Z", moved)
+  expect reread("M-320 -240 h640 v480 z") == ("M0,0 L640,0 L640,480 Z", moved)
+}
+
+test "a drawing that rounding alone brings onto the grid isn't said to have moved" {
+  expect reread("M-0.3 100 H639.5 V380 Z") == ("M0,100 L640,100 L640,380 Z", rounded)
+}
+
+test "it counts as rounding if just one handle is shifted" {
+  expect read(each("M0 0 C0 100.5 200 100 200 0", "M0 0 C0 100 200.5 100 200 0")).adjustment
+    == rounded
+  expect read("M0 0 Q100 100 300 0").adjustment == rounded
+  expect read("M0 0 Q150 150 300 0").adjustment == unchanged
+}
+
+test "a float's last digits don't count as rounding" {
+  expect read("M0 0 H200 m-199.9 0 m64.1 0 m36.8 0 v200 h50").adjustment == unchanged
+  expect read("M0 0 H200.00000000000003 V200").adjustment == unchanged
+  expect read("M0.1 0.1 h4.3 v4.4").adjustment == scaled
+  expect read("M1000000002 0 h900 v300").adjustment == scaled
+}
+
+test "it counts as rounding if a tiny gap is closed, or a fraction is lost far from the grid" {
+  expect read("M100 0 H300 V200 Z M300.000001 0 H400 V200 Z").adjustment == rounded
+  expect read("M1e14 0 h400.25 v300").adjustment == Adjustment { ..moved, is_rounded: true }
+}
+
+// The first two corners make it too wide to enlarge, and it's moved by whole units or not at all.
+test "data that isn't scaled is called rounded just if it has a fraction" (
+  corners: Corners,
+  dx: i16,
+  seed: u32,
+) {
+  var rng = random.new(seed)
+  var text = "M{dx},0 h400", last = (4000, 0), has_fraction = false
+  for corner in corners {
+    (x, y) = (10 * (corner.x / 2), 10 * (corner.y / 2))
+    tenths = if rng.below(2 * corners.size) == 0 { Int(rng.below(10)) } else { 0 }
+    next = if rng.below(2) == 0 { (x + tenths, y) } else { (x, y + tenths) }
+
+    // The pen gets there by way of a fraction, which leaves an error in the last digits.
+    text.add(" m{in_tenths(next.0 - last.0 - 7, next.1 - last.1 - 1)} m.7,.1 h0")
+    (last, has_fraction) = (next, has_fraction or tenths > 0)
+  }
+
+  expect read(text).adjustment.is_rounded == has_fraction
 }
 
 fn windings(text: Str) -> List<Int> {
@@ -67,6 +116,7 @@ test "whole numbers that would fit on the grid keep their exact shape, wherever 
   // The arc's handles are fractions, which mustn't disturb the other path.
   arc = if smaller > 1 { each("", "{start} a1,1 0 0 1 1,1") } else { "" }
   text = "{start} {corners.map(((x, y)) => "L{x},{y}").join(" ")} Z {arc}"
+  if arc == "" { expect not read(text).adjustment.is_rounded }
   placed = read(text).paths[0].nodes[1..].map(it => (Int(it.at.x), Int(it.at.y)))
   (size, placed_size) = (extent(corners), extent(placed))
   expect placed_size >= size
@@ -88,7 +138,7 @@ test "an edge that two boxes share stays shared, though one reaches it by adding
 
 test "a circle that touches the side of the grid stays where it is" {
   circle = read("M150,0 A150,150 0 0 1 150,300 A150,150 0 0 1 150,0 Z")
-  expect circle.adjustment == :rounded and circle.paths[0].nodes[0].at == Point { x: 150, y: 0 }
+  expect circle.adjustment == rounded and circle.paths[0].nodes[0].at == Point { x: 150, y: 0 }
 }
 
 fn in_tenths(x: Int, y: Int) -> Text {
@@ -119,7 +169,7 @@ test "a circle that fits in a corner of the grid is only rounded" {
   (x, y) = each((r, r), (640 - r, 480 - r))
   (start, end) = each(("{x},{y - r}", "{x},{y + r}"), ("{x - r},{y}", "{x + r},{y}"))
   half = "A{r},{r} {each(0, 30)} 0 {each(0, 1)}"
-  expect read("M{start} {half} {end} {half} {start} Z").adjustment == :rounded
+  expect read("M{start} {half} {end} {half} {start} Z").adjustment == rounded
 }
 
 test "a drawing may have 200 points and no more" {

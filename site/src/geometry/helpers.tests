@@ -41,8 +41,8 @@ pub fn is_untouched_middle(x: F64, y: F64, edges: [Edge]) -> Bool {
   x == F64(left) + 0.5 and y == F64(top) + 0.5 and not edges.any(edge => meets(edge, left, top))
 }
 
-// If an edge touches a square, it first does so where it starts, or where it reaches the line of one
-// of the square's sides. So this tries each of those places, as exact fractions.
+// If an edge touches a square, it first does so where it starts, or where it reaches the line of
+// one of the square's sides. So this tries each of those places, as exact fractions.
 fn meets(edge: Edge, left: Int, top: Int) -> Bool {
   (x, y, dx, dy) = (edge.from.x, edge.from.y, edge.to.x - edge.from.x, edge.to.y - edge.from.y)
   [(0, 1), (left - x, dx), (left + 1 - x, dx), (top - y, dy), (top + 1 - y, dy)]

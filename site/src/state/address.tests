@@ -89,5 +89,5 @@ test "however the page was loaded, Undo goes back through just what it has shown
 
 test "a link that has to be scaled says so" {
   tab = open_page("/#4_M0_0_L1000_0_L1000_700_Z")
-  expect tab.is_visible("The paths were scaled to fit the grid, and rounded.")
+  expect tab.is_visible("The paths were scaled to fit the grid.")
 }

@@ -1,7 +1,7 @@
 // Puts another drawing on the board.
 import widgets/toasts
 import ../editing/drawing { Drawing }
-import ../formats/path_data { Adjustment }
+import ../formats/path_data { Adjustment, Placement }
 import ./inspection
 import ./sketch
 import ./tools
@@ -9,16 +9,22 @@ import ./viewing
 
 // Undo brings back the drawing that it replaces. The person is told of anything that was done to
 // put it on the grid.
-pub fn open(take drawing: Drawing, adjustment: Adjustment = :unchanged) {
+pub fn open(take drawing: Drawing, adjustment: Adjustment = Adjustment {}) {
   is_blank = drawing.paths.is_empty()
   sketch.keep(drawing)
   tools.choose(if is_blank { :draw } else { :shape })
   inspection.clear()
   viewing.zoom_by(0.0)
-  match adjustment {
-    :unchanged => {}
-    :rounded => toasts.show("The coordinates were rounded to the grid.")
-    :moved => toasts.show("The paths were moved onto the grid, and rounded.")
-    :scaled => toasts.show("The paths were scaled to fit the grid, and rounded.")
-  }
+  if notice(adjustment.placement, adjustment.is_rounded) is some(text) { toasts.show(text) }
+}
+
+const warning = "Thin regions may have come or gone."
+
+table notice(placement: Placement, is_rounded: Bool) -> Text? {
+  :kept   | false => none
+  :kept   | true  => "The coordinates were rounded to the grid. {warning}"
+  :moved  | false => "The paths were moved onto the grid."
+  :moved  | true  => "The paths were moved onto the grid, and rounded. {warning}"
+  :scaled | false => "The paths were scaled to fit the grid."
+  :scaled | true  => "The paths were scaled to fit the grid, and rounded. {warning}"
 }

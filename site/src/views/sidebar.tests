@@ -49,8 +49,7 @@ test "an icon is scaled up, and the page says so" {
   tab = open_paths("Pentagram")
   tab.type("Path data", "M0.5 0.5 h2 v2 z")
   tab.click("Apply")
-  expect has_corner(tab, 540, 460)
-    and tab.is_visible("The paths were scaled to fit the grid, and rounded.")
+  expect has_corner(tab, 540, 460) and tab.is_visible("The paths were scaled to fit the grid.")
 }
 
 test "bad path data is explained, and leaves the drawing alone" {
