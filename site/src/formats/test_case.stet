@@ -3,7 +3,7 @@ import ../geometry/curve { Steps }
 import ../geometry/fill_rule { FillRule }
 import ../geometry/grid { Edge, Position, Ticks, ticks_per_unit }
 import ../geometry/path { Path, flatten }
-import ../geometry/pixel { is_pixel_probe }
+import ../geometry/pixel { is_alike_all_over, is_clear_middle, is_in_pixel, is_pixel_probe }
 import ../geometry/probe { Probe }
 import ../geometry/proofs/tangles { has_the_number_there }
 import ../geometry/tangle { Region, Tangle }
@@ -35,6 +35,18 @@ pub fn TestCase.of(paths: [Path], steps: Steps) -> TestCase {
     is_on_path(edges, position) or is_asked(result.answers, edges, position)
   }
 
+  // Paint is checked at just those probes that are the middle of a pixel that no edge touches.
+  claim every position: Position {
+    result.pixel_probes.has(position)
+      == (result.answers.map(it => it.probe.position).has(position)
+        and is_clear_middle(position, edges))
+  }
+
+  // A browser that fills rightly never fails, since the answer is right all over such a pixel.
+  claim every answer in result.answers {
+    if result.pixel_probes.has(answer.probe.position) { is_right_all_over(answer, edges) }
+  }
+
   tangle = Tangle.of(flatten(paths, steps))
   answers = answers_for(tangle)
   prove every position: Position {
@@ -43,15 +55,31 @@ pub fn TestCase.of(paths: [Path], steps: Steps) -> TestCase {
     has_the_number_there(paths, steps, tangle, position)
   }
 
+  prove every answer in answers {
+    if is_clear_middle(answer.probe.position, tangle.edges) {
+      is_right_all_over(answer, tangle.edges)
+    }
+  } by {
+    if is_clear_middle(answer.probe.position, tangle.edges) {
+      answers_for_its_pixel(paths, steps, answer)
+    }
+  }
+
   TestCase {
     path: path_data.write_flattened(paths, steps),
     source: paths.map(path_data.write_path).join(" "),
     steps,
     answers,
-    pixel_probes: Set.of(
-      answers.map(it => it.probe.position).filter(it => is_pixel_probe(it, tangle.edges))
-    ),
+    pixel_probes: pixel_probes_among(answers.map(it => it.probe.position), tangle.edges),
   }
+}
+
+fn pixel_probes_among(probes: [Position], edges: [Edge]) -> Set<Position> {
+  claim every position: Position {
+    result.has(position) == (probes.has(position) and is_clear_middle(position, edges))
+  }
+
+  Set.of(probes.filter(it => is_pixel_probe(it, edges)))
 }
 
 pub fn answers_for(tangle: Tangle) -> List<Answer> {
@@ -78,6 +106,30 @@ pub spec fn is_right(answer: Answer, edges: [Edge]) -> Bool {
     and answer.winding == winding
     and answer.nonzero == (winding != 0)
     and answer.even_odd == (winding.floor_mod(2) == 1)
+}
+
+pub spec fn is_right_all_over(answer: Answer, edges: [Edge]) -> Bool {
+  every position: Position {
+    if is_in_pixel(position, answer.probe.position) {
+      not is_on_path(edges, position) and winding_number(edges, position) == answer.winding
+    }
+  }
+}
+
+proof fn answers_for_its_pixel(paths: [Path], steps: Steps, answer: Answer) {
+  spec (edges, middle) = (flatten(paths, steps), answer.probe.position)
+
+  require is_right(answer, edges) and is_clear_middle(middle, edges)
+
+  claim is_right_all_over(answer, edges)
+
+  prove every position: Position {
+    if is_in_pixel(position, middle) {
+      not is_on_path(edges, position) and winding_number(edges, position) == answer.winding
+    }
+  } by {
+    if is_in_pixel(position, middle) { is_alike_all_over(paths, steps, middle, position) }
+  }
 }
 
 pub spec fn is_asked(answers: [Answer], edges: [Edge], position: Position) -> Bool {
