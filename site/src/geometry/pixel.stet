@@ -28,6 +28,7 @@ fn Pixel.is_touched_by(self, edge: Edge) -> Bool {
   top_left = dx * (@y - from.y) - dy * (@x - from.x)
   is_touched = top_left + min(dx, 0) + min(-dy, 0) <= 0 <= top_left + max(dx, 0) + max(-dy, 0)
 
+  // So no place along one that misses is in the pixel.
   prove every part: Int {
     every whole: Int { is_touched or not meets_at(edge, @x, @y, part, whole) }
   } by {
@@ -63,8 +64,7 @@ pub spec fn is_clear_middle(position: Position, edges: [Edge]) -> Bool {
     and every edge in edges { not meets(edge, left, top) }
 }
 
-// Whether a place that's any fraction of the way along the edge is in the unit square or on its
-// rim.
+// Whether a place that's any fraction of the way along the edge is in the square, or on its rim.
 pub spec fn meets(edge: Edge, left: Int, top: Int) -> Bool {
   any part: Int {
     any whole: Int { meets_at(edge, left, top, part, whole) }
@@ -101,8 +101,8 @@ pub proof fn is_alike_all_over(paths: [Path], steps: Steps, middle: Position, po
     misses(edge, west, east) and misses(edge, north, south) and not edge.touches(position)
   } by {
     misses_within(edge, middle, west, east)
-    misses_within(edge, middle, north, south)
-    misses_within(edge, middle, position, position)
+    misses_within(edge, middle, north, south)        // Both steps stay in the pixel.
+    misses_within(edge, middle, position, position)  // So does the place where they end.
   }
 
   constant_between_edges(paths, steps, west, east)
@@ -128,10 +128,10 @@ proof fn corners_straddle(edge: Edge, left: Units, top: Units, part: Int, whole:
 
   claim top_left + min(dx, 0) + min(-dy, 0) <= 0 <= top_left + max(dx, 0) + max(-dy, 0)
 
+  // The place where they meet is on neither hand, and it lies between the corners.
   (across, down) =
     (dx * part - (left - edge.from.x) * whole, dy * part - (top - edge.from.y) * whole)
   between_corners(edge, across, down, whole)
-  prove top_left * whole + dx * down - dy * across == 0
 }
 
 // No place in a square is further to either hand of an edge than one of the square's corners is.
