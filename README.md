@@ -97,10 +97,20 @@ its `path` draws just the edges that were analyzed, by a reading of SVG's M, L a
 are only tested: they're read back, and the two pages are run in Chromium on over 3,000 probes. The
 web platform test is run there with a stand-in for testharness.js.
 
+**No edge touches a pixel whose paint is checked.** It's proved that a test case's pixel probes are
+just those of its probes that are the middle of a pixel that no edge touches
+([pixel.stet](site/src/geometry/pixel.stet)), and that each one's answer is right all over its pixel,
+rim and all. Writing their marks into the files is only tested, against a slow model.
+
+**A browser that paints a pixel probe wrongly never passes.** This is only tested.
+[exported_pages.mjs](test/exported_pages.mjs) runs both pages in Chromium with a `fill()` that paints
+nothing, too faintly, in the wrong color, by the wrong rule or everywhere, and with their own fill
+line taken out or missing its rule. A region whose probe isn't a pixel probe has no paint checked.
+
 It's also proved that the rules disagree just where the number is even and not 0, that a rule's
 picture gives a border the boundary's stroke just when one of its two numbers is filled, and that the
-crossings listed for a ray add up to the winding number. Areas, reading path data, editing, and all
-that's drawn are only tested. The page's tests need Chromium.
+crossings listed for a ray add up to the winding number. Areas, reading path data and its notices,
+editing, and all that's drawn are only tested. The page's tests need Chromium.
 
 ## The code
 
