@@ -46,6 +46,7 @@ It's written in Stet, whose pages are experimental. It has only been tried in Ch
   corner. Each export marks just those with `"pixel": true`. Under each rule, that pixel has to be
   fully painted if the rule fills there, and wholly blank if not, even if it's off the grid. So a
   browser that fills rightly never fails, and one that paints a pixel probe wrongly never passes.
+  A path that's only a point counts as an edge here.
 - A drawing has at most 200 points. A wild scribble of that size takes seconds for each change.
 
 ## The rules, and how they're kept

@@ -1,6 +1,7 @@
 import json { Json }
-import ../geometry/helpers { is_untouched_middle, position }
-import ../geometry/path { Path, flatten }
+import ../geometry/grid { Edge }
+import ../geometry/helpers { is_untouched_middle, polygon, position }
+import ../geometry/path { Path }
 import ../geometry/winding { is_on_path, winding_number }
 import ./path_data
 
@@ -59,6 +60,7 @@ test "a probe has no mark if an edge runs along its pixel's side" {
 // A path with no length borders no region, so it doesn't move the probe.
 test "a probe has no mark if a lone point is at its pixel's corner" {
   expect marks("M100 100 H300 V300 H100 Z M201 201 h0")[1] == (200.5, 200.5, none)
+  expect marks("M3 0 L0 0 L0 7 Z M1 1 h0")[1] == (1.5, 1.5, none)
 }
 
 test "both pages hold the same case as the JSON" {
@@ -69,6 +71,16 @@ test "both pages hold the same case as the JSON" {
 type FewNodes = Path where 1 <= it.nodes.size <= 4
 type FewSteps = Int where 1 <= it <= 6
 
+// `path_data.read` would drop a subpath such as "M1,1 Z", whose one edge has no length.
+fn edges_in(flattened: Str) -> List<Edge> {
+  flattened.split('Z').list().flat_map(subpath => polygon(subpath.words().list().map(corner_in)))
+}
+
+fn corner_in(word: Str) -> (Int, Int) {
+  (x, y) = word[1..].cut(',')
+  (x.to_int() else panic("x"), y?.to_int() else panic("y"))
+}
+
 // This goes by the file's text alone, as whoever uses it would.
 test "a file's answers are right for the path in that file" (
   a: FewNodes,
@@ -76,7 +88,8 @@ test "a file's answers are right for the path in that file" (
   steps: FewSteps,
 ) {
   case = json.decode<ReadCase>(Format.json.write(TestCase.of([a, b], steps)))
-  edges = flatten(path_data.read(case.path).paths, 1)
+  edges = edges_in(case.path)
+  expect path_data.read(case.path) succeeds
   expect path_data.read(case.source).paths == [a, b]
   for probe in case.probes {
     at = position(probe.x, probe.y)
