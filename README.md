@@ -27,8 +27,8 @@ It's written in Stet, whose pages are experimental. It has only been tried in Ch
 ## What it decides
 
 - The grid runs from 0,0 to 640,480, with y downward. Clockwise on the screen is +1.
-- Every answer is about the *flattened* path. A curve becomes 1 to 32 edges, whose ends are rounded
-  to the grid. Crossings aren't rounded: they're exact fractions.
+- Regions, their numbers and their probes are those of the *flattened* path. A curve becomes 1 to 32
+  edges, whose ends are rounded to the grid. Crossings aren't rounded: they're exact fractions.
 - A region is a connected area that no edge runs through. So two squares that share an edge are two
   regions, though that edge is no boundary, and a sliver is a region however thin it is.
 - Every path is closed. Quadratics and arcs become cubics.
@@ -48,6 +48,30 @@ It's written in Stet, whose pages are experimental. It has only been tried in Ch
   browser that fills rightly never fails, and one that paints a pixel probe wrongly never passes.
   A path that's only a point counts as an edge here.
 - A drawing has at most 200 points. A wild scribble of that size takes seconds for each change.
+
+### The original
+
+- A drawing's *original* is its path data as pasted, or as written into a link by hand, with each run
+  of whitespace as one space and the ends trimmed. Once a point, a handle or a path is edited or
+  reversed, it's the drawing's own curves on the grid, as it is for examples and drawn shapes.
+  Changing the edges per curve is no such edit. Undo, Redo, a reload and a link all keep it.
+- A link that's just what the page would write for a drawn shape opens as one, whoever wrote it.
+- The original is moved and scaled as the drawing was, but never rounded or flattened, and its arcs
+  are true arcs. A subpath that's only a point, such as `M1,1 Z`, is part of it.
+- Its winding number is found at each region's probe, the outside's too, and a region is marked if
+  that differs from its own. Within 0.05 of the original, it's *too close to tell*. Distances are in
+  grid units, and may be off by 0.01. The marks wait until a drag ends. If the original is just the
+  flattened path, nothing is marked or counted.
+- **A region that only the original has gets no probe,** so it's neither marked nor tested.
+- A probe is *clear* if the original stays more than 1.25 from it. An Original export has just the
+  clear probes, in the original's coordinates and with its numbers, and a `transform` that takes
+  those to the grid. Paint is checked at each that's the middle of a grid pixel.
+- Nothing is compared, asked or exported for an original that a browser couldn't draw:
+  - The transform moves it more than 100,000 across or down, which is too far for a browser's floats.
+    So is an arc with a radius near 0 that grows to more than that.
+  - It has a comma that follows no number, or a decimal point with no digit after it. This page reads
+    past those, but a browser stops there. A comma between a number and a command is let through,
+    since Chromium reads it.
 
 ## The rules, and how they're kept
 
