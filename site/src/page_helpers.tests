@@ -15,6 +15,13 @@ pub fn open_example(title: Str) -> BrowserTab {
   tab
 }
 
+// Leaves the sidebar on Paths.
+pub fn paste(tab: BrowserTab, text: Str) {
+  tab.click("Paths")
+  tab.type("Path data", text)
+  tab.click("Apply")
+}
+
 pub fn choose_lens(tab: BrowserTab, label: Str) { tab.click(css("[role=tab] strong", text: label)) }
 
 // The winding numbers that are written on the board, from top to bottom.

@@ -1,4 +1,6 @@
 // The document that a person edits. The selection is part of it, so that Undo brings that back too.
+import ../formats/original { Original }
+import ../formats/pasted { Pasted }
 import ../geometry/curve { Steps }
 import ../geometry/grid { Point }
 import ../geometry/path { Node, Path, max_nodes, node_count, reverse_all }
@@ -8,7 +10,30 @@ pub const usual_steps = 16
 
 pub data NodeId { path: Size, index: Size }
 
-pub data Drawing { paths: List<Path>, steps: Steps = usual_steps, selected: NodeId? = none }
+pub data Drawing {
+  paths: List<Path>,
+  steps: Steps = usual_steps,
+  selected: NodeId? = none,
+  pasted: Pasted? = none,
+}
+
+pub fn Drawing.of(pasted: Pasted, steps: Steps) -> Drawing {
+  Drawing { paths: pasted.paths, steps, pasted }
+}
+
+// Pasted data only stands for the very paths that it became, so no edit can leave it out of date.
+pub fn Drawing.original(self) -> Original {
+  if @pasted is some(pasted) and pasted.paths == @paths {
+    Original { text: pasted.text, is_pasted: true }
+  } else {
+    Original.drawn(@paths)
+  }
+}
+
+// After this, an edit that puts the points back doesn't bring back the pasted data.
+pub fn Drawing.forget_pasted_if_edited(edit self) {
+  if @pasted is some(pasted) and pasted.paths != @paths { @pasted = none }
+}
 
 pub fn Drawing.node(self, id: NodeId) -> edit Node { @paths[id.path].nodes[id.index] }
 
@@ -58,6 +83,7 @@ pub fn Drawing.remove_path(edit self, path: Size) {
 // The same node stays selected, though its number changes.
 pub fn Drawing.reverse_path(edit self, path: Size) {
   @paths[path] = @paths[path].reversed()
+  @pasted = none  // A path that was rounded to a point is the same backward, but its data isn't.
   if edit @selected is some(id) and id.path == path {
     id.index = @paths[path].nodes.size - 1 - id.index
   }
@@ -67,6 +93,7 @@ pub fn Drawing.reverse_all(edit self) {
   claim @paths == reverse_all(old @paths) and @steps == old @steps
 
   @paths = reverse_all(@paths)
+  @pasted = none
   if edit @selected is some(id) { id.index = @paths[id.path].nodes.size - 1 - id.index }
 }
 

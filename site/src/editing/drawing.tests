@@ -70,3 +70,11 @@ test "a node is found before a curve, and a handle only if its node is selected"
   drawing.selected = second
   expect target_at(drawing, Spot { x: 80.0, y: 1.0 }, 5.0) == :handle(second, :before)
 }
+
+test "reversing ends the pasted data, even of a path that's the same backward on the grid" {
+  var drawing = Drawing.of(Pasted.read("M.1 .1 h.2 v.2 z M200 200 h0"), 4)
+  expect drawing.original().is_pasted
+  if each(true, false) { drawing.reverse_all() } else { drawing.reverse_path(0) }
+  expect drawing.original()
+    == Original { text: "M0,0 L0,0 L0,0 Z M200,200 L200,200 Z", is_pasted: false }
+}

@@ -11,11 +11,6 @@ import ./scanner { BadPathData }
 // One line for each path, with its curves.
 pub fn write(paths: [Path]) -> Text { paths.map(write_path).join("\n") }
 
-// The same with a line for each command, which is easier to edit.
-pub fn write_listing(paths: [Path]) -> Text {
-  write(paths).replace(" C", "\nC").replace(" L", "\nL")
-}
-
 pub fn write_path(path: Path) -> Text {
   first = path.nodes.first() else return ""
   var text = "M{pair(first.at)}"

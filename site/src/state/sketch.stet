@@ -19,7 +19,7 @@ pub live tracing = Tracing.of(@tangle)
 pub live can_undo = @history.can_undo()
 pub live can_redo = @history.can_redo()
 
-// Makes a change as one step of the history, unless it changes nothing that's drawn.
+// Makes a change as one step of the history, unless it changes only the selection.
 pub fn change(make_change: fn(edit Drawing)) {
   var changed = copy @kept
   make_change(edit changed)
@@ -27,7 +27,8 @@ pub fn change(make_change: fn(edit Drawing)) {
 }
 
 pub fn keep(take changed: Drawing) {
-  if changed.paths != @kept.paths or changed.steps != @kept.steps { @history.record(@kept) }
+  changed.forget_pasted_if_edited()
+  if Drawing { ..changed, selected: @kept.selected } != @kept { @history.record(@kept) }
   (@kept, @preview) = (changed, none)
 }
 

@@ -1,5 +1,7 @@
 import test_tabs { BrowserTab, css }
-import ../page_helpers { drag, has_corner, labels, open_example, summaries }
+import ../page_helpers {
+  click_at, drag, has_corner, labels, open_example, paste, start_drag, summaries,
+}
 
 with test_tabs
 
@@ -40,7 +42,7 @@ test "the path data follows the drawing, and can replace it" {
   expect tab.value("Path data").starts_with("M300,60\nL450")
   tab.type("Path data", "m100 100 v200 h200 z")
   tab.click("Apply")
-  expect labels(tab) == ["−1"] and tab.value("Path data") == "M100,100\nL100,300\nL300,300 Z"
+  expect labels(tab) == ["−1"] and tab.value("Path data") == "m100 100\nv200\nh200 z"
   tab.click("Undo")
   expect has_corner(tab, 300, 60) and tab.value("Path data").starts_with("M300,60\nL450")
 }
@@ -70,4 +72,46 @@ test "half-typed path data outlasts a drag and a change of tab" {
   expect tab.value("Path data") == "M0 0 L"
   tab.click("Revert")
   expect tab.value("Path data").starts_with("M300,60\nL450")
+}
+
+const square = "M100.2,100.2\nh200\nv200\nh-200"
+const square_on_grid = "M100,100\nL300,100\nL300,300\nL100,300 Z"
+
+fn open_square() -> BrowserTab {
+  tab = open_example("Pentagram")
+  paste(tab, "  M100.2,100.2 \t h200\n\nv200 h-200\n")
+  tab
+}
+
+test "pasted data is shown as it was given until a point moves, and Undo brings it back" {
+  tab = open_square()
+  expect tab.value("Path data") == square and tab.is_disabled("Apply")
+  click_at(tab, 100, 100)
+  tab.press("right")
+  expect tab.value("Path data") == square_on_grid.replace("M100", "M101")
+  tab.press("left")
+  expect tab.value("Path data") == square_on_grid
+  for _ in 0..2 { tab.click("Undo") }
+  expect tab.value("Path data") == square
+  tab.click("Undo")
+  tab.click("Redo")
+  expect tab.value("Path data") == square
+}
+
+test "pasted data outlasts all that edits no point" {
+  tab = open_square()
+  tab.type("Edges for each curve", "3")
+  tab.click("Select path 1")
+  start_drag(tab, (300, 300), (350, 350))
+  tab.press("escape")
+  tab.pointer_up()
+  expect tab.value("Path data") == square and tab.value("Edges for each curve") == "3"
+}
+
+test "data that rounds to the same drawing is still a step to undo" {
+  tab = open_square()
+  paste(tab, "M100.3,100.3 h200 v200 h-200")
+  expect tab.value("Path data").starts_with("M100.3,")
+  tab.click("Undo")
+  expect tab.value("Path data") == square
 }

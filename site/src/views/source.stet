@@ -1,7 +1,8 @@
-// The drawing as SVG path data, to copy or to replace.
+// The drawing's original, to copy, to cut down or to replace.
 import extra/code_view { CodeField }
 import ../editing/drawing { Drawing }
 import ../formats/path_data
+import ../formats/pasted { Pasted }
 import ../state/opening
 import ../state/sketch
 
@@ -9,6 +10,7 @@ import ../state/sketch
 var typed = ""
 var written = ""
 
+live listing = sketch.kept.original().listing()
 live is_edited = @typed != @written
 live problem = problem_with(@typed)
 
@@ -19,20 +21,19 @@ fn problem_with(text: Str) -> Text? {
 
 // The text follows the drawing, unless someone has begun to change it.
 task follow_drawing {
-  restart on sketch.kept.paths
+  restart on @listing
 
-  if @is_edited { @written = path_data.write_listing(sketch.kept.paths) } else { revert() }
+  if @is_edited { @written = @listing } else { revert() }
 }
 
 fn revert() {
-  @written = path_data.write_listing(sketch.kept.paths)
+  @written = @listing
   @typed = @written
 }
 
 fn apply() {
-  reading = path_data.read(@typed) catch _ { return }
-  drawing = Drawing { paths: reading.paths, steps: sketch.kept.steps }
-  opening.open(drawing, adjustment: reading.adjustment)
+  pasted = Pasted.read(@typed) catch _ { return }
+  opening.open(Drawing.of(pasted, sketch.kept.steps), adjustment: pasted.adjustment)
   revert()
 }
 

@@ -1,0 +1,18 @@
+// Path data that a person gave, and the paths that it became on the grid.
+import ../geometry/path { Path }
+import ./path_data { Adjustment }
+
+pub type Pasted {
+  pub readonly text: Text,
+  pub readonly paths: List<Path>,
+  pub readonly adjustment: Adjustment,
+}
+
+// Only the whitespace is changed.
+pub fn Pasted.read(given: Str) -> Pasted {
+  text = given.words().list().join(" ")
+  reading = path_data.read(text)
+  Pasted { text, paths: reading.paths, adjustment: reading.adjustment }
+}
+
+expect Pasted.read("\n m1.50,2\t\r\n  h+3e0v4 ").text == "m1.50,2 h+3e0v4"
