@@ -1,5 +1,7 @@
-import test_tabs { wait }
-import ../page_helpers { drag, drawn, has_corner, labels, open_example, open_page, summaries }
+import test_tabs { BrowserTab, wait }
+import ../page_helpers {
+  drag, drawn, has_corner, labels, open_example, open_page, paste, summaries,
+}
 
 with test_tabs
 
@@ -90,4 +92,26 @@ test "however the page was loaded, Undo goes back through just what it has shown
 test "a link that has to be scaled says so" {
   tab = open_page("/#4_M0_0_L1000_0_L1000_700_Z")
   expect tab.is_visible("The paths were scaled to fit the grid.")
+}
+
+fn path_data_in(tab: BrowserTab) -> Text {
+  tab.click("Paths")
+  tab.value("Path data")
+}
+
+test "pasted data outlasts a reload, and its link opens it in another tab" {
+  text = "M100.2,100.2\nh2e+2\nv200\nh-200"
+  tab = open_page()
+  paste(tab, text)
+  wait(1s)
+  tab.reload()
+  expect path_data_in(tab) == text
+  tab.click("Copy link")
+  link = "/#{(tab.copied() else "").cut('#').1 else ""}"
+  expect path_data_in(open_page(link)) == text
+}
+
+test "a link to pasted data is reported if it's cut, even inside a percent sign's digits" {
+  tab = open_page("/#pasted_16_M100{each("%", "%2", "%2C100_h200_v200_Z")}")
+  expect tab.is_visible("That link is damaged, so its drawing couldn’t be opened.")
 }
