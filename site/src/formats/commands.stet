@@ -1,6 +1,8 @@
 // Reads the commands of SVG path data, such as "M0 0 h10 q5 5 0 10 z".
+import ../geometry/ellipse { Arc }
 import ../geometry/spot { Spot }
-import ./pen { Arc, LooseNode, Pen }
+import ../geometry/true_curve { TrueCurve }
+import ./pen { LooseNode, Pen }
 import ./scanner { Scanner }
 
 // S and T mirror the last control point, but only after a curve of their own kind.
@@ -14,11 +16,17 @@ type Reader {
 }
 
 // Returns the nodes of each subpath.
-pub fn read_strokes(text: Str) -> List<List<LooseNode>> {
+pub fn read_strokes(text: Str) -> List<List<LooseNode>> { follow(text).strokes }
+
+// Returns the curves of all the subpaths, with the line that closes each.
+pub fn read_curves(text: Str) -> List<TrueCurve> { follow(text).curves }
+
+fn follow(text: Str) -> Pen {
   var reader = Reader { scanner: Scanner(text), pen: Pen() }
   if not text.is_blank() and text.trim()[0] is not 'M' | 'm' { fail reader.scanner.expected("M") }
   while not reader.scanner.is_done() { reader.read_command() }
-  reader.pen.strokes
+  reader.pen.lift()
+  reader.pen
 }
 
 // A command is repeated for as long as numbers follow it, and a repeated move is a line.

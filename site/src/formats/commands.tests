@@ -1,3 +1,4 @@
+import ../geometry/spot { Segment }
 import ./scanner { BadPathData }
 
 // Each stroke's nodes, with any handles that are pulled out, rounded to whole numbers.
@@ -57,5 +58,54 @@ test "a mistake is pointed out" {
 
   expect traced("M1 1 L1e99 0") fails BadPathData {
     message: "Expected a smaller number at “1e99 0”.",
+  }
+}
+
+// The start, middle and end of each true curve.
+fn followed(text: Str) -> List<Text> {
+  read_curves(text).map(curve => [0.0, 0.5, 1.0].map(t => place(curve.at(t))).join(" "))
+}
+
+test "each subpath's true curves are closed, even if it's only a point" {
+  expect followed("M0 0 Q10 20 20 0 M4 4 h2 z v2 M7 7 M9 9 Z") == [
+    "0,0 10,10 20,0",
+    "20,0 10,0 0,0",
+    "4,4 5,4 6,4",
+    "6,4 5,4 4,4",
+    "4,4 4,5 4,6",
+    "4,6 4,5 4,4",
+    "9,9 9,9 9,9",
+  ]
+}
+
+test "a true arc is on its circle all the way, where a cubic would stray" {
+  [arc, _] = read_curves("M1000 0 A1000 1000 0 1 1 0 -1000") else panic("one arc and its chord")
+  spot = arc.at(F64(each(0..=20)) / 20.0)
+  expect spot.x.hypot(spot.y).is_near(1000.0, 1.0e-9)
+}
+
+test "only a radius of 0 makes a true arc a line, and a vast one loses no digits" {
+  expect followed("M0 0 A0 5 0 0 1 200 0")[0] == "0,0 100,0 200,0"
+  expect followed("M0 0 A1e-10 1e-10 0 0 1 200 0")[0] == "0,0 100,-100 200,0"
+  middle = read_curves("M0 0 A1e15 1e15 0 0 1 300 400")[0].at(0.5)
+  expect middle.distance_to(Spot { x: 150.0, y: 200.0 }) < 1.0e-9
+}
+
+test "no part of a true curve strays further from its chord than its slack allows" (
+  numbers: [i8; 7],
+  is_large: Bool,
+) {
+  (a, b) = (numbers[..3].map(n => "{n}").join(" "), numbers[3..].map(n => "{n}").join(" "))
+  text = "M{numbers[6]} 1 C{a} {b} 7 7 7 7 7 A{a} {if is_large { 1 } else { 0 }} 1 50 {numbers[3]}"
+  for curve in read_curves(text) {
+    for parts in [1.0, 2.0, 8.0] {
+      for t in [0.1, 0.3, 0.5, 0.8] {
+        first = Segment { from: curve.chord().from, to: curve.at(1.0 / parts) }
+        last = Segment { from: curve.at(1.0 - 1.0 / parts), to: curve.chord().to }
+        most = curve.slack() / (parts * parts) + 1.0e-6
+        expect first.squared_distance(curve.at(t / parts)).sqrt() <= most
+        expect last.squared_distance(curve.at(1.0 - t / parts)).sqrt() <= most
+      }
+    }
   }
 }

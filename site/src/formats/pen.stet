@@ -1,12 +1,16 @@
-// Follows SVG's drawing commands in floats, and turns each into cubic curves.
-import math { pi, tau }
-import ../geometry/spot { Spot }
+// Follows SVG's drawing commands in floats, and turns each into cubic curves. It keeps their true
+// curves too.
+import math { pi }
+import ../geometry/ellipse { Arc, Sweep }
+import ../geometry/spot { Segment, Spot }
+import ../geometry/true_curve { TrueCurve }
 
 // A node that hasn't been put on the grid yet.
 pub data LooseNode { at: Spot, before: Spot, after: Spot }
 
 pub type Pen {
   pub readonly strokes: List<List<LooseNode>> = [],
+  pub readonly curves: List<TrueCurve> = [],
   pub readonly at: Spot = Spot { x: 0.0, y: 0.0 },
   start: Spot = Spot { x: 0.0, y: 0.0 },
   is_down: Bool = false,
@@ -14,13 +18,34 @@ pub type Pen {
 
 pub fn Pen.new() -> Pen { Pen {} }
 
-pub fn Pen.move_to(edit self, spot: Spot) { (@at, @start, @is_down) = (spot, spot, false) }
+pub fn Pen.move_to(edit self, spot: Spot) {
+  @lift()
+  (@at, @start) = (spot, spot)
+}
 
-pub fn Pen.close(edit self) { @move_to(copy @start) }
+// A subpath that's left open is closed, as it is when it's filled.
+pub fn Pen.lift(edit self) {
+  if @is_down { @close() }
+}
+
+pub fn Pen.close(edit self) {
+  @curves.push(:line(Segment { from: @at, to: @start }))
+  (@at, @is_down) = (@start, false)
+}
 
 pub fn Pen.line_to(edit self, end: Spot) { @cubic_to(copy @at, end, end) }
 
 pub fn Pen.cubic_to(edit self, first_control: Spot, second_control: Spot, end: Spot) {
+  @curves.push(if first_control == @at and second_control == end {
+    :line(Segment { from: @at, to: end })
+  } else {
+    :cubic(@at, first_control, second_control, end)
+  })
+
+  @add_node(first_control, second_control, end)
+}
+
+fn Pen.add_node(edit self, first_control: Spot, second_control: Spot, end: Spot) {
   if not @is_down {
     @strokes.push([LooseNode { at: @at, before: @at, after: @at }])
   }
@@ -35,30 +60,17 @@ pub fn Pen.quadratic_to(edit self, control: Spot, end: Spot) {
   @cubic_to(@at.toward(control, 2.0 / 3.0), end.toward(control, 2.0 / 3.0), end)
 }
 
-pub data Arc { radius_x: F64, radius_y: F64, degrees: F64, is_large: Bool, is_clockwise: Bool }
-
-// The ellipse is squeezed to a unit circle, where the arc is easy to find. Each quarter turn or
-// less of it then becomes one cubic.
+// Each quarter turn or less of an arc becomes one cubic.
 pub fn Pen.arc_to(edit self, arc: Arc, end: Spot) {
   if end == @at { return }
-  if min(arc.radius_x.abs(), arc.radius_y.abs()) < 1.0e-9 { return @line_to(end) }
+  least_radius = min(arc.radius_x.abs(), arc.radius_y.abs())
+  if least_radius == 0.0 { return @line_to(end) }
 
-  // Radii that are too short to reach the end grow until they just do.
-  var ellipse = Ellipse {
-    radius_x: arc.radius_x.abs(),
-    radius_y: arc.radius_y.abs(),
-    tilt: arc.degrees * pi / 180.0,
-  }
+  placed = Sweep.of(arc, @at, end)
+  @curves.push(:arc(placed))
+  if least_radius < 1.0e-9 { return @add_node(copy @at, end, end) }
 
-  chord = ellipse.squeeze(Spot { x: end.x - @at.x, y: end.y - @at.y })
-  half_chord = chord.x.hypot(chord.y) / 2.0
-  ellipse.radius_x *= max(half_chord, 1.0)
-  ellipse.radius_y *= max(half_chord, 1.0)
-
-  short_way = 2.0 * min(half_chord, 1.0).asin()
-  turn = if arc.is_clockwise { 1.0 } else { -1.0 }
-  sweep = turn * if arc.is_large { tau - short_way } else { short_way }
-  first_angle = chord.y.atan2(chord.x) - turn * pi / 2.0 - sweep / 2.0
+  (ellipse, first_angle, sweep) = (placed.ellipse, placed.first_angle, placed.angle)
   parts = (sweep.abs() / (pi / 2.0) - 0.001).ceil().to_int_clamped(1, 4)
   step = sweep / F64(parts)
   handle = 4.0 / 3.0 * (step / 4.0).tan()
@@ -71,23 +83,6 @@ pub fn Pen.arc_to(edit self, arc: Arc, end: Spot) {
     }
 
     first_control = ellipse.shift(@at, -handle * from.sin(), handle * from.cos())
-    @cubic_to(first_control, ellipse.shift(reached, handle * to.sin(), -handle * to.cos()), reached)
+    @add_node(first_control, ellipse.shift(reached, handle * to.sin(), -handle * to.cos()), reached)
   }
-}
-
-data Ellipse { radius_x: F64, radius_y: F64, tilt: F64 }
-
-// What a step on the screen becomes when the ellipse is squeezed to a unit circle.
-fn Ellipse.squeeze(self, step: Spot) -> Spot {
-  (sin, cos) = (@tilt.sin(), @tilt.cos())
-  Spot {
-    x: (step.x * cos + step.y * sin) / @radius_x,
-    y: (step.y * cos - step.x * sin) / @radius_y,
-  }
-}
-
-// Moves a spot on the screen by a step that's measured on the unit circle.
-fn Ellipse.shift(self, spot: Spot, dx: F64, dy: F64) -> Spot {
-  (sin, cos, x, y) = (@tilt.sin(), @tilt.cos(), dx * @radius_x, dy * @radius_y)
-  Spot { x: spot.x + x * cos - y * sin, y: spot.y + x * sin + y * cos }
 }
