@@ -1,12 +1,53 @@
 // A drawing's own path data, before anything was rounded or flattened.
+import ../geometry/ellipse { Sweep }
 import ../geometry/path { Path }
-import ./path_data
+import ../geometry/spot { Segment }
+import ../geometry/true_curve { TrueCurve }
+import ./commands { read_curves }
+import ./path_data { Fit }
 
 // `is_pasted` is true of data that was written into a link by hand, too.
 pub data Original { text: Text, is_pasted: Bool }
 
 pub fn Original.drawn(paths: [Path]) -> Original {
   Original { text: paths.map(path_data.write_path).join(" "), is_pasted: false }
+}
+
+// The original's true curves, moved and scaled as the drawing was.
+pub data Placed { fit: Fit, curves: List<TrueCurve> }
+
+pub fn Original.placed(self) -> Placed {
+  (fit, curves) = (path_data.fit_of(@text), read_curves(@text)) catch e {
+    panic("an original has been read before: {e.message}")
+  }
+
+  Placed { fit, curves: curves.map(curve => place(curve, fit)) }
+}
+
+fn place(curve: TrueCurve, fit: Fit) -> TrueCurve {
+  match curve {
+    :line(line) => :line(Segment { from: fit.place(line.from), to: fit.place(line.to) })
+    :cubic(a, b, c, d) => :cubic(fit.place(a), fit.place(b), fit.place(c), fit.place(d))
+    :arc(sweep) => :arc(Sweep {
+      ..sweep,
+      from: fit.place(sweep.from),
+      to: fit.place(sweep.to),
+      ellipse: sweep.ellipse.scaled(fit.scale),
+    })
+  }
+}
+
+// Whether a browser would stop reading where this page reads on. That's at a comma that follows no
+// number, or a decimal point that has no digit after it.
+pub fn Original.is_misspelled(self) -> Bool {
+  var previous: u8 = ' '
+  for i, byte in @text.bytes {
+    if byte == ',' and not previous.is_digit() { return true }
+    if byte == '.' and @text.bytes.get(i + 1) is not some('0'..='9') { return true }
+    if byte != ' ' { previous = byte }
+  }
+
+  false
 }
 
 const line_starts = ascii_set("MmLlHhVvCcSsQqTtAa")

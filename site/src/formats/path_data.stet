@@ -84,7 +84,7 @@ pub data Reading { paths: List<Path>, adjustment: Adjustment }
 // A subpath that's left open is closed, as it is when it's filled.
 pub fn read(text: Str) -> Reading {
   strokes = read_strokes(text)
-  spots = strokes.flat_map(stroke => stroke.flat_map(node => [node.at, node.before, node.after]))
+  spots = spots_in(strokes)
   fit = fit_for(spots)
   paths = strokes.map(stroke => closed_path(stroke.map(node => fit.node(node))))
   if node_count(paths) > max_nodes {
@@ -97,6 +97,13 @@ pub fn read(text: Str) -> Reading {
   Reading { paths, adjustment: Adjustment { placement: fit.placement(), is_rounded } }
 }
 
+// How `read` moves and scales this data.
+pub fn fit_of(text: Str) -> Fit { fit_for(spots_in(read_strokes(text))) }
+
+fn spots_in(strokes: [List<LooseNode>]) -> List<Spot> {
+  strokes.flat_map(stroke => stroke.flat_map(node => [node.at, node.before, node.after]))
+}
+
 fn closed_path(take nodes: List<Node>) -> Path {
   last = nodes[nodes.size - 1]
   if last.at == nodes[0].at {
@@ -107,13 +114,13 @@ fn closed_path(take nodes: List<Node>) -> Path {
   Path { nodes }
 }
 
-data Fit { scale: F64 = 1.0, dx: F64 = 0.0, dy: F64 = 0.0 }
+pub data Fit { scale: F64 = 1.0, dx: F64 = 0.0, dy: F64 = 0.0 }
 
 fn Fit.node(self, node: LooseNode) -> Node {
   Node { at: @point(node.at), before: @point(node.before), after: @point(node.after) }
 }
 
-fn Fit.place(self, spot: Spot) -> Spot {
+pub fn Fit.place(self, spot: Spot) -> Spot {
   Spot { x: spot.x * @scale + @dx, y: spot.y * @scale + @dy }
 }
 

@@ -39,6 +39,10 @@ pub fn Sweep.at(self, t: F64) -> Spot {
 
 pub data Ellipse { radius_x: F64, radius_y: F64, tilt: F64 }
 
+pub fn Ellipse.scaled(self, scale: F64) -> Ellipse {
+  Ellipse { ..self, radius_x: @radius_x * scale, radius_y: @radius_y * scale }
+}
+
 // What a step on the screen becomes when the ellipse is squeezed to a unit circle.
 fn Ellipse.squeeze(self, step: Spot) -> Spot {
   (sin, cos) = (@tilt.sin(), @tilt.cos())

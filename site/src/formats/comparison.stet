@@ -1,0 +1,74 @@
+// How a drawing's original compares with its flattened path, at each region's probe.
+import ../geometry/finding { Finding }
+import ../geometry/grid { Position }
+import ../geometry/spot { Spot }
+import ../geometry/tangle { Region, Tangle }
+import ../geometry/true_curve { TrueCurve }
+import ./original { Original, Placed }
+import ./path_data { Fit }
+
+// A region's probe and number, and what was found of the original there.
+pub data Check { position: Position, flattened: Int, finding: Finding }
+
+pub fn Check.differs(self) -> Bool {
+  @finding.winding() is some(winding) and winding != @flattened
+}
+
+// What would keep any browser from drawing the original.
+pub table Obstacle | reason: Str {
+  too_far          | "The data lies too far off for a browser’s floats to place it."
+  misspelled       | "The data has a stray comma or decimal point, where a browser would stop reading."
+}
+
+pub data Comparison {
+  original: Original,
+  fit: Fit,
+  obstacle: Obstacle? = none,
+  is_flattened_path: Bool = false,
+  checks: List<Check> = [],  // One for each region, unless there's an obstacle.
+}
+
+pub fn Comparison.of(original: Original, tangle: Tangle) -> Comparison {
+  placed = original.placed()
+  if obstacle_to(original, placed) is some(obstacle) {
+    return Comparison { original, fit: placed.fit, obstacle }
+  }
+
+  Comparison {
+    original,
+    fit: placed.fit,
+    is_flattened_path: placed.curves.all(is_grid_edge),
+    checks: tangle.regions.map(region => check_of(region, placed.curves)),
+  }
+}
+
+fn check_of(region: Region, curves: [TrueCurve]) -> Check {
+  finding = Finding.at(region.probe.spot(), curves)
+  Check { position: region.probe.position, flattened: region.winding, finding }
+}
+
+const furthest = 100000.0
+
+fn obstacle_to(original: Original, placed: Placed) -> Obstacle? {
+  if max(placed.fit.dx.abs(), placed.fit.dy.abs()) > furthest { return :too_far }
+
+  // The drawing has a line for an arc whose radius is nearly 0, so the true one may go anywhere.
+  if not placed.curves.all(curve => curve.slack() <= furthest) { return :too_far }
+  if original.is_misspelled() { :misspelled } else { none }
+}
+
+// This allows for a float's last digits, but for less than any probe's distance from an edge.
+fn is_grid_edge(curve: TrueCurve) -> Bool {
+  curve is :line(line)
+    and [line.from, line.to].all(end => end.distance_to(Spot.of(end.nearest_point())) < 1.0e-10)
+}
+
+// The numbers of the regions where the original has another winding number.
+pub fn Comparison.marked(self) -> List<Size> {
+  var numbers = List<Size>()
+  for number, check in @checks {
+    if check.differs() { numbers.push(number) }
+  }
+
+  numbers
+}
