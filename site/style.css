@@ -8,6 +8,7 @@
   --desk: light-dark(#f3f0ea, #121114);
   --ink: light-dark(#23202b, #eeeae2);
   --disputed-ink: light-dark(#c2187a, #ff8ccb);
+  --differs-ink: light-dark(#d01818, #ff7a6e);
 }
 
 /* The colors of a region. Warm is clockwise, and cool is counterclockwise. */

@@ -10,8 +10,10 @@ import ./path_data { Fit }
 // A region's probe and number, and what was found of the original there.
 pub data Check { position: Position, flattened: Int, finding: Finding }
 
-pub fn Check.differs(self) -> Bool {
-  @finding.winding() is some(winding) and winding != @flattened
+// The original's number, if that's known and isn't the region's.
+pub fn Check.other_winding(self) -> Int? {
+  winding = try @finding.winding()
+  if winding == @flattened { none } else { winding }
 }
 
 // What would keep any browser from drawing the original.
@@ -67,7 +69,7 @@ fn is_grid_edge(curve: TrueCurve) -> Bool {
 pub fn Comparison.marked(self) -> List<Size> {
   var numbers = List<Size>()
   for number, check in @checks {
-    if check.differs() { numbers.push(number) }
+    if check.other_winding() is not none { numbers.push(number) }
   }
 
   numbers

@@ -13,6 +13,7 @@ var preview: Drawing? = none
 var history = undo.History<Drawing>.new(max_steps: 200)
 
 pub live drawing = @preview else @kept
+pub live is_dragging = @drawing != @kept
 live edges = flatten(@drawing.paths, @drawing.steps)
 pub live tangle = Tangle.of(@edges)
 pub live tracing = Tracing.of(@tangle)

@@ -10,6 +10,7 @@ import ../state/pointer
 import ../state/sketch
 import ../state/tools
 import ../state/viewing
+import ./differences { Marks }
 import ./nodes { Arrows, Nodes }
 import ./picture { Picture }
 import ./ray { Ray }
@@ -46,6 +47,7 @@ pub view Board() {
         <path class="inspected" d={sketch.tracing.regions[index]}/>
       }
     </g>
+    <Marks/>
     <Arrows/>
     <Labels/>
     if inspection.index is some(index) { <Ray probe={sketch.tangle.regions[index].probe}/> }

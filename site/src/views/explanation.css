@@ -18,6 +18,7 @@ p { margin: 0 }
   font-size: 1.25rem;
 }
 
-.count, .probe, .prompt { color: var(--muted-foreground) }
+.count, .original, .probe, .prompt { color: var(--muted-foreground) }
+.original.differs { color: var(--differs-ink); font-weight: 600 }
 .probe code { padding: 0; background: none; color: var(--foreground); overflow-wrap: anywhere }
 .prompt { display: grid; justify-items: center; gap: 0.5rem; padding-inline: 1.5rem; text-align: center }

@@ -2,9 +2,11 @@
 import icons { Icon }
 import ../display/lens { signed, tint_of }
 import ../display/ray { Hit }
+import ../formats/comparison { Check }
 import ../formats/test_case { coordinates }
 import ../geometry/fill_rule { FillRule }
 import ../geometry/tangle { Region }
+import ../state/comparing
 import ../state/inspection
 import ../state/sketch
 import ../state/viewing
@@ -41,6 +43,9 @@ view Account(number: Int, region: Region) {
     </button>
   </header>
   <p class="count">{count_of(inspection.hits)}</p>
+  if comparing.check_at(number) is some(check) {
+    <p class="original" class.differs={check.other_winding() is not none}>{original_at(check)}</p>
+  }
   <p class="probe">
     "Probe at " <code>{coordinates(region.probe.position)}</code>
     if region.probe.is_delicate() {
@@ -52,6 +57,14 @@ view Account(number: Int, region: Region) {
 fn verdict(winding: Int) -> Str {
   if FillRule.even_odd.fills(winding) { return "Both rules fill it." }
   if FillRule.nonzero.fills(winding) { "Only nonzero fills it." } else { "Neither rule fills it." }
+}
+
+fn original_at(check: Check) -> Text {
+  // Then the region's number is the original's, however thin the region is.
+  is_same = comparing.comparison?.is_flattened_path == true
+  winding = if is_same { some(check.flattened) } else { check.finding.winding() }
+  if winding is some(number) { return "The original’s number is {signed(number)}." }
+  "Its probe is so near the original that it’s too close to tell."
 }
 
 fn count_of(hits: [Hit]) -> Text {

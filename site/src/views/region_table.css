@@ -7,3 +7,4 @@
 
 .chip-number { display: inline-block; min-width: 2rem; border-radius: 4px; background: var(--paint); text-align: center }
 .disputed-cell { color: var(--disputed-ink); font-weight: 600 }
+.mark { margin-inline-start: 0.25rem; color: var(--differs-ink) }

@@ -3,6 +3,7 @@ import extra/data_table
 import ../display/lens { signed, tint_of }
 import ../geometry/fill_rule { FillRule, rules_disagree }
 import ../geometry/tangle { Tangle }
+import ../state/comparing
 import ../state/inspection
 import ../state/sketch
 
@@ -48,7 +49,12 @@ view Cell(row: RegionRow, field: Str) {
     >
       "{row.number}"
     </button>
-    "winding" => <b class="chip-number {tint_of(row.winding).name}">{signed(row.winding)}</b>
+    "winding" => {
+      <b class="chip-number {tint_of(row.winding).name}">{signed(row.winding)}</b>
+      if comparing.check_at(row.number)?.other_winding() is some(other) {
+        <b class="mark" data-tip="The original’s number is {signed(other)}">"≠ {signed(other)}"</b>
+      }
+    }
     "area" => if row.number == 0 { "outside" } else { {area_text(row.area)} }
     else => <span class.disputed-cell={rules_disagree(row.winding)}>
       if (if field == "nonzero" { row.nonzero } else { row.even_odd }) { "filled" } else { "empty" }

@@ -3,6 +3,8 @@ aside { display: flex; flex-direction: column; min-height: 0; border-inline-star
 .topics { flex: none; padding-inline: 1rem }
 .topic { display: flex; flex: 1; flex-direction: column; min-height: 0; padding: 0 }
 
+.topic-regions :global(.differences) { padding: 0 1rem 0.6rem }
+
 .topic-paths { gap: 1.25rem; padding: 1rem; overflow: auto }
 .topic-paths :global(section) { display: grid; grid-template-columns: minmax(0, 1fr); gap: 0.5rem }
 .topic-paths :global(h2) { margin: 0; font-size: 1.05rem }

@@ -1,5 +1,6 @@
 import widgets/tabs
 import ./browser_check { BrowserCheck }
+import ./differences { Differences }
 import ./explanation { Explanation }
 import ./path_list { Flattening, PathList }
 import ./region_table { RegionTable }
@@ -28,12 +29,14 @@ pub view Sidebar() {
       match @topic {
         :regions => {
           <Explanation/>
+          <Differences/>
           <RegionTable/>
           <BrowserCheck/>
         }
         :paths => {
           <PathList/>
           <Flattening/>
+          <Differences/>
           <Source/>
         }
       }
