@@ -81,6 +81,14 @@ test "the page fits a phone, a tablet and a laptop" {
   expect 300.0 < paper.width < board.width and paper.height < board.height
 }
 
+test "the toolbar keeps to one row at any width" {
+  tab = open_page()
+  for width in [360, 450, 500, 690, 900, 1200, 1245] {
+    tab.resize(width, 700)
+    expect tab.bounding_box(css(".toolbar")).height < 50.0
+  }
+}
+
 test "clicking and typing at random breaks nothing" {
   set_time_limit(2m)
   open_page().run_random_steps(120)

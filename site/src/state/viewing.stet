@@ -6,8 +6,11 @@ import ../geometry/probe { Probe }
 
 pub var lens = Lens.winding
 pub var camera = Camera {}
+pub var shows_original = false
 
 pub fn look_through(lens: Lens) { @lens = lens }
+
+pub fn toggle_original() { @shows_original = not @shows_original }
 
 pub fn resize(width: F64, height: F64) { (@camera.width, @camera.height) = (width, height) }
 

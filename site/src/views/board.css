@@ -12,3 +12,4 @@
 .labels .on-bare { fill: var(--muted-foreground) }
 
 .inspected { fill: none; stroke: var(--ink); stroke-width: 8; stroke-linejoin: round; opacity: 0.22; vector-effect: non-scaling-stroke }
+.overlay { fill: none; stroke: light-dark(#0a63e8, #4fd2ff); stroke-width: 1; vector-effect: non-scaling-stroke }

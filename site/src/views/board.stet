@@ -2,8 +2,10 @@
 import page
 import extra/gestures
 import ../display/lens { signed }
+import ../display/overlay { trace_curves }
 import ../geometry/grid
 import ../geometry/spot { Spot }
+import ../state/comparing
 import ../state/inspection
 import ../state/keys
 import ../state/pointer
@@ -45,6 +47,9 @@ pub view Board() {
       <Picture lens={viewing.lens} scale={@scale} number={0}/>
       if inspection.index is some(index) and index > 0 {
         <path class="inspected" d={sketch.tracing.regions[index]}/>
+      }
+      if viewing.shows_original {
+        <path class="overlay" d={trace_curves(comparing.original.placed().curves)}/>
       }
     </g>
     <Marks/>

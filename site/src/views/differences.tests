@@ -1,6 +1,6 @@
 import test_tabs { BrowserTab, css }
-import ../formats/helpers { arch_and_square, far_off, no_area, sliver }
-import ../page_helpers { are_near, open_example, open_page, paste, places_of, start_drag }
+import ../formats/helpers { arch_and_square, far_off, icon, no_area, sliver }
+import ../page_helpers { are_near, drawn, open_example, open_page, paste, places_of, start_drag }
 
 with test_tabs
 
@@ -76,4 +76,31 @@ test "data that's too far off isn't compared" {
     "The original isn’t compared. The data lies too far off for a browser’s floats to place it.",
   ]
   expect explained(tab, 1) == ["+1"]
+}
+
+test "a switch draws the original, closed and unrounded, and it follows a drag" {
+  tab = open_pasted("M100.25 300 Q250.25 0 400.25 300")
+  expect drawn(tab, "overlay") == []
+  tab.click("Show original")
+  expect drawn(tab, "overlay")
+    == ["100.25,300C200.25,100 300.25,100 400.25,300", "400.25,300L100.25,300"]
+  start_drag(tab, (400, 300), (420, 300))
+  expect drawn(tab, "overlay") == ["100,300C200,100 320,100 420,300", "420,300L100,300"]
+  tab.pointer_up()
+  tab.click("Show original")
+  expect drawn(tab, "overlay") == []
+}
+
+test "the original is drawn where the drawing was put, with true arcs" {
+  tab = open_pasted(icon)
+  tab.click("Show original")
+  for line in drawn(tab, "overlay") {
+    for pair in line.split('L') {
+      (x, y) = (pair.cut(',').0.to_float() else 0.0, pair.cut(',').1?.to_float() else 0.0)
+      radius = (x - 320.0).hypot(y - 240.0)
+      expect radius.is_near(220.0, 0.001) or radius.is_near(121.0, 0.001)
+    }
+  }
+
+  expect are_near(places_of(tab, ".overlay"), [(320, 240)])
 }

@@ -1,5 +1,5 @@
 /* The least height keeps the list below from jumping when a row of it is chosen. */
-.explanation { display: grid; flex: none; align-content: center; gap: 0.5rem; min-height: 10rem; padding: 0.75rem 1rem }
+.explanation { display: grid; flex: none; align-content: center; gap: 0.5rem; min-height: 11.5rem; padding: 0.75rem 1rem }
 
 header { display: flex; align-items: center; gap: 0.75rem }
 header div { flex: 1 }

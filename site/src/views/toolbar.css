@@ -3,10 +3,11 @@
 .end { margin-inline-start: auto }
 .ghost[aria-pressed=true] { background: var(--selected); color: var(--primary-text) }
 
-@container (width < 36rem) { .words { display: none } }
+@container (width < 43rem) { .words { display: none } }
 
-@container (width < 28rem) {
+@container (width < 31rem) {
   .toolbar { gap: 0; padding-inline: 0.5rem }
   .segmented { margin-inline-end: 0 }
   .segmented :global(svg) { display: none }
+  .ghost { padding-inline: 0.45rem }
 }

@@ -1,6 +1,7 @@
 import icons { Icon }
 import ../state/sketch
 import ../state/tools { Tool }
+import ../state/viewing
 
 fn icon_of(tool: Tool) -> icons.Drawing {
   match tool {
@@ -27,6 +28,15 @@ pub view Toolbar() {
       on.click={tools.toggle_snapping()}
     >
       <Icon name={icons.magnet}/><span class="words">"Snap"</span>
+    </button>
+    <button
+      class="ghost"
+      aria-label="Show original"
+      aria-pressed={viewing.shows_original}
+      data-tip="Draw the original over the board, with nothing rounded or flattened"
+      on.click={viewing.toggle_original()}
+    >
+      <Icon name={icons.layers_2}/><span class="words">"Show original"</span>
     </button>
     <button
       class="ghost"
