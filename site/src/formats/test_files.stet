@@ -1,6 +1,7 @@
 // The files that a test case can be exported as. All that goes in them is numbers and path data,
 // so nothing needs escaping.
 import ../geometry/grid
+import ./original_case { ClearAnswer, OriginalCase }
 import ./test_case { Answer, TestCase, exact_decimal }
 
 pub table Format | label: Str          | file_name: Str          | language: Str | purpose: Str {
@@ -9,11 +10,41 @@ pub table Format | label: Str          | file_name: Str          | language: Str
   wpt            | "Web platform test" | "tangled-path-wpt.html" | "html"        | "A testharness.js test, with a subtest for each probe and rule, and one more for each pixel and rule."
 }
 
+// A case's JSON, and the parts of the pages' scripts that depend on which kind of case it is.
+data Fixture { json: Text, setup: Str, pixel: Str, placing: Str, totals: Str }
+
 pub fn Format.write(self, case: TestCase) -> Text {
+  @file_of(Fixture {
+    json: json_of(case),
+    setup: "const probes = fixture.probes.filter(probe => !probe.delicate);",
+    pixel: "x: Math.floor(probe.x), y: Math.floor(probe.y)",
+    placing: "",
+    totals: """
+      const skipped = fixture.probes.length - probes.length;
+      const totals = [count(probes.length, "probe"), count(pixelCount, "pixel")];
+      if (skipped > 0) totals.push(`$\{count(skipped, "delicate probe")} skipped`);
+      """,
+  })
+}
+
+pub fn Format.write_original(self, case: OriginalCase) -> Text {
+  @file_of(Fixture {
+    json: original_json_of(case),
+    setup: "const \{ probes, transform: [scale, , , , dx, dy] } = fixture;",
+    pixel: "x: Math.floor(probe.x * scale + dx), y: Math.floor(probe.y * scale + dy)",
+    placing: "\n  context.transform(...fixture.transform);",
+    totals: """
+      const totals = [count(probes.length, "probe"), count(pixelCount, "pixel")];
+      if (fixture.leftOut > 0) totals.push(`$\{count(fixture.leftOut, "probe")} left out`);
+      """,
+  })
+}
+
+fn Format.file_of(self, fixture: Fixture) -> Text {
   match self {
-    :json => json_of(case) + "\n"
-    :html => html_of(case)
-    :wpt => wpt_of(case)
+    :json => fixture.json + "\n"
+    :html => html_of(fixture)
+    :wpt => wpt_of(fixture)
   }
 }
 
@@ -39,26 +70,47 @@ fn probe_line(case: TestCase, answer: Answer) -> Text {
   "    \{{place}, \"winding\": {answer.winding}, {fills}{pixel}{caution}}"
 }
 
+// A float is written with just the digits that read back as the same double.
+fn original_json_of(case: OriginalCase) -> Text {
+  """
+    \{
+      "path": "{case.path}",
+      "transform": [{case.fit.scale}, 0, 0, {case.fit.scale}, {case.fit.dx}, {case.fit.dy}],
+      "leftOut": {case.left_out},
+      "probes": [
+    {case.answers.map(answer => clear_probe_line(case, answer)).join(",\n")}
+      ]
+    }
+    """
+}
+
+fn clear_probe_line(case: OriginalCase, answer: ClearAnswer) -> Text {
+  at = case.spot_of(answer)
+  fills = "\"nonzero\": {answer.nonzero}, \"evenodd\": {answer.even_odd}"
+  pixel = if answer.is_pixel { ", \"pixel\": true" } else { "" }
+  "    \{\"x\": {at.x}, \"y\": {at.y}, \"winding\": {answer.winding}, {fills}{pixel}}"
+}
+
 // What both pages start with. The fill is a canvas's own opaque black. The canvas doesn't ask for
 // `willReadFrequently`, which would take the painting off the GPU, where the bug may be.
-fn script_for(case: TestCase) -> Text {
+fn script_for(fixture: Fixture) -> Text {
   """
-    const fixture = {json_of(case)};
+    const fixture = {fixture.json};
     const path = new Path2D(fixture.path);
-    const probes = fixture.probes.filter(probe => !probe.delicate);
+    {fixture.setup}
 
     // Fills the path on a canvas that has room for every pixel probe, even one that's off the grid.
     // Returns each one's pixel, with what should be there and what is.
     function paint(canvas, rule) \{
       const pixels = fixture.probes.filter(probe => probe.pixel).map(probe => (
-        \{ x: Math.floor(probe.x), y: Math.floor(probe.y), expected: probe[rule] ? "painted" : "blank" }
+        \{ {fixture.pixel}, expected: probe[rule] ? "painted" : "blank" }
       ));
       const left = Math.min(0, ...pixels.map(pixel => pixel.x));
       const top = Math.min(0, ...pixels.map(pixel => pixel.y));
       canvas.width = Math.max({grid.width}, ...pixels.map(pixel => pixel.x + 1)) - left;
       canvas.height = Math.max({grid.height}, ...pixels.map(pixel => pixel.y + 1)) - top;
       const context = canvas.getContext("2d");
-      context.translate(-left, -top);
+      context.translate(-left, -top);{fixture.placing}
       context.fill(path, rule);
       context.resetTransform();
       const \{ data } = context.getImageData(0, 0, canvas.width, canvas.height);
@@ -72,7 +124,7 @@ fn script_for(case: TestCase) -> Text {
     """
 }
 
-fn html_of(case: TestCase) -> Text {
+fn html_of(fixture: Fixture) -> Text {
   """
     <!doctype html>
     <meta charset="utf-8">
@@ -81,7 +133,7 @@ fn html_of(case: TestCase) -> Text {
     <canvas id="nonzero"></canvas>
     <canvas id="evenodd"></canvas>
     <script>
-    {script_for(case)}
+    {script_for(fixture)}
     const failures = [];
     for (const rule of ["nonzero", "evenodd"]) \{
       const canvas = document.getElementById(rule);
@@ -97,16 +149,14 @@ fn html_of(case: TestCase) -> Text {
     }
     const count = (number, noun) => `$\{number} $\{noun}$\{number === 1 ? "" : "s"}`;
     const pixelCount = fixture.probes.filter(probe => probe.pixel).length;
-    const skipped = fixture.probes.length - probes.length;
-    const totals = [count(probes.length, "probe"), count(pixelCount, "pixel")];
-    if (skipped > 0) totals.push(`$\{count(skipped, "delicate probe")} skipped`);
+    {fixture.totals}
     document.getElementById("result").textContent = failures.join("\\n") || `PASS: $\{totals.join(", ")}`;
     </script>
 
     """
 }
 
-fn wpt_of(case: TestCase) -> Text {
+fn wpt_of(fixture: Fixture) -> Text {
   """
     <!doctype html>
     <meta charset="utf-8">
@@ -114,7 +164,7 @@ fn wpt_of(case: TestCase) -> Text {
     <script src="/resources/testharness.js"></script>
     <script src="/resources/testharnessreport.js"></script>
     <script>
-    {script_for(case)}
+    {script_for(fixture)}
     const context = document.createElement("canvas").getContext("2d");
     for (const probe of probes) \{
       for (const rule of ["nonzero", "evenodd"]) \{

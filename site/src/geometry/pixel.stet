@@ -50,10 +50,10 @@ pub fn is_pixel_probe(position: Position, edges: [Edge]) -> Bool {
   claim result == is_clear_middle(position, edges)
 
   pixel = Pixel.around(position)
-  is_halfway(position.x)
-    and is_halfway(position.y)
-    and not edges.any(edge => pixel.is_touched_by(edge))
+  is_middle(position) and not edges.any(edge => pixel.is_touched_by(edge))
 }
+
+pub fn is_middle(position: Position) -> Bool { is_halfway(position.x) and is_halfway(position.y) }
 
 fn is_halfway(ticks: Int) -> Bool { ticks.floor_mod(ticks_per_unit) == ticks_per_unit / 2 }
 

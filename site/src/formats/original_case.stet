@@ -1,0 +1,45 @@
+// A test case for a drawing's original: its very text, and its own answers at the clear probes.
+import ../geometry/fill_rule { FillRule }
+import ../geometry/grid { Position }
+import ../geometry/pixel { is_middle }
+import ../geometry/spot { Spot }
+import ./comparison { Comparison }
+import ./path_data { Fit }
+
+pub data ClearAnswer {
+  region: Size,
+  position: Position,  // On the grid.
+  winding: Int,
+  nonzero: Bool,
+  even_odd: Bool,
+  is_pixel: Bool,
+}
+
+pub data OriginalCase { path: Text, fit: Fit, answers: List<ClearAnswer>, left_out: Int }
+
+// Returns none if there's nothing to ask, since a test of no probes would always pass.
+pub fn OriginalCase.of(comparison: Comparison) -> OriginalCase? {
+  var answers = List<ClearAnswer>()
+  for region, check in comparison.checks {
+    if check.finding is :clear(winding) {
+      answers.push(ClearAnswer {
+        region,
+        position: check.position,
+        winding,
+        nonzero: FillRule.nonzero.fills(winding),
+        even_odd: FillRule.even_odd.fills(winding),
+        is_pixel: is_middle(check.position),
+      })
+    }
+  }
+
+  if answers.is_empty() { return none }
+  left_out = comparison.checks.size - answers.size
+  OriginalCase { path: comparison.original.text, fit: comparison.fit, answers, left_out }
+}
+
+// Where the answer's probe is in the original's own coordinates.
+pub fn OriginalCase.spot_of(self, answer: ClearAnswer) -> Spot {
+  on_grid = Spot.at(answer.position)
+  Spot { x: (on_grid.x - @fit.dx) / @fit.scale, y: (on_grid.y - @fit.dy) / @fit.scale }
+}
