@@ -4,52 +4,98 @@ import icons { Icon }
 import extra/code_view
 import widgets/dialog
 import widgets/tabs
+import ../formats/comparison { Comparison }
+import ../formats/original_case { OriginalCase }
 import ../formats/test_case { TestCase }
 import ../formats/test_files { Format }
+import ../geometry/finding { clear_distance }
+import ../state/comparing
 import ../state/sketch
 
 var format = Format.json
 
 pub view Export(on.close) {
-  live case = TestCase.of(sketch.kept.paths, sketch.kept.steps)
-  live text = @format.write(@case)
-  live delicate_count = @case.answers.count(answer => answer.probe.is_delicate())
+  var is_original = false
 
   <dialog.Dialog class="export" aria-label="Export a test case" on.close={on.close()}>
     <h2>"Export a test case"</h2>
-    <p class="muted">
-      "It has {@case.answers.size.with_noun("probe", "probes")}: one in each region, and one outside. None is on an edge. "
-      "The two pages check paint at {@case.pixel_probes.size} of the probes, where no edge touches the pixel. "
-      "The answers are for the flattened path, so test that and not its source."
-    </p>
-    if @delicate_count > 0 {
-      <p class="alert warning">
-        "Marked “delicate”: {@delicate_count.with_noun("probe", "probes")} within 0.01 of an edge. 32-bit floats may not resolve that, so the two pages skip any such probe."
-      </p>
+    <div class="segmented" role="group" aria-label="Path to test">
+      <button aria-pressed={not @is_original} on.click={@is_original = false}>"Flattened"</button>
+      <button aria-pressed={@is_original} on.click={@is_original = true}>"Original"</button>
+    </div>
+    if @is_original {
+      <OriginalExport on.close={on.close()}/>
+    } else {
+      <FlattenedExport on.close={on.close()}/>
     }
-    <tabs.Tabs
-      id="formats"
-      aria-label="Format"
-      items={Format.all}
-      selected={@format}
-      on.select={@format = value}
-    >
-      view label(item) { {item.label} }
-    </tabs.Tabs>
-    <tabs.Panel id="formats" class="file">
-      <p class="muted">{@format.purpose}</p>
-      <code_view.Code
-        text={@text}
-        language={@format.language}
-        title={@format.file_name}
-        line_numbers={false}
-      />
-    </tabs.Panel>
-    <footer>
-      <button on.click={on.close()}>"Close"</button>
-      <button class="primary" on.click={Files.download(File([@text], @format.file_name))}>
-        <Icon name={icons.download}/>"Download"
-      </button>
-    </footer>
   </dialog.Dialog>
+}
+
+view FlattenedExport(on.close) {
+  live case = TestCase.of(sketch.kept.paths, sketch.kept.steps)
+  live delicate_count = @case.answers.count(answer => answer.probe.is_delicate())
+
+  <p class="muted">
+    "It has {@case.answers.size.with_noun("probe", "probes")}: one in each region, and one outside. None is on an edge. "
+    "The two pages check paint at {@case.pixel_probes.size} of the probes, where no edge touches the pixel. "
+    "The answers are for the flattened path, so test that and not its source."
+  </p>
+  if @delicate_count > 0 {
+    <p class="alert warning">
+      "Marked “delicate”: {@delicate_count.with_noun("probe", "probes")} within 0.01 of an edge. 32-bit floats may not resolve that, so the two pages skip any such probe."
+    </p>
+  }
+  <Formats text={@format.write(@case)} on.close={on.close()}/>
+}
+
+view OriginalExport(on.close) {
+  // The keyboard can open this in the middle of a drag, when the board has no comparison yet.
+  live comparison = comparing.comparison else Comparison.of(comparing.original, sketch.tangle)
+  live origin = if @comparison.original.is_pasted { "as pasted" } else { "as drawn" }
+
+  if OriginalCase.of(@comparison) is some(case) {
+    <p class="muted">
+      "The path is the original, {@origin}, and the answers are its own. "
+      "It has {case.answers.size.with_noun("probe", "probes")} more than {clear_distance} from the original, with {case.left_out.with_noun("probe", "probes")} left out. "
+      "The two pages check paint at {case.answers.count(answer => answer.is_pixel)} of the probes."
+    </p>
+    <Formats text={@format.write_original(case)} on.close={on.close()}/>
+  } else {
+    <p class="alert warning">
+      "There’s no file for the original, {@origin}. "
+      {
+        @comparison.obstacle?.reason
+          else "No probe is clear: it comes within {clear_distance} of each one."
+      }
+    </p>
+    <footer><button on.click={on.close()}>"Close"</button></footer>
+  }
+}
+
+// `text` is the file in the format that's chosen.
+view Formats(text: Str, on.close) {
+  <tabs.Tabs
+    id="formats"
+    aria-label="Format"
+    items={Format.all}
+    selected={@format}
+    on.select={@format = value}
+  >
+    view label(item) { {item.label} }
+  </tabs.Tabs>
+  <tabs.Panel id="formats" class="file">
+    <p class="muted">{@format.purpose}</p>
+    <code_view.Code
+      text={text}
+      language={@format.language}
+      title={@format.file_name}
+      line_numbers={false}
+    />
+  </tabs.Panel>
+  <footer>
+    <button on.click={on.close()}>"Close"</button>
+    <button class="primary" on.click={Files.download(File([text], @format.file_name))}>
+      <Icon name={icons.download}/>"Download"
+    </button>
+  </footer>
 }
