@@ -1,7 +1,7 @@
 #!/usr/bin/env node
 // Gives the built site some drawings, downloads the two pages that it exports for each, and runs them
 // in Chromium, as it is and with a fill() that's broken. One is a scribble of the largest size, so
-// thousands of answers are compared with a renderer that isn't ours.
+// thousands of answers are compared with a renderer that isn't ours. So are those of some originals.
 import assert from "node:assert/strict";
 import { once } from "node:events";
 import fs from "node:fs";
@@ -42,6 +42,11 @@ try {
   await checkProbesOffTheGrid();
   await checkThinShapes();
   await checkLargestScribble();
+  await checkStraightenedCurve();
+  await checkOriginals();
+  await checkOriginalUnderTransform();
+  await checkRandomOriginals();
+  await checkLargestOriginal();
 } finally {
   await tab.close();
   server.close();
@@ -103,6 +108,74 @@ async function checkThinShapes() {
   await expectPass(await exportsOf("M0 0 L480 479 L479 478 Z"), "1 probe, 1 pixel, 1 delicate probe skipped", 4);
 }
 
+// This is the bug that only an Original export can catch.
+async function checkStraightenedCurve() {
+  const data = "M100 300 Q250 0 400 300 Z";
+  const withStraightQ = pages => edited(pages, "<script>", `<script>
+    Path2D = class extends Path2D {
+      constructor(data) { super(data.replace(/Q[\\d.]+ [\\d.]+ /g, "L")); }
+    };
+  </script><script>`);
+  await expectPass(withStraightQ(await exportsOf(data)), "2 probes, 2 pixels", 8);
+
+  const pages = await originalsOf(data);
+  const { html, wpt } = withStraightQ(pages);
+  await expectPass(pages, "2 probes, 2 pixels", 8);
+  assert.deepEqual((await verdictOf(html)).split("\n"), ["nonzero", "evenodd"].flatMap(rule => [
+    `FAIL: ${rule} fill() at pixel 250, 225 should be painted`,
+    `FAIL: ${rule} at 250.5, 225.5 should be true`,
+  ]));
+  const { subtests, failed } = await resultsOf(wpt);
+  assert.deepEqual([failed.length, subtests], [4, 8]);
+}
+
+async function checkOriginals() {
+  for (const [data, totals, subtests, steps] of [
+    ["M0 0 L900 300 L0 900 Z M300 100 L600 200 L600 10 Z", "3 probes, 3 pixels, 1 probe left out", 12],
+    ["M100 300 Q250 0 400 300 Z M240 200 H260 V220 H240 Z", "2 probes, 2 pixels", 8, 1],
+    ["M0 0 C100 33 200 66 300 99 Z", "1 probe, 1 pixel, 8 probes left out", 4],
+    ["M100 100 H300 V103 H100 Z", "2 probes, 2 pixels", 8],
+    ["M100 100 H300 V102 H100 Z", "1 probe, 1 pixel, 1 probe left out", 4],
+    ["M100 100.4 H300 V100.5 H100 Z", "1 probe, 1 pixel, 1 probe left out", 4],
+    ["M100 200 Q250 0 400 201 Q400 500 200 200 Q150 400 100 200 Z", "2 probes, 1 pixel", 6, 1],
+    ["M100120 -99910 h400 v300", "2 probes, 2 pixels", 8],
+  ]) {
+    await expectPass(await originalsOf(data, steps), totals, subtests);
+  }
+}
+
+// A wrong pixel is named on the grid, though the probes are in the icon's own coordinates.
+async function checkOriginalUnderTransform() {
+  const pages = await originalsOf(
+    "M12 2a10 10 0 1 0 0 20 10 10 0 0 0 0-20zm0 4.5a5.5 5.5 0 1 1 0 11 5.5 5.5 0 0 1 0-11z",
+  );
+  const ringIsBlank = underBothRules("149, 240 should be painted");
+  await expectPass(pages, "3 probes, 3 pixels", 12);
+  await expectFailures(withFill(pages, fills.halfStrength), ringIsBlank, 12);
+  await expectFailures(edited(pages, "context.transform(...fixture.transform);", ""), ringIsBlank, 12);
+
+  const offTheGrid = withFill(await originalsOf("M-320 -240 h640 v480 h-640"), fills.everything);
+  await expectFailures(offTheGrid, underBothRules("-20, 240 should be blank"), 8);
+}
+
+async function checkRandomOriginals() {
+  const below = randomNumbers();
+  for (const unit of [0.001, 0.05, 0.1, 1, 1, 7, 1000]) {
+    await expectOriginalToPass(randomCurves(below, 12, unit), 1 + below(16), 3);
+  }
+}
+
+async function checkLargestOriginal() {
+  await expectOriginalToPass(randomCurves(randomNumbers(), 199, 1, "LHVCSQT"), 4, 300);
+}
+
+async function expectOriginalToPass(data, steps, leastProbes) {
+  const { html } = await originalsOf(data, steps);
+  const verdict = await verdictOf(html);
+  assert.match(verdict, /^PASS: /, `${data}\n${verdict}`);
+  assert.ok(parseInt(verdict.slice("PASS: ".length)) >= leastProbes, `${data}\n${verdict}`);
+}
+
 async function expectPass({ html, wpt }, totals, subtests) {
   assert.equal(await verdictOf(html), `PASS: ${totals}`);
   assert.deepEqual(await resultsOf(wpt), { subtests, failed: [] });
@@ -134,10 +207,24 @@ function withFill(pages, body) {
   }</script><script>`);
 }
 
-// A polygon of random corners, which are the same on every run.
-function scribble(corners) {
+// They're the same on every run.
+function randomNumbers() {
   let seed = 1;
-  const below = limit => (seed = seed * 48271 % 2147483647) % limit;
+  return limit => (seed = seed * 48271 % 2147483647) % limit;
+}
+
+// Path data with fractions, some 400 times `unit` across.
+function randomCurves(below, count, unit, letters = "LHVCSQTAAlcsqtaZM") {
+  const numbers = count => Array.from({ length: count }, () => +(below(40000) / 100 * unit).toPrecision(6)).join(" ");
+  const command = letter => letter + (/a/i.test(letter)
+    ? `${numbers(2)} ${below(360)} ${below(2)} ${below(2)} ${numbers(2)}`
+    : numbers({ Z: 0, H: 1, V: 1, C: 6, S: 4, Q: 4 }[letter.toUpperCase()] ?? 2));
+  return `M${numbers(2)}${Array.from({ length: count }, () => command(letters[below(letters.length)])).join("")}`;
+}
+
+// A polygon of random corners.
+function scribble(corners) {
+  const below = randomNumbers();
   return `M${Array.from({ length: corners }, () => `${below(641)} ${below(481)}`).join(" L")} Z`;
 }
 
@@ -170,6 +257,19 @@ async function exportsOf(data) {
   const start = data.match(/\d+ \d+/)[0].replace(" ", ",");
   await click("Export test");
   await until("the drawing", () => tab.evaluate(`document.querySelector("dialog")?.textContent.includes("M${start} ")`));
+  return downloadPages();
+}
+
+async function originalsOf(data, steps = 16) {
+  await open("");
+  await visit(`/index.html#pasted_${steps}_${data.replaceAll(" ", "_")}_end`);
+  await click("Export test");
+  await click("Original");
+  await until("the original", () => tab.evaluate(`document.querySelector("dialog")?.textContent.includes("${data}")`));
+  return downloadPages();
+}
+
+async function downloadPages() {
   return {
     html: await download("HTML page", "tangled-path.html"),
     wpt: await download("Web platform test", "tangled-path-wpt.html"),
