@@ -36,6 +36,7 @@ await once(server, "listening");
 const origin = `http://127.0.0.1:${server.address().port}`;
 const tab = await launch(path.join(folder, "profile"));
 try {
+  await tab.send("Page.enable");
   await tab.send("Page.setDownloadBehavior", { behavior: "allow", downloadPath: folder });
   await checkSquare();
   await checkSquareInSquare();
@@ -111,11 +112,10 @@ async function checkThinShapes() {
 // This is the bug that only an Original export can catch.
 async function checkStraightenedCurve() {
   const data = "M100 300 Q250 0 400 300 Z";
-  const withStraightQ = pages => edited(pages, "<script>", `<script>
-    Path2D = class extends Path2D {
-      constructor(data) { super(data.replace(/Q[\\d.]+ [\\d.]+ /g, "L")); }
-    };
-  </script><script>`);
+  const straightQ = `Path2D = class extends Path2D {
+    constructor(data) { super(data.replace(/Q[\\d.]+ [\\d.]+ /g, "L")); }
+  };`;
+  const withStraightQ = pages => edited(pages, "<script>", `<script>${straightQ}</script><script>`);
   await expectPass(withStraightQ(await exportsOf(data)), "2 probes, 2 pixels", 8);
 
   const pages = await originalsOf(data);
@@ -127,6 +127,15 @@ async function checkStraightenedCurve() {
   ]));
   const { subtests, failed } = await resultsOf(wpt);
   assert.deepEqual([failed.length, subtests], [4, 8]);
+
+  // The site's own line catches it too.
+  const { identifier } = await tab.send("Page.addScriptToEvaluateOnNewDocument", { source: straightQ });
+  await visit(`/index.html#16_${data.replaceAll(" ", "_")}`);
+  assert.equal(
+    await until("the verdict", () => tab.evaluate(`document.querySelector(".browser-check .danger")?.textContent`)),
+    "This browser’s isPointInPath agrees at 2 of 2 probes. On the original, it is wrong at 1 of 2 probes, first in region 1.",
+  );
+  await tab.send("Page.removeScriptToEvaluateOnNewDocument", { identifier });
 }
 
 async function checkOriginals() {

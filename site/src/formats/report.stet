@@ -1,6 +1,7 @@
 // How a renderer did on a test case.
 import ../geometry/fill_rule { FillRule }
 import ../geometry/spot { Spot }
+import ./original_case { OriginalCase }
 import ./test_case { Answer }
 
 // `wrong` has the numbers of the regions that the renderer fills differently.
@@ -15,13 +16,32 @@ pub fn Report.of(answers: [Answer], fills: fn(Spot, FillRule) -> Bool) -> Report
     }
 
     at = answer.probe.spot()
-    report.asked += 1
-    if fills(at, :nonzero) != answer.nonzero or fills(at, :even_odd) != answer.even_odd {
-      report.wrong.push(number)
-    }
+    report.add(
+      number,
+      fills(at, :nonzero) == answer.nonzero and fills(at, :even_odd) == answer.even_odd,
+    )
   }
 
   report
+}
+
+// The renderer is asked in the original's own coordinates.
+pub fn Report.of_original(case: OriginalCase, fills: fn(Spot, FillRule) -> Bool) -> Report {
+  var report = Report {}
+  for answer in case.answers {
+    at = case.spot_of(answer)
+    report.add(
+      answer.region,
+      fills(at, :nonzero) == answer.nonzero and fills(at, :even_odd) == answer.even_odd,
+    )
+  }
+
+  report
+}
+
+fn Report.add(edit self, region: Int, is_right: Bool) {
+  @asked += 1
+  if not is_right { @wrong.push(region) }
 }
 
 pub fn Report.verdict(self) -> Text {

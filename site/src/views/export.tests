@@ -1,7 +1,7 @@
 import json
 import test_tabs { BrowserTab, css, wait }
 import ../examples { Example }
-import ../formats/helpers { arch, far_off, no_area }
+import ../formats/helpers { arch, far_off, icon, no_area, sliver }
 import ../page_helpers { click_at, drag, open_example, open_page, paste }
 
 with test_tabs
@@ -65,8 +65,9 @@ test "a blank grid exports the one probe outside" {
 test "Chromium agrees about every example, forward and backward" {
   tab = open_example("Pentagram")
   wait(1s)
-  expect tab.texts(css(".browser-check"))
-    == ["This browser’s isPointInPath agrees at 7 of 7 probes."]
+  expect tab.texts(css(".browser-check")) == [
+    "This browser’s isPointInPath agrees at 7 of 7 probes. On the original, it agrees at 7 of 7 probes.",
+  ]
   for example in Example.all {
     tab.click("Examples")
     tab.click(example.title)
@@ -160,4 +161,28 @@ test "the dialog says why an original has no file, and still has the flattened o
   expect tab.has_text(css("dialog .warning"), why) and not tab.is_visible("Download")
   tab.click("Flattened")
   expect tab.is_visible("Download") and tab.count(css("dialog .warning")) == 0
+}
+
+test "the browser is asked about the original at its clear probes, if it has any" {
+  tab = open_page()
+  for (text, said) in [
+    (icon, "On the original, it agrees at 3 of 3 probes."),
+    (sliver, "at 4 of 4 probes. On the original, it agrees at 3 of 3 probes."),
+    (far_off, "It isn’t asked about the original. The data lies too far off"),
+    ("M100 100 H300 Z M80 100 Z", "It isn’t asked about the original. No probe is clear."),
+  ] {
+    paste(tab, text)
+    tab.click("Regions")
+    wait(1s)
+    expect tab.has_text(css(".browser-check .success"), said)
+  }
+}
+
+test "the browser is asked again if only the original changes" {
+  tab = open_page("/#4_M100_100_H300_V103_H100_Z")
+  wait(1s)
+  expect tab.has_text(css(".browser-check"), "On the original, it agrees at 2 of 2")
+  tab.visit("/#4_M100_100.4_H300_V103_H100_Z")
+  wait(1s)
+  expect tab.has_text(css(".browser-check"), "On the original, it agrees at 1 of 1")
 }
