@@ -1,6 +1,6 @@
 // The document that a person edits. The selection is part of it, so that Undo brings that back too.
 import ../formats/original { Original }
-import ../formats/pasted { Pasted }
+import ../formats/pasted { Pasted, reads_as }
 import ../geometry/curve { Steps }
 import ../geometry/grid { Point }
 import ../geometry/path { Node, Path, max_nodes, node_count, reverse_all }
@@ -23,6 +23,14 @@ pub fn Drawing.of(pasted: Pasted, steps: Steps) -> Drawing {
 
 // Pasted data only stands for the very paths that it became, so no edit can leave it out of date.
 pub fn Drawing.original(self) -> Original {
+  claim if result.is_pasted {
+    reads_as(result.text, @paths)
+  } else {
+    result == Original.drawn(@paths)
+  }
+
+  claim if @pasted is some(pasted) and pasted.paths == @paths { result.text == pasted.text }
+
   if @pasted is some(pasted) and pasted.paths == @paths {
     Original { text: pasted.text, is_pasted: true }
   } else {

@@ -31,6 +31,14 @@ pub data Comparison {
 }
 
 pub fn Comparison.of(original: Original, tangle: Tangle) -> Comparison {
+  claim result.original == original
+  claim if result.obstacle is none {
+    result.checks.map(it => (it.position, it.flattened))
+      == tangle.regions.map(it => (it.probe.position, it.winding))
+  } else {
+    result.checks.is_empty()
+  }
+
   placed = original.placed()
   if obstacle_to(original, placed) is some(obstacle) {
     return Comparison { original, fit: placed.fit, obstacle }
@@ -67,6 +75,11 @@ fn is_grid_edge(curve: TrueCurve) -> Bool {
 
 // The numbers of the regions where the original has another winding number.
 pub fn Comparison.marked(self) -> List<Size> {
+  claim every number, check in @checks {
+    result.has(number)
+      == (check.finding is :near(winding) | :clear(winding) and winding != check.flattened)
+  }
+
   var numbers = List<Size>()
   for number, check in @checks {
     if check.other_winding() is not none { numbers.push(number) }

@@ -7,6 +7,11 @@ pub type Pasted {
   pub readonly paths: List<Path>,
   pub readonly adjustment: Adjustment,
 }
+  claim reads_as(@text, @paths)
+
+pub spec fn reads_as(text: Str, paths: [Path]) -> Bool {
+  if path_data.read(text) returns reading { reading.paths == paths } else { false }
+}
 
 // Only the whitespace is changed.
 pub fn Pasted.read(given: Str) -> Pasted {

@@ -36,11 +36,13 @@ pub fn Pen.close(edit self) {
 pub fn Pen.line_to(edit self, end: Spot) { @cubic_to(copy @at, end, end) }
 
 pub fn Pen.cubic_to(edit self, first_control: Spot, second_control: Spot, end: Spot) {
-  @curves.push(if first_control == @at and second_control == end {
-    :line(Segment { from: @at, to: end })
-  } else {
-    :cubic(@at, first_control, second_control, end)
-  })
+  @curves.push(
+    if first_control == @at and second_control == end {
+      :line(Segment { from: @at, to: end })
+    } else {
+      :cubic(@at, first_control, second_control, end)
+    }
+  )
 
   @add_node(first_control, second_control, end)
 }
