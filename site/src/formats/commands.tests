@@ -109,3 +109,8 @@ test "no part of a true curve strays further from its chord than its slack allow
     }
   }
 }
+
+test "an arc that ends where it starts isn't a true circle, though adding decimals blurs that" {
+  expect read_curves("M.1 10 h64.1 h36.3 A50 50 0 1 1 100.5 10").all(curve => curve is :line(_))
+  expect followed("M100 10 a50 50 0 1 1 .0001 0")[0] == "100,10 100,-90 100,10"
+}

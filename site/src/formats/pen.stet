@@ -69,7 +69,10 @@ pub fn Pen.arc_to(edit self, arc: Arc, end: Spot) {
   if least_radius == 0.0 { return @line_to(end) }
 
   placed = Sweep.of(arc, @at, end)
-  @curves.push(:arc(placed))
+
+  // Ends that differ only in a float's last digits are one point, which SVG draws no circle through.
+  is_point = @at.distance_to(end) < 1.0e-13 * (1.0 + end.x.abs() + end.y.abs())
+  @curves.push(if is_point { :line(Segment { from: @at, to: end }) } else { :arc(placed) })
   if least_radius < 1.0e-9 { return @add_node(copy @at, end, end) }
 
   (ellipse, first_angle, sweep) = (placed.ellipse, placed.first_angle, placed.angle)
