@@ -16,10 +16,13 @@ It's written in Stet, whose pages are experimental. It has only been tried in Ch
 - **Compare.** The four live pictures show the winding numbers, each rule's fill and boundary, and
   their disagreement. Click one to put it on the board.
 - **Ask why.** Click a region to see the ray that its number is counted along. Under the list of
-  regions, the page says whether your browser's `isPointInPath` agrees.
-- **Export** JSON, a page that says PASS or FAIL, or a web platform test. The two pages ask
-  `isPointInPath`, and check what `fill()` paints at each pixel probe. The dialog says how many of
-  those there are.
+  regions, the page says whether your browser's `isPointInPath` agrees, about the flattened path and
+  about the original.
+- **Check the original.** A red ring marks each region where the data that you pasted has another
+  number, and **Show original** draws that data over the board. Cut it down under Paths.
+- **Export** JSON, a page that says PASS or FAIL, or a web platform test, for the flattened path or
+  the original. The two pages ask `isPointInPath`, and check what `fill()` paints at each pixel probe.
+  The dialog says how many of those there are.
 - **Share.** The drawing is kept in the address, and nowhere else, so the address is the link. It can
   be 0.4 s behind a run of quick changes, and a reload in that time loses them. Undo goes back 200
   steps, and not past a reload.
@@ -43,7 +46,7 @@ It's written in Stet, whose pages are experimental. It has only been tried in Ch
   to a browser, whose 32-bit floats may fairly miss it. That happens only in a region that has no
   room for a circle 1.5 units across.
 - A *pixel probe* is a probe at the middle of a pixel that no edge touches, even along a side or at a
-  corner. Each export marks just those with `"pixel": true`. Under each rule, that pixel has to be
+  corner. A Flattened export marks just those with `"pixel": true`. Under each rule, that pixel has to be
   fully painted if the rule fills there, and wholly blank if not, even if it's off the grid. So a
   browser that fills rightly never fails, and one that paints a pixel probe wrongly never passes.
   A path that's only a point counts as an edge here.
@@ -55,7 +58,8 @@ It's written in Stet, whose pages are experimental. It has only been tried in Ch
   of whitespace as one space and the ends trimmed. Once a point, a handle or a path is edited or
   reversed, it's the drawing's own curves on the grid, as it is for examples and drawn shapes.
   Changing the edges per curve is no such edit. Undo, Redo, a reload and a link all keep it.
-- A link that's just what the page would write for a drawn shape opens as one, whoever wrote it.
+- A link that's just what the page would write for a drawn shape opens as one, whoever wrote it. The
+  link to pasted data looks like `#pasted_16_m.5_0_h9v9_end`, so a cut anywhere in it is noticed.
 - The original is moved and scaled as the drawing was, but never rounded or flattened, and its arcs
   are true arcs. A subpath that's only a point, such as `M1,1 Z`, is part of it.
 - Its winding number is found at each region's probe, the outside's too, and a region is marked if
@@ -114,7 +118,7 @@ every call. It's proved that every probe has passed that test, and that the test
 any edge. That a probe is always found is only tested, down to slivers that are a few billionths of a
 unit across. So are how much room it has, and which probes are `delicate`.
 
-**The export is right.** It's proved that a test case has an answer for each region, and so for every
+**The Flattened export is right.** It's proved that a test case has an answer for each region, and so for every
 winding number in the drawing, and that each is what its rule gives at that probe. The two pages skip
 the `delicate` answers, so they may never ask about a number that only slivers have. It's proved that
 its `path` draws just the edges that were analyzed, by a reading of SVG's M, L and Z that's in
@@ -122,7 +126,7 @@ its `path` draws just the edges that were analyzed, by a reading of SVG's M, L a
 are only tested: they're read back, and the two pages are run in Chromium on over 3,000 probes. The
 web platform test is run there with a stand-in for testharness.js.
 
-**No edge touches a pixel whose paint is checked.** It's proved that a test case's pixel probes are
+**No edge touches a pixel whose paint is checked.** It's proved that a Flattened case's pixel probes are
 just those of its probes that are the middle of a pixel that no edge touches
 ([pixel.stet](site/src/geometry/pixel.stet)), and that each one's answer is right all over its pixel,
 rim and all. Writing their marks into the files is only tested, against a slow model.
@@ -131,6 +135,21 @@ rim and all. Writing their marks into the files is only tested, against a slow m
 [exported_pages.mjs](test/exported_pages.mjs) runs both pages in Chromium with a `fill()` that paints
 nothing, too faintly, in the wrong color, by the wrong rule or everywhere, and with their own fill
 line taken out or missing its rule. A region whose probe isn't a pixel probe has no paint checked.
+
+**Every number given for the original is true of it, and no exported probe is near it.** The numbers
+and distances are worked out in floats, and are only tested: against a slow model that follows SVG's
+own formulas ([finding.tests](site/src/geometry/finding.tests)), and by running Original pages in
+Chromium. Given those findings, it's proved that a region is marked just when a number was found that
+isn't its own, and that an Original case has just the clear probes, in order, each with the number
+that was found and its fills, and a pixel mark just if it's a pixel's middle. It counts the rest, and
+there's no case if none is clear. Which originals aren't compared, the transform, the probes' own
+coordinates and the files' text are only tested. Chromium's `isPointInPath` failed some originals
+that were about 0.01 across or less, where its `fill()` passed.
+
+**An Original export has the data of the drawing on the board.** It's proved that a drawing's original
+is either pasted text that reads as that drawing's very paths, or those paths written out, and that
+the case made from an original has its text. That the dialog is given the board's drawing, and that
+an edit, Undo, a reload and a link each leave the right original, are only tested.
 
 It's also proved that the rules disagree just where the number is even and not 0, that a rule's
 picture gives a border the boundary's stroke just when one of its two numbers is filled, and that the
@@ -141,9 +160,9 @@ editing, and all that's drawn are only tested. The page's tests need Chromium.
 
 | In site/src | |
 |-|-|
-| geometry/ | The rules: flattening, splitting, tracing regions, probes, and what's proved of them |
+| geometry/ | The rules: flattening, splitting, tracing regions, probes, true curves, and what's proved of them |
 | geometry/proofs/ | The working. Start at place.stet and span.stet for its words, and partition.stet for the argument |
-| formats/ | SVG path data, test cases and links |
+| formats/ | SVG path data, the original and how it compares, test cases and links |
 | editing/, display/ | What each edit does, and how a drawing is shown, as plain functions |
 | state/, views/ | The page |
 

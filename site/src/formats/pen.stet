@@ -70,7 +70,8 @@ pub fn Pen.arc_to(edit self, arc: Arc, end: Spot) {
 
   placed = Sweep.of(arc, @at, end)
 
-  // Ends that differ only in a float's last digits are one point, which SVG draws no circle through.
+  // Ends that differ only in a float's last digits are one point, which SVG draws no circle
+  // through.
   is_point = @at.distance_to(end) < 1.0e-13 * (1.0 + end.x.abs() + end.y.abs())
   @curves.push(if is_point { :line(Segment { from: @at, to: end }) } else { :arc(placed) })
   if least_radius < 1.0e-9 { return @add_node(copy @at, end, end) }

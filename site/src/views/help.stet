@@ -19,6 +19,12 @@ pub view Help(on.close) {
       "Curves are flattened onto a {grid.width} × {grid.height} grid of integers, and the edges are split where they cross, at exact fractions. "
       "Rounding can make a tiny loop that the smooth curve doesn’t have. That’s a real region of the flattened path, and it’s marked with a dot."
     </p>
+    <p>
+      "The "
+      <strong>"original"</strong>
+      " is the path data as you pasted it, until you edit the drawing, and then the drawing’s own curves. "
+      "A red ring marks a region where its number differs. You can export a test of either path."
+    </p>
     <h3>"On the board"</h3>
     <ul>
       <li>"Scroll or pinch to zoom, and drag the background to pan."</li>
