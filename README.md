@@ -9,6 +9,13 @@ Then export a test case with a probe in each region.
 
 It's written in Stet, whose pages are experimental. It has only been tried in Chromium.
 
+## An open question
+
+Should a reported point that's on an edge, or very near one, be tested all the same? Its ticket
+doesn't except those. But SPEC.md says that a point on an edge is never a probe, and a browser may
+fairly answer either way near one. So the older rules are kept: see
+[The reported point](#the-reported-point).
+
 ## Using it
 
 - **Make a shape.** Drag points, handles and curves, draw new paths, start from an example, or paste
@@ -23,6 +30,8 @@ It's written in Stet, whose pages are experimental. It has only been tried in Ch
 - **Export** JSON, a page that says PASS or FAIL, or a web platform test, for the flattened path or
   the original. The two pages ask `isPointInPath`, and check what `fill()` paints at each pixel probe.
   The dialog says how many of those there are.
+- **Test the point that a report names.** Type it in the export dialog's **Reported point**, as
+  `210, 290`, and it's one more probe. The dialog gives its winding number, and which rules fill it.
 - **Share.** The drawing is kept in the address, and nowhere else, so the address is the link. It can
   be 0.4 s behind a run of quick changes, and a reload in that time loses them. Undo goes back 200
   steps, and not past a reload.
@@ -41,10 +50,10 @@ It's written in Stet, whose pages are experimental. It has only been tried in Ch
   last digits, and then warns that thin regions may have come or gone.
 - Pasted whole numbers keep their exact shape if it's no larger than the grid, wherever it lies. Other
   data may not: rounding can open a sliver between edges that overlapped, or close one.
-- A probe is the middle of a pixel where there's room, and is always exact as a double. The one for
-  the outside may be left of the grid. One within 0.01 of an edge is marked `delicate`, and isn't put
-  to a browser, whose 32-bit floats may fairly miss it. That happens only in a region that has no
-  room for a circle 1.5 units across.
+- A region's probe is the middle of a pixel where there's room, and is always exact as a double. The
+  one for the outside may be left of the grid. One within 0.01 of an edge is marked `delicate`, and
+  isn't put to a browser, whose 32-bit floats may fairly miss it. That happens only in a region that
+  has no room for a circle 1.5 units across.
 - A *pixel probe* is a probe at the middle of a pixel that no edge touches, even along a side or at a
   corner. A Flattened export marks just those with `"pixel": true`. Under each rule, that pixel has to be
   fully painted if the rule fills there, and wholly blank if not, even if it's off the grid. So a
@@ -66,7 +75,8 @@ It's written in Stet, whose pages are experimental. It has only been tried in Ch
   that differs from its own. Within 0.05 of the original, it's *too close to tell*. Distances are in
   grid units, and may be off by 0.01. The marks wait until a drag ends. If the original is just the
   flattened path, nothing is marked or counted.
-- **A region that only the original has gets no probe,** so it's neither marked nor tested.
+- **A region that only the original has gets no probe,** so it's never marked, and it's only tested
+  if the reported point is in it.
 - A probe is *clear* if the original stays more than 1.25 from it. An Original export has just the
   clear probes, in the original's coordinates and with its numbers, and a `transform` that takes
   those to the grid. Paint is checked at each that's the middle of a grid pixel.
@@ -76,6 +86,27 @@ It's written in Stet, whose pages are experimental. It has only been tried in Ch
   - It has a comma that follows no number, or a decimal point with no digit after it. This page reads
     past those, but a browser stops there. A comma between a number and a command is let through,
     since Chromium reads it.
+
+### The reported point
+
+- It's two numbers, with one comma or spaces between them. They may have signs, fractions and, as in
+  path data, exponents. A field that has only spaces is empty.
+- It's in the coordinates of the path data box, as last applied. So once an edit has made the original
+  the drawing's own curves, the same text names a place on the grid.
+- It's the last probe, with `"reported": true`. Its paint is checked when any probe's would be. If the
+  file has a probe at that place already, to the nearest 2⁻³² of a grid unit, that one gets the mark.
+- Original writes the numbers that were typed, as doubles, so `+12.10` is `12.1`. Flattened moves and
+  scales them as the drawing was, and writes the nearest multiple of 2⁻³², with every digit. That's
+  within a millionth, unless the data was moved by more than 10⁹, where doubles are too coarse.
+- It isn't used if it isn't two numbers, or is more than 100 grid units past a side of the grid. Nor
+  is it used where no probe may be. The dialog then says why, and the file is as with an empty field.
+  - Under Flattened, that's on an edge. Within 2⁻³² of one, across and down, counts as on it, since
+    rounding a point such as `0.1, 0.2` may move it that far. Any other point within 0.01 of an edge
+    is used, but it's `delicate`, so the two pages skip it.
+  - Under Original, that's wherever it isn't clear. It's never counted in `leftOut`. If it's the only
+    clear probe, there's a file with just that one.
+- The field keeps its text until a reload. It's no part of a link or of Undo, and changes nothing
+  outside the dialog.
 
 ## The rules, and how they're kept
 
