@@ -10,6 +10,7 @@ const margin = 100
 pub table Refusal | reason: Str {
   not_two_numbers | "It has to be two numbers, x and y, with a comma or spaces between them."
   off_the_grid    | "Placed as the drawing was, it’s more than {margin} units off the grid."
+  on_an_edge      | "It’s on an edge of the flattened path, where there’s no winding number."
 }
 
 pub data Reported {

@@ -6,25 +6,41 @@ import ../geometry/path { Path, flatten }
 import ../geometry/pixel { is_alike_all_over, is_clear_middle, is_in_pixel, is_pixel_probe }
 import ../geometry/probe { Probe }
 import ../geometry/proofs/tangles { has_the_number_there }
-import ../geometry/tangle { Region, Tangle }
+import ../geometry/tangle { Tangle }
 import ../geometry/winding { is_on_path, winding_number }
-import ./path_data
+import ./path_data { Fit }
 import ./plot { edges_drawn_by }
+import ./reported { Refusal, Reported }
 
 pub data Answer { probe: Probe, winding: Int, nonzero: Bool, even_odd: Bool }
 
-pub data TestCase {
-  path: Text,
-  source: Text,
-  steps: Steps,
-  answers: List<Answer>,
-  pixel_probes: Set<Position>,  // The probes whose paint is checked.
+pub type TestCase {
+  paths: List<Path>,
+  pub readonly path: Text,
+  pub readonly source: Text,
+  pub readonly steps: Steps,
+  pub readonly answers: List<Answer>,
+  pub readonly pixel_probes: Set<Position>,  // The probes whose paint is checked.
+  pub readonly reported: Position? = none,   // The probe that's the reported point.
 }
+  claim edges_drawn_by(@path) == some(flatten(@paths, @steps))
+  claim every answer in @answers { is_right(answer, flatten(@paths, @steps)) }
+
+  // Paint is checked at just those probes that are the middle of a pixel that no edge touches.
+  claim every position: Position {
+    @pixel_probes.has(position)
+      == (@answers.map(it => it.probe.position).has(position)
+        and is_clear_middle(position, flatten(@paths, @steps)))
+  }
+
+  // A browser that fills rightly never fails, since the answer is right all over such a pixel.
+  claim every answer in @answers {
+    if @pixel_probes.has(answer.probe.position) { is_right_all_over(answer, flatten(@paths, @steps)) }
+  }
 
 pub fn TestCase.of(paths: [Path], steps: Steps) -> TestCase {
   spec edges = flatten(paths, steps)
-  claim edges_drawn_by(result.path) == some(edges) and result.steps == steps
-  claim every answer in result.answers { is_right(answer, edges) }
+  claim result.paths == paths and result.steps == steps and result.reported is none
 
   // There's an answer for each region, in the order that the page lists them.
   claim result.answers.map(it => it.probe.position)
@@ -33,18 +49,6 @@ pub fn TestCase.of(paths: [Path], steps: Steps) -> TestCase {
   // So every winding number that the drawing has anywhere has an answer, if only a delicate one.
   claim every position: Position {
     is_on_path(edges, position) or is_asked(result.answers, edges, position)
-  }
-
-  // Paint is checked at just those probes that are the middle of a pixel that no edge touches.
-  claim every position: Position {
-    result.pixel_probes.has(position)
-      == (result.answers.map(it => it.probe.position).has(position)
-        and is_clear_middle(position, edges))
-  }
-
-  // A browser that fills rightly never fails, since the answer is right all over such a pixel.
-  claim every answer in result.answers {
-    if result.pixel_probes.has(answer.probe.position) { is_right_all_over(answer, edges) }
   }
 
   tangle = Tangle.of(flatten(paths, steps))
@@ -66,12 +70,47 @@ pub fn TestCase.of(paths: [Path], steps: Steps) -> TestCase {
   }
 
   TestCase {
+    paths,
     path: path_data.write_flattened(paths, steps),
     source: paths.map(path_data.write_path).join(" "),
     steps,
     answers,
     pixel_probes: pixel_probes_among(answers.map(it => it.probe.position), tangle.edges),
   }
+}
+
+// The case with the point that was typed, or else as it was, with the reason if there's any text.
+pub fn TestCase.with_reported(self, text: Str, fit: Fit) -> (TestCase, Refusal?) {
+  claim if text.is_blank() or result.1 is not none {
+    identical(result.0, self)
+  } else {
+    Reported.read(text, fit) returns point and result.0.reported == point.position
+  }
+
+  if text.is_blank() { return (self, none) }
+  (@with_probe_at(Reported.read(text, fit).position), none) catch why { (self, why) }
+}
+
+fn TestCase.with_probe_at(self, position: Position) -> TestCase {
+  spec is_new = not @answers.map(it => it.probe.position).has(position)
+  claim fails == (is_new and flatten(@paths, @steps).any(edge => edge.grazes(position)))
+  claim if succeeds { result.path == @path and result.reported == position }
+
+  // The other answers stay as they were, and the point comes last unless it's one of them.
+  claim if succeeds {
+    result.answers[..@answers.size] == @answers
+      and result.answers[@answers.size..].map(it => it.probe.position)
+        == if is_new { [position] } else { [] }
+  }
+
+  var case = TestCase { ..self, reported: position }
+  if @answers.any(answer => answer.probe.position == position) { return case }
+
+  edges = flatten(@paths, @steps)
+  if edges.any(edge => edge.grazes(position)) { fail Refusal.on_an_edge }
+  case.answers.push(answer_for(Probe.at(position, edges), winding_number(edges, position)))
+  if is_pixel_probe(position, edges) { case.pixel_probes.add(position) }
+  case
 }
 
 fn pixel_probes_among(probes: [Position], edges: [Edge]) -> Set<Position> {
@@ -87,15 +126,15 @@ pub fn answers_for(tangle: Tangle) -> List<Answer> {
   claim every i, answer in result { answer.probe.position == tangle.regions[i].probe.position }
   claim every answer in result { is_right(answer, tangle.edges) }
 
-  tangle.regions.map(answer_for)
+  tangle.regions.map(region => answer_for(region.probe, region.winding))
 }
 
-fn answer_for(region: Region) -> Answer {
+fn answer_for(probe: Probe, winding: Int) -> Answer {
   Answer {
-    probe: region.probe,
-    winding: region.winding,
-    nonzero: FillRule.nonzero.fills(region.winding),
-    even_odd: FillRule.even_odd.fills(region.winding),
+    probe,
+    winding,
+    nonzero: FillRule.nonzero.fills(winding),
+    even_odd: FillRule.even_odd.fills(winding),
   }
 }
 

@@ -67,7 +67,8 @@ fn probe_line(case: TestCase, answer: Answer) -> Text {
   fills = "\"nonzero\": {answer.nonzero}, \"evenodd\": {answer.even_odd}"
   pixel = if case.pixel_probes.has(at) { ", \"pixel\": true" } else { "" }
   caution = if answer.probe.is_delicate() { ", \"delicate\": true" } else { "" }
-  "    \{{place}, \"winding\": {answer.winding}, {fills}{pixel}{caution}}"
+  reported = if case.reported == at { ", \"reported\": true" } else { "" }
+  "    \{{place}, \"winding\": {answer.winding}, {fills}{pixel}{caution}{reported}}"
 }
 
 // A float is written with just the digits that read back as the same double.

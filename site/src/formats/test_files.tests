@@ -1,9 +1,13 @@
 import json { Json }
+import ../geometry/curve { Steps }
 import ../geometry/grid { Edge }
-import ../geometry/helpers { is_untouched_middle, polygon, position }
+import ../geometry/helpers { Small, is_untouched_middle, polygon, position }
 import ../geometry/path { Path }
+import ../geometry/slow_model { Model }
 import ../geometry/winding { is_on_path, winding_number }
+import ./helpers as drawings { arch, arch_and_square, far_off, icon, squares }
 import ./path_data
+import ./reported { Refusal }
 
 data ReadProbe is Json {
   x: F64,
@@ -13,6 +17,7 @@ data ReadProbe is Json {
   evenodd: Bool,
   pixel: Bool? = none,
   delicate: Bool = false,
+  reported: Bool? = none,
 }
 
 data ReadCase is Json { path: Text, source: Text, probes: List<ReadProbe> }
@@ -98,4 +103,117 @@ test "a file's answers are right for the path in that file" (
     expect probe.pixel
       == if is_untouched_middle(probe.x, probe.y, edges) { some(true) } else { none }
   }
+}
+
+// The JSON with this text for the reported point, and why that wasn't used.
+fn reporting(text: Str, point: Str, steps: Steps = 16) -> (Text, Refusal?) {
+  plain = TestCase.of(path_data.read(text).paths, steps)
+  (case, refusal) = plain.with_reported(point, path_data.fit_of(text))
+  (Format.json.write(case), refusal)
+}
+
+fn probes_with(text: Str, point: Str, steps: Steps = 16) -> List<ReadProbe> {
+  json.decode<ReadCase>(reporting(text, point, steps: steps).0).probes
+}
+
+test "the reported point is one more line, after the other probes" {
+  line = `{"x": 210, "y": 290, "winding": 2, "nonzero": true, "evenodd": false, "reported": true}`
+  expect reporting(squares, "210, 290").0
+    == reporting(squares, "").0.replace("}\n  ]", "},\n    {line}\n  ]")
+}
+
+test "the reported point has its paint checked just if it's the middle of an untouched pixel" {
+  (point, pixel) = each(
+    ("210.5 290.5", some(true)),
+    ("-99.5 579.5", some(true)),
+    ("210.5 290", none),
+    ("200.5 290.5", none),
+  )
+
+  expect probes_with(squares, point)[3].pixel == pixel
+}
+
+test "the reported point is written on the grid, with the flattened path's number" {
+  (text, steps, point, x, y, winding) = each(
+    (icon, 16, "12,4", 320.0, 64.0, -1),
+    (icon, 16, "12.1, 4.3", 322.2, 70.6, -1),
+    (arch_and_square, 1, "250, 260", 250.0, 260.0, 0),
+    (squares, 16, "-100, 10", -100.0, 10.0, 0),
+    (far_off, 16, "1000300 10", 420.0, 100.0, 1),
+  )
+
+  probe = probes_with(text, point, steps: steps).last() else panic("no probe")
+  expect probe.reported == true and probe.winding == winding
+  expect (probe.x - x).hypot(probe.y - y) < 1.0e-6
+}
+
+test "a probe that's already at the reported point is marked, and none is added" {
+  expect probes_with(arch, "250.5, 225.5").map(it => it.reported) == [none, true]
+  expect probes_with(arch, "80.5, 225.5").map(it => it.reported) == [true, none]
+  expect probes_with(arch, "250.5, 225.500001").map(it => it.reported) == [none, none, true]
+}
+
+test "a point that isn't used leaves the file as it was" {
+  (point, why) = each(
+    ("  ", none),
+    ("here", some(Refusal.not_two_numbers)),
+    ("-101, 10", some(Refusal.off_the_grid)),
+    ("200, 250", some(Refusal.on_an_edge)),
+    ("400 400", some(Refusal.on_an_edge)),
+  )
+
+  expect reporting(squares, point) == (reporting(squares, "").0, why)
+}
+
+test "a point is on an edge even if rounding moves it off, or the edge has no length" {
+  tenths = each(1..10)
+  expect reporting("M0 0 L100 300 H0", "{F64(tenths) / 10.0} {F64(3 * tenths) / 10.0}").1
+    == :on_an_edge
+  expect reporting("M0 0 H200 V200 M150 50 h0", "150 50").1 == :on_an_edge
+}
+
+test "a reported point that's within 0.01 of an edge is delicate" {
+  (point, winding, is_delicate) = each(
+    ("200.000000001 250", 2, true),
+    ("199.991 250", 1, true),
+    ("200.011 250", 2, false),
+    ("200 150", 1, false),
+  )
+
+  probe = probes_with(squares, point)[3]
+  expect probe.winding == winding and probe.delicate == is_delicate
+}
+
+type Corners = List<(Small, Small)> where 2 <= it.size <= 6
+type Halves = Int where -2 <= it <= 10
+
+// On so small a grid, the point is often on an edge, level with a corner or at another probe.
+test "a reported point's answers match the slow model of the path in its file" (
+  corners: Corners,
+  across: Halves,
+  down: Halves,
+) {
+  text = "M{corners.map(((x, y)) => "{x} {y}").join(" ")}"
+  (x, y) = (F64(across) / 2.0, F64(down) / 2.0)
+  (file, refusal) = reporting(text, "{x}, {y}")
+  case = json.decode<ReadCase>(file)
+  edges = edges_in(case.path)
+  if is_on_path(edges, position(x, y)) {
+    expect refusal == :on_an_edge and file == reporting(text, "").0
+    return
+  }
+
+  model = Model.of(edges)
+  winding = model.regions().get(model.region_at(position(x, y)))?.winding else panic("no region")
+  expect case.probes.filter(it => it.reported is not none or (it.x, it.y) == (x, y)) == [
+    ReadProbe {
+      x,
+      y,
+      winding,
+      nonzero: winding != 0,
+      evenodd: winding.abs() % 2 == 1,
+      pixel: if is_untouched_middle(x, y, edges) { some(true) } else { none },
+      reported: true,
+    },
+  ]
 }

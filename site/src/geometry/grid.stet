@@ -54,4 +54,15 @@ pub fn Edge.touches(self, position: Position) -> Bool {
     and @side_of(position) == 0
 }
 
+// Whether the position is between the edge's ends, and within a tick of it, across and down. A point
+// on the edge may be that far off it once it's rounded to a position.
+pub fn Edge.grazes(self, position: Position) -> Bool {
+  claim if @touches(position) { result }
+
+  (start, end) = (@from.position(), @to.position())
+  is_between(position.y, start.y, end.y)
+    and is_between(position.x, start.x, end.x)
+    and @side_of(position).abs() <= @dx().abs() + @dy().abs()
+}
+
 fn is_between(value: Int, a: Int, b: Int) -> Bool { a <= value <= b or b <= value <= a }

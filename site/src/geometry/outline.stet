@@ -2,7 +2,7 @@
 // what's inside the face is only ever decided by exact tests.
 import math
 import ./faces { Face }
-import ./grid
+import ./grid { Edge }
 import ./rings { Ring }
 import ./spot { Segment, Spot }
 
@@ -21,6 +21,10 @@ const compass = [
 ]
 
 pub fn Outline.of(face: Face) -> Outline { Outline { segments: face.rings.flat_map(segments_of) } }
+
+pub fn Outline.along(edges: [Edge]) -> Outline {
+  Outline { segments: edges.map(edge => Segment { from: Spot.of(edge.from), to: Spot.of(edge.to) }) }
+}
 
 fn segments_of(ring: Ring) -> List<Segment> {
   ring.sides.map(side => Segment {

@@ -10,6 +10,11 @@ pub data Probe {
   clearance: F64,  // Roughly how far it is from the nearest edge, in grid units.
 }
 
+// A probe at a place that someone else chose.
+pub fn Probe.at(position: Position, edges: [Edge]) -> Probe {
+  Probe { position, clearance: Outline.along(edges).clearance(Spot.at(position)) }
+}
+
 pub fn Probe.spot(self) -> Spot { Spot.at(@position) }
 
 // A renderer that works in 32-bit floats may fairly misjudge a probe this close to an edge.
