@@ -57,6 +57,13 @@ fn check_of(region: Region, curves: [TrueCurve]) -> Check {
   Check { position: region.probe.position, flattened: region.winding, finding }
 }
 
+// What's found of the original anywhere on the grid or off it.
+pub fn Comparison.finding_at(self, position: Position) -> Finding {
+  require @obstacle is none
+
+  Finding.at(Spot.at(position), @original.placed().curves)
+}
+
 const furthest = 100000.0
 
 fn obstacle_to(original: Original, placed: Placed) -> Obstacle? {

@@ -25,13 +25,14 @@ pub fn Report.of(answers: [Answer], fills: fn(Spot, FillRule) -> Bool) -> Report
   report
 }
 
-// The renderer is asked in the original's own coordinates.
+// The renderer is asked about the regions' probes, in the original's own coordinates.
 pub fn Report.of_original(case: OriginalCase, fills: fn(Spot, FillRule) -> Bool) -> Report {
   var report = Report {}
   for answer in case.answers {
+    region = answer.region else continue
     at = case.spot_of(answer)
     report.add(
-      answer.region,
+      region,
       fills(at, :nonzero) == answer.nonzero and fills(at, :even_odd) == answer.even_odd,
     )
   }

@@ -1,4 +1,5 @@
 // The point that a bug report names, which a test case can take as one more probe.
+import ../geometry/finding { clear_distance }
 import ../geometry/grid { Position, ticks_per_unit }
 import ../geometry/spot { Spot }
 import ./path_data { Fit }
@@ -11,6 +12,8 @@ pub table Refusal | reason: Str {
   not_two_numbers | "It has to be two numbers, x and y, with a comma or spaces between them."
   off_the_grid    | "Placed as the drawing was, it’s more than {margin} units off the grid."
   on_an_edge      | "It’s on an edge of the flattened path, where there’s no winding number."
+  not_clear       | "The original comes within {clear_distance} grid units of it, so a browser may fairly answer either way."
+  no_original     | "A browser couldn’t draw the original."
 }
 
 pub data Reported {

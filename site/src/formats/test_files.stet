@@ -89,7 +89,8 @@ fn clear_probe_line(case: OriginalCase, answer: ClearAnswer) -> Text {
   at = case.spot_of(answer)
   fills = "\"nonzero\": {answer.nonzero}, \"evenodd\": {answer.even_odd}"
   pixel = if answer.is_pixel { ", \"pixel\": true" } else { "" }
-  "    \{\"x\": {at.x}, \"y\": {at.y}, \"winding\": {answer.winding}, {fills}{pixel}}"
+  reported = if case.is_reported(answer) { ", \"reported\": true" } else { "" }
+  "    \{\"x\": {at.x}, \"y\": {at.y}, \"winding\": {answer.winding}, {fills}{pixel}{reported}}"
 }
 
 // What both pages start with. The fill is a canvas's own opaque black. The canvas doesn't ask for
