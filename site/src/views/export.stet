@@ -4,15 +4,21 @@ import icons { Icon }
 import extra/code_view
 import widgets/dialog
 import widgets/tabs
+import ../display/lens { signed }
 import ../formats/comparison { Comparison }
 import ../formats/original_case { OriginalCase }
+import ../formats/reported { Refusal }
 import ../formats/test_case { TestCase }
 import ../formats/test_files { Format }
+import ../geometry/fill_rule { FillRule }
 import ../geometry/finding { clear_distance }
 import ../state/comparing
 import ../state/sketch
 
 var format = Format.json
+
+// This outlasts the dialog, so that a path can be cut down and exported again.
+var reported_text = ""
 
 pub view Export(on.close) {
   var is_original = false
@@ -23,6 +29,18 @@ pub view Export(on.close) {
       <button aria-pressed={not @is_original} on.click={@is_original = false}>"Flattened"</button>
       <button aria-pressed={@is_original} on.click={@is_original = true}>"Original"</button>
     </div>
+    <div class="row point">
+      <label for="reported-point">"Reported point"</label>
+      <input
+        id="reported-point"
+        aria-describedby="reported-hint"
+        autocomplete="off"
+        spellcheck="false"
+        placeholder="x, y"
+        value={edit @reported_text}
+      />
+      <small id="reported-hint" class="muted">"In the coordinates of the path data."</small>
+    </div>
     if @is_original {
       <OriginalExport on.close={on.close()}/>
     } else {
@@ -32,14 +50,29 @@ pub view Export(on.close) {
 }
 
 view FlattenedExport(on.close) {
-  live case = TestCase.of(sketch.kept.paths, sketch.kept.steps)
+  // Finding the regions can take seconds, so typing a point doesn't do that again.
+  live plain = TestCase.of(sketch.kept.paths, sketch.kept.steps)
+  live outcome = @plain.with_reported(@reported_text, sketch.kept.original().placed().fit)
+  live case = @outcome.0
+  live reported = @case.answers.first_where(answer => @case.reported == answer.probe.position)
   live delicate_count = @case.answers.count(answer => answer.probe.is_delicate())
 
   <p class="muted">
-    "It has {@case.answers.size.with_noun("probe", "probes")}: one in each region, and one outside. None is on an edge. "
+    "It has {@case.answers.size.with_noun("probe", "probes")}: one in each region, "
+    if @case.answers.size > @plain.answers.size {
+      "one outside, and the reported point. "
+    } else {
+      "and one outside. "
+    }
+    "None is on an edge. "
     "The two pages check paint at {@case.pixel_probes.size} of the probes, where no edge touches the pixel. "
     "The answers are for the flattened path, so test that and not its source."
   </p>
+  <PointNote
+    refusal={@outcome.1}
+    winding={@reported?.winding}
+    is_delicate={@reported?.probe.is_delicate() == true}
+  />
   if @delicate_count > 0 {
     <p class="alert warning">
       "Marked “delicate”: {@delicate_count.with_noun("probe", "probes")} within 0.01 of an edge. 32-bit floats may not resolve that, so the two pages skip any such probe."
@@ -52,13 +85,18 @@ view OriginalExport(on.close) {
   // The keyboard can open this in the middle of a drag, when the board has no comparison yet.
   live comparison = comparing.comparison else Comparison.of(comparing.original, sketch.tangle)
   live origin = if @comparison.original.is_pasted { "as pasted" } else { "as drawn" }
+  live outcome = OriginalCase.with_reported(@comparison, @reported_text)
 
-  if OriginalCase.of(@comparison) is some(case) {
+  if @outcome.0 is some(case) {
     <p class="muted">
       "The path is the original, {@origin}, and the answers are its own. "
       "It has {case.answers.size.with_noun("probe", "probes")} more than {clear_distance} from the original, with {case.left_out.with_noun("probe", "probes")} left out. "
       "The two pages check paint at {case.answers.count(answer => answer.is_pixel)} of the probes."
     </p>
+    <PointNote
+      refusal={@outcome.1}
+      winding={case.answers.first_where(answer => case.is_reported(answer))?.winding}
+    />
     <Formats text={@format.write_original(case)} on.close={on.close()}/>
   } else {
     <p class="alert warning">
@@ -68,7 +106,30 @@ view OriginalExport(on.close) {
           else "No probe is clear: it comes within {clear_distance} of each one."
       }
     </p>
+    <PointNote refusal={@outcome.1}/>
     <footer><button on.click={on.close()}>"Close"</button></footer>
+  }
+}
+
+// What became of the reported point. It says nothing while the field is empty.
+view PointNote(refusal: Refusal?, winding: Int? = none, is_delicate: Bool = false) {
+  <div class="point-note" role="status">
+    if refusal is some(why) {
+      <p class="alert warning">"The reported point isn’t used. {why.reason}"</p>
+    } else if winding is some(number) {
+      <p class="alert">
+        "The reported point’s winding number is {signed(number)}, and {filling(number)}."
+        if is_delicate { " It’s “delicate”, so the two pages skip it." }
+      </p>
+    }
+  </div>
+}
+
+fn filling(winding: Int) -> Text {
+  match FillRule.all.filter(rule => rule.fills(winding)) {
+    [] => "neither rule fills it"
+    [rule] => "only {rule.label.lower_ascii()} fills it"
+    else => "both rules fill it"
   }
 }
 
