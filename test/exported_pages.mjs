@@ -28,6 +28,9 @@ const fills = {
   alwaysEvenOdd: "fill('evenodd');",
 };
 
+const squares = "M100 100 H400 V400 H100 Z M200 200 H300 V300 H200 Z";
+const icon = "M12 2a10 10 0 1 0 0 20 10 10 0 0 0 0-20zm0 4.5a5.5 5.5 0 1 1 0 11 5.5 5.5 0 0 1 0-11z";
+
 const saved = [];
 
 const folder = fs.mkdtempSync(path.join(os.tmpdir(), "tangle-"));
@@ -48,6 +51,9 @@ try {
   await checkOriginalUnderTransform();
   await checkRandomOriginals();
   await checkLargestOriginal();
+  await checkReportedPoints();
+  await checkBugAtReportedPoint();
+  await checkReportedPointsInLargestDrawing();
 } finally {
   await tab.close();
   server.close();
@@ -82,7 +88,7 @@ async function checkSquare() {
 }
 
 async function checkSquareInSquare() {
-  const pages = await exportsOf("M100 100 H400 V400 H100 Z M200 200 H300 V300 H200 Z");
+  const pages = await exportsOf(squares);
   const holeIsFilled = ["evenodd fill() at pixel 250, 250 should be blank"];
   await expectPass(pages, "3 probes, 3 pixels", 12);
   await expectFailures(withFill(pages, fills.alwaysNonzero), holeIsFilled, 12);
@@ -155,9 +161,7 @@ async function checkOriginals() {
 
 // A wrong pixel is named on the grid, though the probes are in the icon's own coordinates.
 async function checkOriginalUnderTransform() {
-  const pages = await originalsOf(
-    "M12 2a10 10 0 1 0 0 20 10 10 0 0 0 0-20zm0 4.5a5.5 5.5 0 1 1 0 11 5.5 5.5 0 0 1 0-11z",
-  );
+  const pages = await originalsOf(icon);
   const ringIsBlank = underBothRules("149, 240 should be painted");
   await expectPass(pages, "3 probes, 3 pixels", 12);
   await expectFailures(withFill(pages, fills.halfStrength), ringIsBlank, 12);
@@ -176,6 +180,54 @@ async function checkRandomOriginals() {
 
 async function checkLargestOriginal() {
   await expectOriginalToPass(randomCurves(randomNumbers(), 199, 1, "LHVCSQT"), 4, 300);
+}
+
+async function checkReportedPoints() {
+  for (const [data, point, totals, subtests, steps] of [
+    [squares, "210, 290", "4 probes, 3 pixels", 14],
+    [squares, "-100, 10", "4 probes, 3 pixels", 14],
+    [squares, "739.5, -99.5", "4 probes, 4 pixels", 16],
+    [icon, "12,4", "4 probes, 3 pixels", 14],
+    [icon, "12.1, 4.3", "4 probes, 3 pixels", 14],
+    [icon, "12.25, 4.25", "4 probes, 4 pixels", 16],
+    ["M100 300 Q250 0 400 300 Z M240 200 H260 V220 H240 Z", "250, 260", "3 probes, 2 pixels", 10, 1],
+    ["M100 300 Q250 0 400 300 Z", "250.5, 225.5", "2 probes, 2 pixels", 8],
+  ]) {
+    for (const pages of await exportsWith(point, data, steps)) await expectPass(pages, totals, subtests);
+  }
+
+  const [delicate, unused] = await exportsWith("200.005, 250", squares);
+  await expectPass(delicate, "3 probes, 3 pixels, 1 delicate probe skipped", 12);
+  await expectPass(unused, "3 probes, 3 pixels", 12);
+}
+
+// These are bugs that spoil just part of a region, so that no other probe catches them.
+async function checkBugAtReportedPoint() {
+  const hole = "fill(rule); this.clearRect(210, 290, 1, 1);";
+  const withMiss = pages => edited(pages, "<script>", `<script>{
+    const real = CanvasRenderingContext2D.prototype.isPointInPath;
+    CanvasRenderingContext2D.prototype.isPointInPath = function (path, x, y, rule) {
+      return real.call(this, path, x, y, rule) && !(x === 210.5 && y === 290.5);
+    };
+  }</script><script>`);
+  for (const pages of await exportsWith("210.5 290.5", squares)) {
+    await expectPass(pages, "4 probes, 4 pixels", 16);
+    await expectFailures(withFill(pages, hole), ["nonzero fill() at pixel 210, 290 should be painted"], 16);
+    const { html, wpt } = withMiss(pages);
+    assert.equal(await verdictOf(html), "FAIL: nonzero at 210.5, 290.5 should be true");
+    assert.deepEqual((await resultsOf(wpt)).failed, ["nonzero at 210.5, 290.5, where the winding number is 2"]);
+  }
+
+  for (const pages of await exportsWith("", squares)) {
+    await expectPass(withMiss(withFill(pages, hole)), "3 probes, 3 pixels", 12);
+  }
+}
+
+async function checkReportedPointsInLargestDrawing() {
+  for (const { html } of await exportsWith("36.3, 41.7", scribble(200))) {
+    assert.match(html, /"reported": true}\n  ]/);
+    assert.match(await verdictOf(html), /^PASS: /);
+  }
 }
 
 async function expectOriginalToPass(data, steps, leastProbes) {
@@ -269,13 +321,27 @@ async function exportsOf(data) {
   return downloadPages();
 }
 
-async function originalsOf(data, steps = 16) {
+async function openOriginal(data, steps) {
   await open("");
   await visit(`/index.html#pasted_${steps}_${data.replaceAll(" ", "_")}_end`);
   await click("Export test");
   await click("Original");
   await until("the original", () => tab.evaluate(`document.querySelector("dialog")?.textContent.includes("${data}")`));
+}
+
+async function originalsOf(data, steps = 16) {
+  await openOriginal(data, steps);
   return downloadPages();
+}
+
+// The Flattened pages and the Original ones, with this text for the reported point.
+async function exportsWith(point, data, steps = 16) {
+  await openOriginal(data, steps);
+  await tab.evaluate(`document.getElementById("reported-point").focus()`);
+  await tab.send("Input.insertText", { text: point });
+  const original = await downloadPages();
+  await click("Flattened");
+  return [await downloadPages(), original];
 }
 
 async function downloadPages() {
