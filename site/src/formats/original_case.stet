@@ -61,12 +61,12 @@ pub fn OriginalCase.of(comparison: Comparison) -> OriginalCase? {
 
 // The case with the point that was typed, or else without it, with the reason if there's any text.
 pub fn OriginalCase.with_reported(comparison: Comparison, text: Str) -> (OriginalCase?, Refusal?) {
-  claim if text.is_blank() or result.1 is not none {
-    identical(result.0, OriginalCase.of(comparison))
+  claim if not text.is_blank()
+      and Reported.read(text, comparison.fit) returns point
+      and case_with(point, comparison) returns case {
+    identical(result.0, some(case)) and result.1 is none
   } else {
-    Reported.read(text, comparison.fit) returns point
-      and result.0 is some(case)
-      and identical(case.reported, some(point))
+    identical(result.0, OriginalCase.of(comparison)) and (result.1 is none) == text.is_blank()
   }
 
   if text.is_blank() { return (OriginalCase.of(comparison), none) }
@@ -81,6 +81,7 @@ fn case_with(point: Reported, comparison: Comparison) -> OriginalCase {
     == (comparison.obstacle is not none or comparison.finding_at(point.position) is not :clear(_))
   claim if succeeds {
     result.path == comparison.original.text
+      and identical(result.reported, some(point))
       and result.left_out == comparison.checks.count(check => check.finding is not :clear(_))
   }
 

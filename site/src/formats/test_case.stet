@@ -35,7 +35,9 @@ pub type TestCase {
 
   // A browser that fills rightly never fails, since the answer is right all over such a pixel.
   claim every answer in @answers {
-    if @pixel_probes.has(answer.probe.position) { is_right_all_over(answer, flatten(@paths, @steps)) }
+    if @pixel_probes.has(answer.probe.position) {
+      is_right_all_over(answer, flatten(@paths, @steps))
+    }
   }
 
 pub fn TestCase.of(paths: [Path], steps: Steps) -> TestCase {
@@ -81,10 +83,12 @@ pub fn TestCase.of(paths: [Path], steps: Steps) -> TestCase {
 
 // The case with the point that was typed, or else as it was, with the reason if there's any text.
 pub fn TestCase.with_reported(self, text: Str, fit: Fit) -> (TestCase, Refusal?) {
-  claim if text.is_blank() or result.1 is not none {
-    identical(result.0, self)
+  claim if not text.is_blank()
+      and Reported.read(text, fit) returns point
+      and @with_probe_at(point.position) returns case {
+    identical(result.0, case) and result.1 is none
   } else {
-    Reported.read(text, fit) returns point and result.0.reported == point.position
+    identical(result.0, self) and (result.1 is none) == text.is_blank()
   }
 
   if text.is_blank() { return (self, none) }
@@ -98,18 +102,23 @@ fn TestCase.with_probe_at(self, position: Position) -> TestCase {
 
   // The other answers stay as they were, and the point comes last unless it's one of them.
   claim if succeeds {
-    result.answers[..@answers.size] == @answers
+    identical(result.answers[..@answers.size], @answers)
       and result.answers[@answers.size..].map(it => it.probe.position)
         == if is_new { [position] } else { [] }
   }
 
   var case = TestCase { ..self, reported: position }
-  if @answers.any(answer => answer.probe.position == position) { return case }
+  if @answers.any(it => it.probe.position == position) { return case }
 
   edges = flatten(@paths, @steps)
   if edges.any(edge => edge.grazes(position)) { fail Refusal.on_an_edge }
-  case.answers.push(answer_for(Probe.at(position, edges), winding_number(edges, position)))
-  if is_pixel_probe(position, edges) { case.pixel_probes.add(position) }
+  answer = answer_for(Probe.at(position, edges), winding_number(edges, position))
+  case.answers.push(answer)
+  if is_pixel_probe(position, edges) {
+    proof answers_for_its_pixel(@paths, @steps, answer)
+    case.pixel_probes.add(position)
+  }
+
   case
 }
 

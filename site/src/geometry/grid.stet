@@ -54,8 +54,8 @@ pub fn Edge.touches(self, position: Position) -> Bool {
     and @side_of(position) == 0
 }
 
-// Whether the position is between the edge's ends, and within a tick of it, across and down. A point
-// on the edge may be that far off it once it's rounded to a position.
+// Whether the position is between the edge's ends, and within a tick of it, across and down. A
+// point on the edge may be that far off it once it's rounded to a position.
 pub fn Edge.grazes(self, position: Position) -> Bool {
   claim if @touches(position) { result }
 

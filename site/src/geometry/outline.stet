@@ -23,7 +23,9 @@ const compass = [
 pub fn Outline.of(face: Face) -> Outline { Outline { segments: face.rings.flat_map(segments_of) } }
 
 pub fn Outline.along(edges: [Edge]) -> Outline {
-  Outline { segments: edges.map(edge => Segment { from: Spot.of(edge.from), to: Spot.of(edge.to) }) }
+  Outline {
+    segments: edges.map(edge => Segment { from: Spot.of(edge.from), to: Spot.of(edge.to) }),
+  }
 }
 
 fn segments_of(ring: Ring) -> List<Segment> {
