@@ -144,7 +144,7 @@ corner of each island, and that each region has a probe inside it, and so isn't 
 are also tested against a slow model that works another way, in exact fractions, on crowded grids,
 curves, the examples, slivers, and long edges that nearly overlap.
 
-**A point on an edge is never a probe.** Floats propose each probe, and an exact test checks it on
+**A point on an edge is never a probe.** Floats propose each region's probe, and an exact test checks it on
 every call. It's proved that every probe has passed that test, and that the test misses no point of
 any edge. That a probe is always found is only tested, down to slivers that are a few billionths of a
 unit across. So are how much room it has, and which probes are `delicate`.
@@ -171,16 +171,26 @@ line taken out or missing its rule. A region whose probe isn't a pixel probe has
 and distances are worked out in floats, and are only tested: against a slow model that follows SVG's
 own formulas ([finding.tests](site/src/geometry/finding.tests)), and by running Original pages in
 Chromium. Given those findings, it's proved that a region is marked just when a number was found that
-isn't its own, and that an Original case has just the clear probes, in order, each with the number
-that was found and its fills, and a pixel mark just if it's a pixel's middle. It counts the rest, and
-there's no case if none is clear. Which originals aren't compared, the transform, the probes' own
-coordinates and the files' text are only tested. Chromium's `isPointInPath` failed some originals
-that were about 0.01 across or less, where its `fill()` passed.
+isn't its own, and that an Original case with no reported point has just the clear probes, in order,
+each with the number that was found and its fills, and a pixel mark just if it's a pixel's middle. It
+counts the rest, and there's no case if none is clear. Which originals aren't compared, the
+transform, the probes' own coordinates and the files' text are only tested. Chromium's
+`isPointInPath` failed some originals that were about 0.01 across or less, where its `fill()` passed.
 
 **An Original export has the data of the drawing on the board.** It's proved that a drawing's original
 is either pasted text that reads as that drawing's very paths, or those paths written out, and that
 the case made from an original has its text. That the dialog is given the board's drawing, and that
 an edit, Undo, a reload and a link each leave the right original, are only tested.
+
+**The reported point's answers are true of the path in the same file.** Under Flattened, it's proved
+that the point is on no edge, that its answers are right for the case's `path`, and that its paint is
+checked by the same rule as any probe's. Under Original, it's proved that it's used only where it was
+found to be clear, and that a probe that's added for it has the number that was found, with its fills
+and pixel mark. Finding that number is only tested, as above. Under both, it's proved that the path
+and the other answers stay as they were, that the point comes last unless a probe is there already,
+and that an empty field or a refused point leaves the case as it was. Reading the two numbers,
+placing them on the grid, which points beside an edge are refused or `delicate`, the files' text and
+the dialog are only tested. So is that the dialog uses the drawing as it is now.
 
 It's also proved that the rules disagree just where the number is even and not 0, that a rule's
 picture gives a border the boundary's stroke just when one of its two numbers is filled, and that the
@@ -193,7 +203,7 @@ editing, and all that's drawn are only tested. The page's tests need Chromium.
 |-|-|
 | geometry/ | The rules: flattening, splitting, tracing regions, probes, true curves, and what's proved of them |
 | geometry/proofs/ | The working. Start at place.stet and span.stet for its words, and partition.stet for the argument |
-| formats/ | SVG path data, the original and how it compares, test cases and links |
+| formats/ | SVG path data, the original and how it compares, test cases, the reported point and links |
 | editing/, display/ | What each edit does, and how a drawing is shown, as plain functions |
 | state/, views/ | The page |
 
