@@ -110,13 +110,22 @@ fairly answer either way near one. So the older rules are kept: see
 
 ## The rules, and how they're kept
 
-Each proof covers any drawing once it's on the grid, and says what's true if an answer is given. That
-the code always gives one, and doesn't panic, is only tested. A position is any multiple of 2⁻³² of a
-unit.
+Three limits apply to every proof here:
 
-**Flattening.** It's proved that a curve's points are within half a unit, across and down, of the true
-curve at equal steps, that a straight line stays one edge, and that a path's edges make an unbroken
-loop. Making a path's curves from its points and handles is only tested.
+- **The proofs start once a drawing is on the grid.** Reading path data, fitting it to the grid and
+  editing are only tested. So nothing proves that the board shows the shape that you pasted, and
+  [REVIEWS.md](REVIEWS.md) has some arcs where it doesn't.
+- **They stop before anything is shown or saved.** What's drawn, the page's sentences, the export
+  dialog and the files' text are only tested, apart from a Flattened file's `path`.
+- **They say that an answer is right if one is given.** That the code always gives one, and doesn't
+  panic, is only tested.
+
+A *position* below is any place whose coordinates are multiples of 2⁻³² of a grid unit.
+
+**Flattening.** It's proved that each flattened point is within half a unit, across and down, of its
+place on the curve, that a straight line stays one edge, and that a path's edges make an unbroken
+loop. That curve is the one on the board, whose points and handles are already rounded. Making it
+from those is only tested.
 
 **Winding numbers are exact integers.** They're counted with no floats. It's proved that the count is
 0 to the left of the grid ([constancy.stet](site/src/geometry/constancy.stet)), and that a straight
@@ -124,78 +133,86 @@ step in any direction changes it by one for each edge that's crossed, with the r
 includes level edges, overlapping ones and steps through a corner
 ([steps.stet](site/src/geometry/proofs/steps.stet)).
 
-**Reversing every path negates them all.** This is proved at every position, from the curves on, so
-it covers the rounding too ([reversal.stet](site/src/geometry/reversal.stet)). That the same regions
-and probes are found again is only tested.
+**Reversing every path negates them all.** This is proved at every position, from the board's curves
+on, so it covers flattening too ([reversal.stet](site/src/geometry/reversal.stet)). That the same
+regions and probes are found again is only tested.
 
-**Overlapping edges and touching corners never create a phantom region.** These are proved, the last
-four in [regions.stet](site/src/geometry/regions.stet):
+**Overlapping edges and touching corners never create a phantom region.** This is proved of the
+flattened path, which may have slivers that rounding opened. The edges are split into *pieces*
+wherever they meet, and these are proved, the last four in
+[regions.stet](site/src/geometry/regions.stet):
 
-- The pieces cover just the edges that have some length, and meet only at their ends. Each side of a
-  piece is in one ring, which closes and takes the sharpest right turn at each vertex.
-- Every position is in exactly one region, and if it's on no edge, it has that region's number.
+- The pieces cover just the edges that have some length, and meet only at their ends.
+- Every position that's on no edge is in exactly one region, and has that region's number.
 - A straight step that crosses no edge stays in its region, so one area is never counted as two.
 - No loop of pieces goes around part of a region and not the rest, so two areas that such a loop
   parts are never counted as one.
-- A border's two numbers are those of any position that can see that hand of it, with no edge between.
+- The number that a piece has for each of its sides is the winding number just beside it there.
 
-They rest on two things that are checked on every call, and would panic: that some region holds the
-corner of each island, and that each region has a probe inside it, and so isn't empty. The regions
-are also tested against a slow model that works another way, in exact fractions, on crowded grids,
-curves, the examples, slivers, and long edges that nearly overlap.
+They rest on two things that are checked on every call, and would panic: that each separate part of
+the drawing lies in some region, and that each region has a probe inside it, and so isn't empty. The
+regions are also tested against a slow model that works another way, in exact fractions, on crowded
+grids, curves, the examples, slivers, and long edges that nearly overlap.
 
-**A point on an edge is never a probe.** Floats propose each region's probe, and an exact test checks it on
-every call. It's proved that every probe has passed that test, and that the test misses no point of
-any edge. That a probe is always found is only tested, down to slivers that are a few billionths of a
-unit across. So are how much room it has, and which probes are `delicate`.
+**A point on an edge is never a probe.** Floats propose each region's probe, and an exact test checks
+it on every call. It's proved that every probe has passed that test, and that the test misses no
+point of any edge. That a probe is always found is only tested, down to slivers that are a few
+billionths of a unit across. So are how much room it has, and which probes are `delicate`.
 
-**The Flattened export is right.** It's proved that a test case has an answer for each region, and so for every
-winding number in the drawing, and that each is what its rule gives at that probe. The two pages skip
-the `delicate` answers, so they may never ask about a number that only slivers have. It's proved that
-its `path` draws just the edges that were analyzed, by a reading of SVG's M, L and Z that's in
-[plot.stet](site/src/formats/plot.stet). Its `source`, the probes' digits and the rest of each file
-are only tested: they're read back, and the two pages are run in Chromium on over 3,000 probes. The
-web platform test is run there with a stand-in for testharness.js.
+**The Flattened export is right.** It's proved that a test case has a probe for each region, and so for
+every winding number in the drawing, and that each probe's answers are right. It's also proved that
+its `path` draws just the edges that were analyzed ([plot.stet](site/src/formats/plot.stet)). The two
+pages skip the `delicate` probes, so they may never ask about a number that only slivers have. In
+tests, the files are read back, and the two pages are run in Chromium on over 3,000 probes, with a
+stand-in for testharness.js.
 
-**No edge touches a pixel whose paint is checked.** It's proved that a Flattened case's pixel probes are
-just those of its probes that are the middle of a pixel that no edge touches
-([pixel.stet](site/src/geometry/pixel.stet)), and that each one's answer is right all over its pixel,
-rim and all. Writing their marks into the files is only tested, against a slow model.
+**No edge touches a pixel whose paint is checked.** For a Flattened case, it's proved that the pixel
+probes are just those probes that are the middle of a pixel that no edge touches
+([pixel.stet](site/src/geometry/pixel.stet)), and that each one's answer is right all over its pixel.
 
 **A browser that paints a pixel probe wrongly never passes.** This is only tested.
 [exported_pages.mjs](test/exported_pages.mjs) runs both pages in Chromium with a `fill()` that paints
 nothing, too faintly, in the wrong color, by the wrong rule or everywhere, and with their own fill
 line taken out or missing its rule. A region whose probe isn't a pixel probe has no paint checked.
 
-**Every number given for the original is true of it, and no exported probe is near it.** The numbers
-and distances are worked out in floats, and are only tested: against a slow model that follows SVG's
-own formulas ([finding.tests](site/src/geometry/finding.tests)), and by running Original pages in
-Chromium. Given those findings, it's proved that a region is marked just when a number was found that
-isn't its own, and that an Original case with no reported point has just the clear probes, in order,
-each with the number that was found and its fills, and a pixel mark just if it's a pixel's middle. It
-counts the rest, and there's no case if none is clear. Which originals aren't compared, the
-transform, the probes' own coordinates and the files' text are only tested. Chromium's
-`isPointInPath` failed some originals that were about 0.01 across or less, where its `fill()` passed.
+**Every number given for the original is true of it, and no exported probe is near it.** This is only
+tested, since the numbers and distances are found in floats, and REVIEWS.md has cases where it fails.
+The tests use a slow model that follows SVG's own formulas
+([finding.tests](site/src/geometry/finding.tests)), and run Original pages in Chromium. What's proved
+is how the findings are used:
+
+- A region is marked just when a number was found there that isn't its own.
+- With no reported point, an Original case has just the clear probes, in order, and counts the rest.
+  There's no case if none is clear.
+- Each of those probes has the number that was found, the right fills for that number, and a pixel
+  mark just if it's a pixel's middle.
+
+Deciding that an original is just the flattened path, or can't be compared, is only tested. So are
+the `transform` and the probes' coordinates under it. Chromium's `isPointInPath` failed some originals
+that were about 0.01 across or less, where its `fill()` passed.
 
 **An Original export has the data of the drawing on the board.** It's proved that a drawing's original
-is either pasted text that reads as that drawing's very paths, or those paths written out, and that
-the case made from an original has its text. That the dialog is given the board's drawing, and that
-an edit, Undo, a reload and a link each leave the right original, are only tested.
+is either pasted text that this page reads as the drawing's very paths, or those paths written out,
+and that the case has that text. It's only tested that the text is just what you pasted, and that an
+edit, Undo, a reload and a link each leave the right original.
 
-**The reported point's answers are true of the path in the same file.** Under Flattened, it's proved
-that the point is on no edge, that its answers are right for the case's `path`, and that its paint is
-checked by the same rule as any probe's. Under Original, it's proved that it's used only where it was
-found to be clear, and that a probe that's added for it has the number that was found, with its fills
-and pixel mark. Finding that number is only tested, as above. Under both, it's proved that the path
-and the other answers stay as they were, that the point comes last unless a probe is there already,
-and that an empty field or a refused point leaves the case as it was. Reading the two numbers,
-placing them on the grid, which points beside an edge are refused or `delicate`, the files' text and
-the dialog are only tested. So is that the dialog uses the drawing as it is now.
+**The reported point's answers are true of the path in the same file.**
 
-It's also proved that the rules disagree just where the number is even and not 0, that a rule's
-picture gives a border the boundary's stroke just when one of its two numbers is filled, and that the
-crossings listed for a ray add up to the winding number. Areas, reading path data and its notices,
-editing, and all that's drawn are only tested. The page's tests need Chromium.
+- Under Flattened, this is proved. So is that the point is on no edge, and that its paint is checked
+  by the same rule as any probe's.
+- Under Original, its number is found in floats, and so is only tested. It's proved that the point is
+  used only where it was found to be clear, and that a probe that's added for it has the number that
+  was found, with its fills and pixel mark.
+- Under both, it's proved that the path and the other answers stay as they were, that the point comes
+  last unless a probe is there already, and that an empty field or a refused point changes nothing.
+
+Reading the two numbers, placing them on the grid, and which points beside an edge are refused or
+`delicate` are only tested. So is that the dialog uses the drawing as it is now.
+
+It's also proved that the two rules disagree just where the number is even and not 0, that a piece
+counts as a rule's boundary just when the rule fills one side of it and not the other, and that the
+crossings listed for a ray add up to the winding number. Areas are only tested. The page's tests need
+Chromium.
 
 ## The code
 
