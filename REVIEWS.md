@@ -74,3 +74,71 @@ README.md or a claim names each of these, so none is counted as a bug.
   dialog is open; and the dialog at a phone's width.
 
 Not tried: other browsers, touch, and the real testharness.js.
+
+## 2027-01-09, of fc407be
+
+A second review of the same code, so the bugs above still stand. It looked at what the first didn't:
+what the board draws, editing, touch, and fitting data to the grid. All of it was tried on the built
+site, in Chromium 156.
+
+### Bugs
+
+**3. Whole numbers that lie on the grid can be shrunk and rounded, which makes a phantom region.**
+README.md says that data is moved and scaled only if it's off the grid or has fractions, and that
+"pasted whole numbers keep their exact shape if it's no larger than the grid". The page does say what
+it did.
+
+- Paste `M185 60 A225 225 0 1 1 455 420 A225 225 0 1 1 185 60Z M230 150 L410 210 L230 330Z M290 170 L350 190 L350 130Z`.
+  That's a circle from 95, 15 to 545, 465, around two triangles that share part of an edge. All of it
+  is on the grid, so it should stay where it is, with three regions. But it's scaled by 0.864 and
+  rounded, and has four. Region 2 is a sliver between the triangles, which SPEC.md rules out. It's
+  marked `≠ 0`, and the Flattened export has a probe in it.
+- Start the same circle at its left, as `M95 240 A225 225 0 1 1 545 240 A225 225 0 1 1 95 240Z`, and
+  nothing is scaled, and there are three regions.
+- `M10 10 Q20 0 30 10Z` has no fractions and is on the grid, but is enlarged 30 times.
+  `M10 10 C15 0 25 0 30 10Z` stays as it is.
+
+**4. After a canceled touch on the slider, the Flattened export isn't of the drawing on the board.**
+This is rare. A phone cancels a touch when the system takes it over, as for a call. Here that was
+done by the DevTools protocol's `touchCancel`, with a phone emulated.
+
+- Paste `M100 300 Q250 0 400 300 Z M240 200 H260 V220 H240 Z`. Slide a finger on the Flattening slider
+  from 16 to 1, and cancel the touch. The page should go back to 16, as a canceled drag on the board
+  does, or else keep 1.
+- It does half of each. The board stays at 1 edge per curve, with one region. But the address has 16,
+  and the Flattened export has `"edgesPerCurve": 16` and three probes, with no warning. Undo is
+  disabled, and the page goes on saying "The original is compared once the drag ends".
+
+### For the owner to decide
+
+- **"0 regions differ" can be said when the one region where the rules disagree has gone.** In
+  `M0 0 H6400 V4800 H0Z M3000 2000 h4 v4 h-4Z`, the small square is +2, and is rounded away, with the
+  usual notice. The page says "in 0 of 1" under Disagreement, and "0 regions differ from the original".
+  The Original page says `PASS: 2 probes, 2 pixels` in a browser that ignores `evenodd`. README.md
+  offers the reported point for such a region, but Original refuses `3002, 2002`, its very middle,
+  and Flattened gives it +1.
+- **Arrow keys can push pasted data out of Undo.** Each press is a step. After 201 of them, Undo stops
+  short of the pasted text, and the page has it nowhere else.
+- **A link that's written by hand is "damaged" if it ends in a small `z`,** as minified path data
+  does. `#16_M100_100_h200_v200_z` is refused. With `Z`, or as `#pasted_16_…_end`, it opens.
+
+### What else was tried, and held
+
+- 200 random drawings, in all four pictures on the board, against a count by angles: the paint at
+  about 120,000 places, 24,000 boundary strokes, the labels, the list, 1,200 rays and the sum of the
+  areas. Reverse all gave the same probes each time, with their numbers negated.
+- The original's number and mark at 1,172 probes of 150 curved drawings, against SVG's formulas. 119
+  of those weren't clear, so no exported page would have asked about them.
+- 1,500 three-edge slivers, down to about the thinnest that the grid allows. Each was found, and had
+  a probe.
+- 4,800 random clicks, drags, keys and slider moves, with keys in the middle of drags. Nothing
+  panicked. After each 50, Undo to the start, Redo to the end and the link gave the right drawing.
+- Emulated touch: drags, a canceled drag, a drag that becomes a pinch, drawing and double taps.
+- Bad numbers in a point's x field, typing in the Examples menu, Copy link, Copy code on a 1.4 MB
+  file, and links with `+`, `%` or a query.
+- 36 odd originals, with huge coordinates, odd radii, and S or T after other commands. Chromium
+  passed all but `M100 100 A1e12 1e12 0 0 1 500 100 V300Z`, where its own paint is wrong.
+- Seven more drawings of about the largest size, with up to 35,278 regions. The slowest took 5 s.
+  Sorting and scrolling that list worked.
+
+Still not tried: other browsers, a real touch screen, and the real testharness.js.
