@@ -191,3 +191,19 @@ test "odd numbers in any command are read or refused" (commands: List<(u8, List<
   reading = read(text) catch _ { return }
   expect reading.paths.all(path => not path.nodes.is_empty())
 }
+
+fn flattened(text: Str) -> Text { write_flattened(read(text).paths, 16) }
+
+test "an arc that ends where it starts is left out, though the pen got there by adding decimals" {
+  (text, path, winding) = each(
+    (
+      "M100.1 100 h200.2 A50 50 0 1 0 300.3 100 V300 H100.1 Z",
+      "M100,100 L300,100 L300,300 L100,300 Z",
+      1,
+    ),
+    ("M.1 .1 h.2 A1 1 0 1 0 .3 .1 V2.1 H.1Z", "M298,20 L342,20 L342,460 L298,460 Z", 1),
+    ("M10000.1 0 h-10000 A5000 5000 0 1 0 .1 0 V5000 Z", "M620,90 L20,90 L20,390 Z", -1),
+  )
+
+  expect flattened(text) == path and windings(text) == [winding]
+}

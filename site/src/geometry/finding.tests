@@ -128,3 +128,7 @@ test "findings match a slow model, far from the curves and right beside them" (s
     }
   }
 }
+
+test "an original has no circle where an arc ends as it starts" {
+  expect found("M10000.1 0 h-10000 A5000 5000 0 1 0 .1 0 V5000 Z", 17.05, -4994.32) == :clear(0)
+}
