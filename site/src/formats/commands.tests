@@ -114,3 +114,64 @@ test "an arc that ends where it starts isn't a true circle, though adding decima
   expect read_curves("M.1 10 h64.1 h36.3 A50 50 0 1 1 100.5 10").all(curve => curve is :line(_))
   expect followed("M100 10 a50 50 0 1 1 .0001 0")[0] == "100,10 100,-90 100,10"
 }
+
+// A count of units in the last decimal place, in one of the ways that it can be written.
+fn spelled(parts: Int, places: Int, way: u8) -> Text {
+  (sign, digits) = (if parts < 0 { "-" } else { "" }, parts.abs().zero_pad(places + 1))
+  (whole, fraction) = (digits[..digits.size - places], digits[digits.size - places..])
+  match way % 3 {
+    0 => "{sign}{whole}.{fraction}"
+    1 => "{parts}e-{places}"
+    else => "{sign}.0{digits}00E+{whole.size + 1}"
+  }
+}
+
+type Move = line | across | cubic | arc | close | move
+type Walk = List<(Move, i32, i32, u8)> where it.size <= 8
+
+// Path data in relative commands, and the place where it ends, which is added up in whole parts.
+fn walked(walk: Walk, places: Int) -> (Text, Int, Int) {
+  var text = "M0 0 h0", at = (0, 0), start = (0, 0)
+  for (move, dx, dy, way) in walk {
+    step = "{spelled(dx, places, way)} {spelled(dy, places, way / 3)}"
+    text.add(match move {
+      :line => " l{step}"
+      :across => " h{spelled(dx, places, way)}"
+      :cubic => " c1 2 3 4 {step}"
+      :arc => " a9 9 0 0 1 {step}"
+      :close => " z"
+      :move => " m{step}"
+    })
+
+    at = match move {
+      :across => (at.0 + dx, at.1)
+      :close => start
+      else => (at.0 + dx, at.1 + dy)
+    }
+
+    if move == :move { start = at }
+  }
+
+  (text, at.0, at.1)
+}
+
+test "an arc is drawn just if its ends differ as they're written, however the pen got there" (
+  walk: Walk,
+  way: u8,
+) {
+  places = each(1, 3, 7, 30)
+  (text, x, y) = walked(walk, places)
+  back = "{text} A50 50 0 1 1 {spelled(x, places, way)} {spelled(y, places, way / 3)}"
+  expect read_strokes(back) == read_strokes(text) and read_curves(back) == read_curves(text)
+
+  // The least step to the right makes a whole circle above the start.
+  for near in [
+    "{text} A50 50 0 1 1 {spelled(x + 1, places, way)} {spelled(y, places, way / 3)}",
+    "{text} a50 50 0 1 1 1e-{places + 20} 0",
+  ] {
+    (nodes, curves) = (read_strokes(near).flat_map(it => it), read_curves(near))
+    top = Spot { x: F64.from_decimal(x, -places), y: F64.from_decimal(y, -places) - 100.0 }
+    expect nodes.size > 3 and nodes[nodes.size - 3].at.distance_to(top) < 0.001
+    expect curves[curves.size - 2].at(0.5).distance_to(top) < 0.001
+  }
+}
