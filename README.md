@@ -44,6 +44,8 @@ fairly answer either way near one. So the older rules are kept: see
 - A region is a connected area that no edge runs through. So two squares that share an edge are two
   regions, though that edge is no boundary, and a sliver is a region however thin it is.
 - Every path is closed. Quadratics and arcs become cubics.
+- An arc that ends where it starts is left out, as in SVG. That goes by the numbers as written, which
+  are added up in decimal, so .1 + .2 is .3. Ends that are less than 10⁻³⁰⁰ apart count as one.
 - Path data that's pasted, or written into a link by hand, is rounded to the grid. It's first moved
   and scaled if it's off the grid, or has fractions and is under 100 across. The page says if it was
   moved or scaled. It says "rounded" only if that shifted a point or a handle by more than a float's

@@ -4,6 +4,7 @@ import ../geometry/spot { Spot }
 import ../geometry/true_curve { TrueCurve }
 import ./pen { LooseNode, Pen }
 import ./scanner { Scanner }
+import ./written { Written, WrittenSpot }
 
 // S and T mirror the last control point, but only after a curve of their own kind.
 type LastControl = cubic(Spot) | quadratic(Spot) | neither
@@ -41,16 +42,17 @@ fn Reader.read_command(edit self) {
 }
 
 fn Reader.draw(edit self, kind: u8) {
-  (at, last_control) = (@pen.at, replace(edit @last_control, :neither))
+  (at, last_control) = (copy @pen.at, replace(edit @last_control, :neither))
+  here = at.spot()
   match kind {
-    'M' => @pen.move_to(@spot())
-    'L' => @pen.line_to(@spot())
-    'H' => @pen.line_to(Spot { x: @coordinate(at.x), y: at.y })
-    'V' => @pen.line_to(Spot { x: at.x, y: @coordinate(at.y) })
+    'M' => @pen.move_to(@place())
+    'L' => @pen.line_to(@place())
+    'H' => @pen.line_to(WrittenSpot { x: @coordinate(at.x), y: at.y })
+    'V' => @pen.line_to(WrittenSpot { x: at.x, y: @coordinate(at.y) })
     'C' => @draw_cubic(@spot())
-    'S' => @draw_cubic(if last_control is :cubic(spot) { spot.toward(at, 2.0) } else { at })
+    'S' => @draw_cubic(if last_control is :cubic(it) { it.toward(here, 2.0) } else { here })
     'Q' => @draw_quadratic(@spot())
-    'T' => @draw_quadratic(if last_control is :quadratic(spot) { spot.toward(at, 2.0) } else { at })
+    'T' => @draw_quadratic(if last_control is :quadratic(it) { it.toward(here, 2.0) } else { here })
     'A' => @draw_arc()
     else => @pen.close()
   }
@@ -58,35 +60,38 @@ fn Reader.draw(edit self, kind: u8) {
 
 fn Reader.draw_cubic(edit self, first_control: Spot) {
   second_control = @spot()
-  end = @spot()
+  end = @place()
   @pen.cubic_to(first_control, second_control, end)
   @last_control = :cubic(second_control)
 }
 
 fn Reader.draw_quadratic(edit self, control: Spot) {
-  end = @spot()
+  end = @place()
   @pen.quadratic_to(control, end)
   @last_control = :quadratic(control)
 }
 
 fn Reader.draw_arc(edit self) {
   arc = Arc {
-    radius_x: @scanner.number(),
-    radius_y: @scanner.number(),
-    degrees: @scanner.number(),
+    radius_x: @scanner.number().double,
+    radius_y: @scanner.number().double,
+    degrees: @scanner.number().double,
     is_large: @scanner.flag(),
     is_clockwise: @scanner.flag(),
   }
 
-  end = @spot()
+  end = @place()
   @pen.arc_to(arc, end)
 }
 
-fn Reader.spot(edit self) -> Spot {
-  at = @pen.at
-  Spot { x: @coordinate(at.x), y: @coordinate(at.y) }
+fn Reader.spot(edit self) -> Spot { @place().spot() }
+
+fn Reader.place(edit self) -> WrittenSpot {
+  at = copy @pen.at
+  WrittenSpot { x: @coordinate(at.x), y: @coordinate(at.y) }
 }
 
-fn Reader.coordinate(edit self, current: F64) -> F64 {
-  @scanner.number() + if @is_relative { current } else { 0.0 }
+fn Reader.coordinate(edit self, current: Written) -> Written {
+  number = @scanner.number()
+  if @is_relative { current.plus(number) } else { number }
 }

@@ -164,13 +164,15 @@ test "an arc is drawn just if its ends differ as they're written, however the pe
   back = "{text} A50 50 0 1 1 {spelled(x, places, way)} {spelled(y, places, way / 3)}"
   expect read_strokes(back) == read_strokes(text) and read_curves(back) == read_curves(text)
 
-  // The least step to the right makes a whole circle above the start.
-  for near in [
-    "{text} A50 50 0 1 1 {spelled(x + 1, places, way)} {spelled(y, places, way / 3)}",
-    "{text} a50 50 0 1 1 1e-{places + 20} 0",
+  // The least step to the right makes a whole circle, whose top is above the step's middle.
+  for (arc, halves) in [
+    ("A50 50 0 1 1 {spelled(x + 1, places, way)} {spelled(y, places, way / 3)}", 1),
+    ("a50 50 0 1 1 1e-{places + 20} 0", 0),
   ] {
+    near = "{text} {arc}"
     (nodes, curves) = (read_strokes(near).flat_map(it => it), read_curves(near))
-    top = Spot { x: F64.from_decimal(x, -places), y: F64.from_decimal(y, -places) - 100.0 }
+    middle = F64.from_decimal(2 * x + halves, -places) / 2.0
+    top = Spot { x: middle, y: F64.from_decimal(y, -places) - 100.0 }
     expect nodes.size > 3 and nodes[nodes.size - 3].at.distance_to(top) < 0.001
     expect curves[curves.size - 2].at(0.5).distance_to(top) < 0.001
   }

@@ -1,9 +1,10 @@
-// Follows SVG's drawing commands in floats, and turns each into cubic curves. It keeps their true
+// Follows SVG's drawing commands, and turns each into cubic curves in floats. It keeps their true
 // curves too.
 import math { pi }
 import ../geometry/ellipse { Arc, Sweep }
 import ../geometry/spot { Segment, Spot }
 import ../geometry/true_curve { TrueCurve }
+import ./written { WrittenSpot }
 
 // A node that hasn't been put on the grid yet.
 pub data LooseNode { at: Spot, before: Spot, after: Spot }
@@ -11,14 +12,14 @@ pub data LooseNode { at: Spot, before: Spot, after: Spot }
 pub type Pen {
   pub readonly strokes: List<List<LooseNode>> = [],
   pub readonly curves: List<TrueCurve> = [],
-  pub readonly at: Spot = Spot { x: 0.0, y: 0.0 },
-  start: Spot = Spot { x: 0.0, y: 0.0 },
+  pub readonly at: WrittenSpot = WrittenSpot {},
+  start: WrittenSpot = WrittenSpot {},
   is_down: Bool = false,
 }
 
 pub fn Pen.new() -> Pen { Pen {} }
 
-pub fn Pen.move_to(edit self, spot: Spot) {
+pub fn Pen.move_to(edit self, spot: WrittenSpot) {
   @lift()
   (@at, @start) = (spot, spot)
 }
@@ -29,66 +30,71 @@ pub fn Pen.lift(edit self) {
 }
 
 pub fn Pen.close(edit self) {
-  @curves.push(:line(Segment { from: @at, to: @start }))
+  @curves.push(:line(Segment { from: @at.spot(), to: @start.spot() }))
   (@at, @is_down) = (@start, false)
 }
 
-pub fn Pen.line_to(edit self, end: Spot) { @cubic_to(copy @at, end, end) }
+pub fn Pen.line_to(edit self, end: WrittenSpot) { @cubic_to(@at.spot(), end.spot(), end) }
 
-pub fn Pen.cubic_to(edit self, first_control: Spot, second_control: Spot, end: Spot) {
+pub fn Pen.cubic_to(edit self, first_control: Spot, second_control: Spot, end: WrittenSpot) {
+  (from, to) = (@at.spot(), end.spot())
   @curves.push(
-    if first_control == @at and second_control == end {
-      :line(Segment { from: @at, to: end })
+    if first_control == from and second_control == to {
+      :line(Segment { from, to })
     } else {
-      :cubic(@at, first_control, second_control, end)
+      :cubic(from, first_control, second_control, to)
     }
   )
 
-  @add_node(first_control, second_control, end)
+  @add_node(first_control, second_control, to)
+  @at = end
 }
 
 fn Pen.add_node(edit self, first_control: Spot, second_control: Spot, end: Spot) {
   if not @is_down {
-    @strokes.push([LooseNode { at: @at, before: @at, after: @at }])
+    start = @start.spot()
+    @strokes.push([LooseNode { at: start, before: start, after: start }])
   }
 
   edit stroke = @strokes[@strokes.size - 1]
   stroke[stroke.size - 1].after = first_control
   stroke.push(LooseNode { at: end, before: second_control, after: end })
-  (@at, @is_down) = (end, true)
+  @is_down = true
 }
 
-pub fn Pen.quadratic_to(edit self, control: Spot, end: Spot) {
-  @cubic_to(@at.toward(control, 2.0 / 3.0), end.toward(control, 2.0 / 3.0), end)
+pub fn Pen.quadratic_to(edit self, control: Spot, end: WrittenSpot) {
+  @cubic_to(@at.spot().toward(control, 2.0 / 3.0), end.spot().toward(control, 2.0 / 3.0), end)
 }
 
-// Each quarter turn or less of an arc becomes one cubic.
-pub fn Pen.arc_to(edit self, arc: Arc, end: Spot) {
-  if end == @at { return }
+// SVG leaves out an arc that ends where it starts.
+pub fn Pen.arc_to(edit self, arc: Arc, end: WrittenSpot) {
+  if @at.is_same_point(end) { return }
   least_radius = min(arc.radius_x.abs(), arc.radius_y.abs())
   if least_radius == 0.0 { return @line_to(end) }
 
-  placed = Sweep.of(arc, @at, end)
+  sweep = Sweep.of(arc, @at.spot(), end.spot(), @at.step_to(end))
+  @curves.push(:arc(sweep))
+  if least_radius < 1.0e-9 { @add_node(sweep.from, sweep.to, sweep.to) } else { @add_cubics(sweep) }
+  @at = end
+}
 
-  // Ends that differ only in a float's last digits are one point, which SVG draws no circle
-  // through.
-  is_point = @at.distance_to(end) < 1.0e-13 * (1.0 + end.x.abs() + end.y.abs())
-  @curves.push(if is_point { :line(Segment { from: @at, to: end }) } else { :arc(placed) })
-  if least_radius < 1.0e-9 { return @add_node(copy @at, end, end) }
-
-  (ellipse, first_angle, sweep) = (placed.ellipse, placed.first_angle, placed.angle)
-  parts = (sweep.abs() / (pi / 2.0) - 0.001).ceil().to_int_clamped(1, 4)
-  step = sweep / F64(parts)
+// Each quarter turn or less of an arc becomes one cubic.
+fn Pen.add_cubics(edit self, sweep: Sweep) {
+  (ellipse, first_angle) = (sweep.ellipse, sweep.first_angle)
+  parts = (sweep.angle.abs() / (pi / 2.0) - 0.001).ceil().to_int_clamped(1, 4)
+  step = sweep.angle / F64(parts)
   handle = 4.0 / 3.0 * (step / 4.0).tan()
+  var at = sweep.from
   for part in 0..parts {
     (from, to) = (first_angle + step * F64(part), first_angle + step * F64(part + 1))
     reached = if part + 1 == parts {
-      end
+      sweep.to
     } else {
-      ellipse.shift(@at, to.cos() - from.cos(), to.sin() - from.sin())
+      ellipse.shift(at, to.cos() - from.cos(), to.sin() - from.sin())
     }
 
-    first_control = ellipse.shift(@at, -handle * from.sin(), handle * from.cos())
+    first_control = ellipse.shift(at, -handle * from.sin(), handle * from.cos())
     @add_node(first_control, ellipse.shift(reached, handle * to.sin(), -handle * to.cos()), reached)
+    at = reached
   }
 }

@@ -1,4 +1,5 @@
 // Reads the letters and numbers of SVG path data, which may be packed as tightly as "M1-2.5.5.5".
+import ./written { Written }
 
 pub data BadPathData { message: Text }
 
@@ -23,12 +24,12 @@ pub fn Scanner.command(edit self) -> u8 {
   letter
 }
 
-pub fn Scanner.number(edit self) -> F64 {
+pub fn Scanner.number(edit self) -> Written {
   var end = @after_digits(@after_sign(@at))
   if @byte_at(end) == '.' { end = @after_digits(end + 1) }
   if @byte_at(end) is 'e' | 'E' { end = @after_digits(@after_sign(end + 1)) }
-  number = @text[@at..end].to_float() else fail @expected("a number")
-  if not (number.abs() <= largest_number) { fail @expected("a smaller number") }
+  number = Written.read(@text[@at..end]) else fail @expected("a number")
+  if not (number.double.abs() <= largest_number) { fail @expected("a smaller number") }
   @move_to(end)
   number
 }

@@ -8,8 +8,9 @@ pub data Arc { radius_x: F64, radius_y: F64, degrees: F64, is_large: Bool, is_cl
 // Where that arc lies. Its angles are on the unit circle that the ellipse is squeezed to.
 pub data Sweep { from: Spot, to: Spot, ellipse: Ellipse, first_angle: F64, angle: F64 }
 
-// The ends have to differ, and neither radius may be 0.
-pub fn Sweep.of(arc: Arc, from: Spot, to: Spot) -> Sweep {
+// `step` goes from one end to the other, which floats may not tell apart. Neither that nor a radius
+// may be 0.
+pub fn Sweep.of(arc: Arc, from: Spot, to: Spot, step: Spot) -> Sweep {
   // Radii that are too short to reach the end grow until they just do.
   var ellipse = Ellipse {
     radius_x: arc.radius_x.abs(),
@@ -17,7 +18,7 @@ pub fn Sweep.of(arc: Arc, from: Spot, to: Spot) -> Sweep {
     tilt: arc.degrees * pi / 180.0,
   }
 
-  chord = ellipse.squeeze(Spot { x: to.x - from.x, y: to.y - from.y })
+  chord = ellipse.squeeze(step)
   half_chord = chord.x.hypot(chord.y) / 2.0
   ellipse.radius_x *= max(half_chord, 1.0)
   ellipse.radius_y *= max(half_chord, 1.0)

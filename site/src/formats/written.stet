@@ -1,0 +1,64 @@
+// Coordinates as path data writes them. They're added up in decimal, since an arc is a whole circle
+// if its ends differ at all, and in floats 100.1 + 200.2 isn't 300.3.
+import big
+import ../geometry/spot { Spot }
+
+// Digits past this are dropped, so that no exponent can make a sum slow. A double ends about here.
+const last_place = -320
+
+// It's `digits` times ten to the `exponent`, and `double` is the nearest to that.
+pub type Written { digits: big.Integer, exponent: Int, pub readonly double: F64 }
+
+pub fn Written.zero() -> Written {
+  Written { digits: big.Integer.from_int(0), exponent: 0, double: 0.0 }
+}
+
+// Returns none if it isn't a number that a double can hold.
+pub fn Written.read(text: Str) -> Written? {
+  double = try text.to_float()
+  if double.abs() < F64.from_decimal(1, last_place + 1) {
+    return Written { ..Written.zero(), double }
+  }
+
+  (mantissa, power) = text.cut(if text.has('E') { 'E' } else { 'e' })
+  (whole, fraction) = mantissa.cut('.')
+  digits = "{whole}{fraction else ""}"
+  exponent = (try (power else "0").to_int()) - (fraction?.size else 0)
+  dropped = max(last_place - exponent, 0)
+  kept = digits[..digits.size - dropped]
+  Written {
+    digits: try big.Integer.parse_decimal(kept, max_digits: kept.size),
+    exponent: exponent + dropped,
+    double,
+  }
+}
+
+pub fn Written.plus(self, other: Written) -> Written {
+  exponent = min(@exponent, other.exponent)
+  digits = @digits_at(exponent).add(other.digits_at(exponent))
+  double = "{digits}e{exponent}".to_float() else panic("a sum is too large for a double")
+  Written { digits, exponent, double }
+}
+
+fn Written.negated(self) -> Written {
+  Written { digits: @digits.neg(), exponent: @exponent, double: -@double }
+}
+
+fn Written.digits_at(self, exponent: Int) -> big.Integer {
+  @digits.mul(big.Integer.from_int(10).pow(@exponent - exponent))
+}
+
+pub data WrittenSpot { x: Written = Written.zero(), y: Written = Written.zero() }
+
+pub fn WrittenSpot.spot(self) -> Spot { Spot { x: @x.double, y: @y.double } }
+
+// This keeps its digits, however near the two are.
+pub fn WrittenSpot.step_to(self, other: WrittenSpot) -> Spot {
+  Spot { x: other.x.plus(@x.negated()).double, y: other.y.plus(@y.negated()).double }
+}
+
+// The leeway is for the digits that were dropped.
+pub fn WrittenSpot.is_same_point(self, other: WrittenSpot) -> Bool {
+  step = @step_to(other)
+  step.x.hypot(step.y) < 1.0e-300
+}
