@@ -207,3 +207,20 @@ test "an arc that ends where it starts is left out, though the pen got there by 
 
   expect flattened(text) == path and windings(text) == [winding]
 }
+
+test "a circle on the grid stays there, and opens no sliver between the triangles inside it" {
+  (dx, placement) = each((0, Placement.kept), (1000, Placement.moved))
+  text = """
+    M{185 + dx} 60 A225 225 0 1 1 {455 + dx} 420 A225 225 0 1 1 {185 + dx} 60Z
+    M{230 + dx} 150 L{410 + dx} 210 L{230 + dx} 330Z
+    M{290 + dx} 170 L{350 + dx} 190 L{350 + dx} 130Z
+    """
+
+  expect fit_of(text) == Fit { dx: F64(-dx) } and read(text).adjustment.placement == placement
+  expect windings(text) == [0, 1, 2]
+}
+
+test "small whole numbers are enlarged if they have a quadratic, and not for a cubic" {
+  expect fit_of("M10 10 Q20 0 30 10Z").scale == 30.0
+  expect reread("M10 10 C15 0 25 0 30 10Z") == ("M10,10 C15,0 25,0 30,10 Z", unchanged)
+}
