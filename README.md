@@ -46,12 +46,20 @@ fairly answer either way near one. So the older rules are kept: see
 - Every path is closed. Quadratics and arcs become cubics.
 - An arc that ends where it starts is left out, as in SVG. That goes by the numbers as written, which
   are added up in decimal, so .1 + .2 is .3. Ends that are less than 10⁻³⁰⁰ apart count as one.
-- Path data that's pasted, or written into a link by hand, is rounded to the grid. It's first moved
-  and scaled if it's off the grid, or has fractions and is under 100 across. The page says if it was
-  moved or scaled. It says "rounded" only if that shifted a point or a handle by more than a float's
-  last digits, and then warns that thin regions may have come or gone.
-- Pasted whole numbers keep their exact shape if it's no larger than the grid, wherever it lies. Other
-  data may not: rounding can open a sliver between edges that overlapped, or close one.
+- Path data that's pasted, or written into a link by hand, is rounded to the grid. It may first be
+  moved and scaled, which goes by its outline and its written points, control points included. A
+  subpath that's only a point doesn't count.
+  - If those fit in 640 by 480, it's never shrunk. If they lie on the grid too, and are at least 100
+    across or down, it isn't moved either.
+  - Smaller data is enlarged if it has fractions or is off the grid. It's also enlarged if it has an
+    arc or a quadratic, even if its numbers are whole.
+  - Handles have to be on the grid too. So an arc, an S or a T whose handles wouldn't be gets more
+    points. If that would make more than 200, the data is moved or shrunk until its handles fit.
+- The page says if data was moved or scaled. It says "rounded" only if that shifted a point or a handle
+  by more than a float's last digits, and then warns that thin regions may have come or gone.
+- Lines and cubics in whole numbers keep their exact shape if, with their handles, it's no larger than
+  the grid, wherever it lies. Other data may not: rounding can open a sliver between edges that
+  overlapped, or close one.
 - A region's probe is the middle of a pixel where there's room, and is always exact as a double. The
   one for the outside may be left of the grid. One within 0.01 of an edge is marked `delicate`, and
   isn't put to a browser, whose 32-bit floats may fairly miss it. That happens only in a region that

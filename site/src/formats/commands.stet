@@ -2,7 +2,7 @@
 import ../geometry/ellipse { Arc }
 import ../geometry/spot { Spot }
 import ../geometry/true_curve { TrueCurve }
-import ./pen { LooseNode, Pen }
+import ./pen { Pen }
 import ./scanner { Scanner }
 import ./written { Written, WrittenSpot }
 
@@ -16,13 +16,10 @@ type Reader {
   is_relative: Bool = false,
 }
 
-// Returns the nodes of each subpath.
-pub fn read_strokes(text: Str) -> List<List<LooseNode>> { follow(text).strokes }
-
 // Returns the curves of all the subpaths, with the line that closes each.
 pub fn read_curves(text: Str) -> List<TrueCurve> { follow(text).curves }
 
-fn follow(text: Str) -> Pen {
+pub fn follow(text: Str) -> Pen {
   var reader = Reader { scanner: Scanner(text), pen: Pen() }
   if not text.is_blank() and text.trim()[0] is not 'M' | 'm' { fail reader.scanner.expected("M") }
   while not reader.scanner.is_done() { reader.read_command() }
@@ -49,9 +46,9 @@ fn Reader.draw(edit self, kind: u8) {
     'L' => @pen.line_to(@place())
     'H' => @pen.line_to(WrittenSpot { x: @coordinate(at.x), y: at.y })
     'V' => @pen.line_to(WrittenSpot { x: at.x, y: @coordinate(at.y) })
-    'C' => @draw_cubic(@spot())
+    'C' => @draw_cubic(@control())
     'S' => @draw_cubic(if last_control is :cubic(it) { it.toward(here, 2.0) } else { here })
-    'Q' => @draw_quadratic(@spot())
+    'Q' => @draw_quadratic(@control())
     'T' => @draw_quadratic(if last_control is :quadratic(it) { it.toward(here, 2.0) } else { here })
     'A' => @draw_arc()
     else => @pen.close()
@@ -59,7 +56,7 @@ fn Reader.draw(edit self, kind: u8) {
 }
 
 fn Reader.draw_cubic(edit self, first_control: Spot) {
-  second_control = @spot()
+  second_control = @control()
   end = @place()
   @pen.cubic_to(first_control, second_control, end)
   @last_control = :cubic(second_control)
@@ -84,7 +81,11 @@ fn Reader.draw_arc(edit self) {
   @pen.arc_to(arc, end)
 }
 
-fn Reader.spot(edit self) -> Spot { @place().spot() }
+fn Reader.control(edit self) -> Spot {
+  spot = @place().spot()
+  @pen.note_written_control(spot)
+  spot
+}
 
 fn Reader.place(edit self) -> WrittenSpot {
   at = copy @pen.at

@@ -1,5 +1,8 @@
 import ../geometry/spot { Segment }
+import ./pen { LooseNode }
 import ./scanner { BadPathData }
+
+fn read_strokes(text: Str) -> List<List<LooseNode>> { follow(text).strokes }
 
 // Each stroke's nodes, with any handles that are pulled out, rounded to whole numbers.
 fn traced(text: Str) -> List<Text> {

@@ -1,10 +1,12 @@
 // Turns paths into the text of an SVG `d` attribute, and back.
+import ../geometry/bounds { Bounds }
 import ../geometry/curve { Steps }
 import ../geometry/grid { Edge, Point }
 import ../geometry/path { Node, Path, flatten, is_loop, is_unbroken, max_nodes, node_count }
 import ../geometry/spot { Spot }
-import ./commands { read_strokes }
-import ./pen { LooseNode }
+import ./commands { follow }
+import ./handles { with_handles_on_grid }
+import ./pen { LooseNode, Pen }
 import ./plot { Plot, edges_drawn_by, plot_of, point_in, words_of }
 import ./scanner { BadPathData }
 
@@ -79,26 +81,39 @@ pub type Placement = kept | moved | scaled
 // What had to be done to path data to put it on the grid.
 pub data Adjustment { placement: Placement = :kept, is_rounded: Bool = false }
 
-pub data Reading { paths: List<Path>, adjustment: Adjustment }
+pub data Reading { paths: List<Path>, adjustment: Adjustment, fit: Fit = Fit {} }
 
 // A subpath that's left open is closed, as it is when it's filled.
 pub fn read(text: Str) -> Reading {
-  strokes = read_strokes(text)
-  spots = spots_in(strokes)
-  fit = fit_for(spots)
-  paths = strokes.map(stroke => closed_path(stroke.map(node => fit.node(node))))
-  if node_count(paths) > max_nodes {
+  pen = follow(text)
+  var reading = placed(pen, fit_for(pen, pen.extent()))
+
+  // If there's no room for the nodes that keep its handles on the grid, those are fitted too.
+  if node_count(reading.paths) > max_nodes {
+    reading = placed(pen, fit_for(pen, spots_in(pen.strokes)))
+  }
+
+  if node_count(reading.paths) > max_nodes {
     fail BadPathData {
-      message: "That has {node_count(paths)} points, and the most is {max_nodes}.",
+      message: "That has {node_count(reading.paths)} points, and the most is {max_nodes}.",
     }
   }
 
-  is_rounded = spots.any(spot => fit.rounds(spot))
-  Reading { paths, adjustment: Adjustment { placement: fit.placement(), is_rounded } }
+  reading
 }
 
 // How `read` moves and scales this data.
-pub fn fit_of(text: Str) -> Fit { fit_for(spots_in(read_strokes(text))) }
+pub fn fit_of(text: Str) -> Fit { read(text).fit }
+
+fn placed(pen: Pen, fit: Fit) -> Reading {
+  strokes = pen.strokes.map(stroke => with_handles_on_grid(stroke.map(node => fit.node(node))))
+  is_rounded = spots_in(strokes).any(spot => fit.rounds(spot))
+  Reading {
+    paths: strokes.map(stroke => closed_path(stroke.map(rounded_node))),
+    adjustment: Adjustment { placement: fit.placement(), is_rounded },
+    fit,
+  }
+}
 
 fn spots_in(strokes: [List<LooseNode>]) -> List<Spot> {
   strokes.flat_map(stroke => stroke.flat_map(node => [node.at, node.before, node.after]))
@@ -114,33 +129,34 @@ fn closed_path(take nodes: List<Node>) -> Path {
   Path { nodes }
 }
 
+fn rounded_node(node: LooseNode) -> Node {
+  Node { at: point_for(node.at), before: point_for(node.before), after: point_for(node.after) }
+}
+
+fn point_for(spot: Spot) -> Point { Point.nearest(settled(spot.x), settled(spot.y)) }
+
 pub data Fit { scale: F64 = 1.0, dx: F64 = 0.0, dy: F64 = 0.0 }
 
-fn Fit.node(self, node: LooseNode) -> Node {
-  Node { at: @point(node.at), before: @point(node.before), after: @point(node.after) }
+fn Fit.node(self, node: LooseNode) -> LooseNode {
+  LooseNode { at: @place(node.at), before: @place(node.before), after: @place(node.after) }
 }
 
 pub fn Fit.place(self, spot: Spot) -> Spot {
   Spot { x: spot.x * @scale + @dx, y: spot.y * @scale + @dy }
 }
 
-fn Fit.point(self, spot: Spot) -> Point {
-  placed = @place(spot)
-  Point.nearest(settled(placed.x), settled(placed.y))
-}
-
 fn Fit.placement(self) -> Placement {
   if @scale != 1.0 { :scaled } else if @dx != 0.0 or @dy != 0.0 { :moved } else { :kept }
 }
 
-// Whether rounding shifts the spot by more than a float's last digits, which are worth more the
-// further off the data lies. `settled` drops too much: 300.00001 may be a sliver's far side.
+// Whether rounding shifts a placed spot by more than a float's last digits, which are worth more
+// the further off the data lies. `settled` drops too much: 300.00001 may be a sliver's far side.
 fn Fit.rounds(self, spot: Spot) -> Bool {
   last_digits = min(1.0e-12 * (F64(grid.width) + @dx.abs() + @dy.abs()), 1.0e-4)
-  @place(spot).distance_to(Spot.of(@point(spot))) > last_digits
+  spot.distance_to(Spot.of(point_for(spot))) > last_digits
 }
 
-// Relative commands and arcs leave errors in a number's last digits. This drops them, so that they
+// Scaling and arcs leave errors in a number's last digits. This drops them, so that they
 // can't decide which way a half is rounded, or which side of a limit a number is on.
 fn settled(number: F64) -> F64 { (number * 16384.0).round() / 16384.0 }
 
@@ -148,36 +164,45 @@ fn settled(number: F64) -> F64 { (number * 16384.0).round() / 16384.0 }
 const smallest_to_round = 100.0
 const fit_margin = 20.0
 
-fn fit_for(spots: [Spot]) -> Fit {
-  if spots.all(spot => Spot.of(Point.nearest(spot.x, spot.y)) == spot) { return Fit {} }
+// `extent` is what has to be on the grid.
+fn fit_for(pen: Pen, extent: [Spot]) -> Fit {
+  if extent.is_empty() { return Fit {} }
 
-  var low = spots[0], high = spots[0]
-  for spot in spots {
-    low = Spot { x: min(low.x, spot.x), y: min(low.y, spot.y) }
-    high = Spot { x: max(high.x, spot.x), y: max(high.y, spot.y) }
-  }
+  spots = spots_in(pen.strokes)
+  (needed, with_handles) = (Bounds.of(extent), Bounds.of(spots))
+  is_whole = spots.all(spot => Spot.of(spot.nearest_point()) == spot)
+  must_grow = pen.has_arc_or_quadratic and is_small(needed)
+  if not must_grow and (is_whole or can_stay(needed) or can_stay(with_handles)) { return Fit {} }
 
-  (across, down) = (high.x - low.x, high.y - low.y)
-  is_on_grid = settled(min(low.x, low.y)) >= 0.0 and fits(high.x, high.y)
-  if is_on_grid and settled(max(across, down)) >= smallest_to_round { return Fit {} }
+  // The handles get room too, so that no curve has to be cut, unless that would shrink the data.
+  bounds = if fits(needed) and not fits(with_handles) { needed } else { with_handles }
 
   // It's moved by whole units, for the same reason that it's enlarged by a whole number.
-  scale = scale_for(across, down)
-  middle = low.toward(high, 0.5)
+  (scale, middle) = (scale_for(bounds), bounds.middle())
   dx = settled(F64(grid.width) / 2.0 - middle.x * scale).round()
   dy = settled(F64(grid.height) / 2.0 - middle.y * scale).round()
   Fit { scale, dx, dy }
 }
 
-fn fits(across: F64, down: F64) -> Bool {
-  settled(across) <= F64(grid.width) and settled(down) <= F64(grid.height)
+fn is_small(bounds: Bounds) -> Bool {
+  settled(max(bounds.across(), bounds.down())) < smallest_to_round
+}
+
+fn can_stay(bounds: Bounds) -> Bool {
+  settled(min(bounds.low.x, bounds.low.y)) >= 0.0
+    and fits(Bounds { ..bounds, low: Spot { x: 0.0, y: 0.0 } })
+    and not is_small(bounds)
+}
+
+fn fits(bounds: Bounds) -> Bool {
+  settled(bounds.across()) <= F64(grid.width) and settled(bounds.down()) <= F64(grid.height)
 }
 
 // This is a whole number unless the drawing has to shrink. Then whole coordinates need no rounding,
 // which could open a sliver between edges that overlap.
-fn scale_for(across: F64, down: F64) -> F64 {
-  (width, height) = (F64(grid.width), F64(grid.height))
-  shrink = max(across / (width - 2.0 * fit_margin), down / (height - 2.0 * fit_margin))
-  if not fits(across, down) { return 1.0 / shrink }
+fn scale_for(bounds: Bounds) -> F64 {
+  (width, height) = (F64(grid.width) - 2.0 * fit_margin, F64(grid.height) - 2.0 * fit_margin)
+  shrink = max(bounds.across() / width, bounds.down() / height)
+  if not fits(bounds) { return 1.0 / shrink }
   if shrink > 1.0e-12 { max((1.0 / shrink).floor(), 1.0) } else { 1.0 }
 }

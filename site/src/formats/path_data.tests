@@ -224,3 +224,30 @@ test "small whole numbers are enlarged if they have a quadratic, and not for a c
   expect fit_of("M10 10 Q20 0 30 10Z").scale == 30.0
   expect reread("M10 10 C15 0 25 0 30 10Z") == ("M10,10 C15,0 25,0 30,10 Z", unchanged)
 }
+
+test "whether small data is enlarged doesn't depend on its handles" {
+  expect fit_of("M10 10 Q25 40 40 10Z").scale == 20.0
+  expect fit_of("M73 64 A45 45 0 1 1 127 136 A45 45 0 1 1 73 64Z").scale == 4.0
+  expect fit_of("M100 100 Q120 0 140 100Z") == Fit {}
+
+  // An arc that's left out or straight is no curve.
+  expect fit_of("M10 10 H30 A5 5 0 1 1 30 10 A0 5 0 0 1 20 30Z") == Fit {}
+}
+
+test "a circle may touch the grid's sides wherever it starts" {
+  (x, y) = each((144, 192), (-192, 144))
+  half = "A240 240 0 1 {each(0, 1)}"
+  text = "M{240 + x} {240 + y} {half} {240 - x} {240 - y} {half} {240 + x} {240 + y}Z"
+  expect fit_of(text) == Fit {} and windings(text).size == 1
+}
+
+test "a curve gets another point only where a handle would be off the grid" {
+  circle = "M185 60 A225 225 0 1 1 455 420 A225 225 0 1 1 185 60Z"
+  expect read(circle).paths[0].nodes.map(it => (Int(it.at.x), Int(it.at.y)))
+    == [(185, 60), (320, 15), (500, 105), (455, 420), (320, 465), (140, 375)]
+
+  // Data that has no room for those points is shrunk, and not refused.
+  expect fit_of("{circle} M300 200{" h1".repeat(193)}") == Fit {}
+  full = read("{circle} M300 200{" h1".repeat(195)}")
+  expect node_count(full.paths) == 200 and full.adjustment.placement == :scaled
+}

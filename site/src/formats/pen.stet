@@ -1,6 +1,7 @@
 // Follows SVG's drawing commands, and turns each into cubic curves in floats. It keeps their true
 // curves too.
 import math { pi }
+import ../geometry/bounds { Side }
 import ../geometry/ellipse { Arc, Sweep }
 import ../geometry/spot { Segment, Spot }
 import ../geometry/true_curve { TrueCurve }
@@ -12,12 +13,22 @@ pub data LooseNode { at: Spot, before: Spot, after: Spot }
 pub type Pen {
   pub readonly strokes: List<List<LooseNode>> = [],
   pub readonly curves: List<TrueCurve> = [],
+  pub readonly has_arc_or_quadratic: Bool = false,
   pub readonly at: WrittenSpot = WrittenSpot {},
   start: WrittenSpot = WrittenSpot {},
   is_down: Bool = false,
+  written_controls: List<Spot> = [],
 }
 
 pub fn Pen.new() -> Pen { Pen {} }
+
+pub fn Pen.note_written_control(edit self, spot: Spot) { @written_controls.push(spot) }
+
+// Spots that reach just as far as the outline and the written points do, toward every side.
+pub fn Pen.extent(self) -> List<Spot> {
+  peaks = @curves.flat_map(curve => Side.all.filter_map(side => curve.at(try curve.peak(side))))
+  @strokes.flat_map(stroke => stroke.map(node => node.at)) + @written_controls + peaks
+}
 
 pub fn Pen.move_to(edit self, spot: WrittenSpot) {
   @lift()
@@ -64,6 +75,7 @@ fn Pen.add_node(edit self, first_control: Spot, second_control: Spot, end: Spot)
 
 pub fn Pen.quadratic_to(edit self, control: Spot, end: WrittenSpot) {
   @cubic_to(@at.spot().toward(control, 2.0 / 3.0), end.spot().toward(control, 2.0 / 3.0), end)
+  @has_arc_or_quadratic = true
 }
 
 // SVG leaves out an arc that ends where it starts.
@@ -75,7 +87,7 @@ pub fn Pen.arc_to(edit self, arc: Arc, end: WrittenSpot) {
   sweep = Sweep.of(arc, @at.spot(), end.spot(), @at.step_to(end))
   @curves.push(:arc(sweep))
   if least_radius < 1.0e-9 { @add_node(sweep.from, sweep.to, sweep.to) } else { @add_cubics(sweep) }
-  @at = end
+  (@at, @has_arc_or_quadratic) = (end, true)
 }
 
 // Each quarter turn or less of an arc becomes one cubic.

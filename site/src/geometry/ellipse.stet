@@ -1,5 +1,6 @@
 // SVG's elliptical arcs, in floats.
 import math { pi, tau }
+import ./bounds { Side }
 import ./spot { Spot }
 
 // An arc as path data gives it.
@@ -36,6 +37,15 @@ pub fn Sweep.at(self, t: F64) -> Spot {
   half = @angle * t / 2.0
   (length, heading) = (2.0 * half.sin(), @first_angle + half)
   @ellipse.shift(@from, -length * heading.sin(), length * heading.cos())
+}
+
+// The fraction of the way around at which the ellipse is furthest toward a side. It's over 1 if the
+// arc stops short of there.
+pub fn Sweep.peak(self, side: Side) -> F64 {
+  origin = Spot { x: 0.0, y: 0.0 }
+  (along, across) = (@ellipse.shift(origin, 1.0, 0.0), @ellipse.shift(origin, 0.0, 1.0))
+  turn = side.reach(across).atan2(side.reach(along)) - @first_angle
+  (turn * @angle.sign()).floor_mod(tau) / @angle.abs()
 }
 
 pub data Ellipse { radius_x: F64, radius_y: F64, tilt: F64 }

@@ -1,4 +1,5 @@
 // The curves of path data as SVG defines them, with nothing rounded or flattened.
+import ./bounds { Side }
 import ./ellipse { Sweep }
 import ./spot { Segment, Spot }
 
@@ -22,6 +23,26 @@ pub fn TrueCurve.at(self, t: F64) -> Spot {
     }
     :arc(sweep) => sweep.at(t)
   }
+}
+
+// The `t` at which it turns back from a side, if it does so between its ends.
+pub fn TrueCurve.peak(self, side: Side) -> F64? {
+  t = match self {
+    :line(_) => return none
+    :cubic(a, b, c, d) => try peak_of(side.reach(a), side.reach(b), side.reach(c), side.reach(d))
+    :arc(sweep) => sweep.peak(side)
+  }
+
+  if 0.0 < t < 1.0 { t } else { none }
+}
+
+// A cubic's slope is 3(pt² + 2qt + r), and this is the root where that falls. Each of its two forms
+// loses its digits where the other doesn't.
+fn peak_of(a: F64, b: F64, c: F64, d: F64) -> F64? {
+  (p, q, r) = ((d - a) - 3.0 * (c - b), (c - b) - (b - a), b - a)
+  if q * q <= p * r { return none }
+  root = (q * q - p * r).sqrt()
+  if q < 0.0 { r / (root - q) } else { -(q + root) / p }
 }
 
 // The most that it can stray from its chord, which is an eighth of its largest second derivative.
