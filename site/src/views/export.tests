@@ -268,7 +268,21 @@ test "the reported point follows the drawing, and lasts until a reload" {
   expect tab.value("Reported point") == ""
 }
 
-test "the reported point is in the box's coordinates, which are the grid's after an edit" {
+// What the dialog says of the point, which has to be the same for both paths.
+fn said_of_point(tab: BrowserTab) -> Text {
+  tab.click("Export test")
+  said = note(tab)
+  tab.click("Original")
+  expect note(tab) == said
+  tab.click("Close")
+  said.join(" ")
+}
+
+fn outdated(place: Str) -> Text {
+  "The reported point isn’t used. The path data’s coordinates have changed since it was typed. The same place is now {place}, so type that to use it."
+}
+
+test "a point isn't used while an edit or Undo has changed the box's coordinates" {
   tab = open_page()
   paste(tab, icon)
   report(tab, "12,4")
@@ -276,9 +290,36 @@ test "the reported point is in the box's coordinates, which are the grid's after
   expect last_probe_in(download(tab)).starts_with(`{"x": 320, "y": 64, "winding": -1,`)
   expect last_probe_in(download_original(tab)).starts_with(`{"x": 12, "y": 4, "winding": -1,`)
   tab.click("Reverse all")
-  for file in [download(tab), download_original(tab)] {
-    expect last_probe_in(file).starts_with(`{"x": 12, "y": 4, "winding": 0,`)
-  }
+  expect said_of_point(tab) == outdated("320, 64")
+  files = [download(tab), download_original(tab)]
+  tab.click("Undo")
+  expect said_of_point(tab).contains("is −1,")
+  tab.click("Redo")
+  tab.click("Export test")
+  expect tab.value("Reported point") == "12,4"
+  tab.type("Reported point", "")
+  expect note(tab) == []
+  expect [download_and_close(tab), download_original(tab)] == files
+  report(tab, "320, 64")
+  expect last_probe_in(download_and_close(tab)).starts_with(`{"x": 320, "y": 64, "winding": 1,`)
+  expect said_of_point(tab).contains("is +1,")
+  tab.click("Undo")
+  expect said_of_point(tab) == outdated("12, 4")
+}
+
+test "an edit puts the point out of use only if the data was moved or scaled" {
+  tab = open_page()
+  paste(tab, "M-100 -100 H100 V100 H-100Z")
+  report(tab, "50, 50")
+  tab.click("Close")
+  click_at(tab, 120, 40)
+  tab.press("right")
+  expect said_of_point(tab) == outdated("420, 340")
+  paste(tab, squares)
+  report(tab, "210, 290")
+  tab.click("Close")
+  tab.click("Reverse all")
+  expect said_of_point(tab).contains("is −2,")
 }
 
 test "the dialog says why a point isn't used, and the files are as with an empty field" {
