@@ -11,7 +11,7 @@ import ./viewing
 // put it on the grid.
 pub fn open(take drawing: Drawing, adjustment: Adjustment = Adjustment {}) {
   is_blank = drawing.paths.is_empty()
-  sketch.keep(drawing)
+  sketch.open(drawing)
   tools.choose(if is_blank { :draw } else { :shape })
   inspection.clear()
   viewing.zoom_by(0.0)

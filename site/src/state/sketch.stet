@@ -1,24 +1,25 @@
 // The drawing that's on the board, its history, and all that follows from it.
-import extra/undo
 import ../display/tracing { Tracing }
 import ../editing/drawing { Drawing, NodeId }
+import ../editing/session { Session }
 import ../examples { Example }
 import ../geometry/path { flatten }
 import ../geometry/tangle { Tangle }
 
-pub var kept = Drawing { paths: Example.tangle.paths() }
+var session = Session(Drawing { paths: Example.tangle.paths() })
 
 // While something is dragged, this shows in place of the kept drawing.
 var preview: Drawing? = none
-var history = undo.History<Drawing>.new(max_steps: 200)
 
+pub live kept = @session.drawing
+pub live point = @session.point
 pub live drawing = @preview else @kept
 pub live is_dragging = @drawing != @kept
 live edges = flatten(@drawing.paths, @drawing.steps)
 pub live tangle = Tangle.of(@edges)
 pub live tracing = Tracing.of(@tangle)
-pub live can_undo = @history.can_undo()
-pub live can_redo = @history.can_redo()
+pub live can_undo = @session.can_undo()
+pub live can_redo = @session.can_redo()
 
 // Makes a change as one step of the history, unless it changes only the selection.
 pub fn change(make_change: fn(edit Drawing)) {
@@ -27,11 +28,17 @@ pub fn change(make_change: fn(edit Drawing)) {
   keep(changed)
 }
 
-pub fn keep(take changed: Drawing) {
-  changed.forget_pasted_if_edited()
-  if Drawing { ..changed, selected: @kept.selected } != @kept { @history.record(@kept) }
-  (@kept, @preview) = (changed, none)
+fn keep(take changed: Drawing) {
+  drop_preview()
+  @session.keep(changed)
 }
+
+pub fn open(take drawing: Drawing) {
+  drop_preview()
+  @session.open(drawing)
+}
+
+pub fn type_point(text: Str) { @session.type_point(text) }
 
 pub fn show_preview(take drawing: Drawing) { @preview = drawing }
 pub fn drop_preview() { @preview = none }
@@ -44,15 +51,15 @@ pub fn select(id: NodeId?) { change(it => it.selected = id) }
 
 pub fn undo() {
   drop_preview()
-  @history.undo(edit @kept)
+  @session.undo()
 }
 
 pub fn redo() {
   drop_preview()
-  @history.redo(edit @kept)
+  @session.redo()
 }
 
-pub fn forget_history() { @history.clear() }
+pub fn forget_history() { @session.forget_history() }
 
 // Changes the selected node, if there is one.
 pub fn change_selected(make_change: fn(edit Drawing, NodeId)) {

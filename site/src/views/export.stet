@@ -17,9 +17,6 @@ import ../state/sketch
 
 var format = Format.json
 
-// This outlasts the dialog, so that a path can be cut down and exported again.
-var reported_text = ""
-
 pub view Export(on.close) {
   var is_original = false
 
@@ -37,7 +34,8 @@ pub view Export(on.close) {
         autocomplete="off"
         spellcheck="false"
         placeholder="x, y"
-        value={edit @reported_text}
+        value={sketch.point}
+        on.input={sketch.type_point(value)}
       />
       <small id="reported-hint" class="muted">"In the coordinates of the path data."</small>
     </div>
@@ -52,7 +50,7 @@ pub view Export(on.close) {
 view FlattenedExport(on.close) {
   // Finding the regions can take seconds, so typing a point doesn't do that again.
   live plain = TestCase.of(sketch.kept.paths, sketch.kept.steps)
-  live outcome = @plain.with_reported(@reported_text, sketch.kept.original().placed().fit)
+  live outcome = @plain.with_reported(sketch.point, sketch.kept.original().placed().fit)
   live case = @outcome.0
   live reported = @case.answers.first_where(answer => @case.reported == answer.probe.position)
   live delicate_count = @case.answers.count(answer => answer.probe.is_delicate())
@@ -85,7 +83,7 @@ view OriginalExport(on.close) {
   // The keyboard can open this in the middle of a drag, when the board has no comparison yet.
   live comparison = comparing.comparison else Comparison.of(comparing.original, sketch.tangle)
   live origin = if @comparison.original.is_pasted { "as pasted" } else { "as drawn" }
-  live outcome = OriginalCase.with_reported(@comparison, @reported_text)
+  live outcome = OriginalCase.with_reported(@comparison, sketch.point)
 
   if @outcome.0 is some(case) {
     <p class="muted">
