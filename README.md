@@ -9,13 +9,6 @@ Then export a test case with a probe in each region.
 
 It's written in Stet, whose pages are experimental. It has only been tried in Chromium.
 
-## An open question
-
-Should a reported point that's on an edge, or very near one, be tested all the same? Its ticket
-doesn't except those. But SPEC.md says that a point on an edge is never a probe, and a browser may
-fairly answer either way near one. So the older rules are kept: see
-[The reported point](#the-reported-point).
-
 ## Using it
 
 - **Make a shape.** Drag points, handles and curves, draw new paths, start from an example, or paste
@@ -101,8 +94,14 @@ fairly answer either way near one. So the older rules are kept: see
 
 - It's two numbers, with one comma or spaces between them. They may have signs, fractions and, as in
   path data, exponents. A field that has only spaces is empty.
-- It's in the coordinates of the path data box, as last applied. So once an edit has made the original
-  the drawing's own curves, the same text names a place on the grid.
+- It's in the coordinates that the path data box used, as last applied, when it was typed. An edit to
+  data that was moved or scaled changes those to the grid's, and undoing it changes them back.
+  - While they aren't the point's own, it isn't used, and the dialog says what to type for the same
+    place on the grid. It's used again once the field is changed, or they're its own again.
+  - Applying path data, choosing an example or opening a link takes a point that's in use along: the
+    same numbers are read in the new coordinates. One that's out of use stays where it was.
+  - Undoing or redoing such a step takes the point along only if it was typed before that step was
+    made. Otherwise it stays where it was, as it does for an edit.
 - It's the last probe, with `"reported": true`. Its paint is checked when any probe's would be. If the
   file has a probe at that place already, to the nearest 2⁻³² of a grid unit, that one gets the mark.
 - Original writes the numbers that were typed, as doubles, so `+12.10` is `12.1`. Flattened moves and
@@ -115,7 +114,7 @@ fairly answer either way near one. So the older rules are kept: see
     is used, but it's `delicate`, so the two pages skip it.
   - Under Original, that's wherever it isn't clear. It's never counted in `leftOut`. If it's the only
     clear probe, there's a file with just that one.
-- The field keeps its text until a reload. It's no part of a link or of Undo, and changes nothing
+- The field keeps its text until a reload. That's no part of a link or of Undo, and changes nothing
   outside the dialog.
 
 ## The rules, and how they're kept

@@ -1,6 +1,7 @@
 // The document that a person edits. The selection is part of it, so that Undo brings that back too.
 import ../formats/original { Original }
 import ../formats/pasted { Pasted, reads_as }
+import ../formats/path_data { Fit }
 import ../geometry/curve { Steps }
 import ../geometry/grid { Point }
 import ../geometry/path { Node, Path, max_nodes, node_count, reverse_all }
@@ -37,6 +38,9 @@ pub fn Drawing.original(self) -> Original {
     Original.drawn(@paths)
   }
 }
+
+// How the original's coordinates, which the path data box uses, are placed on the grid.
+pub fn Drawing.fit(self) -> Fit { @original().placed().fit }
 
 // After this, an edit that puts the points back doesn't bring back the pasted data.
 pub fn Drawing.forget_pasted_if_edited(edit self) {

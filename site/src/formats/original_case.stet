@@ -6,7 +6,7 @@ import ../geometry/pixel { is_clear_middle, is_middle }
 import ../geometry/spot { Spot }
 import ./comparison { Check, Comparison }
 import ./path_data { Fit }
-import ./reported { Refusal, Reported }
+import ./reported { Refusal, Reported, TypedPoint }
 
 pub data ClearAnswer {
   region: Size?,       // There's none for a probe that was added for the reported point.
@@ -60,17 +60,20 @@ pub fn OriginalCase.of(comparison: Comparison) -> OriginalCase? {
 }
 
 // The case with the point that was typed, or else without it, with the reason if there's any text.
-pub fn OriginalCase.with_reported(comparison: Comparison, text: Str) -> (OriginalCase?, Refusal?) {
-  claim if not text.is_blank()
-      and Reported.read(text, comparison.fit) returns point
+pub fn OriginalCase.with_reported(
+  comparison: Comparison,
+  typed: TypedPoint,
+) -> (OriginalCase?, Refusal?) {
+  claim if not typed.text.is_blank()
+      and Reported.read(typed, comparison.fit) returns point
       and case_with(point, comparison) returns case {
     identical(result.0, some(case)) and result.1 is none
   } else {
-    identical(result.0, OriginalCase.of(comparison)) and (result.1 is none) == text.is_blank()
+    identical(result.0, OriginalCase.of(comparison)) and (result.1 is none) == typed.text.is_blank()
   }
 
-  if text.is_blank() { return (OriginalCase.of(comparison), none) }
-  (case_with(Reported.read(text, comparison.fit), comparison), none) catch why {
+  if typed.text.is_blank() { return (OriginalCase.of(comparison), none) }
+  (case_with(Reported.read(typed, comparison.fit), comparison), none) catch why {
     (OriginalCase.of(comparison), why)
   }
 }

@@ -7,13 +7,27 @@ import ./path_data { Fit }
 // How far past each side of the grid the point may be.
 const margin = 100
 
+// The field's text, and how the coordinates that it's in are placed on the grid.
+pub data TypedPoint { text: Text = "", fit: Fit = Fit {} }
+
 // Why the point isn't used.
-pub table Refusal | reason: Str {
-  not_two_numbers | "It has to be two numbers, x and y, with a comma or spaces between them."
-  off_the_grid    | "Placed as the drawing was, it’s more than {margin} units off the grid."
-  on_an_edge      | "It’s on an edge of the flattened path, where there’s no winding number."
-  not_clear       | "The original comes within {clear_distance} grid units of it, so a browser may fairly answer either way."
-  no_original     | "A browser couldn’t draw the original."
+pub type Refusal =
+  | not_two_numbers
+  | outdated(same_place: Text)
+  | off_the_grid
+  | on_an_edge
+  | not_clear
+  | no_original
+
+pub fn Refusal.reason(self) -> Text {
+  match self {
+    :not_two_numbers => "It has to be two numbers, x and y, with a comma or spaces between them."
+    :outdated(same_place) => "The path data’s coordinates have changed since it was typed. The same place is now {same_place}, so type that to use it."
+    :off_the_grid => "Placed as the drawing was, it’s more than {margin} units off the grid."
+    :on_an_edge => "It’s on an edge of the flattened path, where there’s no winding number."
+    :not_clear => "The original comes within {clear_distance} grid units of it, so a browser may fairly answer either way."
+    :no_original => "A browser couldn’t draw the original."
+  }
 }
 
 pub data Reported {
@@ -22,16 +36,27 @@ pub data Reported {
 }
 
 // `fit` is how the drawing's original was moved and scaled.
-pub fn Reported.read(text: Str, fit: Fit) -> Reported {
+pub fn Reported.read(point: TypedPoint, fit: Fit) -> Reported {
+  // It's never read in other coordinates than its own, so it can't become another place.
+  claim if succeeds {
+    point.fit == fit
+      and identical(spot_in(point.text), some(result.typed))
+      and result.position == point.fit.place(result.typed).nearest_position()
+  }
+
   claim if succeeds {
     -100 * ticks_per_unit <= result.position.x <= 740 * ticks_per_unit
       and -100 * ticks_per_unit <= result.position.y <= 580 * ticks_per_unit
   }
 
-  typed = spot_in(text) else fail Refusal.not_two_numbers
+  typed = spot_in(point.text) else fail Refusal.not_two_numbers
+  placed = point.fit.place(typed)
+  if point.fit != fit {
+    fail Refusal.outdated(text_for(placed, fit) else fail Refusal.off_the_grid)
+  }
 
   // A spot that's past the furthest position gets that one, which is refused too.
-  position = fit.place(typed).nearest_position()
+  position = placed.nearest_position()
   if is_past_margin(position.x, grid.width) or is_past_margin(position.y, grid.height) {
     fail Refusal.off_the_grid
   }
@@ -45,6 +70,25 @@ fn spot_in(text: Str) -> Spot? {
   [x, y] = parts else return none
   Spot { x: try x.trim().to_float(), y: try y.trim().to_float() }
 }
+
+// What to type for a spot on the grid. There's none if it's too far off for a double.
+fn text_for(placed: Spot, fit: Fit) -> Text? {
+  "{try number_for(placed.x, fit.scale, fit.dx)}, {try number_for(placed.y, fit.scale, fit.dy)}"
+}
+
+// It has the fewest decimal places that lead to the same tick, so a float's last digits don't show.
+fn number_for(placed: F64, scale: F64, shift: F64) -> F64? {
+  number = (placed - shift) / scale
+  if not number.is_finite() { return none }
+  for places in 0..=30 {
+    rounded = try number.to_fixed(places).to_float()
+    if ticks_in(rounded * scale + shift) == ticks_in(placed) { return rounded }
+  }
+
+  number
+}
+
+fn ticks_in(units: F64) -> F64 { (units * F64(ticks_per_unit)).round() }
 
 fn is_past_margin(ticks: Int, size: Int) -> Bool {
   ticks < -margin * ticks_per_unit or ticks > (size + margin) * ticks_per_unit

@@ -1,7 +1,8 @@
 import ./helpers { icon, sliver }
 
 fn on_grid(text: Str, drawing: Str = "") -> Spot {
-  Spot.at(Reported.read(text, path_data.fit_of(drawing)).position)
+  fit = path_data.fit_of(drawing)
+  Spot.at(Reported.read(TypedPoint { text, fit }, fit).position)
 }
 
 test "a comma or spaces may part the numbers" {
@@ -40,4 +41,28 @@ test "the point is moved and scaled as the drawing was, before it's held to the 
 test "the point is placed to within a millionth in data that's moved by 10⁹" {
   placed = on_grid("1000000100.1 0.3", drawing: "M1000000000 0 h400 v300 z")
   expect placed.distance_to(Spot { x: 220.1, y: 90.3 }) < 1.0e-6
+}
+
+// The point is typed for one drawing, and read for another.
+fn refusal(text: Str, from: Str, to: Str) -> Refusal? {
+  (point, fit) = (TypedPoint { text, fit: path_data.fit_of(from) }, path_data.fit_of(to))
+  _ = Reported.read(point, fit) catch why { return why }
+  none
+}
+
+test "a point in other coordinates is refused, with the shortest text for the same place" {
+  for (text, from, to, same_place) in [
+    ("12,4", icon, "", "320, 64"),
+    ("12.1, 4.3", icon, "", "322.2, 70.6"),
+    ("320 64", icon, "", "7096, 1384"),
+    ("322.2, 70.6", "", icon, "12.1, 4.3"),
+    ("56 -46", "", icon, "0, -1"),
+    ("450 900", sliver, "", "320, 460"),
+    ("320, 460", "", sliver, "450, 900"),
+  ] {
+    expect refusal(text, from, to) == Refusal.outdated(same_place)
+  }
+
+  expect refusal("here", icon, "") == Refusal.not_two_numbers
+  expect refusal("1.7e308 4", icon, "") == Refusal.off_the_grid
 }

@@ -10,7 +10,7 @@ import ../geometry/tangle { Tangle }
 import ../geometry/winding { is_on_path, winding_number }
 import ./path_data { Fit }
 import ./plot { edges_drawn_by }
-import ./reported { Refusal, Reported }
+import ./reported { Refusal, Reported, TypedPoint }
 
 pub data Answer { probe: Probe, winding: Int, nonzero: Bool, even_odd: Bool }
 
@@ -82,17 +82,17 @@ pub fn TestCase.of(paths: [Path], steps: Steps) -> TestCase {
 }
 
 // The case with the point that was typed, or else as it was, with the reason if there's any text.
-pub fn TestCase.with_reported(self, text: Str, fit: Fit) -> (TestCase, Refusal?) {
-  claim if not text.is_blank()
-      and Reported.read(text, fit) returns point
+pub fn TestCase.with_reported(self, typed: TypedPoint, fit: Fit) -> (TestCase, Refusal?) {
+  claim if not typed.text.is_blank()
+      and Reported.read(typed, fit) returns point
       and @with_probe_at(point.position) returns case {
     identical(result.0, case) and result.1 is none
   } else {
-    identical(result.0, self) and (result.1 is none) == text.is_blank()
+    identical(result.0, self) and (result.1 is none) == typed.text.is_blank()
   }
 
-  if text.is_blank() { return (self, none) }
-  (@with_probe_at(Reported.read(text, fit).position), none) catch why { (self, why) }
+  if typed.text.is_blank() { return (self, none) }
+  (@with_probe_at(Reported.read(typed, fit).position), none) catch why { (self, why) }
 }
 
 fn TestCase.with_probe_at(self, position: Position) -> TestCase {

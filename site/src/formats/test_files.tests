@@ -7,7 +7,7 @@ import ../geometry/slow_model { Model }
 import ../geometry/winding { is_on_path, winding_number }
 import ./helpers as drawings { arch, arch_and_square, far_off, icon, squares }
 import ./path_data
-import ./reported { Refusal }
+import ./reported { Refusal, TypedPoint }
 
 data ReadProbe is Json {
   x: F64,
@@ -108,7 +108,8 @@ test "a file's answers are right for the path in that file" (
 // The JSON with this text for the reported point, and why that wasn't used.
 fn reporting(text: Str, point: Str, steps: Steps = 16) -> (Text, Refusal?) {
   plain = TestCase.of(path_data.read(text).paths, steps)
-  (case, refusal) = plain.with_reported(point, path_data.fit_of(text))
+  fit = path_data.fit_of(text)
+  (case, refusal) = plain.with_reported(TypedPoint { text: point, fit }, fit)
   (Format.json.write(case), refusal)
 }
 

@@ -34,7 +34,7 @@ pub view Export(on.close) {
         autocomplete="off"
         spellcheck="false"
         placeholder="x, y"
-        value={sketch.point}
+        value={sketch.point.text}
         on.input={sketch.type_point(value)}
       />
       <small id="reported-hint" class="muted">"In the coordinates of the path data."</small>
@@ -50,7 +50,7 @@ pub view Export(on.close) {
 view FlattenedExport(on.close) {
   // Finding the regions can take seconds, so typing a point doesn't do that again.
   live plain = TestCase.of(sketch.kept.paths, sketch.kept.steps)
-  live outcome = @plain.with_reported(sketch.point, sketch.kept.original().placed().fit)
+  live outcome = @plain.with_reported(sketch.point, sketch.kept.fit())
   live case = @outcome.0
   live reported = @case.answers.first_where(answer => @case.reported == answer.probe.position)
   live delicate_count = @case.answers.count(answer => answer.probe.is_delicate())
@@ -113,7 +113,7 @@ view OriginalExport(on.close) {
 view PointNote(refusal: Refusal?, winding: Int? = none, is_delicate: Bool = false) {
   <div class="point-note" role="status">
     if refusal is some(why) {
-      <p class="alert warning">"The reported point isn’t used. {why.reason}"</p>
+      <p class="alert warning">"The reported point isn’t used. {why.reason()}"</p>
     } else if winding is some(number) {
       <p class="alert">
         "The reported point’s winding number is {signed(number)}, and {filling(number)}."

@@ -375,3 +375,17 @@ test "the reported point, and keys pressed in its field, change nothing outside 
   wait(1s)
   expect tab.screen() == before
 }
+
+test "a point that's in use goes along to other path data, and an outdated one stays outdated" {
+  tab = open_page()
+  paste(tab, squares)
+  report(tab, "12,4")
+  tab.click("Close")
+  paste(tab, icon)
+  expect said_of_point(tab).contains("is −1,")
+  tab.click("Reverse all")
+  paste(tab, squares)
+  expect said_of_point(tab) == outdated("320, 64")
+  for _ in 0..3 { tab.click("Undo") }
+  expect last_probe_in(download(tab)).starts_with(`{"x": 12, "y": 4, "winding": 0,`)
+}
