@@ -389,3 +389,21 @@ test "a point that's in use goes along to other path data, and an outdated one s
   for _ in 0..3 { tab.click("Undo") }
   expect last_probe_in(download(tab)).starts_with(`{"x": 12, "y": 4, "winding": 0,`)
 }
+
+test "the browser isn't asked about an arc whose ends its floats would join or part" {
+  (text, why) = each(
+    ("M300 100 a100 100 0 1 1 -.00001 0z", "ends are one point in a browser’s floats"),
+    ("M10000.1 0 h-10000 A5000 5000 0 1 0 .1 0 V5000 Z", "two points in a browser’s floats"),
+  )
+
+  tab = open_page()
+  paste(tab, text)
+  tab.click("Regions")
+  wait(1s)
+  expect tab.has_text(css(".browser-check .success"), "agrees at 2 of 2 probes. It isn’t asked")
+  expect tab.has_text(css(".browser-check"), why) and tab.has_text(css(".differences"), why)
+  open_original(tab)
+  expect tab.has_text(css("dialog .warning"), why) and not tab.is_visible("Download")
+  tab.click("Flattened")
+  expect windings_in(download_and_close(tab)).size == 2
+}
