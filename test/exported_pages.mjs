@@ -51,6 +51,7 @@ try {
   await checkOriginalUnderTransform();
   await checkRandomOriginals();
   await checkLargestOriginal();
+  await checkArcsWithCloseEnds();
   await checkReportedPoints();
   await checkBugAtReportedPoint();
   await checkReportedPointsInLargestDrawing();
@@ -180,6 +181,23 @@ async function checkRandomOriginals() {
 
 async function checkLargestOriginal() {
   await expectOriginalToPass(randomCurves(randomNumbers(), 199, 1, "LHVCSQT"), 4, 300);
+}
+
+// Chromium draws all of these as its floats allow, so no page may say that it fails.
+async function checkArcsWithCloseEnds() {
+  const below = randomNumbers();
+  const outcomes = new Set();
+  for (let i = 0; i < 24; i++) {
+    const [start, stride] = [3000 + below(90000), below(3000) - 1500];
+    const arc = i % 2 ? `A900 900 0 1 0 ${(start + stride) / 10} 100` : `a900 900 0 1 1 -1e-${2 + below(5)} 0`;
+    await openOriginal(`M${start / 10} 100 h${stride / 10} ${arc} v500 z`, 16);
+    const warning = await tab.evaluate(`document.querySelector("dialog .warning")?.textContent`);
+    if (warning) assert.match(warning, /no file for the original.* in a browser’s floats/);
+    else assert.match(await verdictOf((await downloadPages()).html), /^PASS: /);
+    outcomes.add(`${i % 2} ${Boolean(warning)}`);
+  }
+
+  assert.equal(outcomes.size, 4, "each kind of arc should be both exported and held back");
 }
 
 async function checkReportedPoints() {

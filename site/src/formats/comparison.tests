@@ -90,3 +90,39 @@ test "odd numbers in any curve are compared or refused" (commands: OddCommands) 
   comparison = compared(text, steps: 2)
   expect comparison.checks.is_empty() == (comparison.obstacle is not none)
 }
+
+type Strides = List<(i32, Bool)> where it.size <= 4
+type Gap = Int where -3 <= it <= 3
+
+// The pen moves along one axis, by hundred-thousandths. Those are added up exactly, and as floats.
+test "an arc is an obstacle just if it's large, and floats differ on whether its ends are one" (
+  strides: Strides,
+  gap: Gap,
+  is_relative: Bool,
+  is_upright: Bool,
+) {
+  is_large = each(true, false)
+  var text = "M0 0 h400 v400 z M{pair(30_010_000, is_upright)}"
+  var (exact, float) = (30_010_000, float_of(30_010_000))
+  for (stride, closes) in strides {
+    if closes { (exact, float) = (30_010_000, float_of(30_010_000)) }
+    text.add(" {if closes { "z" } else { "" }}l{pair(stride, is_upright)}")
+    (exact, float) = (exact + stride, float + float_of(stride))
+  }
+
+  end = if is_relative {
+    "a9 9 0 {if is_large { 1 } else { 0 }} 1 {pair(gap, is_upright)}"
+  } else {
+    "A9 9 0 {if is_large { 1 } else { 0 }} 1 {pair(exact + gap, is_upright)}"
+  }
+
+  float_end = if is_relative { float + float_of(gap) } else { float_of(exact + gap) }
+  expect (compared("{text} {end}", steps: 1).obstacle is not none)
+    == (is_large and (gap == 0) != (float_end == float))
+}
+
+fn pair(along: Int, is_upright: Bool) -> Text {
+  if is_upright { "0 {along}e-5" } else { "{along}e-5 0" }
+}
+
+fn float_of(parts: Int) -> F32 { "{parts}e-5".to_f32() else panic("too large for a float") }
