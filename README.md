@@ -89,6 +89,10 @@ It's written in Stet, whose pages are experimental. It has only been tried in Ch
   - It has a comma that follows no number, or a decimal point with no digit after it. This page reads
     past those, but a browser stops there. A comma between a number and a command is let through,
     since Chromium reads it.
+  - It has an arc with the large-arc flag whose ends are two points as written, but one when each
+    number and sum is a 32-bit float, or the other way round. `M300 100 a100 100 0 1 1 -.00001 0z` is
+    one. The board and the Flattened export still follow the written numbers.
+- A browser's floats may still fail other extreme data, so check that before you file a bug about it.
 
 ### The reported point
 

@@ -51,6 +51,7 @@ try {
   await checkOriginalUnderTransform();
   await checkRandomOriginals();
   await checkLargestOriginal();
+  await checkOddArcs();
   await checkArcsWithCloseEnds();
   await checkReportedPoints();
   await checkBugAtReportedPoint();
@@ -155,6 +156,8 @@ async function checkOriginals() {
     ["M100 100.4 H300 V100.5 H100 Z", "1 probe, 1 pixel, 1 probe left out", 4],
     ["M100 200 Q250 0 400 201 Q400 500 200 200 Q150 400 100 200 Z", "2 probes, 1 pixel", 6, 1],
     ["M100120 -99910 h400 v300", "2 probes, 2 pixels", 8],
+    ["M10000.1 0 H.1 A5000 5000 0 1 0 .1 0 V5000 Z", "2 probes, 2 pixels", 8],
+    ["M300 100 a100 100 0 1 1 -.0001 0z", "2 probes, 2 pixels", 8],
   ]) {
     await expectPass(await originalsOf(data, steps), totals, subtests);
   }
@@ -181,6 +184,23 @@ async function checkRandomOriginals() {
 
 async function checkLargestOriginal() {
   await expectOriginalToPass(randomCurves(randomNumbers(), 199, 1, "LHVCSQT"), 4, 300);
+}
+
+async function checkOddArcs() {
+  const circle = "M185 60 A225 225 0 1 1 455 420 A225 225 0 1 1 185 60Z";
+  for (const [data, totals, subtests] of [
+    ["M100.1 100 h200.2 A50 50 0 1 0 300.3 100 V300 H100.1 Z", "2 probes, 2 pixels", 8],
+    ["M.1 .1 h.2 A1 1 0 1 0 .3 .1 V2.1 H.1Z", "2 probes, 2 pixels", 8],
+    [`${circle} M230 150 L410 210 L230 330Z M290 170 L350 190 L350 130Z`, "4 probes, 4 pixels", 16],
+  ]) {
+    for (const pages of await exportsWith("", data)) await expectPass(pages, totals, subtests);
+  }
+
+  await open("");
+  await visit("/index.html#pasted_16_M300_100_a100_100_0_1_1_-.00001_0z_end");
+  await click("Export test");
+  await until("the disc", () => tab.evaluate(`document.querySelector("dialog")?.textContent.includes("M300,100 ")`));
+  await expectPass(await downloadPages(), "2 probes, 2 pixels", 8);
 }
 
 // Chromium draws all of these as its floats allow, so no page may say that it fails.
@@ -344,7 +364,8 @@ async function openOriginal(data, steps) {
   await visit(`/index.html#pasted_${steps}_${data.replaceAll(" ", "_")}_end`);
   await click("Export test");
   await click("Original");
-  await until("the original", () => tab.evaluate(`document.querySelector("dialog")?.textContent.includes("${data}")`));
+  const hasOpened = text => text?.includes(data) || text?.includes("no file for the original");
+  await until("the original", async () => hasOpened(await tab.evaluate(`document.querySelector("dialog")?.textContent`)));
 }
 
 async function originalsOf(data, steps = 16) {

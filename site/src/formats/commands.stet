@@ -1,7 +1,6 @@
 // Reads the commands of SVG path data, such as "M0 0 h10 q5 5 0 10 z".
 import ../geometry/ellipse { Arc }
 import ../geometry/spot { Spot }
-import ../geometry/true_curve { TrueCurve }
 import ./pen { Pen }
 import ./scanner { Scanner }
 import ./written { Written, WrittenSpot }
@@ -16,9 +15,8 @@ type Reader {
   is_relative: Bool = false,
 }
 
-// Returns the curves of all the subpaths, with the line that closes each.
-pub fn read_curves(text: Str) -> List<TrueCurve> { follow(text).curves }
-
+// Returns the pen, which has each subpath's nodes, and the true curves with the line that closes
+// each.
 pub fn follow(text: Str) -> Pen {
   var reader = Reader { scanner: Scanner(text), pen: Pen() }
   if not text.is_blank() and text.trim()[0] is not 'M' | 'm' { fail reader.scanner.expected("M") }

@@ -1,4 +1,5 @@
 import ../geometry/spot { Segment }
+import ./helpers { read_curves }
 import ./pen { LooseNode }
 import ./scanner { BadPathData }
 

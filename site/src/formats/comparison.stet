@@ -20,6 +20,8 @@ pub fn Check.other_winding(self) -> Int? {
 pub table Obstacle | reason: Str {
   too_far          | "The data lies too far off for a browser’s floats to place it."
   misspelled       | "The data has a stray comma or decimal point, where a browser would stop reading."
+  joined_ends      | "An arc’s ends are one point in a browser’s floats, though they’re two as written."
+  parted_ends      | "An arc’s ends are two points in a browser’s floats, though they’re one as written."
 }
 
 pub data Comparison {
@@ -71,7 +73,11 @@ fn obstacle_to(original: Original, placed: Placed) -> Obstacle? {
 
   // The drawing has a line for an arc whose radius is nearly 0, so the true one may go anywhere.
   if not placed.curves.all(curve => curve.slack() <= furthest) { return :too_far }
-  if original.is_misspelled() { :misspelled } else { none }
+  if original.is_misspelled() { return :misspelled }
+  match try placed.float_slip {
+    :joins_ends => :joined_ends
+    :parts_ends => :parted_ends
+  }
 }
 
 // This allows for a float's last digits, but for less than any probe's distance from an edge.

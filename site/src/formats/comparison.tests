@@ -91,6 +91,22 @@ test "odd numbers in any curve are compared or refused" (commands: OddCommands) 
   expect comparison.checks.is_empty() == (comparison.obstacle is not none)
 }
 
+test "nothing is compared if a browser's floats would join or part a large arc's ends" {
+  for (text, obstacle) in [
+    ("M300 100 a100 100 0 1 1 -.00001 0z", some(Obstacle.joined_ends)),
+    ("M300 100 a100 100 0 1 1 -.0001 0z", none),
+    ("M300 100 a100 100 0 1 1 -.00001 .0001z", none),
+    ("M10000.1 0 h-10000 A5000 5000 0 1 0 .1 0 V5000 Z", some(Obstacle.parted_ends)),
+    ("M10000.1 0 H.1 A5000 5000 0 1 0 .1 0 V5000 Z", none),
+
+    // Even an arc that's left out takes a browser's pen to its end.
+    ("M10000.1 0 h-10000 A9 9 0 0 0 .1 0 A5000 5000 0 1 0 .1 0 V5000 Z", none),
+  ] {
+    expect compared(text).obstacle == obstacle
+      and compared(text).checks.is_empty() == (obstacle is not none)
+  }
+}
+
 type Strides = List<(i32, Bool)> where it.size <= 4
 type Gap = Int where -3 <= it <= 3
 

@@ -3,8 +3,9 @@ import ../geometry/ellipse { Sweep }
 import ../geometry/path { Path }
 import ../geometry/spot { Segment }
 import ../geometry/true_curve { TrueCurve }
-import ./commands { read_curves }
+import ./commands { follow }
 import ./path_data { Fit }
+import ./pen { FloatSlip }
 
 // `is_pasted` is true of data that was written into a link by hand, too.
 pub data Original { text: Text, is_pasted: Bool }
@@ -14,14 +15,14 @@ pub fn Original.drawn(paths: [Path]) -> Original {
 }
 
 // The original's true curves, moved and scaled as the drawing was.
-pub data Placed { fit: Fit, curves: List<TrueCurve> }
+pub data Placed { fit: Fit, curves: List<TrueCurve>, float_slip: FloatSlip? }
 
 pub fn Original.placed(self) -> Placed {
-  (fit, curves) = (path_data.fit_of(@text), read_curves(@text)) catch e {
+  (fit, pen) = (path_data.fit_of(@text), follow(@text)) catch e {
     panic("an original has been read before: {e.message}")
   }
 
-  Placed { fit, curves: curves.map(curve => place(curve, fit)) }
+  Placed { fit, curves: pen.curves.map(curve => place(curve, fit)), float_slip: pen.float_slip }
 }
 
 fn place(curve: TrueCurve, fit: Fit) -> TrueCurve {

@@ -10,10 +10,14 @@ import ./written { WrittenSpot }
 // A node that hasn't been put on the grid yet.
 pub data LooseNode { at: Spot, before: Spot, after: Spot }
 
+// What a browser's floats do to the ends of a large arc. Either way, a circle comes or goes.
+pub type FloatSlip = joins_ends | parts_ends
+
 pub type Pen {
   pub readonly strokes: List<List<LooseNode>> = [],
   pub readonly curves: List<TrueCurve> = [],
   pub readonly has_arc_or_quadratic: Bool = false,
+  pub readonly float_slip: FloatSlip? = none,
   pub readonly at: WrittenSpot = WrittenSpot {},
   start: WrittenSpot = WrittenSpot {},
   is_down: Bool = false,
@@ -80,7 +84,16 @@ pub fn Pen.quadratic_to(edit self, control: Spot, end: WrittenSpot) {
 
 // SVG leaves out an arc that ends where it starts.
 pub fn Pen.arc_to(edit self, arc: Arc, end: WrittenSpot) {
-  if @at.is_same_point(end) { return }
+  is_point = @at.is_same_point(end)
+  if arc.is_large and is_point != @at.is_same_in_floats(end) and @float_slip is none {
+    @float_slip = if is_point { :parts_ends } else { :joins_ends }
+  }
+
+  if is_point {
+    @at = end
+    return
+  }
+
   least_radius = min(arc.radius_x.abs(), arc.radius_y.abs())
   if least_radius == 0.0 { return @line_to(end) }
 

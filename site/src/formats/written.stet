@@ -6,11 +6,12 @@ import ../geometry/spot { Spot }
 // Digits past this are dropped, so that no exponent can make a sum slow. A double ends about here.
 const last_place = -320
 
-// It's `digits` times ten to the `exponent`, and `double` is the nearest to that.
-pub type Written { digits: big.Integer, exponent: Int, pub readonly double: F64 }
+// It's `digits` times ten to the `exponent`, and `double` is the nearest to that. `float` is what a
+// browser has for it, after rounding each number and each sum to 32 bits.
+pub type Written { digits: big.Integer, exponent: Int, pub readonly double: F64, float: F32 }
 
 pub fn Written.zero() -> Written {
-  Written { digits: big.Integer.from_int(0), exponent: 0, double: 0.0 }
+  Written { digits: big.Integer.from_int(0), exponent: 0, double: 0.0, float: 0.0 }
 }
 
 // Returns none if it isn't a number that a double can hold.
@@ -30,6 +31,7 @@ pub fn Written.read(text: Str) -> Written? {
     digits: try big.Integer.parse_decimal(kept, max_digits: kept.size),
     exponent: exponent + dropped,
     double,
+    float: text.to_f32() else F32.infinity().copysign(F32(double)),
   }
 }
 
@@ -37,11 +39,11 @@ pub fn Written.plus(self, other: Written) -> Written {
   exponent = min(@exponent, other.exponent)
   digits = @digits_at(exponent).add(other.digits_at(exponent))
   double = "{digits}e{exponent}".to_float() else panic("a sum is too large for a double")
-  Written { digits, exponent, double }
+  Written { digits, exponent, double, float: @float + other.float }
 }
 
 fn Written.negated(self) -> Written {
-  Written { digits: @digits.neg(), exponent: @exponent, double: -@double }
+  Written { digits: @digits.neg(), exponent: @exponent, double: -@double, float: -@float }
 }
 
 fn Written.digits_at(self, exponent: Int) -> big.Integer {
@@ -61,4 +63,8 @@ pub fn WrittenSpot.step_to(self, other: WrittenSpot) -> Spot {
 pub fn WrittenSpot.is_same_point(self, other: WrittenSpot) -> Bool {
   step = @step_to(other)
   step.x.hypot(step.y) < 1.0e-300
+}
+
+pub fn WrittenSpot.is_same_in_floats(self, other: WrittenSpot) -> Bool {
+  @x.float == other.x.float and @y.float == other.y.float
 }

@@ -1,6 +1,6 @@
 import math { pi, tau }
 import random
-import ../formats/commands { read_curves }
+import ../formats/helpers { read_curves }
 import ./curve_model { along_arc, on_cubic, on_quadratic, sampled }
 
 fn found(text: Str, x: F64, y: F64) -> Finding { Finding.at(Spot { x, y }, read_curves(text)) }
