@@ -251,3 +251,11 @@ test "a curve gets another point only where a handle would be off the grid" {
   full = read("{circle} M300 200{" h1".repeat(195)}")
   expect node_count(full.paths) == 200 and full.adjustment.placement == :scaled
 }
+
+test "a tiny radius grows to make a half disc, and only 0 makes a line" {
+  half_disc = "M100 300 A1e-10 1e-10 0 0 1 300 300Z"
+  expect windings(half_disc) == [1]
+  expect flattened(half_disc) == flattened("M100 300 A100 100 0 0 1 300 300Z")
+  expect flattened("M100 300 A{each("0 0", "1e-400 -0.0e9")} 0 0 1 300 300Z")
+    == "M100,300 L300,300 Z"
+}
