@@ -4,6 +4,7 @@ import random
 import ../geometry/curve_model { along_arc, on_cubic, on_quadratic, sampled }
 import ../geometry/spot { Segment, Spot }
 import ./path_data { Fit, fit_of, read }
+import ./scanner { BadPathData }
 
 // `written` has the points that the text gives, with its control points.
 data Shape { text: Text, written: List<Spot>, outline: List<Spot> }
@@ -138,4 +139,42 @@ test "data with an arc or a quadratic is enlarged if it's under 100 across" (see
 
 test "data that's too large is shrunk, and keeps its shape" (seed: u32) {
   expect_board_to_show(boxed(seed, mixes[each(0..4)], -50.0, 0.0, each(660.0, 9000.0), 9000.0))
+}
+
+type Radius = Int where 1 <= it <= 99
+type Power = Int where 2 <= it <= 305
+
+// Radii that are too short grow in proportion, so only their ratio matters.
+test "radii grow as SVG says, however small they are" (
+  radii: (Radius, Radius),
+  power: Power,
+  degrees: i16,
+  end: (u8, u8),
+) {
+  (large, sweep) = each((0, 0), (0, 1), (1, 1))
+  (from, to) = (Spot { x: 300.0, y: 300.0 }, Spot { x: F64(end.0), y: F64(end.1) })
+  short = Spot { x: F64(radii.0) / 100.0, y: F64(radii.1) / 100.0 }
+  expect_board_to_show(Shape {
+    text: "M300 300 A{radii.0}e-{power} -{radii.1}e-{power} {degrees} {large} {sweep} {to.x} {to.y}",
+    written: [from, to],
+    outline: [from] + along_arc(from, to, short, F64(degrees), large, sweep),
+  })
+}
+
+// Along the chord, the ellipse is no more than that chord. Across it, it's a needle of great
+// height.
+test "one tiny radius makes a needle that lies as the arc is tilted" (power: Power) {
+  eighths = each(-8..=8)
+  (x, y) = [(1, 0), (1, 1), (0, 1), (-1, 1)][eighths.floor_mod(4)]
+  rest = "{45 * eighths} 0 1 {300 + 100 * x} {200 + 100 * y}"
+  expect fit_of("M300 200 A1 1e-{power + 2} {rest}") == Fit {}
+  if power < 290 {
+    height = 50.0 * F64(x).hypot(F64(y)) * F64.from_decimal(1, power)
+    expect 400.0 < fit_of("M300 200 A1e-{power} 1 {rest}").scale * height < 640.0
+  }
+}
+
+test "an arc that floats can't draw is refused, and never drawn as something else" {
+  radii = each("1e-400 1e-400", "5e-324 7e-324", "1 1e-99999999999999999999", "1e-300 1e15")
+  expect read("M100 300 A{radii} 0 0 1 300 300Z") fails BadPathData { .. }
 }
