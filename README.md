@@ -39,6 +39,8 @@ It's written in Stet, whose pages are experimental. It has only been tried in Ch
 - Every path is closed. Quadratics and arcs become cubics.
 - An arc that ends where it starts is left out, as in SVG. That goes by the numbers as written, which
   are added up in decimal, so .1 + .2 is .3. Ends that are less than 10⁻³⁰⁰ apart count as one.
+- A radius of 0 makes a line, and any other that's too short grows, as in SVG. Data is refused, with
+  the reason, if a radius is under about 10⁻³⁰⁸, or would have to grow past 10³⁰⁰.
 - Path data that's pasted, or written into a link by hand, is rounded to the grid. It may first be
   moved and scaled, which goes by its outline and its written points, control points included. A
   subpath that's only a point doesn't count.
@@ -85,7 +87,6 @@ It's written in Stet, whose pages are experimental. It has only been tried in Ch
   those to the grid. Paint is checked at each that's the middle of a grid pixel.
 - Nothing is compared, asked or exported for an original that a browser couldn't draw:
   - The transform moves it more than 100,000 across or down, which is too far for a browser's floats.
-    So is an arc with a radius near 0 that grows to more than that.
   - It has a comma that follows no number, or a decimal point with no digit after it. This page reads
     past those, but a browser stops there. A comma between a number and a command is let through,
     since Chromium reads it.

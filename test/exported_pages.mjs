@@ -191,6 +191,7 @@ async function checkOddArcs() {
   for (const [data, totals, subtests] of [
     ["M100.1 100 h200.2 A50 50 0 1 0 300.3 100 V300 H100.1 Z", "2 probes, 2 pixels", 8],
     ["M.1 .1 h.2 A1 1 0 1 0 .3 .1 V2.1 H.1Z", "2 probes, 2 pixels", 8],
+    ["M100 300 A1e-10 1e-10 0 0 1 300 300Z", "2 probes, 2 pixels", 8],
     [`${circle} M230 150 L410 210 L230 330Z M290 170 L350 190 L350 130Z`, "4 probes, 4 pixels", 16],
   ]) {
     for (const pages of await exportsWith("", data)) await expectPass(pages, totals, subtests);

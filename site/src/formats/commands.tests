@@ -29,6 +29,7 @@ test "lines may be absolute or relative, and repeat" {
 test "numbers may be packed together" {
   expect traced("M1e1-2.2.9.9+3,4E+1 5.") fails BadPathData {
     message: "Expected a number at the end.",
+    ..,
   }
 
   expect traced("M1e1-2.2.9.9+3,4E+1") == ["10,-2 1,1 3,40"]
@@ -53,15 +54,17 @@ test "an arc may be tilted, too small or flat" {
 }
 
 test "a mistake is pointed out" {
-  expect traced("L1 1") fails BadPathData { message: "Expected M at “L1 1”." }
-  expect traced("M1 1 L2 é") fails BadPathData { message: "Expected a number at “é”." }
-  expect traced("M1 1 L2 2 Z 3") fails BadPathData { message: "Expected a command at “3”." }
+  expect traced("L1 1") fails BadPathData { message: "Expected M at “L1 1”.", .. }
+  expect traced("M1 1 L2 é") fails BadPathData { message: "Expected a number at “é”.", .. }
+  expect traced("M1 1 L2 2 Z 3") fails BadPathData { message: "Expected a command at “3”.", .. }
   expect traced("M1 1 A1 1 0 2 0 3 3") fails BadPathData {
     message: "Expected 0 or 1 at “2 0 3 3”.",
+    ..,
   }
 
   expect traced("M1 1 L1e99 0") fails BadPathData {
     message: "Expected a smaller number at “1e99 0”.",
+    ..,
   }
 }
 

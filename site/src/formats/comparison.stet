@@ -70,9 +70,6 @@ const furthest = 100000.0
 
 fn obstacle_to(original: Original, placed: Placed) -> Obstacle? {
   if max(placed.fit.dx.abs(), placed.fit.dy.abs()) > furthest { return :too_far }
-
-  // The drawing has a line for an arc whose radius is nearly 0, so the true one may go anywhere.
-  if not placed.curves.all(curve => curve.slack() <= furthest) { return :too_far }
   if original.is_misspelled() { return :misspelled }
   match try placed.float_slip {
     :joins_ends => :joined_ends

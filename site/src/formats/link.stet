@@ -25,16 +25,17 @@ fn write_drawn(drawing: Drawing) -> Text {
     .replace(",", "_")
 }
 
-// Returns none if the link has been damaged. Data that a person gave may need adjusting.
+// Returns none if the link has been damaged. Data that a person gave may need adjusting, and fails
+// if it can't be drawn.
 pub fn read(fragment: Str) -> (Drawing, Adjustment)? {
   if fragment.strip_prefix(pasted_start) is some(rest) {
     return read_as_pasted(try rest.strip_suffix(pasted_end))
   }
 
-  var (drawing, adjustment) = try read_as_pasted(fragment)
-
   // A link that was cut short could still be path data, but of another drawing.
   if not fragment.ends_with("Z") and fragment.cut('_').1 != "" { return none }
+
+  var (drawing, adjustment) = try read_as_pasted(fragment)
 
   // Any link that the page wouldn't have written was written by hand.
   if write_drawn(drawing) == fragment { drawing.pasted = none }
@@ -44,7 +45,11 @@ pub fn read(fragment: Str) -> (Drawing, Adjustment)? {
 fn read_as_pasted(steps_and_data: Str) -> (Drawing, Adjustment)? {
   (count, rest) = steps_and_data.cut('_')
   steps = try Steps.of(try count.to_int())
-  pasted = Pasted.read((try rest).replace("_", " ")) catch _ { return none }
+  pasted = Pasted.read((try rest).replace("_", " ")) catch e {
+    if e.is_undrawable { fail e }
+    return none
+  }
+
   (Drawing.of(pasted, steps), pasted.adjustment)
 }
 

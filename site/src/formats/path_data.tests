@@ -176,6 +176,7 @@ test "a drawing may have 200 points and no more" {
   expect node_count(read("M0 0" + " h1".repeat(199)).paths) == 200
   expect read("M0 0" + " h1".repeat(200)) fails BadPathData {
     message: "That has 201 points, and the most is 200.",
+    ..,
   }
 }
 

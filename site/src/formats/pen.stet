@@ -5,6 +5,7 @@ import ../geometry/bounds { Side }
 import ../geometry/ellipse { Arc, Sweep }
 import ../geometry/spot { Segment, Spot }
 import ../geometry/true_curve { TrueCurve }
+import ./scanner { BadPathData }
 import ./written { WrittenSpot }
 
 // A node that hasn't been put on the grid yet.
@@ -94,12 +95,15 @@ pub fn Pen.arc_to(edit self, arc: Arc, end: WrittenSpot) {
     return
   }
 
-  least_radius = min(arc.radius_x.abs(), arc.radius_y.abs())
-  if least_radius == 0.0 { return @line_to(end) }
+  if arc.radius_x == 0.0 or arc.radius_y == 0.0 { return @line_to(end) }
 
-  sweep = Sweep.of(arc, @at.spot(), end.spot(), @at.step_to(end))
+  sweep = Sweep.of(arc, @at.spot(), end.spot(), @at.step_to(end)) else fail BadPathData {
+    message: "An arc’s radius is too small for this page’s floats to enlarge it as SVG says.",
+    is_undrawable: true,
+  }
+
   @curves.push(:arc(sweep))
-  if least_radius < 1.0e-9 { @add_node(sweep.from, sweep.to, sweep.to) } else { @add_cubics(sweep) }
+  @add_cubics(sweep)
   (@at, @has_arc_or_quadratic) = (end, true)
 }
 

@@ -1,7 +1,8 @@
 // Reads the letters and numbers of SVG path data, which may be packed as tightly as "M1-2.5.5.5".
 import ./written { Written }
 
-pub data BadPathData { message: Text }
+// Data that's undrawable is spelled rightly, so a link that has it isn't damaged.
+pub data BadPathData { message: Text, is_undrawable: Bool = false }
 
 const separators = ascii_set(" ,\t\r\n")
 const digits = ascii_set("0123456789")

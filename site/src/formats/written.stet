@@ -17,11 +17,15 @@ pub fn Written.zero() -> Written {
 // Returns none if it isn't a number that a double can hold.
 pub fn Written.read(text: Str) -> Written? {
   double = try text.to_float()
-  if double.abs() < F64.from_decimal(1, last_place + 1) {
-    return Written { ..Written.zero(), double }
+  (mantissa, power) = text.cut(if text.has('E') { 'E' } else { 'e' })
+  if not mantissa.bytes.any(byte => byte is '1'..='9') { return Written.zero() }
+
+  // Only 0 reads as 0, since a radius of 0 makes a line, and any other makes an arc.
+  least = F64.from_decimal(1, last_place + 1)
+  if double.abs() < least {
+    return Written { ..Written.zero(), double: least.copysign(double) }
   }
 
-  (mantissa, power) = text.cut(if text.has('E') { 'E' } else { 'e' })
   (whole, fraction) = mantissa.cut('.')
   digits = "{whole}{fraction else ""}"
   exponent = (try (power else "0").to_int()) - (fraction?.size else 0)

@@ -22,7 +22,12 @@ pub view Address() {
 
     fragment = if router.fragment().is_empty() { first_example } else { router.fragment() }
     if fragment == @addressed { return }
-    if link.read(fragment) is some((drawing, adjustment)) {
+    opened = link.read(fragment) catch e {
+      toasts.show("That link’s drawing couldn’t be opened. {e.message}", kind: :error)
+      return
+    }
+
+    if opened is some((drawing, adjustment)) {
       @addressed = link.write(drawing)
       opening.open(drawing, adjustment: adjustment)
 

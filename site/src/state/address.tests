@@ -115,3 +115,12 @@ test "a link to pasted data is reported if it's cut, even inside a percent sign'
   tab = open_page("/#pasted_16_M100{each("%", "%2", "%2C100_h200_v200_Z")}")
   expect tab.is_visible("That link is damaged, so its drawing couldn’t be opened.")
 }
+
+test "an arc that can't be drawn is refused with the reason, in a link and in the box" {
+  why = "An arc’s radius is too small for this page’s floats to enlarge it as SVG says."
+  tab = open_page("/#pasted_16_M100_300_A1e-320_1e15_0_0_1_300_300Z_end")
+  expect tab.is_visible("That link’s drawing couldn’t be opened. {why}")
+  tab.click("Paths")
+  tab.type("Path data", "M100 300 A1e-400 1e-400 0 0 1 300 300Z")
+  expect tab.is_visible(why) and tab.is_disabled("Apply")
+}
