@@ -178,3 +178,9 @@ test "an arc that floats can't draw is refused, and never drawn as something els
   radii = each("1e-400 1e-400", "5e-324 7e-324", "1 1e-99999999999999999999", "1e-300 1e15")
   expect read("M100 300 A{radii} 0 0 1 300 300Z") fails BadPathData { .. }
 }
+
+test "a shape of any smallness is shown, or else the page says that it was rounded" {
+  side = "1e-{each(0..=20)}"
+  reading = read(each("M0 0 h{side} v{side} z", "M0 0 a{side} {side} 0 0 1 {side} 0"))
+  expect reading.adjustment.is_rounded or reading.paths[0].nodes.size == 3
+}
