@@ -51,7 +51,8 @@ It's written in Stet, whose pages are experimental. It has only been tried in Ch
   - Handles have to be on the grid too. So an arc, an S or a T whose handles wouldn't be gets more
     points. If that would make more than 200, the data is moved or shrunk until its handles fit.
 - The page says if data was moved or scaled. It says "rounded" only if that shifted a point or a handle
-  by more than a float's last digits, and then warns that thin regions may have come or gone.
+  by more than a float's last digits, or made the whole shape one point, and then warns that thin
+  regions may have come or gone. Points are placed as doubles, so digits past the 16th or so are lost.
 - Lines and cubics in whole numbers keep their exact shape if, with their handles, it's no larger than
   the grid, wherever it lies. Other data may not: rounding can open a sliver between edges that
   overlapped, or close one.

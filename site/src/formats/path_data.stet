@@ -107,12 +107,19 @@ pub fn fit_of(text: Str) -> Fit { read(text).fit }
 
 fn placed(pen: Pen, fit: Fit) -> Reading {
   strokes = pen.strokes.map(stroke => with_handles_on_grid(stroke.map(node => fit.node(node))))
-  is_rounded = spots_in(strokes).any(spot => fit.rounds(spot))
+  is_rounded =
+    spots_in(strokes).any(spot => fit.rounds(spot)) or is_lost(spots_in(pen.strokes), fit)
   Reading {
     paths: strokes.map(stroke => closed_path(stroke.map(rounded_node))),
     adjustment: Adjustment { placement: fit.placement(), is_rounded },
     fit,
   }
+}
+
+// Whether it's a shape that was too small to enlarge, and so becomes one point.
+fn is_lost(spots: [Spot], fit: Fit) -> Bool {
+  spots.any(spot => spot != spots[0])
+    and spots.all(spot => point_for(fit.place(spot)) == point_for(fit.place(spots[0])))
 }
 
 fn spots_in(strokes: [List<LooseNode>]) -> List<Spot> {
