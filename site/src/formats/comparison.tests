@@ -13,6 +13,20 @@ test "curves that flatten well mark no region" {
   expect compared(each(arch, icon, arch_and_square)).marked() == []
 }
 
+test "the board and the original agree about arcs that are left out, grown or cut" {
+  for (text, windings) in [
+    ("M100.1 100 h200.2 A50 50 0 1 0 300.3 100 V300 H100.1 Z", [0, 1][..]),
+    ("M.1 .1 h.2 A1 1 0 1 0 .3 .1 V2.1 H.1Z", [0, 1][..]),
+    ("M100 300 A1e-10 1e-10 0 0 1 300 300Z", [0, 1][..]),
+    (
+      "M185 60 A225 225 0 1 1 455 420 A225 225 0 1 1 185 60Z M230 150 L410 210 L230 330Z M290 170 L350 190 L350 130Z",
+      [0, 0, 2, 1][..],
+    ),
+  ] {
+    expect numbers(compared(text)) == windings.map(it => (it, Finding.clear(it)))
+  }
+}
+
 test "a sliver that rounding opened is marked" {
   comparison = compared(sliver)
   expect comparison.marked() == [2] and numbers(comparison)[2] == (0, :near(1))

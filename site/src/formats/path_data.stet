@@ -163,8 +163,8 @@ fn Fit.rounds(self, spot: Spot) -> Bool {
   spot.distance_to(Spot.of(point_for(spot))) > last_digits
 }
 
-// Scaling and arcs leave errors in a number's last digits. This drops them, so that they
-// can't decide which way a half is rounded, or which side of a limit a number is on.
+// Scaling and arcs leave errors in a number's last digits. This drops them, so that they can't
+// decide which way a half is rounded, or which side of a limit a number is on.
 fn settled(number: F64) -> F64 { (number * 16384.0).round() / 16384.0 }
 
 // Rounding would wreck a drawing that's smaller than this, such as an icon, so that's enlarged.

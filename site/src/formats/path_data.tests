@@ -260,3 +260,7 @@ test "a tiny radius grows to make a half disc, and only 0 makes a line" {
   expect flattened("M100 300 A{each("0 0", "1e-400 -0.0e9")} 0 0 1 300 300Z")
     == "M100,300 L300,300 Z"
 }
+
+test "a circle whose ends all but meet is a disc, whatever floats make of them" {
+  expect windings("M300 100 a100 100 0 1 1 {each("-.00001", "-1e-200")} 0z") == [1]
+}
