@@ -9,6 +9,12 @@ Then export a test case with a probe in each region.
 
 It's written in Stet, whose pages are experimental. It has only been tried in Chromium.
 
+## An open question
+
+Data that fits the grid is never to be shrunk, but its arcs may need a few more points to stay there,
+and a drawing has at most 200. Should data that has no room for them be refused? For now it's shrunk
+or moved, and the page says so, so that links to it still open.
+
 ## Using it
 
 - **Make a shape.** Drag points, handles and curves, draw new paths, start from an example, or paste
@@ -44,12 +50,13 @@ It's written in Stet, whose pages are experimental. It has only been tried in Ch
 - Path data that's pasted, or written into a link by hand, is rounded to the grid. It may first be
   moved and scaled, which goes by its outline and its written points, control points included. A
   subpath that's only a point doesn't count.
-  - If those fit in 640 by 480, it's never shrunk. If they lie on the grid too, and are at least 100
+  - If those fit in 640 by 480, it isn't shrunk. If they lie on the grid too, and are at least 100
     across or down, it isn't moved either.
-  - Smaller data is enlarged if it has fractions or is off the grid. It's also enlarged if it has an
+  - Smaller data is enlarged if it has fractions or a handle off the grid. It's also enlarged if it has an
     arc or a quadratic, even if its numbers are whole.
   - Handles have to be on the grid too. So an arc, an S or a T whose handles wouldn't be gets more
-    points. If that would make more than 200, the data is moved or shrunk until its handles fit.
+    points. If that would make more than 200, the data is moved or shrunk until its handles fit,
+    in spite of the first rule.
 - The page says if data was moved or scaled. It says "rounded" only if that shifted a point or a handle
   by more than a float's last digits, or made the whole shape one point, and then warns that thin
   regions may have come or gone. Points are placed as doubles, so digits past the 16th or so are lost.
@@ -128,14 +135,18 @@ It's written in Stet, whose pages are experimental. It has only been tried in Ch
 Three limits apply to every proof here:
 
 - **The proofs start once a drawing is on the grid.** Reading path data, fitting it to the grid and
-  editing are only tested. So nothing proves that the board shows the shape that you pasted, and
-  [REVIEWS.md](REVIEWS.md) has some arcs where it doesn't.
+  editing are only tested.
 - **They stop before anything is shown or saved.** What's drawn, the page's sentences, the export
   dialog and the files' text are only tested, apart from a Flattened file's `path`.
 - **They say that an answer is right if one is given.** That the code always gives one, and doesn't
   panic, is only tested.
 
 A *position* below is any place whose coordinates are multiples of 2⁻³² of a grid unit.
+
+**The board shows the shape that you pasted,** apart from flattening and any adjustment that the page
+tells you of. This is only tested. [shape.tests](site/src/formats/shape.tests) compares the board's
+curves with a slow model of SVG's formulas, for every kind of curve, shapes that touch the grid's
+sides, and radii down to 10⁻³⁰⁵. Which arcs are left out is tested against sums in whole numbers.
 
 **Flattening.** It's proved that each flattened point is within half a unit, across and down, of its
 place on the curve, that a straight line stays one edge, and that a path's edges make an unbroken
@@ -191,7 +202,7 @@ nothing, too faintly, in the wrong color, by the wrong rule or everywhere, and w
 line taken out or missing its rule. A region whose probe isn't a pixel probe has no paint checked.
 
 **Every number given for the original is true of it, and no exported probe is near it.** This is only
-tested, since the numbers and distances are found in floats, and REVIEWS.md has cases where it fails.
+tested, since the numbers and distances are found in floats.
 The tests use a slow model that follows SVG's own formulas
 ([finding.tests](site/src/geometry/finding.tests)), and run Original pages in Chromium. What's proved
 is how the findings are used:
@@ -224,6 +235,12 @@ edit, Undo, a reload and a link each leave the right original.
 Reading the two numbers, placing them on the grid, and which points beside an edge are refused or
 `delicate` are only tested. So is that the dialog uses the drawing as it is now.
 
+**A probe that's marked as reported is at the place that you typed,** unless other path data has been
+applied or opened since. It's proved that typing gives the point the coordinates of the drawing as it
+is then, that an edit leaves those alone, and that the point is never read in any others. What Apply,
+Undo and Redo do to them is only tested, on drawn sessions
+([session.tests](site/src/editing/session.tests)). So is the text that's offered for the same place.
+
 It's also proved that the two rules disagree just where the number is even and not 0, that a piece
 counts as a rule's boundary just when the rule fills one side of it and not the other, and that the
 crossings listed for a ray add up to the winding number. Areas are only tested. The page's tests need
@@ -236,7 +253,7 @@ Chromium.
 | geometry/ | The rules: flattening, splitting, tracing regions, probes, true curves, and what's proved of them |
 | geometry/proofs/ | The working. Start at place.stet and span.stet for its words, and partition.stet for the argument |
 | formats/ | SVG path data, the original and how it compares, test cases, the reported point and links |
-| editing/, display/ | What each edit does, and how a drawing is shown, as plain functions |
+| editing/, display/ | What each edit, Undo and Redo do, and how a drawing is shown, as plain functions |
 | state/, views/ | The page |
 
 It uses Stet's look, data table, code view, tabs, menus, dialogs, toasts, tooltips, shortcuts, undo
