@@ -17,7 +17,14 @@ pub fn on_quadratic(a: F64, b: F64, c: F64, t: F64) -> F64 {
   (1.0 - t) * (1.0 - t) * a + 2.0 * (1.0 - t) * t * b + t * t * c
 }
 
-pub fn along_arc(p: Spot, q: Spot, radii: Spot, degrees: F64, large: Int, sweep: Int) -> List<Spot> {
+pub fn along_arc(
+  p: Spot,
+  q: Spot,
+  radii: Spot,
+  degrees: F64,
+  large: Int,
+  sweep: Int,
+) -> List<Spot> {
   (sin, cos) = (degrees.to_radians().sin(), degrees.to_radians().cos())
   x = (cos * (p.x - q.x) + sin * (p.y - q.y)) / 2.0
   y = (cos * (p.y - q.y) - sin * (p.x - q.x)) / 2.0

@@ -13,7 +13,7 @@ pub data Sweep { from: Spot, to: Spot, ellipse: Ellipse, first_angle: F64, angle
 const largest_radius = 1.0e300
 
 // `step` goes from one end to the other, which floats may not tell apart. Neither that nor a radius
-// may be 0. Returns none if a radius is too small for a double's digits, or grows too large for one.
+// may be 0. Returns none if a radius is too small for a double's digits, or grows too large.
 pub fn Sweep.of(arc: Arc, from: Spot, to: Spot, step: Spot) -> Sweep? {
   (radius_x, radius_y) = (arc.radius_x.abs(), arc.radius_y.abs())
   if min(radius_x, radius_y) < F64.smallest_normal() { return none }
