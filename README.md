@@ -9,12 +9,6 @@ Then export a test case with a probe in each region.
 
 It's written in Stet, whose pages are experimental. It has only been tried in Chromium.
 
-## An open question
-
-Data that fits the grid is never to be shrunk, but its arcs may need a few more points to stay there,
-and a drawing has at most 200. Should data that has no room for them be refused? For now it's shrunk
-or moved, and the page says so, so that links to it still open.
-
 ## Using it
 
 - **Make a shape.** Drag points, handles and curves, draw new paths, start from an example, or paste
@@ -56,7 +50,7 @@ or moved, and the page says so, so that links to it still open.
     arc or a quadratic, even if its numbers are whole.
   - Handles have to be on the grid too. So an arc, an S or a T whose handles wouldn't be gets more
     points. If that would make more than 200, the data is moved or shrunk until its handles fit,
-    in spite of the first rule.
+    in spite of the first rule, and the page says so.
 - The page says if data was moved or scaled. It says "rounded" only if that shifted a point or a handle
   by more than a float's last digits, or made the whole shape one point, and then warns that thin
   regions may have come or gone. Points are placed as doubles, so digits past the 16th or so are lost.
@@ -129,6 +123,15 @@ or moved, and the page says so, so that links to it still open.
     clear probe, there's a file with just that one.
 - The field keeps its text until a reload. That's no part of a link or of Undo, and changes nothing
   outside the dialog.
+
+### Known limits
+
+- After a canceled touch on the Flattening slider, the board keeps the new value, while the address
+  and the Flattened export keep the old one.
+- A region that rounding removes isn't counted, so the page may say that 0 regions differ.
+- A link that's written by hand has to end in a capital Z, unless it has the `pasted_` form. A damaged
+  link stays in the address.
+- Pasted path data that has a form feed is refused.
 
 ## The rules, and how they're kept
 
