@@ -1,6 +1,9 @@
 import ../examples { Example }
 import ../geometry/grid { Point }
-import ./helpers { arch, arch_and_square, compared, far_off, icon, no_area, sliver }
+import ./helpers {
+  arch, arch_and_square, box_with_no_arc, circle_around_triangles, compared, far_off, half_disc,
+  icon, joined_arc, no_area, odd_number, parted_arc, sliver, small_box_with_no_arc,
+}
 
 // Each region's own number, and what was found of the original.
 fn numbers(comparison: Comparison) -> List<(Int, Finding)> {
@@ -14,14 +17,12 @@ test "curves that flatten well mark no region" {
 }
 
 test "the board and the original agree about arcs that are left out, grown or cut" {
+  circle = circle_around_triangles()
   for (text, windings) in [
-    ("M100.1 100 h200.2 A50 50 0 1 0 300.3 100 V300 H100.1 Z", [0, 1][..]),
-    ("M.1 .1 h.2 A1 1 0 1 0 .3 .1 V2.1 H.1Z", [0, 1][..]),
-    ("M100 300 A1e-10 1e-10 0 0 1 300 300Z", [0, 1][..]),
-    (
-      "M185 60 A225 225 0 1 1 455 420 A225 225 0 1 1 185 60Z M230 150 L410 210 L230 330Z M290 170 L350 190 L350 130Z",
-      [0, 0, 2, 1][..],
-    ),
+    (box_with_no_arc, [0, 1][..]),
+    (small_box_with_no_arc, [0, 1][..]),
+    (half_disc, [0, 1][..]),
+    (circle[..], [0, 0, 2, 1][..]),
   ] {
     expect numbers(compared(text)) == windings.map(it => (it, Finding.clear(it)))
   }
@@ -90,14 +91,12 @@ test "nothing is compared if a browser would stop reading the data" {
   expect compared(each("M1 , 1 h9v9", "M1,1,h9,v9,", "M1.5.5-.5,9e1,3 3")).obstacle is none
 }
 
-const odd_numbers = ["0", "-1", "1e15", "-1e15", "1e-300", "1e-9", "1e-10", ".5", "640", "1", "200"]
-
 type OddCommands = List<(u8, [u8; 6], Bool)> where it.size <= 4
 
 test "odd numbers in any curve are compared or refused" (commands: OddCommands) {
   var text = "M1 1"
   for (kind, picks, flag) in commands {
-    n = picks.map(pick => odd_numbers[pick % odd_numbers.size])
+    n = picks.map(pick => odd_number(pick))
     arc = "{n[..3].join(" ")} {if flag { 1 } else { 0 }} 1 {n[3..5].join(" ")}"
     text.add(["C{n.join(" ")}", "A{arc}", "a{arc}"][kind % 3])
   }
@@ -112,10 +111,10 @@ test "odd numbers in any curve are compared or refused" (commands: OddCommands) 
 
 test "nothing is compared if a browser's floats would join or part a large arc's ends" {
   for (text, obstacle) in [
-    ("M300 100 a100 100 0 1 1 -.00001 0z", some(Obstacle.joined_ends)),
+    (joined_arc, some(Obstacle.joined_ends)),
     ("M300 100 a100 100 0 1 1 -.0001 0z", none),
     ("M300 100 a100 100 0 1 1 -.00001 .0001z", none),
-    ("M10000.1 0 h-10000 A5000 5000 0 1 0 .1 0 V5000 Z", some(Obstacle.parted_ends)),
+    (parted_arc, some(Obstacle.parted_ends)),
     ("M10000.1 0 H.1 A5000 5000 0 1 0 .1 0 V5000 Z", none),
 
     // Even an arc that's left out takes a browser's pen to its end.

@@ -1,6 +1,8 @@
 import json { Json }
 import ../geometry/curve { Steps }
-import ./helpers { arch, arch_and_square, compared, far_off, icon, no_area, sliver, squares }
+import ./helpers {
+  arch, arch_and_square, compared, far_off, icon, no_area, nothing_clear, sliver, squares,
+}
 import ./test_files { Format }
 
 data ReadProbe is Json {
@@ -76,7 +78,7 @@ test "a clear probe has its paint checked just if it's the middle of a pixel" {
 }
 
 test "there's no case if the data is too far off, or no probe is clear" {
-  expect OriginalCase.of(compared(each(far_off, "M100 100 H300 Z M80 100 Z"))) is none
+  expect OriginalCase.of(compared(each(far_off, nothing_clear))) is none
 }
 
 // The JSON with this text for the reported point, if there's a file, and why the point wasn't used.
@@ -150,9 +152,9 @@ test "a point is clear by its distance on the grid from the original, and not fr
 }
 
 test "a clear point makes a file where no other probe is clear, but not past an obstacle" {
-  case = read_with("M100 100 H300 Z M80 100 Z", "5 5")
+  case = read_with(nothing_clear, "5 5")
   expect case.probes.map(it => it.reported) == [true] and case.leftOut == 1
-  expect reporting("M100 100 H300 Z M80 100 Z", "80 100") == (none, :not_clear)
+  expect reporting(nothing_clear, "80 100") == (none, :not_clear)
   expect reporting(far_off, "1000300 10") == (none, :no_original)
   expect reporting("M100,,100 H300 V300", "5 5") == (none, :no_original)
 }

@@ -1,6 +1,10 @@
 import random
 import ../geometry/path { flatten }
 import ../geometry/tangle { Tangle }
+import ./helpers {
+  box_with_no_arc, circle_around_triangles, half_disc, odd_number, parted_arc,
+  small_box_with_no_arc, wide_circle,
+}
 
 const unchanged = Adjustment {}
 const rounded = Adjustment { is_rounded: true }
@@ -180,13 +184,11 @@ test "a drawing may have 200 points and no more" {
   }
 }
 
-const odd_numbers = ["0", "-1", "1e15", "-1e15", "1e-300", "1e-9", ".5", "640", "1"]
-
 test "odd numbers in any command are read or refused" (commands: List<(u8, List<u8>)>) {
   var text = "M1 1"
   for (letter, numbers) in commands {
     text.push("LHVCSQTAaZm".bytes[letter % 11])
-    text.add(numbers.map(n => odd_numbers[n % 9]).join(" "))
+    text.add(numbers.map(n => odd_number(n)).join(" "))
   }
 
   reading = read(text) catch _ { return }
@@ -197,13 +199,9 @@ fn flattened(text: Str) -> Text { write_flattened(read(text).paths, 16) }
 
 test "an arc that ends where it starts is left out, though the pen got there by adding decimals" {
   (text, path, winding) = each(
-    (
-      "M100.1 100 h200.2 A50 50 0 1 0 300.3 100 V300 H100.1 Z",
-      "M100,100 L300,100 L300,300 L100,300 Z",
-      1,
-    ),
-    ("M.1 .1 h.2 A1 1 0 1 0 .3 .1 V2.1 H.1Z", "M298,20 L342,20 L342,460 L298,460 Z", 1),
-    ("M10000.1 0 h-10000 A5000 5000 0 1 0 .1 0 V5000 Z", "M620,90 L20,90 L20,390 Z", -1),
+    (box_with_no_arc, "M100,100 L300,100 L300,300 L100,300 Z", 1),
+    (small_box_with_no_arc, "M298,20 L342,20 L342,460 L298,460 Z", 1),
+    (parted_arc, "M620,90 L20,90 L20,390 Z", -1),
   )
 
   expect flattened(text) == path and windings(text) == [winding]
@@ -211,12 +209,7 @@ test "an arc that ends where it starts is left out, though the pen got there by 
 
 test "a circle on the grid stays there, and opens no sliver between the triangles inside it" {
   (dx, placement) = each((0, Placement.kept), (1000, Placement.moved))
-  text = """
-    M{185 + dx} 60 A225 225 0 1 1 {455 + dx} 420 A225 225 0 1 1 {185 + dx} 60Z
-    M{230 + dx} 150 L{410 + dx} 210 L{230 + dx} 330Z
-    M{290 + dx} 170 L{350 + dx} 190 L{350 + dx} 130Z
-    """
-
+  text = circle_around_triangles(dx: dx)
   expect fit_of(text) == Fit { dx: F64(-dx) } and read(text).adjustment.placement == placement
   expect windings(text) == [0, 1, 2]
 }
@@ -243,7 +236,7 @@ test "a circle may touch the grid's sides wherever it starts" {
 }
 
 test "a curve gets another point only where a handle would be off the grid" {
-  circle = "M185 60 A225 225 0 1 1 455 420 A225 225 0 1 1 185 60Z"
+  circle = wide_circle()
   expect read(circle).paths[0].nodes.map(it => (Int(it.at.x), Int(it.at.y)))
     == [(185, 60), (320, 15), (500, 105), (455, 420), (320, 465), (140, 375)]
 
@@ -254,7 +247,6 @@ test "a curve gets another point only where a handle would be off the grid" {
 }
 
 test "a tiny radius grows to make a half disc, and only 0 makes a line" {
-  half_disc = "M100 300 A1e-10 1e-10 0 0 1 300 300Z"
   expect windings(half_disc) == [1]
   expect flattened(half_disc) == flattened("M100 300 A100 100 0 0 1 300 300Z")
   expect flattened("M100 300 A{each("0 0", "1e-400 -0.0e9")} 0 0 1 300 300Z")

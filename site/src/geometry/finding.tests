@@ -1,6 +1,6 @@
 import math { pi, tau }
 import random
-import ../formats/helpers { read_curves }
+import ../formats/helpers { parted_arc, read_curves }
 import ./curve_model { along_arc, on_cubic, on_quadratic, sampled }
 
 fn found(text: Str, x: F64, y: F64) -> Finding { Finding.at(Spot { x, y }, read_curves(text)) }
@@ -97,5 +97,5 @@ test "findings match a slow model, far from the curves and right beside them" (s
 }
 
 test "an original has no circle where an arc ends as it starts" {
-  expect found("M10000.1 0 h-10000 A5000 5000 0 1 0 .1 0 V5000 Z", 17.05, -4994.32) == :clear(0)
+  expect found(parted_arc, 17.05, -4994.32) == :clear(0)
 }

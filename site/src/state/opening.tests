@@ -1,5 +1,6 @@
 import test_tabs { css }
-import ../page_helpers { has_corner, open_page }
+import ../formats/helpers { sliver }
+import ../page_helpers { has_corner, open_page, paste }
 
 with test_tabs
 
@@ -22,17 +23,12 @@ test "however path data comes in, the page says just what was done to it" {
     ("M-300 0 H200 V400 H-300 Z", (570, 440), notices[1..2]),
     ("M-30 -10 L30 10 L0 47 Z M-9 -3 L15 5 L10 -20 Z", (500, 219), notices[2..3]),
     ("M-200 0 L200 0 L200 200.25 Z", (520, 340), notices[3..4]),
-    ("M0 0 L900 300 L0 900 Z M300 100 L600 200 L600 10 Z", (540, 167), notices[4..5]),
+    (sliver, (540, 167), notices[4..5]),
   )
 
   is_pasted = each(true, false)
   tab = open_page(if is_pasted { "/" } else { "/#4_{text.replace(" ", "_")}" })
-  if is_pasted {
-    tab.click("Paths")
-    tab.type("Path data", text)
-    tab.click("Apply")
-  }
-
+  if is_pasted { paste(tab, text) }
   expect has_corner(tab, corner.0, corner.1)
   expect notices.filter(notice => tab.is_visible(notice)) == said
 }

@@ -1,7 +1,10 @@
 import json
 import test_tabs { BrowserTab, css, wait }
 import ../examples { Example }
-import ../formats/helpers { arch, arch_and_square, far_off, icon, no_area, sliver, squares }
+import ../formats/helpers {
+  arch, arch_and_square, far_off, icon, joined_arc, no_area, nothing_clear, parted_arc, sliver,
+  squares,
+}
 import ../page_helpers { click_at, drag, open_example, open_page, paste }
 
 with test_tabs
@@ -155,7 +158,7 @@ test "the dialog gives both counts, and says that the original is as pasted" {
 test "the dialog says why an original has no file, and still has the flattened one" {
   (text, why) = each(
     (far_off, "The data lies too far off"),
-    ("M100 100 H300 Z M80 100 Z", "No probe is clear"),
+    (nothing_clear, "No probe is clear"),
     ("M100,,100 H300 V300", "a stray comma"),
   )
 
@@ -173,7 +176,7 @@ test "the browser is asked about the original at its clear probes, if it has any
     (icon, "On the original, it agrees at 3 of 3 probes."),
     (sliver, "at 4 of 4 probes. On the original, it agrees at 3 of 3 probes."),
     (far_off, "It isn’t asked about the original. The data lies too far off"),
-    ("M100 100 H300 Z M80 100 Z", "It isn’t asked about the original. No probe is clear."),
+    (nothing_clear, "It isn’t asked about the original. No probe is clear."),
   ] {
     paste(tab, text)
     tab.click("Regions")
@@ -392,8 +395,8 @@ test "a point that's in use goes along to other path data, and an outdated one s
 
 test "the browser isn't asked about an arc whose ends its floats would join or part" {
   (text, why) = each(
-    ("M300 100 a100 100 0 1 1 -.00001 0z", "ends are one point in a browser’s floats"),
-    ("M10000.1 0 h-10000 A5000 5000 0 1 0 .1 0 V5000 Z", "two points in a browser’s floats"),
+    (joined_arc, "ends are one point in a browser’s floats"),
+    (parted_arc, "two points in a browser’s floats"),
   )
 
   tab = open_page()
