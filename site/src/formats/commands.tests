@@ -68,6 +68,12 @@ test "a mistake is pointed out" {
   }
 }
 
+test "of an arc that can't be drawn and a misspelling, the earlier is pointed out" {
+  arc = "A1e-400 1e-400 0 0 1 300 300"
+  expect traced("M100 300 {arc} x") fails BadPathData { is_undrawable: true, .. }
+  expect traced("M100 300 x {arc}") fails BadPathData { is_undrawable: false, .. }
+}
+
 // The start, middle and end of each true curve.
 fn followed(text: Str) -> List<Text> {
   read_curves(text).map(curve => [0.0, 0.5, 1.0].map(t => place(curve.at(t))).join(" "))

@@ -160,3 +160,10 @@ fn pair(along: Int, is_upright: Bool) -> Text {
 }
 
 fn float_of(parts: Int) -> F32 { "{parts}e-5".to_f32() else panic("too large for a float") }
+
+test "of two obstacles, distance comes first, then spelling, and then the earlier arc" {
+  expect compared("M1000000,,0 h400 v300 z").obstacle == :too_far
+  expect compared("M300,,100 a100 100 0 1 1 -.00001 0z").obstacle == :misspelled
+  expect compared("{joined_arc} {parted_arc}").obstacle == :joined_ends
+  expect compared("{parted_arc} {joined_arc}").obstacle == :parted_ends
+}

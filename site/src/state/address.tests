@@ -124,3 +124,11 @@ test "an arc that can't be drawn is refused with the reason, in a link and in th
   tab.type("Path data", "M100 300 A1e-400 1e-400 0 0 1 300 300Z")
   expect tab.is_visible(why) and tab.is_disabled("Apply")
 }
+
+test "a link that's written by hand has to end in a capital Z, and stays in the address if not" {
+  expect summaries(open_page("/#16_M100_100_h200_v200_Z"))[0] == "1 region"
+  tab = open_page("/#16_M100_100_h200_v200_z")
+  expect tab.is_visible("That link is damaged, so its drawing couldn’t be opened.")
+  wait(1s)
+  expect summaries(tab)[0] == "16 regions" and tab.address().ends_with("#16_M100_100_h200_v200_z")
+}

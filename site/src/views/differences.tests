@@ -1,6 +1,8 @@
 import test_tabs { BrowserTab, css }
 import ../formats/helpers { arch_and_square, far_off, icon, no_area, sliver }
-import ../page_helpers { are_near, drawn, open_example, open_page, paste, places_of, start_drag }
+import ../page_helpers {
+  are_near, drawn, open_example, open_page, paste, places_of, start_drag, summaries,
+}
 
 with test_tabs
 
@@ -103,4 +105,13 @@ test "the original is drawn where the drawing was put, with true arcs" {
   }
 
   expect are_near(places_of(tab, ".overlay"), [(320, 240)])
+}
+
+test "a region that rounding removes isn't counted, though the page warns of thin regions" {
+  tab = open_pasted("M0 0 H6400 V4800 H0Z M3000 2000 h4 v4 h-4Z")
+  expect summaries(tab)[0] == "1 region"
+  expect tab.is_visible(
+    "The paths were scaled to fit the grid, and rounded. Thin regions may have come or gone."
+  )
+  expect said(tab) == ["0 regions differ from the original, and 0 are too close to tell."]
 }

@@ -112,3 +112,11 @@ test "the dialog says why an original has no file, and still has the flattened o
   tab.click("Flattened")
   expect tab.is_visible("Download") and tab.count(css("dialog .warning")) == 0
 }
+
+test "a T whose handles would be off the grid is cut at its lowest point, and isn't moved" {
+  tab = open_page()
+  paste(tab, "M20 300 Q120 0 220 300 T420 300 Z")
+  expect download_original(tab).contains(`"transform": [1, 0, 0, 1, 0, 0],`)
+  expect json.parse(download(tab)).at("source").text()
+    == "M20,300 C87,100 153,100 220,300 C253,400 287,450 320,450 C353,450 387,400 420,300 Z"
+}

@@ -1,7 +1,7 @@
 // The export dialog's Reported point: what's said of it, and what becomes of it.
 import test_tabs { BrowserTab, css, wait }
 import ../formats/helpers { arch, arch_and_square, far_off, icon, squares }
-import ../page_helpers { click_at, open_page, paste }
+import ../page_helpers { click_at, open_page, paste, summaries }
 import ./export_helpers { download, download_and_close, download_original, windings_in }
 
 with test_tabs
@@ -203,4 +203,59 @@ test "a point that's in use goes along to other path data, and an outdated one s
   expect said_of_point(tab) == outdated("320, 64")
   for _ in 0..3 { tab.click("Undo") }
   expect last_probe_in(download(tab)).starts_with(`{"x": 12, "y": 4, "winding": 0,`)
+}
+
+test "each file's last line has just the marks that the reported point should have" {
+  tab = open_page()
+  paste(tab, squares)
+  report(tab, "210.5 290.5")
+  for file in [download_and_close(tab), download_original(tab)] {
+    expect last_probe_in(file)
+      == `{"x": 210.5, "y": 290.5, "winding": 2, "nonzero": true, "evenodd": false, "pixel": true, "reported": true}`
+  }
+
+  report(tab, "199.995, 250")
+  expect last_probe_in(download_and_close(tab))
+    == `{"x": 199.995000000111758708953857421875, "y": 250, "winding": 1, "nonzero": true, "evenodd": true, "delicate": true, "reported": true}`
+  expect not download_original(tab).contains("reported")
+}
+
+test "the point is still used once one path of data that wasn't moved is reversed" {
+  tab = open_page()
+  paste(tab, squares)
+  report(tab, "210, 290")
+  tab.click("Close")
+  tab.click("Reverse path 2")
+  expect said_of_point(tab).contains("is 0,") and summaries(tab)[3] == "in 0 of 2"
+  for file in [download(tab), download_original(tab)] {
+    expect last_probe_in(file).starts_with(`{"x": 210, "y": 290, "winding": 0,`)
+  }
+}
+
+test "in scaled data, the point outlasts a change of flattening, but not a deleted path" {
+  tab = open_page()
+  paste(tab, icon)
+  report(tab, "12,4")
+  tab.click("Close")
+  tab.type("Edges for each curve", "4")
+  expect said_of_point(tab).contains("is −1,")
+  tab.click("Delete path 2")
+  expect said_of_point(tab) == outdated("320, 64")
+  tab.click("Undo")
+  expect said_of_point(tab).contains("is −1,")
+}
+
+test "the point goes along to an example, and comes back with Undo" {
+  tab = open_page()
+  paste(tab, icon)
+  report(tab, "12,4")
+  tab.click("Close")
+  tab.click("Examples")
+  tab.click("Pentagram")
+  for file in [download(tab), download_original(tab)] {
+    expect last_probe_in(file).starts_with(`{"x": 12, "y": 4, "winding": 0,`)
+  }
+
+  tab.click("Undo")
+  expect last_probe_in(download(tab)).starts_with(`{"x": 320, "y": 64, "winding": -1,`)
 }

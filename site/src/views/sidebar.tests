@@ -63,6 +63,12 @@ test "bad path data is explained, and leaves the drawing alone" {
   expect tab.value("Path data") == pentagram and not tab.is_visible("Expected a number at “x”.")
 }
 
+test "path data that has a form feed is refused" {
+  tab = open_paths("Pentagram")
+  tab.type("Path data", "M100 100\u{c}h200 v200")
+  expect tab.is_disabled("Apply") and tab.is_visible("Expected a command at “h200 v200”.")
+}
+
 test "half-typed path data outlasts a drag and a change of tab" {
   tab = open_paths("Pentagram")
   tab.type("Path data", "M0 0 L")
