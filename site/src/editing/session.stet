@@ -1,7 +1,7 @@
 // What lasts until a reload: the drawing, its history, and the point that a report names.
 import extra/undo
 import ../formats/path_data { Fit }
-import ../formats/reported { TypedPoint }
+import ../formats/reported_point { TypedPoint }
 import ./drawing { Drawing }
 
 pub type Session {

@@ -1,6 +1,6 @@
 import ../formats/helpers { icon, sliver, squares }
 import ../formats/pasted { Pasted }
-import ../formats/reported { Reported }
+import ../formats/reported_point { ReportedPoint }
 import ../geometry/spot { Spot }
 import ./reshaping { nudge }
 
@@ -24,11 +24,11 @@ data Visit { shown: Data, was_used: Bool? = none }
 
 // Whether the point is used, and where it is, or else where the text that's offered would put it.
 fn look(session: Session) -> (Bool, Spot) {
-  (true, Spot.at(Reported.read(session.point, session.drawing.fit()).position)) catch why {
+  (true, Spot.at(ReportedPoint.read(session.point, session.drawing.fit()).position)) catch why {
     offer = why.reason().cut_text("place is now ").1 else panic("no place is offered")
     var retyped = copy session
     retyped.type_point(offer.cut_text(", so").0)
-    (false, Spot.at(Reported.read(retyped.point, retyped.drawing.fit()).position))
+    (false, Spot.at(ReportedPoint.read(retyped.point, retyped.drawing.fit()).position))
   }
 }
 

@@ -1,6 +1,6 @@
 // A drawing's handles have to be on the grid. But those that stand for an arc, or that an S or a T
 // mirrors, may be off it where the curve isn't. Such a curve is cut into shorter ones.
-import ../geometry/bounds { Side }
+import ../geometry/bounds { BoxSide }
 import ../geometry/grid
 import ../geometry/spot { Spot }
 import ../geometry/true_curve { TrueCurve }
@@ -16,7 +16,7 @@ pub fn with_handles_on_grid(stroke: [LooseNode]) -> List<LooseNode> {
 fn add_curve(edit nodes: List<LooseNode>, to: LooseNode) {
   edit from = nodes[nodes.size - 1]
   (a, b, c, d) = (from.at, from.after, to.before, to.at)
-  side = Side.all.first_where(it => sticks_out(it, a, b, c, d)) else return nodes.push(to)
+  side = BoxSide.all.first_where(it => sticks_out(it, a, b, c, d)) else return nodes.push(to)
 
   // Where a curve comes nearest to a side, its handles run along that side.
   peak = TrueCurve.cubic(a, b, c, d).peak(side) else 0.0
@@ -30,7 +30,7 @@ fn add_curve(edit nodes: List<LooseNode>, to: LooseNode) {
 
 // Whether a handle is past the side by more than rounding takes back. It has to be that far past
 // the curve's ends too, since no cut would help those, and so the cutting comes to an end.
-fn sticks_out(side: Side, a: Spot, b: Spot, c: Spot, d: Spot) -> Bool {
+fn sticks_out(side: BoxSide, a: Spot, b: Spot, c: Spot, d: Spot) -> Bool {
   limit = max(side.reach(Spot { x: F64(grid.width), y: F64(grid.height) }), 0.0)
   max(side.reach(b), side.reach(c)) > max(limit, max(side.reach(a), side.reach(d))) + 0.5
 }

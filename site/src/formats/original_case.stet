@@ -6,7 +6,7 @@ import ../geometry/pixel { is_clear_middle, is_middle }
 import ../geometry/spot { Spot }
 import ./comparison { Check, Comparison }
 import ./path_data { Fit }
-import ./reported { Refusal, Reported, TypedPoint }
+import ./reported_point { Refusal, ReportedPoint, TypedPoint }
 
 pub data ClearAnswer {
   region: Size?,       // There's none for a probe that was added for the reported point.
@@ -33,7 +33,7 @@ pub data OriginalCase {
   fit: Fit,
   answers: List<ClearAnswer>,
   left_out: Int,
-  reported: Reported? = none,
+  reported: ReportedPoint? = none,
 }
 
 // Returns none if there's nothing to ask, since a test of no probes would always pass.
@@ -65,7 +65,7 @@ pub fn OriginalCase.with_reported(
   typed: TypedPoint,
 ) -> (OriginalCase?, Refusal?) {
   claim if not typed.text.is_blank()
-      and Reported.read(typed, comparison.fit) returns point
+      and ReportedPoint.read(typed, comparison.fit) returns point
       and case_with(point, comparison) returns case {
     identical(result.0, some(case)) and result.1 is none
   } else {
@@ -73,12 +73,12 @@ pub fn OriginalCase.with_reported(
   }
 
   if typed.text.is_blank() { return (OriginalCase.of(comparison), none) }
-  (case_with(Reported.read(typed, comparison.fit), comparison), none) catch why {
+  (case_with(ReportedPoint.read(typed, comparison.fit), comparison), none) catch why {
     (OriginalCase.of(comparison), why)
   }
 }
 
-fn case_with(point: Reported, comparison: Comparison) -> OriginalCase {
+fn case_with(point: ReportedPoint, comparison: Comparison) -> OriginalCase {
   spec others = OriginalCase.of(comparison)?.answers else []
   claim fails
     == (comparison.obstacle is not none or comparison.finding_at(point.position) is not :clear(_))

@@ -1,7 +1,7 @@
 // Follows SVG's drawing commands, and turns each into cubic curves in floats. It keeps their true
 // curves too.
 import math { pi }
-import ../geometry/bounds { Side }
+import ../geometry/bounds { BoxSide }
 import ../geometry/ellipse { Arc, Sweep }
 import ../geometry/spot { Segment, Spot }
 import ../geometry/true_curve { TrueCurve }
@@ -31,7 +31,7 @@ pub fn Pen.note_written_control(edit self, spot: Spot) { @written_controls.push(
 
 // Spots that reach just as far as the outline and the written points do, toward every side.
 pub fn Pen.extent(self) -> List<Spot> {
-  peaks = @curves.flat_map(curve => Side.all.filter_map(side => curve.at(try curve.peak(side))))
+  peaks = @curves.flat_map(curve => BoxSide.all.filter_map(side => curve.at(try curve.peak(side))))
   @strokes.flat_map(stroke => stroke.map(node => node.at)) + @written_controls + peaks
 }
 

@@ -10,7 +10,7 @@ import ../geometry/tangle { Tangle }
 import ../geometry/winding { is_on_path, winding_number }
 import ./path_data { Fit }
 import ./plot { edges_drawn_by }
-import ./reported { Refusal, Reported, TypedPoint }
+import ./reported_point { Refusal, ReportedPoint, TypedPoint }
 
 pub data Answer { probe: Probe, winding: Int, nonzero: Bool, even_odd: Bool }
 
@@ -84,7 +84,7 @@ pub fn TestCase.of(paths: [Path], steps: Steps) -> TestCase {
 // The case with the point that was typed, or else as it was, with the reason if there's any text.
 pub fn TestCase.with_reported(self, typed: TypedPoint, fit: Fit) -> (TestCase, Refusal?) {
   claim if not typed.text.is_blank()
-      and Reported.read(typed, fit) returns point
+      and ReportedPoint.read(typed, fit) returns point
       and @with_probe_at(point.position) returns case {
     identical(result.0, case) and result.1 is none
   } else {
@@ -92,7 +92,7 @@ pub fn TestCase.with_reported(self, typed: TypedPoint, fit: Fit) -> (TestCase, R
   }
 
   if typed.text.is_blank() { return (self, none) }
-  (@with_probe_at(Reported.read(typed, fit).position), none) catch why { (self, why) }
+  (@with_probe_at(ReportedPoint.read(typed, fit).position), none) catch why { (self, why) }
 }
 
 fn TestCase.with_probe_at(self, position: Position) -> TestCase {
@@ -182,28 +182,4 @@ proof fn answers_for_its_pixel(paths: [Path], steps: Steps, answer: Answer) {
 
 pub spec fn is_asked(answers: [Answer], edges: [Edge], position: Position) -> Bool {
   any answer in answers { answer.winding == winding_number(edges, position) }
-}
-
-// A coordinate as a decimal, with every digit. It always ends, since a tick is a power of a half.
-pub fn exact_decimal(ticks: Ticks) -> Text {
-  sign = if ticks < 0 { "-" } else { "" }
-  var text = "{sign}{ticks.abs() / ticks_per_unit}", rest = ticks.abs() % ticks_per_unit
-  if rest > 0 { text.add(".") }
-  while rest > 0 {
-    text.add("{rest * 10 / ticks_per_unit}")
-    rest = rest * 10 % ticks_per_unit
-  }
-
-  text
-}
-
-pub fn coordinates(position: Position) -> Text {
-  "{exact_decimal(position.x)}, {exact_decimal(position.y)}"
-}
-
-expect exact_decimal(0) == "0" and exact_decimal(-ticks_per_unit / 4) == "-0.25"
-expect exact_decimal(7 * ticks_per_unit + 1) == "7.00000000023283064365386962890625"
-
-test "a coordinate reads back as the very same double" (ticks: Ticks) {
-  expect exact_decimal(ticks).to_float() == F64(ticks) / F64(ticks_per_unit)
 }

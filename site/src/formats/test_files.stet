@@ -2,7 +2,8 @@
 // so nothing needs escaping.
 import ../geometry/grid
 import ./original_case { ClearAnswer, OriginalCase }
-import ./test_case { Answer, TestCase, exact_decimal }
+import ./test_case { Answer, TestCase }
+import ./decimals
 
 pub table Format | label: Str          | file_name: Str          | language: Str | purpose: Str {
   json           | "JSON"              | "tangled-path.json"     | "json"        | "The path and its probes, for any test harness."
@@ -63,7 +64,7 @@ fn json_of(case: TestCase) -> Text {
 
 fn probe_line(case: TestCase, answer: Answer) -> Text {
   at = answer.probe.position
-  place = "\"x\": {exact_decimal(at.x)}, \"y\": {exact_decimal(at.y)}"
+  place = "\"x\": {decimals.exact_decimal(at.x)}, \"y\": {decimals.exact_decimal(at.y)}"
   fills = "\"nonzero\": {answer.nonzero}, \"evenodd\": {answer.even_odd}"
   pixel = if case.pixel_probes.has(at) { ", \"pixel\": true" } else { "" }
   caution = if answer.probe.is_delicate() { ", \"delicate\": true" } else { "" }

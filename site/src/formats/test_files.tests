@@ -7,7 +7,7 @@ import ../geometry/slow_model { Model }
 import ../geometry/winding { is_on_path, winding_number }
 import ./helpers as drawings { arch, arch_and_square, far_off, icon, squares }
 import ./path_data
-import ./reported { Refusal, TypedPoint }
+import ./reported_point { Refusal, TypedPoint }
 
 data ReadProbe is Json {
   x: F64,

@@ -21,12 +21,12 @@ pub fn Bounds.down(self) -> F64 { @high.y - @low.y }
 pub fn Bounds.middle(self) -> Spot { @low.toward(@high, 0.5) }
 
 // Each side of a box, with the step that goes out through it.
-pub table Side | dx: F64 | dy: F64 {
-  left         | -1.0    | 0.0
-  top          | 0.0     | -1.0
-  right        | 1.0     | 0.0
-  bottom       | 0.0     | 1.0
+pub table BoxSide | dx: F64 | dy: F64 {
+  left            | -1.0    | 0.0
+  top             | 0.0     | -1.0
+  right           | 1.0     | 0.0
+  bottom          | 0.0     | 1.0
 }
 
 // How far the spot lies toward this side.
-pub fn Side.reach(self, spot: Spot) -> F64 { spot.x * @dx + spot.y * @dy }
+pub fn BoxSide.reach(self, spot: Spot) -> F64 { spot.x * @dx + spot.y * @dy }

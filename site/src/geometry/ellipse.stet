@@ -1,6 +1,6 @@
 // SVG's elliptical arcs, in floats.
 import math { pi, tau }
-import ./bounds { Side }
+import ./bounds { BoxSide }
 import ./spot { Spot }
 
 // An arc as path data gives it.
@@ -59,7 +59,7 @@ pub fn Sweep.at(self, t: F64) -> Spot {
 
 // The fraction of the way around at which the ellipse is furthest toward a side. It's over 1 if the
 // arc stops short of there.
-pub fn Sweep.peak(self, side: Side) -> F64 {
+pub fn Sweep.peak(self, side: BoxSide) -> F64 {
   origin = Spot { x: 0.0, y: 0.0 }
   (along, across) = (@ellipse.shift(origin, 1.0, 0.0), @ellipse.shift(origin, 0.0, 1.0))
   turn = side.reach(across).atan2(side.reach(along)) - @first_angle

@@ -17,8 +17,10 @@ pub fn Probe.at(position: Position, edges: [Edge]) -> Probe {
 
 pub fn Probe.spot(self) -> Spot { Spot.at(@position) }
 
-// A renderer that works in 32-bit floats may fairly misjudge a probe this close to an edge.
-pub fn Probe.is_delicate(self) -> Bool { @clearance < 0.01 }
+// A renderer that works in 32-bit floats may fairly misjudge a probe that's closer to an edge.
+pub const delicate_distance = 0.01
+
+pub fn Probe.is_delicate(self) -> Bool { @clearance < delicate_distance }
 
 // The probe is the middle of a pixel if the face has room for that, and otherwise of a half, a
 // quarter or a smaller part of one, so that it takes few digits to write exactly.

@@ -1,5 +1,5 @@
 // The curves of path data as SVG defines them, with nothing rounded or flattened.
-import ./bounds { Side }
+import ./bounds { BoxSide }
 import ./ellipse { Sweep }
 import ./spot { Segment, Spot }
 
@@ -26,7 +26,7 @@ pub fn TrueCurve.at(self, t: F64) -> Spot {
 }
 
 // The `t` at which it turns back from a side, if it does so between its ends.
-pub fn TrueCurve.peak(self, side: Side) -> F64? {
+pub fn TrueCurve.peak(self, side: BoxSide) -> F64? {
   t = match self {
     :line(_) => return none
     :cubic(a, b, c, d) => try peak_of(side.reach(a), side.reach(b), side.reach(c), side.reach(d))

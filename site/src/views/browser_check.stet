@@ -3,7 +3,7 @@ import browser
 import ../formats/comparison { Comparison }
 import ../formats/original_case { OriginalCase }
 import ../formats/path_data
-import ../formats/report { Report }
+import ../formats/score { Score }
 import ../formats/test_case { answers_for }
 import ../geometry/fill_rule { FillRule }
 import ../geometry/spot { Spot }
@@ -15,7 +15,7 @@ data Verdict { text: Text, is_right: Bool }
 fn ask_browser() -> Verdict? {
   pen = OffscreenCanvas(1, 1).get_context("2d") else return none
   path = Path2D(path_data.write_flattened(sketch.drawing.paths, sketch.drawing.steps))
-  report = Report.of(answers_for(sketch.tangle), (at, rule) => fills(pen, path, at, rule))
+  score = Score.of(answers_for(sketch.tangle), (at, rule) => fills(pen, path, at, rule))
   original = if comparing.comparison is some(comparison) {
     ask_about_original(pen, comparison)
   } else {
@@ -23,8 +23,8 @@ fn ask_browser() -> Verdict? {
   }
 
   Verdict {
-    text: "This browser’s isPointInPath {report.verdict()}. {original.text}",
-    is_right: report.wrong.is_empty() and original.is_right,
+    text: "This browser’s isPointInPath {score.verdict()}. {original.text}",
+    is_right: score.wrong.is_empty() and original.is_right,
   }
 }
 
@@ -35,8 +35,8 @@ fn ask_about_original(pen: OffscreenCanvasRenderingContext2D, comparison: Compar
   }
 
   path = Path2D(case.path)
-  report = Report.of_original(case, (at, rule) => fills(pen, path, at, rule))
-  Verdict { text: "On the original, it {report.verdict()}.", is_right: report.wrong.is_empty() }
+  score = Score.of_original(case, (at, rule) => fills(pen, path, at, rule))
+  Verdict { text: "On the original, it {score.verdict()}.", is_right: score.wrong.is_empty() }
 }
 
 fn fills(pen: OffscreenCanvasRenderingContext2D, path: Path2D, at: Spot, rule: FillRule) -> Bool {

@@ -3,13 +3,14 @@ import icons { Icon }
 import ../display/lens { signed, tint_of }
 import ../display/ray { Hit }
 import ../formats/comparison { Check }
-import ../formats/test_case { coordinates }
+import ../formats/test_case
 import ../geometry/fill_rule { FillRule }
 import ../geometry/tangle { Region }
 import ../state/comparing
 import ../state/inspection
 import ../state/sketch
 import ../state/viewing
+import ../formats/decimals
 
 pub view Explanation() {
   <section class="explanation" aria-label="Chosen region">
@@ -47,7 +48,7 @@ view Account(number: Int, region: Region) {
     <p class="original" class.differs={check.other_winding() is not none}>{original_at(check)}</p>
   }
   <p class="probe">
-    "Probe at " <code>{coordinates(region.probe.position)}</code>
+    "Probe at " <code>{decimals.coordinates(region.probe.position)}</code>
     if region.probe.is_delicate() {
       ". This region is real, but so thin that its probe is only {region.probe.clearance.to_fixed(10)} from an edge."
     }

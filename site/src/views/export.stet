@@ -7,11 +7,12 @@ import widgets/tabs
 import ../display/lens { signed }
 import ../formats/comparison { Comparison }
 import ../formats/original_case { OriginalCase }
-import ../formats/reported { Refusal }
+import ../formats/reported_point { Refusal }
 import ../formats/test_case { TestCase }
 import ../formats/test_files { Format }
 import ../geometry/fill_rule { FillRule }
 import ../geometry/finding { clear_distance }
+import ../geometry/probe { delicate_distance }
 import ../state/comparing
 import ../state/sketch
 
@@ -73,7 +74,7 @@ view FlattenedExport(on.close) {
   />
   if @delicate_count > 0 {
     <p class="alert warning">
-      "Marked “delicate”: {@delicate_count.with_noun("probe", "probes")} within 0.01 of an edge. 32-bit floats may not resolve that, so the two pages skip any such probe."
+      "Marked “delicate”: {@delicate_count.with_noun("probe", "probes")} within {delicate_distance} of an edge. 32-bit floats may not resolve that, so the two pages skip any such probe."
     </p>
   }
   <Formats text={@format.write(@case)} on.close={on.close()}/>

@@ -2,7 +2,7 @@ import ./helpers { icon, sliver }
 
 fn on_grid(text: Str, drawing: Str = "") -> Spot {
   fit = path_data.fit_of(drawing)
-  Spot.at(Reported.read(TypedPoint { text, fit }, fit).position)
+  Spot.at(ReportedPoint.read(TypedPoint { text, fit }, fit).position)
 }
 
 test "a comma or spaces may part the numbers" {
@@ -46,7 +46,7 @@ test "the point is placed to within a millionth in data that's moved by 10⁹" {
 // The point is typed for one drawing, and read for another.
 fn refusal(text: Str, from: Str, to: Str) -> Refusal? {
   (point, fit) = (TypedPoint { text, fit: path_data.fit_of(from) }, path_data.fit_of(to))
-  _ = Reported.read(point, fit) catch why { return why }
+  _ = ReportedPoint.read(point, fit) catch why { return why }
   none
 }
 

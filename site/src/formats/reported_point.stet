@@ -30,13 +30,13 @@ pub fn Refusal.reason(self) -> Text {
   }
 }
 
-pub data Reported {
+pub data ReportedPoint {
   typed: Spot,         // In the original's coordinates.
   position: Position,  // On the grid.
 }
 
 // `fit` is how the drawing's original was moved and scaled.
-pub fn Reported.read(point: TypedPoint, fit: Fit) -> Reported {
+pub fn ReportedPoint.read(point: TypedPoint, fit: Fit) -> ReportedPoint {
   // It's never read in other coordinates than its own, so it can't become another place.
   claim if succeeds {
     point.fit == fit
@@ -50,18 +50,18 @@ pub fn Reported.read(point: TypedPoint, fit: Fit) -> Reported {
   }
 
   typed = spot_in(point.text) else fail Refusal.not_two_numbers
-  placed = point.fit.place(typed)
+  on_grid = point.fit.place(typed)
   if point.fit != fit {
-    fail Refusal.outdated(text_for(placed, fit) else fail Refusal.off_the_grid)
+    fail Refusal.outdated(text_for(on_grid, fit) else fail Refusal.off_the_grid)
   }
 
   // A spot that's past the furthest position gets that one, which is refused too.
-  position = placed.nearest_position()
+  position = on_grid.nearest_position()
   if is_past_margin(position.x, grid.width) or is_past_margin(position.y, grid.height) {
     fail Refusal.off_the_grid
   }
 
-  Reported { typed, position }
+  ReportedPoint { typed, position }
 }
 
 // Path data's scanner won't do, since it would take "210-290" or "1.5.5" for two numbers.
@@ -72,17 +72,17 @@ fn spot_in(text: Str) -> Spot? {
 }
 
 // What to type for a spot on the grid. There's none if it's too far off for a double.
-fn text_for(placed: Spot, fit: Fit) -> Text? {
-  "{try number_for(placed.x, fit.scale, fit.dx)}, {try number_for(placed.y, fit.scale, fit.dy)}"
+fn text_for(on_grid: Spot, fit: Fit) -> Text? {
+  "{try number_for(on_grid.x, fit.scale, fit.dx)}, {try number_for(on_grid.y, fit.scale, fit.dy)}"
 }
 
 // It has the fewest decimal places that lead to the same tick, so a float's last digits don't show.
-fn number_for(placed: F64, scale: F64, shift: F64) -> F64? {
-  number = (placed - shift) / scale
+fn number_for(on_grid: F64, scale: F64, shift: F64) -> F64? {
+  number = (on_grid - shift) / scale
   if not number.is_finite() { return none }
   for places in 0..=30 {
     rounded = try number.to_fixed(places).to_float()
-    if ticks_in(rounded * scale + shift) == ticks_in(placed) { return rounded }
+    if ticks_in(rounded * scale + shift) == ticks_in(on_grid) { return rounded }
   }
 
   number
