@@ -1,4 +1,6 @@
 import ./grid { Edge, Point, Position, ticks_per_unit }
+import ./pieces { Piece }
+import ./vertex { Vertex }
 
 pub fn point(x: Int, y: Int) -> Point { Point { x, y } }
 
@@ -53,4 +55,21 @@ fn meets(edge: Edge, left: Int, top: Int) -> Bool {
         and left * whole <= x * whole + dx * part <= (left + 1) * whole
         and top * whole <= y * whole + dy * part <= (top + 1) * whole
     })
+}
+
+// How many times the edges run along a piece from its start to its end, and how many times back.
+// The page never counts these, so they're an independent check of the borders' winding numbers.
+pub data Passes { forward: Int, backward: Int }
+
+pub fn passes_along(piece: Piece, edges: [Edge]) -> Passes {
+  Passes {
+    forward: edges.count(edge => runs_along(edge, piece)),
+    backward: edges.count(edge => runs_along(edge.reversed(), piece)),
+  }
+}
+
+fn runs_along(edge: Edge, piece: Piece) -> Bool {
+  [edge.from, edge.to].all(end => piece.line.side_of(end.position()) == 0)
+    and not piece.start.is_before(Vertex.of(edge.from))
+    and not Vertex.of(edge.to).is_before(piece.end)
 }

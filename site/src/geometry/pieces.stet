@@ -16,11 +16,7 @@ pub data Piece {
   start: Vertex,
   end: Vertex,
   line: Edge,  // An edge that it's part of, heading the same way, for exact tests in small numbers.
-  forward: Int = 0,  // How many times the paths run along it from start to end.
-  backward: Int = 0,
 }
-
-pub fn Piece.passes(self) -> Int { @forward + @backward }
 
 pub spec fn Piece.span(self) -> Span {
   Span { from: @start.place(), to: @end.place(), line: span_of(@line).line }
@@ -97,7 +93,7 @@ pub proof fn pieces_meet_only_at_their_ends(
 }
 
 // An edge, turned if need be to run from left to right, with the places where others meet it.
-data Strand { line: Edge, is_forward: Bool, cuts: List<Vertex> }
+data Strand { line: Edge, cuts: List<Vertex> }
 
 pub fn split(edges: [Edge]) -> List<Piece> {
   claim is_split(result, edges)
@@ -122,9 +118,8 @@ fn strands_of(edges: [Edge]) -> List<Strand> {
 }
 
 fn strand_of(edge: Edge) -> Strand {
-  is_forward = edge.from < edge.to
-  line = if is_forward { edge } else { edge.reversed() }
-  Strand { line, is_forward, cuts: [Vertex.of(line.from), Vertex.of(line.to)] }
+  line = if edge.from < edge.to { edge } else { edge.reversed() }
+  Strand { line, cuts: [Vertex.of(line.from), Vertex.of(line.to)] }
 }
 
 // The strands are in order of their left ends, so each is tried only against those that start
@@ -229,8 +224,7 @@ fn merge(strands: [Strand]) -> List<Piece> {
 
       (start, end) = (strand.cuts[i - 1], strand.cuts[i])
       if start == end { continue }
-      edit piece = pieces.get_or_insert((start, end), Piece { start, end, line: strand.line })
-      if strand.is_forward { piece.forward += 1 } else { piece.backward += 1 }
+      _ = pieces.get_or_insert((start, end), Piece { start, end, line: strand.line })
     }
   }
 

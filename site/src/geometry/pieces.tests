@@ -1,10 +1,13 @@
-import ./helpers { Small, polygon, small_polygons, square }
+import ./helpers { Small, passes_along, polygon, small_polygons, square }
 
 // Each piece as "start end +forward -backward", in order.
 fn described(edges: [Edge]) -> List<Text> {
-  split(edges)
-    .map(piece => "{place(piece.start)} {place(piece.end)} +{piece.forward} -{piece.backward}")
-    .sorted()
+  lines = split(edges).map(piece => {
+    passes = passes_along(piece, edges)
+    "{place(piece.start)} {place(piece.end)} +{passes.forward} -{passes.backward}"
+  })
+
+  lines.sorted()
 }
 
 fn place(vertex: Vertex) -> Text {
@@ -22,10 +25,12 @@ test "a bow tie is split at its crossing" {
   ]
 }
 
-test "edges that overlap become one piece, which counts the passes each way" {
+test "edges that overlap become one piece, which each of them runs along" {
   expect described(polygon([(0, 0), (4, 0)]) + polygon([(2, 0), (6, 0)]))
     == ["0.0,0.0 2.0,0.0 +1 -1", "2.0,0.0 4.0,0.0 +2 -2", "4.0,0.0 6.0,0.0 +1 -1"]
-  expect split(square(0, 0, 4) + square(0, 0, 4)).map(piece => piece.passes()) == [2, 2, 2, 2]
+  doubled = square(0, 0, 4) + square(0, 0, 4)
+  passes = split(doubled).map(piece => passes_along(piece, doubled))
+  expect passes.map(it => it.forward + it.backward) == [2, 2, 2, 2]
 }
 
 test "an edge with no length leaves no piece" {
@@ -45,9 +50,11 @@ test "pieces meet only at their ends" (polygons: List<List<(Small, Small)>>) {
 
 test "as many passes leave each vertex as arrive" (polygons: List<List<(Small, Small)>>) {
   var surplus = Map<Vertex, Int>()
-  for piece in split(small_polygons(polygons)) {
-    surplus.get_or_insert(piece.start, 0) -= piece.forward - piece.backward
-    surplus.get_or_insert(piece.end, 0) += piece.forward - piece.backward
+  edges = small_polygons(polygons)
+  for piece in split(edges) {
+    passes = passes_along(piece, edges)
+    surplus.get_or_insert(piece.start, 0) -= passes.forward - passes.backward
+    surplus.get_or_insert(piece.end, 0) += passes.forward - passes.backward
   }
 
   expect surplus.all((_, passes) => passes == 0)

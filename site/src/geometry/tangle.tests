@@ -2,7 +2,9 @@ import math
 import random
 import ../examples { Example }
 import ./curve { Steps }
-import ./helpers { Small, near_misses, point, polygon, position, small_polygons, square }
+import ./helpers {
+  Small, near_misses, passes_along, point, polygon, position, small_polygons, square,
+}
 import ./path { Node, Path, flatten, node_count }
 import ./slow_model { Model }
 
@@ -129,8 +131,9 @@ fn expect_consistent(edges: [Edge]) {
 
   // Each side's number came from a ray of its own, and yet they differ by just the passes between.
   for border in tangle.borders {
-    expect border.right - border.left == border.piece.forward - border.piece.backward
-    expect border.is_boundary(:even_odd) == (border.piece.passes() % 2 == 1)
+    passes = passes_along(border.piece, edges)
+    expect border.right - border.left == passes.forward - passes.backward
+    expect border.is_boundary(:even_odd) == ((passes.forward + passes.backward) % 2 == 1)
   }
 
   // Each region's area, taken as many times as it's wound, adds up to the paths' signed area.
