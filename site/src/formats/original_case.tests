@@ -84,8 +84,8 @@ test "there's no case if the data is too far off, or no probe is clear" {
 // The JSON with this text for the reported point, if there's a file, and why the point wasn't used.
 fn reporting(text: Str, point: Str, steps: Steps = 16) -> (Text?, Refusal?) {
   typed = TypedPoint { text: point, fit: path_data.fit_of(text) }
-  (case, refusal) = OriginalCase.with_reported(compared(text, steps: steps), typed)
-  (case.map(it => Format.json.write_original(it)), refusal)
+  outcome = OriginalCase.with_reported(compared(text, steps: steps), typed)
+  (outcome.case.map(it => Format.json.write_original(it)), outcome.refusal)
 }
 
 fn read_with(text: Str, point: Str, steps: Steps = 16) -> ReadCase {

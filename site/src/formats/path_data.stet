@@ -152,6 +152,10 @@ pub fn Fit.place(self, spot: Spot) -> Spot {
   Spot { x: spot.x * @scale + @dx, y: spot.y * @scale + @dy }
 }
 
+pub fn Fit.unplace(self, on_grid: Spot) -> Spot {
+  Spot { x: (on_grid.x - @dx) / @scale, y: (on_grid.y - @dy) / @scale }
+}
+
 fn Fit.placement(self) -> Placement {
   if @scale != 1.0 { :scaled } else if @dx != 0.0 or @dy != 0.0 { :moved } else { :kept }
 }

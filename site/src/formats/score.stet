@@ -1,48 +1,31 @@
 // How a renderer did on a test case.
 import ../geometry/fill_rule { FillRule }
 import ../geometry/spot { Spot }
-import ./original_case { OriginalCase }
-import ./test_case { Answer }
+import ./answer_key { Answer }
+import ./path_data { Fit }
 
 // `wrong` has the numbers of the regions that the renderer fills differently.
 pub data Score { asked: Int = 0, skipped: Int = 0, wrong: List<Int> = [] }
 
-pub fn Score.of(answers: [Answer], fills: fn(Spot, FillRule) -> Bool) -> Score {
+// The renderer is asked about the regions' probes in its path's own coordinates, which `fit` takes
+// to the grid.
+pub fn Score.of(answers: [Answer], fit: Fit, fills: fn(Spot, FillRule) -> Bool) -> Score {
   var score = Score {}
-  for number, answer in answers {
-    if answer.probe.is_delicate() {
+  for answer in answers {
+    region = answer.region else continue
+    if answer.is_delicate {
       score.skipped += 1
       continue
     }
 
-    at = answer.probe.spot()
-    score.add(
-      number,
-      fills(at, :nonzero) == answer.nonzero and fills(at, :even_odd) == answer.even_odd,
-    )
+    at = fit.unplace(Spot.at(answer.position))
+    score.asked += 1
+    if FillRule.all.any(rule => fills(at, rule) != answer.is_filled(rule)) {
+      score.wrong.push(region)
+    }
   }
 
   score
-}
-
-// The renderer is asked about the regions' probes, in the original's own coordinates.
-pub fn Score.of_original(case: OriginalCase, fills: fn(Spot, FillRule) -> Bool) -> Score {
-  var score = Score {}
-  for answer in case.answers {
-    region = answer.region else continue
-    at = case.spot_of(answer)
-    score.add(
-      region,
-      fills(at, :nonzero) == answer.nonzero and fills(at, :even_odd) == answer.even_odd,
-    )
-  }
-
-  score
-}
-
-fn Score.add(edit self, region: Int, is_right: Bool) {
-  @asked += 1
-  if not is_right { @wrong.push(region) }
 }
 
 pub fn Score.verdict(self) -> Text {

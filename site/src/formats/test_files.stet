@@ -1,9 +1,11 @@
 // The files that a test case can be exported as. All that goes in them is numbers and path data,
 // so nothing needs escaping.
-import ../geometry/grid
-import ./original_case { ClearAnswer, OriginalCase }
-import ./test_case { Answer, TestCase }
-import ./decimals
+import ../geometry/grid { Position }
+import ../geometry/spot { Spot }
+import ./answer_key { Answer, AnswerKey }
+import ./decimals { exact_decimal }
+import ./flattened_case { FlattenedCase }
+import ./original_case { OriginalCase }
 
 pub table Format | label: Str          | file_name: Str          | language: Str | purpose: Str {
   json           | "JSON"              | "tangled-path.json"     | "json"        | "The path and its probes, for any test harness."
@@ -14,9 +16,9 @@ pub table Format | label: Str          | file_name: Str          | language: Str
 // A case's JSON, and the parts of the pages' scripts that depend on which kind of case it is.
 data Fixture { json: Text, setup: Str, pixel: Str, placing: Str, totals: Str }
 
-pub fn Format.write(self, case: TestCase) -> Text {
+pub fn Format.write_flattened(self, case: FlattenedCase) -> Text {
   @file_of(Fixture {
-    json: json_of(case),
+    json: flattened_json_of(case),
     setup: "const probes = fixture.probes.filter(probe => !probe.delicate);",
     pixel: "x: Math.floor(probe.x), y: Math.floor(probe.y)",
     placing: "",
@@ -49,30 +51,19 @@ fn Format.file_of(self, fixture: Fixture) -> Text {
   }
 }
 
-fn json_of(case: TestCase) -> Text {
+fn flattened_json_of(case: FlattenedCase) -> Text {
   """
     \{
       "path": "{case.path}",
       "source": "{case.source}",
       "edgesPerCurve": {case.steps},
       "probes": [
-    {case.answers.map(answer => probe_line(case, answer)).join(",\n")}
+    {probe_lines(case.key, answer => grid_place(answer.position))}
       ]
     }
     """
 }
 
-fn probe_line(case: TestCase, answer: Answer) -> Text {
-  at = answer.probe.position
-  place = "\"x\": {decimals.exact_decimal(at.x)}, \"y\": {decimals.exact_decimal(at.y)}"
-  fills = "\"nonzero\": {answer.nonzero}, \"evenodd\": {answer.even_odd}"
-  pixel = if case.pixel_probes.has(at) { ", \"pixel\": true" } else { "" }
-  caution = if answer.probe.is_delicate() { ", \"delicate\": true" } else { "" }
-  reported = if case.reported == at { ", \"reported\": true" } else { "" }
-  "    \{{place}, \"winding\": {answer.winding}, {fills}{pixel}{caution}{reported}}"
-}
-
-// A float is written with just the digits that read back as the same double.
 fn original_json_of(case: OriginalCase) -> Text {
   """
     \{
@@ -80,18 +71,27 @@ fn original_json_of(case: OriginalCase) -> Text {
       "transform": [{case.fit.scale}, 0, 0, {case.fit.scale}, {case.fit.dx}, {case.fit.dy}],
       "leftOut": {case.left_out},
       "probes": [
-    {case.answers.map(answer => clear_probe_line(case, answer)).join(",\n")}
+    {probe_lines(case.key, answer => own_place(case.spot_of(answer)))}
       ]
     }
     """
 }
 
-fn clear_probe_line(case: OriginalCase, answer: ClearAnswer) -> Text {
-  at = case.spot_of(answer)
-  fills = "\"nonzero\": {answer.nonzero}, \"evenodd\": {answer.even_odd}"
+fn grid_place(at: Position) -> Text { "\"x\": {exact_decimal(at.x)}, \"y\": {exact_decimal(at.y)}" }
+
+// A float is written with just the digits that read back as the same double.
+fn own_place(at: Spot) -> Text { "\"x\": {at.x}, \"y\": {at.y}" }
+
+fn probe_lines(key: AnswerKey, place_of: fn(Answer) -> Text) -> Text {
+  key.answers.map(answer => probe_line(key, answer, place_of(answer))).join(",\n")
+}
+
+fn probe_line(key: AnswerKey, answer: Answer, place: Str) -> Text {
+  fills = "\"nonzero\": {answer.is_filled(:nonzero)}, \"evenodd\": {answer.is_filled(:even_odd)}"
   pixel = if answer.is_pixel { ", \"pixel\": true" } else { "" }
-  reported = if case.is_reported(answer) { ", \"reported\": true" } else { "" }
-  "    \{\"x\": {at.x}, \"y\": {at.y}, \"winding\": {answer.winding}, {fills}{pixel}{reported}}"
+  delicate = if answer.is_delicate { ", \"delicate\": true" } else { "" }
+  reported = if key.is_reported(answer) { ", \"reported\": true" } else { "" }
+  "    \{{place}, \"winding\": {answer.winding}, {fills}{pixel}{delicate}{reported}}"
 }
 
 // What both pages start with. The fill is a canvas's own opaque black. The canvas doesn't ask for

@@ -23,7 +23,7 @@ data ReadProbe is Json {
 data ReadCase is Json { path: Text, source: Text, probes: List<ReadProbe> }
 
 fn exported(text: Str, format: Format) -> Text {
-  format.write(TestCase.of(path_data.read(text).paths, 4))
+  format.write_flattened(FlattenedCase.of(path_data.read(text).paths, 4))
 }
 
 test "a square within a square is exported with a probe for each region" {
@@ -92,7 +92,7 @@ test "a file's answers are right for the path in that file" (
   b: FewNodes,
   steps: FewSteps,
 ) {
-  case = json.decode<ReadCase>(Format.json.write(TestCase.of([a, b], steps)))
+  case = json.decode<ReadCase>(Format.json.write_flattened(FlattenedCase.of([a, b], steps)))
   edges = edges_in(case.path)
   expect path_data.read(case.path) succeeds
   expect path_data.read(case.source).paths == [a, b]
@@ -107,10 +107,10 @@ test "a file's answers are right for the path in that file" (
 
 // The JSON with this text for the reported point, and why that wasn't used.
 fn reporting(text: Str, point: Str, steps: Steps = 16) -> (Text, Refusal?) {
-  plain = TestCase.of(path_data.read(text).paths, steps)
+  plain = FlattenedCase.of(path_data.read(text).paths, steps)
   fit = path_data.fit_of(text)
-  (case, refusal) = plain.with_reported(TypedPoint { text: point, fit }, fit)
-  (Format.json.write(case), refusal)
+  outcome = plain.with_reported(TypedPoint { text: point, fit }, fit)
+  (Format.json.write_flattened(outcome.case), outcome.refusal)
 }
 
 fn probes_with(text: Str, point: Str, steps: Steps = 16) -> List<ReadProbe> {

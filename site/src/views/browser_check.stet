@@ -2,9 +2,9 @@
 import browser
 import ../formats/comparison { Comparison }
 import ../formats/original_case { OriginalCase }
-import ../formats/path_data
+import ../formats/path_data { Fit }
 import ../formats/score { Score }
-import ../formats/test_case { answers_for }
+import ../formats/flattened_case { answers_for }
 import ../geometry/fill_rule { FillRule }
 import ../geometry/spot { Spot }
 import ../state/comparing
@@ -15,7 +15,7 @@ data Verdict { text: Text, is_right: Bool }
 fn ask_browser() -> Verdict? {
   pen = OffscreenCanvas(1, 1).get_context("2d") else return none
   path = Path2D(path_data.write_flattened(sketch.drawing.paths, sketch.drawing.steps))
-  score = Score.of(answers_for(sketch.tangle), (at, rule) => fills(pen, path, at, rule))
+  score = Score.of(answers_for(sketch.tangle), Fit {}, (at, rule) => fills(pen, path, at, rule))
   original = if comparing.comparison is some(comparison) {
     ask_about_original(pen, comparison)
   } else {
@@ -35,7 +35,7 @@ fn ask_about_original(pen: OffscreenCanvasRenderingContext2D, comparison: Compar
   }
 
   path = Path2D(case.path)
-  score = Score.of_original(case, (at, rule) => fills(pen, path, at, rule))
+  score = Score.of(case.key.answers, case.fit, (at, rule) => fills(pen, path, at, rule))
   Verdict { text: "On the original, it {score.verdict()}.", is_right: score.wrong.is_empty() }
 }
 

@@ -3,7 +3,7 @@ import icons { Icon }
 import ../display/lens { signed, tint_of }
 import ../display/ray { Hit }
 import ../formats/comparison { Check }
-import ../formats/test_case
+import ../formats/flattened_case
 import ../geometry/fill_rule { FillRule }
 import ../geometry/tangle { Region }
 import ../state/comparing

@@ -5,10 +5,11 @@ import extra/code_view
 import widgets/dialog
 import widgets/tabs
 import ../display/lens { signed }
+import ../formats/answer_key { Answer }
 import ../formats/comparison { Comparison }
 import ../formats/original_case { OriginalCase }
 import ../formats/reported_point { Refusal }
-import ../formats/test_case { TestCase }
+import ../formats/flattened_case { FlattenedCase }
 import ../formats/test_files { Format }
 import ../geometry/fill_rule { FillRule }
 import ../geometry/finding { clear_distance }
@@ -50,34 +51,29 @@ pub view Export(on.close) {
 
 view FlattenedExport(on.close) {
   // Finding the regions can take seconds, so typing a point doesn't do that again.
-  live plain = TestCase.of(sketch.kept.paths, sketch.kept.steps)
+  live plain = FlattenedCase.of(sketch.kept.paths, sketch.kept.steps)
   live outcome = @plain.with_reported(sketch.point, sketch.kept.fit())
-  live case = @outcome.0
-  live reported = @case.answers.first_where(answer => @case.reported == answer.probe.position)
-  live delicate_count = @case.answers.count(answer => answer.probe.is_delicate())
+  live key = @outcome.case.key
+  live delicate_count = @key.answers.count(answer => answer.is_delicate)
 
   <p class="muted">
-    "It has {@case.answers.size.with_noun("probe", "probes")}: one in each region, "
-    if @case.answers.size > @plain.answers.size {
+    "It has {@key.answers.size.with_noun("probe", "probes")}: one in each region, "
+    if @key.answers.size > @plain.key.answers.size {
       "one outside, and the reported point. "
     } else {
       "and one outside. "
     }
     "None is on an edge. "
-    "The two pages check paint at {@case.pixel_probes.size} of the probes, where no edge touches the pixel. "
+    "The two pages check paint at {@key.pixel_count()} of the probes, where no edge touches the pixel. "
     "The answers are for the flattened path, so test that and not its source."
   </p>
-  <PointNote
-    refusal={@outcome.1}
-    winding={@reported?.winding}
-    is_delicate={@reported?.probe.is_delicate() == true}
-  />
+  <PointNote refusal={@outcome.refusal} answer={@key.reported_answer()}/>
   if @delicate_count > 0 {
     <p class="alert warning">
       "Marked “delicate”: {@delicate_count.with_noun("probe", "probes")} within {delicate_distance} of an edge. 32-bit floats may not resolve that, so the two pages skip any such probe."
     </p>
   }
-  <Formats text={@format.write(@case)} on.close={on.close()}/>
+  <Formats text={@format.write_flattened(@outcome.case)} on.close={on.close()}/>
 }
 
 view OriginalExport(on.close) {
@@ -86,16 +82,13 @@ view OriginalExport(on.close) {
   live origin = if @comparison.original.is_pasted { "as pasted" } else { "as drawn" }
   live outcome = OriginalCase.with_reported(@comparison, sketch.point)
 
-  if @outcome.0 is some(case) {
+  if @outcome.case is some(case) {
     <p class="muted">
       "The path is the original, {@origin}, and the answers are its own. "
-      "It has {case.answers.size.with_noun("probe", "probes")} more than {clear_distance} from the original, with {case.left_out.with_noun("probe", "probes")} left out. "
-      "The two pages check paint at {case.answers.count(answer => answer.is_pixel)} of the probes."
+      "It has {case.key.answers.size.with_noun("probe", "probes")} more than {clear_distance} from the original, with {case.left_out.with_noun("probe", "probes")} left out. "
+      "The two pages check paint at {case.key.pixel_count()} of the probes."
     </p>
-    <PointNote
-      refusal={@outcome.1}
-      winding={case.answers.first_where(answer => case.is_reported(answer))?.winding}
-    />
+    <PointNote refusal={@outcome.refusal} answer={case.key.reported_answer()}/>
     <Formats text={@format.write_original(case)} on.close={on.close()}/>
   } else {
     <p class="alert warning">
@@ -105,20 +98,20 @@ view OriginalExport(on.close) {
           else "No probe is clear: it comes within {clear_distance} of each one."
       }
     </p>
-    <PointNote refusal={@outcome.1}/>
+    <PointNote refusal={@outcome.refusal}/>
     <footer><button on.click={on.close()}>"Close"</button></footer>
   }
 }
 
 // What became of the reported point. It says nothing while the field is empty.
-view PointNote(refusal: Refusal?, winding: Int? = none, is_delicate: Bool = false) {
+view PointNote(refusal: Refusal?, answer: Answer? = none) {
   <div class="point-note" role="status">
     if refusal is some(why) {
       <p class="alert warning">"The reported point isn’t used. {why.reason()}"</p>
-    } else if winding is some(number) {
+    } else if answer is some(found) {
       <p class="alert">
-        "The reported point’s winding number is {signed(number)}, and {filling(number)}."
-        if is_delicate { " It’s “delicate”, so the two pages skip it." }
+        "The reported point’s winding number is {signed(found.winding)}, and {filling(found.winding)}."
+        if found.is_delicate { " It’s “delicate”, so the two pages skip it." }
       </p>
     }
   </div>
