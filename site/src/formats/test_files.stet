@@ -13,41 +13,19 @@ pub table Format | label: Str          | file_name: Str          | language: Str
   wpt            | "Web platform test" | "tangled-path-wpt.html" | "html"        | "A testharness.js test, with a subtest for each probe and rule, and one more for each pixel and rule."
 }
 
-// A case's JSON, and the parts of the pages' scripts that depend on which kind of case it is.
-data Fixture { json: Text, setup: Str, pixel: Str, placing: Str, totals: Str }
-
 pub fn Format.write_flattened(self, case: FlattenedCase) -> Text {
-  @file_of(Fixture {
-    json: flattened_json_of(case),
-    setup: "const probes = fixture.probes.filter(probe => !probe.delicate);",
-    pixel: "x: Math.floor(probe.x), y: Math.floor(probe.y)",
-    placing: "",
-    totals: """
-      const skipped = fixture.probes.length - probes.length;
-      const totals = [count(probes.length, "probe"), count(pixelCount, "pixel")];
-      if (skipped > 0) totals.push(`$\{count(skipped, "delicate probe")} skipped`);
-      """,
-  })
+  @file_of(flattened_json_of(case), flattened_script)
 }
 
 pub fn Format.write_original(self, case: OriginalCase) -> Text {
-  @file_of(Fixture {
-    json: original_json_of(case),
-    setup: "const \{ probes, transform: [scale, , , , dx, dy] } = fixture;",
-    pixel: "x: Math.floor(probe.x * scale + dx), y: Math.floor(probe.y * scale + dy)",
-    placing: "\n  context.transform(...fixture.transform);",
-    totals: """
-      const totals = [count(probes.length, "probe"), count(pixelCount, "pixel")];
-      if (fixture.leftOut > 0) totals.push(`$\{count(fixture.leftOut, "probe")} left out`);
-      """,
-  })
+  @file_of(original_json_of(case), original_script)
 }
 
-fn Format.file_of(self, fixture: Fixture) -> Text {
+fn Format.file_of(self, json: Str, parts: ScriptParts) -> Text {
   match self {
-    :json => fixture.json + "\n"
-    :html => html_of(fixture)
-    :wpt => wpt_of(fixture)
+    :json => json + "\n"
+    :html => html_of(json, parts)
+    :wpt => wpt_of(json, parts)
   }
 }
 
@@ -94,26 +72,65 @@ fn probe_line(key: AnswerKey, answer: Answer, place: Str) -> Text {
   "    \{{place}, \"winding\": {answer.winding}, {fills}{pixel}{delicate}{reported}}"
 }
 
+// The JavaScript in which a Flattened page and an Original one differ. It can use `fixture`, which
+// is the case's JSON.
+data ScriptParts {
+  // Declares `probes`, which are those that isPointInPath is asked about.
+  declare_probes: Text,
+
+  // The fields `x` and `y` of the grid's pixel that `probe` is in.
+  pixel_fields: Text,
+
+  // Any lines that make `context` paint the path on the grid, each with a line break before it.
+  transform_context: Text,
+
+  // Declares `totals`, which are the phrases after PASS. It can use `count` and `pixelCount`.
+  declare_totals: Text,
+}
+
+// The path and the probes are on the grid already, and delicate probes are skipped.
+const flattened_script = ScriptParts {
+  declare_probes: "const probes = fixture.probes.filter(probe => !probe.delicate);",
+  pixel_fields: "x: Math.floor(probe.x), y: Math.floor(probe.y)",
+  transform_context: "",
+  declare_totals: """
+    const skipped = fixture.probes.length - probes.length;
+    const totals = [count(probes.length, "probe"), count(pixelCount, "pixel")];
+    if (skipped > 0) totals.push(`$\{count(skipped, "delicate probe")} skipped`);
+    """,
+}
+
+// They have to be taken to the grid, and the probes that aren't clear have been left out already.
+const original_script = ScriptParts {
+  declare_probes: "const \{ probes, transform: [scale, , , , dx, dy] } = fixture;",
+  pixel_fields: "x: Math.floor(probe.x * scale + dx), y: Math.floor(probe.y * scale + dy)",
+  transform_context: "\n  context.transform(...fixture.transform);",
+  declare_totals: """
+    const totals = [count(probes.length, "probe"), count(pixelCount, "pixel")];
+    if (fixture.leftOut > 0) totals.push(`$\{count(fixture.leftOut, "probe")} left out`);
+    """,
+}
+
 // What both pages start with. The fill is a canvas's own opaque black. The canvas doesn't ask for
 // `willReadFrequently`, which would take the painting off the GPU, where the bug may be.
-fn script_for(fixture: Fixture) -> Text {
+fn script_for(json: Str, parts: ScriptParts) -> Text {
   """
-    const fixture = {fixture.json};
+    const fixture = {json};
     const path = new Path2D(fixture.path);
-    {fixture.setup}
+    {parts.declare_probes}
 
     // Fills the path on a canvas that has room for every pixel probe, even one that's off the grid.
     // Returns each one's pixel, with what should be there and what is.
     function paint(canvas, rule) \{
       const pixels = fixture.probes.filter(probe => probe.pixel).map(probe => (
-        \{ {fixture.pixel}, expected: probe[rule] ? "painted" : "blank" }
+        \{ {parts.pixel_fields}, expected: probe[rule] ? "painted" : "blank" }
       ));
       const left = Math.min(0, ...pixels.map(pixel => pixel.x));
       const top = Math.min(0, ...pixels.map(pixel => pixel.y));
       canvas.width = Math.max({grid.width}, ...pixels.map(pixel => pixel.x + 1)) - left;
       canvas.height = Math.max({grid.height}, ...pixels.map(pixel => pixel.y + 1)) - top;
       const context = canvas.getContext("2d");
-      context.translate(-left, -top);{fixture.placing}
+      context.translate(-left, -top);{parts.transform_context}
       context.fill(path, rule);
       context.resetTransform();
       const \{ data } = context.getImageData(0, 0, canvas.width, canvas.height);
@@ -127,7 +144,7 @@ fn script_for(fixture: Fixture) -> Text {
     """
 }
 
-fn html_of(fixture: Fixture) -> Text {
+fn html_of(json: Str, parts: ScriptParts) -> Text {
   """
     <!doctype html>
     <meta charset="utf-8">
@@ -136,7 +153,7 @@ fn html_of(fixture: Fixture) -> Text {
     <canvas id="nonzero"></canvas>
     <canvas id="evenodd"></canvas>
     <script>
-    {script_for(fixture)}
+    {script_for(json, parts)}
     const failures = [];
     for (const rule of ["nonzero", "evenodd"]) \{
       const canvas = document.getElementById(rule);
@@ -152,14 +169,14 @@ fn html_of(fixture: Fixture) -> Text {
     }
     const count = (number, noun) => `$\{number} $\{noun}$\{number === 1 ? "" : "s"}`;
     const pixelCount = fixture.probes.filter(probe => probe.pixel).length;
-    {fixture.totals}
+    {parts.declare_totals}
     document.getElementById("result").textContent = failures.join("\\n") || `PASS: $\{totals.join(", ")}`;
     </script>
 
     """
 }
 
-fn wpt_of(fixture: Fixture) -> Text {
+fn wpt_of(json: Str, parts: ScriptParts) -> Text {
   """
     <!doctype html>
     <meta charset="utf-8">
@@ -167,7 +184,7 @@ fn wpt_of(fixture: Fixture) -> Text {
     <script src="/resources/testharness.js"></script>
     <script src="/resources/testharnessreport.js"></script>
     <script>
-    {script_for(fixture)}
+    {script_for(json, parts)}
     const context = document.createElement("canvas").getContext("2d");
     for (const probe of probes) \{
       for (const rule of ["nonzero", "evenodd"]) \{
