@@ -1,33 +1,9 @@
-import json { Json }
-import ../geometry/curve { Steps }
-import ../geometry/grid { Edge }
-import ../geometry/helpers { Small, is_untouched_middle, polygon, position }
-import ../geometry/path { Path }
-import ../geometry/slow_model { Model }
-import ../geometry/winding { is_on_path, winding_number }
-import ./helpers as drawings { arch, arch_and_square, far_off, icon, squares }
-import ./path_data
-import ./reported_point { Refusal, TypedPoint }
-
-data ReadProbe is Json {
-  x: F64,
-  y: F64,
-  winding: Int,
-  nonzero: Bool,
-  evenodd: Bool,
-  pixel: Bool? = none,
-  delicate: Bool = false,
-  reported: Bool? = none,
-}
-
-data ReadCase is Json { path: Text, source: Text, probes: List<ReadProbe> }
-
-fn exported(text: Str, format: Format) -> Text {
-  format.write_flattened(FlattenedCase.of(path_data.read(text).paths, 4))
-}
+// How the files are laid out. Their answers are tested beside each kind of case.
+import ./export_helpers { Export }
+import ./helpers { arch, icon, squares }
 
 test "a square within a square is exported with a probe for each region" {
-  expect exported("M100 100h91v91h-91z M100 100h41v91h-41z", :json) == """
+  expect Export.flattened.file("M100 100h91v91h-91z M100 100h41v91h-41z", steps: 4) == """
     \{
       "path": "M100,100 L191,100 L191,191 L100,191 Z M100,100 L141,100 L141,191 L100,191 Z",
       "source": "M100,100 L191,100 L191,191 L100,191 Z M100,100 L141,100 L141,191 L100,191 Z",
@@ -42,179 +18,29 @@ test "a square within a square is exported with a probe for each region" {
     """
 }
 
-test "a probe in a sliver is marked as delicate" {
-  case = json.decode<ReadCase>(exported("M0 0 L640 1 L639 1z", :json))
-  expect case.probes.map(probe => probe.delicate) == [false, true]
-}
+test "a curve is exported as it was given" {
+  expect Export.original.file(arch) == """
+    \{
+      "path": "M100 300 Q250 0 400 300 Z",
+      "transform": [1, 0, 0, 1, 0, 0],
+      "leftOut": 0,
+      "probes": [
+        \{"x": 80.5, "y": 225.5, "winding": 0, "nonzero": false, "evenodd": false, "pixel": true},
+        \{"x": 250.5, "y": 225.5, "winding": 1, "nonzero": true, "evenodd": true, "pixel": true}
+      ]
+    }
 
-fn marks(text: Str) -> List<(F64, F64, Bool?)> {
-  json.decode<ReadCase>(exported(text, :json)).probes.map(it => (it.x, it.y, it.pixel))
-}
-
-test "a probe is marked as a pixel probe on the grid or off it" {
-  expect marks("M100 100 H300 V300 H100 Z") == [(80.5, 200.5, true), (200.5, 200.5, true)]
-  expect marks("M0 0 H640 V480 H0 Z")[0] == (-19.5, 240.5, true)
-  expect marks("M100 480 H300 Z") == [(80.5, 480.5, true)]
-}
-
-test "a probe has no mark if an edge runs along its pixel's side" {
-  expect marks("M100 100 H300 V102 H100 Z")[1] == (200.5, 101.5, none)
-  expect marks("M100 100 H300 V103 H100 Z")[1] == (200.5, 101.5, true)
-}
-
-// A path with no length borders no region, so it doesn't move the probe.
-test "a probe has no mark if a lone point is at its pixel's corner" {
-  expect marks("M100 100 H300 V300 H100 Z M201 201 h0")[1] == (200.5, 200.5, none)
-  expect marks("M3 0 L0 0 L0 7 Z M1 1 h0")[1] == (1.5, 1.5, none)
+    """
 }
 
 test "both pages hold the same case as the JSON" {
-  drawing = "M0 100 C0 0 100 0 100 100z"
-  expect exported(drawing, each(Format.html, Format.wpt)).contains(exported(drawing, :json).trim())
-}
-
-type FewNodes = Path where 1 <= it.nodes.size <= 4
-type FewSteps = Int where 1 <= it <= 6
-
-// `path_data.read` would drop a subpath such as "M1,1 Z", whose one edge has no length.
-fn edges_in(flattened: Str) -> List<Edge> {
-  flattened.split('Z').list().flat_map(subpath => polygon(subpath.words().list().map(corner_in)))
-}
-
-fn corner_in(word: Str) -> (Int, Int) {
-  (x, y) = word[1..].cut(',')
-  (x.to_int() else panic("x"), y?.to_int() else panic("y"))
-}
-
-// This goes by the file's text alone, as whoever uses it would.
-test "a file's answers are right for the path in that file" (
-  a: FewNodes,
-  b: FewNodes,
-  steps: FewSteps,
-) {
-  case = json.decode<ReadCase>(Format.json.write_flattened(FlattenedCase.of([a, b], steps)))
-  edges = edges_in(case.path)
-  expect path_data.read(case.path) succeeds
-  expect path_data.read(case.source).paths == [a, b]
-  for probe in case.probes {
-    at = position(probe.x, probe.y)
-    expect not is_on_path(edges, at) and probe.winding == winding_number(edges, at)
-    expect probe.nonzero == (probe.winding != 0) and probe.evenodd == (probe.winding.abs() % 2 == 1)
-    expect probe.pixel
-      == if is_untouched_middle(probe.x, probe.y, edges) { some(true) } else { none }
-  }
-}
-
-// The JSON with this text for the reported point, and why that wasn't used.
-fn reporting(text: Str, point: Str, steps: Steps = 16) -> (Text, Refusal?) {
-  plain = FlattenedCase.of(path_data.read(text).paths, steps)
-  fit = path_data.fit_of(text)
-  outcome = plain.with_reported(TypedPoint { text: point, fit }, fit)
-  (Format.json.write_flattened(outcome.case), outcome.refusal)
-}
-
-fn probes_with(text: Str, point: Str, steps: Steps = 16) -> List<ReadProbe> {
-  json.decode<ReadCase>(reporting(text, point, steps: steps).0).probes
+  (export, text) = (Export.all[each(0..2)], each(icon, "M0 100 C0 0 100 0 100 100z"))
+  expect export.file(text, format: each(Format.html, Format.wpt)).contains(export.file(text).trim())
 }
 
 test "the reported point is one more line, after the other probes" {
+  export = Export.all[each(0..2)]
   line = `{"x": 210, "y": 290, "winding": 2, "nonzero": true, "evenodd": false, "reported": true}`
-  expect reporting(squares, "210, 290").0
-    == reporting(squares, "").0.replace("}\n  ]", "},\n    {line}\n  ]")
-}
-
-test "the reported point has its paint checked just if it's the middle of an untouched pixel" {
-  (point, pixel) = each(
-    ("210.5 290.5", some(true)),
-    ("-99.5 579.5", some(true)),
-    ("210.5 290", none),
-    ("200.5 290.5", none),
-  )
-
-  expect probes_with(squares, point)[3].pixel == pixel
-}
-
-test "the reported point is written on the grid, with the flattened path's number" {
-  (text, steps, point, x, y, winding) = each(
-    (icon, 16, "12,4", 320.0, 64.0, -1),
-    (icon, 16, "12.1, 4.3", 322.2, 70.6, -1),
-    (arch_and_square, 1, "250, 260", 250.0, 260.0, 0),
-    (squares, 16, "-100, 10", -100.0, 10.0, 0),
-    (far_off, 16, "1000300 10", 420.0, 100.0, 1),
-  )
-
-  probe = probes_with(text, point, steps: steps).last() else panic("no probe")
-  expect probe.reported == true and probe.winding == winding
-  expect (probe.x - x).hypot(probe.y - y) < 1.0e-6
-}
-
-test "a probe that's already at the reported point is marked, and none is added" {
-  expect probes_with(arch, "250.5, 225.5").map(it => it.reported) == [none, true]
-  expect probes_with(arch, "80.5, 225.5").map(it => it.reported) == [true, none]
-  expect probes_with(arch, "250.5, 225.500001").map(it => it.reported) == [none, none, true]
-}
-
-test "a point that isn't used leaves the file as it was" {
-  (point, why) = each(
-    ("  ", none),
-    ("here", some(Refusal.not_two_numbers)),
-    ("-101, 10", some(Refusal.off_the_grid)),
-    ("200, 250", some(Refusal.on_an_edge)),
-    ("400 400", some(Refusal.on_an_edge)),
-  )
-
-  expect reporting(squares, point) == (reporting(squares, "").0, why)
-}
-
-test "a point is on an edge even if rounding moves it off, or the edge has no length" {
-  tenths = each(1..10)
-  expect reporting("M0 0 L100 300 H0", "{F64(tenths) / 10.0} {F64(3 * tenths) / 10.0}").1
-    == :on_an_edge
-  expect reporting("M0 0 H200 V200 M150 50 h0", "150 50").1 == :on_an_edge
-}
-
-test "a reported point that's within 0.01 of an edge is delicate" {
-  (point, winding, is_delicate) = each(
-    ("200.000000001 250", 2, true),
-    ("199.991 250", 1, true),
-    ("200.011 250", 2, false),
-    ("200 150", 1, false),
-  )
-
-  probe = probes_with(squares, point)[3]
-  expect probe.winding == winding and probe.delicate == is_delicate
-}
-
-type Corners = List<(Small, Small)> where 2 <= it.size <= 6
-type Halves = Int where -2 <= it <= 10
-
-// On so small a grid, the point is often on an edge, level with a corner or at another probe.
-test "a reported point's answers match the slow model of the path in its file" (
-  corners: Corners,
-  across: Halves,
-  down: Halves,
-) {
-  text = "M{corners.map(((x, y)) => "{x} {y}").join(" ")}"
-  (x, y) = (F64(across) / 2.0, F64(down) / 2.0)
-  (file, refusal) = reporting(text, "{x}, {y}")
-  case = json.decode<ReadCase>(file)
-  edges = edges_in(case.path)
-  if is_on_path(edges, position(x, y)) {
-    expect refusal == :on_an_edge and file == reporting(text, "").0
-    return
-  }
-
-  model = Model.of(edges)
-  winding = model.regions().get(model.region_at(position(x, y)))?.winding else panic("no region")
-  expect case.probes.filter(it => it.reported is not none or (it.x, it.y) == (x, y)) == [
-    ReadProbe {
-      x,
-      y,
-      winding,
-      nonzero: winding != 0,
-      evenodd: winding.abs() % 2 == 1,
-      pixel: if is_untouched_middle(x, y, edges) { some(true) } else { none },
-      reported: true,
-    },
-  ]
+  expect export.file(squares, point: "210, 290")
+    == export.file(squares).replace("}\n  ]", "},\n    {line}\n  ]")
 }
