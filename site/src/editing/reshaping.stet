@@ -1,4 +1,5 @@
 // The ways that a node or a path can be changed. Whatever is asked, they stay on the grid.
+import ../geometry/cut { Cut }
 import ../geometry/grid { Edge, Point }
 import ../geometry/path { Node, Path }
 import ../geometry/spot { Spot }
@@ -96,16 +97,14 @@ pub fn divide(edit path: Path, index: Int, t: F64) {
     return path.nodes.insert(index + 1, Node.corner(a.toward(d, t).nearest_point()))
   }
 
-  (b, c) = (Spot.of(curve.first_control), Spot.of(curve.second_control))
-  (ab, bc, cd) = (a.toward(b, t), b.toward(c, t), c.toward(d, t))
-  (before, after) = (ab.toward(bc, t), bc.toward(cd, t))
+  cut = Cut.of(a, Spot.of(curve.first_control), Spot.of(curve.second_control), d, t)
   next = path.index_after(index)
-  path.nodes[index].after = ab.nearest_point()
-  path.nodes[next].before = cd.nearest_point()
+  path.nodes[index].after = cut.after_start.nearest_point()
+  path.nodes[next].before = cut.before_end.nearest_point()
   path.nodes.insert(index + 1, Node {
-    at: before.toward(after, t).nearest_point(),
-    before: before.nearest_point(),
-    after: after.nearest_point(),
+    at: cut.at.nearest_point(),
+    before: cut.before.nearest_point(),
+    after: cut.after.nearest_point(),
   })
 }
 

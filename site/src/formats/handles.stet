@@ -1,6 +1,7 @@
 // A drawing's handles have to be on the grid. But those that stand for an arc, or that an S or a T
 // mirrors, may be off it where the curve isn't. Such a curve is cut into shorter ones.
 import ../geometry/bounds { BoxSide }
+import ../geometry/cut { Cut }
 import ../geometry/grid
 import ../geometry/spot { Spot }
 import ../geometry/true_curve { TrueCurve }
@@ -20,12 +21,10 @@ fn add_curve(edit nodes: List<LooseNode>, to: LooseNode) {
 
   // Where a curve comes nearest to a side, its handles run along that side.
   peak = TrueCurve.cubic(a, b, c, d).peak(side) else 0.0
-  t = if 0.001 < peak < 0.999 { peak } else { 0.5 }
-  (ab, bc, cd) = (a.toward(b, t), b.toward(c, t), c.toward(d, t))
-  (before, after) = (ab.toward(bc, t), bc.toward(cd, t))
-  from.after = ab
-  add_curve(edit nodes, LooseNode { at: before.toward(after, t), before, after })
-  add_curve(edit nodes, LooseNode { ..to, before: cd })
+  cut = Cut.of(a, b, c, d, if 0.001 < peak < 0.999 { peak } else { 0.5 })
+  from.after = cut.after_start
+  add_curve(edit nodes, LooseNode { at: cut.at, before: cut.before, after: cut.after })
+  add_curve(edit nodes, LooseNode { ..to, before: cut.before_end })
 }
 
 // Whether a handle is past the side by more than rounding takes back. It has to be that far past
