@@ -1,6 +1,6 @@
 import ../geometry/spot { Segment }
 import ./helpers { read_curves }
-import ./pen { LooseNode }
+import ./pen { LooseNode, follow }
 import ./scanner { BadPathData }
 
 fn read_strokes(text: Str) -> List<List<LooseNode>> { follow(text).strokes }

@@ -4,7 +4,8 @@ import ../geometry/grid { Position }
 import ../geometry/spot { Spot }
 import ../geometry/tangle { Region, Tangle }
 import ../geometry/true_curve { TrueCurve }
-import ./original { Original, Placed }
+import ./obstacle { Obstacle }
+import ./original { Original }
 import ./path_data { Fit }
 
 // A region's probe and number, and what was found of the original there.
@@ -14,14 +15,6 @@ pub data Check { position: Position, flattened: Int, finding: Finding }
 pub fn Check.other_winding(self) -> Int? {
   winding = try @finding.winding()
   if winding == @flattened { none } else { winding }
-}
-
-// What would keep any browser from drawing the original.
-pub table Obstacle | reason: Str {
-  too_far          | "The data lies too far off for a browser’s floats to place it."
-  misspelled       | "The data has a stray comma or decimal point, where a browser would stop reading."
-  joined_ends      | "An arc’s ends are one point in a browser’s floats, though they’re two as written."
-  parted_ends      | "An arc’s ends are two points in a browser’s floats, though they’re one as written."
 }
 
 pub data Comparison {
@@ -42,7 +35,7 @@ pub fn Comparison.of(original: Original, tangle: Tangle) -> Comparison {
   }
 
   placed = original.placed()
-  if obstacle_to(original, placed) is some(obstacle) {
+  if Obstacle.of(original.text, placed.commands, placed.fit) is some(obstacle) {
     return Comparison { original, fit: placed.fit, obstacle }
   }
 
@@ -64,17 +57,6 @@ pub fn Comparison.finding_at(self, position: Position) -> Finding {
   require @obstacle is none
 
   Finding.at(Spot.at(position), @original.placed().curves)
-}
-
-const furthest = 100000.0
-
-fn obstacle_to(original: Original, placed: Placed) -> Obstacle? {
-  if max(placed.fit.dx.abs(), placed.fit.dy.abs()) > furthest { return :too_far }
-  if original.is_misspelled() { return :misspelled }
-  match try placed.float_slip {
-    :joins_ends => :joined_ends
-    :parts_ends => :parted_ends
-  }
 }
 
 // This allows for a float's last digits, but for less than any probe's distance from an edge.

@@ -3,10 +3,10 @@ import ../geometry/curve { Steps }
 import ../geometry/path { flatten }
 import ../geometry/tangle { Tangle }
 import ../geometry/true_curve { TrueCurve }
-import ./commands { follow }
 import ./comparison { Comparison }
 import ./original { Original }
 import ./path_data
+import ./pen { follow }
 
 pub const arch = "M100 300 Q250 0 400 300 Z"
 

@@ -3,9 +3,9 @@ import ../geometry/ellipse { Sweep }
 import ../geometry/path { Path }
 import ../geometry/spot { Segment }
 import ../geometry/true_curve { TrueCurve }
-import ./commands { follow }
+import ./commands { Command }
 import ./path_data { Fit }
-import ./pen { FloatSlip }
+import ./pen { follow }
 
 // `is_pasted` is true of data that was written into a link by hand, too.
 pub data Original { text: Text, is_pasted: Bool }
@@ -15,14 +15,14 @@ pub fn Original.drawn(paths: [Path]) -> Original {
 }
 
 // The original's true curves, moved and scaled as the drawing was.
-pub data Placed { fit: Fit, curves: List<TrueCurve>, float_slip: FloatSlip? }
+pub data Placed { fit: Fit, curves: List<TrueCurve>, commands: List<Command> }
 
 pub fn Original.placed(self) -> Placed {
-  (fit, pen) = (path_data.fit_of(@text), follow(@text)) catch e {
+  (fit, figure) = (path_data.fit_of(@text), follow(@text)) catch e {
     panic("an original has been read before: {e.message}")
   }
 
-  Placed { fit, curves: pen.curves.map(curve => place(curve, fit)), float_slip: pen.float_slip }
+  Placed { fit, curves: figure.curves.map(curve => place(curve, fit)), commands: figure.commands }
 }
 
 fn place(curve: TrueCurve, fit: Fit) -> TrueCurve {
@@ -36,19 +36,6 @@ fn place(curve: TrueCurve, fit: Fit) -> TrueCurve {
       ellipse: sweep.ellipse.scaled(fit.scale),
     })
   }
-}
-
-// Whether a browser would stop reading where this page reads on. That's at a comma that follows no
-// number, or a decimal point that has no digit after it.
-pub fn Original.is_misspelled(self) -> Bool {
-  var previous: u8 = ' '
-  for i, byte in @text.bytes {
-    if byte == ',' and not previous.is_digit() { return true }
-    if byte == '.' and @text.bytes.get(i + 1) is not some('0'..='9') { return true }
-    if byte != ' ' { previous = byte }
-  }
-
-  false
 }
 
 const line_starts = ascii_set("MmLlHhVvCcSsQqTtAa")

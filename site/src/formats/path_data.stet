@@ -1,12 +1,11 @@
 // Turns paths into the text of an SVG `d` attribute, and back.
-import ../geometry/bounds { Bounds }
+import ../geometry/bounds { Bounds, BoxSide }
 import ../geometry/curve { Steps }
 import ../geometry/grid { Edge, Point }
 import ../geometry/path { Node, Path, flatten, is_loop, is_unbroken, max_nodes, node_count }
 import ../geometry/spot { Spot }
-import ./commands { follow }
 import ./handles { with_handles_on_grid }
-import ./pen { LooseNode, Pen }
+import ./pen { Figure, LooseNode, follow }
 import ./plot { Plot, edges_drawn_by, plot_of, point_in, words_of }
 import ./scanner { BadPathData }
 
@@ -85,12 +84,12 @@ pub data Reading { paths: List<Path>, adjustment: Adjustment, fit: Fit = Fit {} 
 
 // A subpath that's left open is closed, as it is when it's filled.
 pub fn read(text: Str) -> Reading {
-  pen = follow(text)
-  var reading = placed(pen, fit_for(pen, pen.extent()))
+  figure = follow(text)
+  var reading = placed(figure, fit_for(figure, extent_of(figure)))
 
   // If there's no room for the nodes that keep its handles on the grid, those are fitted too.
   if node_count(reading.paths) > max_nodes {
-    reading = placed(pen, fit_for(pen, spots_in(pen.strokes)))
+    reading = placed(figure, fit_for(figure, spots_in(figure.strokes)))
   }
 
   if node_count(reading.paths) > max_nodes {
@@ -105,10 +104,10 @@ pub fn read(text: Str) -> Reading {
 // How `read` moves and scales this data.
 pub fn fit_of(text: Str) -> Fit { read(text).fit }
 
-fn placed(pen: Pen, fit: Fit) -> Reading {
-  strokes = pen.strokes.map(stroke => with_handles_on_grid(stroke.map(node => fit.node(node))))
+fn placed(figure: Figure, fit: Fit) -> Reading {
+  strokes = figure.strokes.map(stroke => with_handles_on_grid(stroke.map(node => fit.node(node))))
   is_rounded =
-    spots_in(strokes).any(spot => fit.rounds(spot)) or is_lost(spots_in(pen.strokes), fit)
+    spots_in(strokes).any(spot => fit.rounds(spot)) or is_lost(spots_in(figure.strokes), fit)
   Reading {
     paths: strokes.map(stroke => closed_path(stroke.map(rounded_node))),
     adjustment: Adjustment { placement: fit.placement(), is_rounded },
@@ -176,13 +175,13 @@ const smallest_to_round = 100.0
 const fit_margin = 20.0
 
 // `extent` is what has to be on the grid.
-fn fit_for(pen: Pen, extent: [Spot]) -> Fit {
+fn fit_for(figure: Figure, extent: [Spot]) -> Fit {
   if extent.is_empty() { return Fit {} }
 
-  spots = spots_in(pen.strokes)
+  spots = spots_in(figure.strokes)
   (needed, with_handles) = (Bounds.of(extent), Bounds.of(spots))
   is_whole = spots.all(spot => Spot.of(spot.nearest_point()) == spot)
-  must_grow = pen.has_arc_or_quadratic and is_small(needed)
+  must_grow = has_arc_or_quadratic(figure) and is_small(needed)
   if not must_grow and (is_whole or can_stay(needed) or can_stay(with_handles)) { return Fit {} }
 
   // The handles get room too, so that no curve has to be cut, unless that would shrink the data.
@@ -216,4 +215,28 @@ fn scale_for(bounds: Bounds) -> F64 {
   shrink = max(bounds.across() / width, bounds.down() / height)
   if not fits(bounds) { return 1.0 / shrink }
   if shrink > 1.0e-12 { max((1.0 / shrink).floor(), 1.0) } else { 1.0 }
+}
+
+// Spots that reach just as far as the outline and the written points do, toward every side.
+fn extent_of(figure: Figure) -> List<Spot> {
+  var spots = figure.strokes.flat_map(stroke => stroke.map(node => node.at))
+  for command in figure.commands {
+    if command is :cubic(first, _, _) | :quadratic(first, _) and first.is_written {
+      spots.push(first.spot)
+    }
+
+    if command is :cubic(_, second, _) { spots.push(second) }
+  }
+
+  for curve in figure.curves {
+    spots.append(BoxSide.all.filter_map(side => curve.at(try curve.peak(side))))
+  }
+
+  spots
+}
+
+// An arc that's left out or straight doesn't count.
+fn has_arc_or_quadratic(figure: Figure) -> Bool {
+  figure.curves.any(curve => curve is :arc(_))
+    or figure.commands.any(command => command is :quadratic(_, _))
 }

@@ -1,75 +1,86 @@
 // Follows SVG's drawing commands, and turns each into cubic curves in floats. It keeps their true
 // curves too.
 import math { pi }
-import ../geometry/bounds { BoxSide }
-import ../geometry/ellipse { Arc, Sweep }
+import ../geometry/ellipse { Sweep }
 import ../geometry/spot { Segment, Spot }
 import ../geometry/true_curve { TrueCurve }
+import ./commands { Command, CommandReader, WrittenArc }
 import ./scanner { BadPathData }
-import ./written { WrittenSpot }
 
 // A node that hasn't been put on the grid yet.
 pub data LooseNode { at: Spot, before: Spot, after: Spot }
 
-// What a browser's floats do to the ends of a large arc. Either way, a circle comes or goes.
-pub type FloatSlip = joins_ends | parts_ends
+// What path data says and what it draws, in its own coordinates.
+pub data Figure {
+  commands: List<Command>,
+  strokes: List<List<LooseNode>>,  // The nodes of each subpath that has a line or a curve.
+  curves: List<TrueCurve>,         // These include the line that closes each subpath.
+}
 
-pub type Pen {
-  pub readonly strokes: List<List<LooseNode>> = [],
-  pub readonly curves: List<TrueCurve> = [],
-  pub readonly has_arc_or_quadratic: Bool = false,
-  pub readonly float_slip: FloatSlip? = none,
-  pub readonly at: WrittenSpot = WrittenSpot {},
-  start: WrittenSpot = WrittenSpot {},
+// Each command is drawn as it's read, so a failure is about the first thing that's wrong.
+pub fn follow(text: Str) -> Figure {
+  var reader = CommandReader(text), pen = Pen {}, commands = List<Command>()
+  while reader.next() is some(command) {
+    pen.draw(command)
+    commands.push(command)
+  }
+
+  pen.lift()
+  Figure { commands, strokes: take pen.strokes, curves: take pen.curves }
+}
+
+type Pen {
+  strokes: List<List<LooseNode>> = [],
+  curves: List<TrueCurve> = [],
+  at: Spot = Spot { x: 0.0, y: 0.0 },
+  start: Spot = Spot { x: 0.0, y: 0.0 },
   is_down: Bool = false,
-  written_controls: List<Spot> = [],
 }
 
-pub fn Pen.new() -> Pen { Pen {} }
-
-pub fn Pen.note_written_control(edit self, spot: Spot) { @written_controls.push(spot) }
-
-// Spots that reach just as far as the outline and the written points do, toward every side.
-pub fn Pen.extent(self) -> List<Spot> {
-  peaks = @curves.flat_map(curve => BoxSide.all.filter_map(side => curve.at(try curve.peak(side))))
-  @strokes.flat_map(stroke => stroke.map(node => node.at)) + @written_controls + peaks
+fn Pen.draw(edit self, command: Command) {
+  match command {
+    :move(end) => @move_to(end)
+    :line(end) => @line_to(end)
+    :cubic(first, second, end) => @cubic_to(first.spot, second, end)
+    :quadratic(control, end) => @quadratic_to(control.spot, end)
+    :arc(written) => @draw_arc(written)
+    :close => @close()
+  }
 }
 
-pub fn Pen.move_to(edit self, spot: WrittenSpot) {
+fn Pen.move_to(edit self, spot: Spot) {
   @lift()
   (@at, @start) = (spot, spot)
 }
 
 // A subpath that's left open is closed, as it is when it's filled.
-pub fn Pen.lift(edit self) {
+fn Pen.lift(edit self) {
   if @is_down { @close() }
 }
 
-pub fn Pen.close(edit self) {
-  @curves.push(:line(Segment { from: @at.spot(), to: @start.spot() }))
+fn Pen.close(edit self) {
+  @curves.push(:line(Segment { from: @at, to: @start }))
   (@at, @is_down) = (@start, false)
 }
 
-pub fn Pen.line_to(edit self, end: WrittenSpot) { @cubic_to(@at.spot(), end.spot(), end) }
+fn Pen.line_to(edit self, end: Spot) { @cubic_to(@at, end, end) }
 
-pub fn Pen.cubic_to(edit self, first_control: Spot, second_control: Spot, end: WrittenSpot) {
-  (from, to) = (@at.spot(), end.spot())
+fn Pen.cubic_to(edit self, first_control: Spot, second_control: Spot, end: Spot) {
   @curves.push(
-    if first_control == from and second_control == to {
-      :line(Segment { from, to })
+    if first_control == @at and second_control == end {
+      :line(Segment { from: @at, to: end })
     } else {
-      :cubic(from, first_control, second_control, to)
+      :cubic(@at, first_control, second_control, end)
     }
   )
 
-  @add_node(first_control, second_control, to)
+  @add_node(first_control, second_control, end)
   @at = end
 }
 
 fn Pen.add_node(edit self, first_control: Spot, second_control: Spot, end: Spot) {
   if not @is_down {
-    start = @start.spot()
-    @strokes.push([LooseNode { at: start, before: start, after: start }])
+    @strokes.push([LooseNode { at: @start, before: @start, after: @start }])
   }
 
   edit stroke = @strokes[@strokes.size - 1]
@@ -78,33 +89,28 @@ fn Pen.add_node(edit self, first_control: Spot, second_control: Spot, end: Spot)
   @is_down = true
 }
 
-pub fn Pen.quadratic_to(edit self, control: Spot, end: WrittenSpot) {
-  @cubic_to(@at.spot().toward(control, 2.0 / 3.0), end.spot().toward(control, 2.0 / 3.0), end)
-  @has_arc_or_quadratic = true
+fn Pen.quadratic_to(edit self, control: Spot, end: Spot) {
+  @cubic_to(@at.toward(control, 2.0 / 3.0), end.toward(control, 2.0 / 3.0), end)
 }
 
 // SVG leaves out an arc that ends where it starts.
-pub fn Pen.arc_to(edit self, arc: Arc, end: WrittenSpot) {
-  is_point = @at.is_same_point(end)
-  if arc.is_large and is_point != @at.is_same_in_floats(end) and @float_slip is none {
-    @float_slip = if is_point { :parts_ends } else { :joins_ends }
-  }
-
-  if is_point {
+fn Pen.draw_arc(edit self, written: WrittenArc) {
+  (arc, end) = (written.arc, written.to.spot())
+  if written.from.is_same_point(written.to) {
     @at = end
     return
   }
 
   if arc.radius_x == 0.0 or arc.radius_y == 0.0 { return @line_to(end) }
 
-  sweep = Sweep.of(arc, @at.spot(), end.spot(), @at.step_to(end)) else fail BadPathData {
+  sweep = Sweep.of(arc, @at, end, written.from.step_to(written.to)) else fail BadPathData {
     message: "An arc’s radius is too small for this page’s floats to enlarge it as SVG says.",
     is_undrawable: true,
   }
 
   @curves.push(:arc(sweep))
   @add_cubics(sweep)
-  (@at, @has_arc_or_quadratic) = (end, true)
+  @at = end
 }
 
 // Each quarter turn or less of an arc becomes one cubic.
