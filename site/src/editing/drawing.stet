@@ -1,7 +1,7 @@
 // The document that a person edits. The selection is part of it, so that Undo brings that back too.
+import ../formats/fitting { Fit }
 import ../formats/original { Original }
 import ../formats/pasted { Pasted, reads_as }
-import ../formats/path_data { Fit }
 import ../geometry/curve { Steps }
 import ../geometry/grid { Point }
 import ../geometry/path { Node, Path, max_nodes, node_count, reverse_all }

@@ -1,6 +1,6 @@
 // What lasts until a reload: the drawing, its history, and the point that a report names.
 import extra/undo
-import ../formats/path_data { Fit }
+import ../formats/fitting { Fit }
 import ../formats/reported_point { TypedPoint }
 import ./drawing { Drawing }
 

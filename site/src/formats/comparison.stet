@@ -4,9 +4,9 @@ import ../geometry/grid { Position }
 import ../geometry/spot { Spot }
 import ../geometry/tangle { Region, Tangle }
 import ../geometry/true_curve { TrueCurve }
+import ./fitting { Fit }
 import ./obstacle { Obstacle }
 import ./original { Original }
-import ./path_data { Fit }
 
 // A region's probe and number, and what was found of the original there.
 pub data Check { position: Position, flattened: Int, finding: Finding }

@@ -8,7 +8,8 @@ import ../geometry/proofs/tangles { has_the_number_there }
 import ../geometry/tangle { Tangle }
 import ../geometry/winding { is_on_path, winding_number }
 import ./answer_key { Answer, AnswerKey, Outcome, has_gained, has_right_fills }
-import ./path_data { Fit }
+import ./fitting { Fit }
+import ./path_data
 import ./plot { edges_drawn_by }
 import ./reported_point { Refusal, ReportedPoint, TypedPoint }
 

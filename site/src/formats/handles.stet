@@ -1,5 +1,6 @@
-// A drawing's handles have to be on the grid. But those that stand for an arc, or that an S or a T
-// mirrors, may be off it where the curve isn't. Such a curve is cut into shorter ones.
+// Rule 4 of fitting. A drawing's handles have to be on the grid. But those that stand for an arc,
+// or that an S or a T mirrors, may be off it where the curve isn't. Such a curve is cut into
+// shorter ones.
 import ../geometry/bounds { BoxSide }
 import ../geometry/cut { Cut }
 import ../geometry/grid

@@ -1,6 +1,6 @@
 // Every reason why a browser couldn't draw an original that this page can read.
 import ./commands { Command, WrittenArc }
-import ./path_data { Fit }
+import ./fitting { Fit }
 
 pub table Obstacle | reason: Str {
   too_far          | "The data lies too far off for a browser’s floats to place it."

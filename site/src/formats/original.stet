@@ -4,7 +4,8 @@ import ../geometry/path { Path }
 import ../geometry/spot { Segment }
 import ../geometry/true_curve { TrueCurve }
 import ./commands { Command }
-import ./path_data { Fit }
+import ./fitting { Fit }
+import ./path_data
 import ./pen { follow }
 
 // `is_pasted` is true of data that was written into a link by hand, too.

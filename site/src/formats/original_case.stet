@@ -5,7 +5,7 @@ import ../geometry/pixel { is_clear_middle, is_middle }
 import ../geometry/spot { Spot }
 import ./answer_key { Answer, AnswerKey, Outcome, has_gained, has_right_fills }
 import ./comparison { Check, Comparison }
-import ./path_data { Fit }
+import ./fitting { Fit }
 import ./reported_point { Refusal, ReportedPoint, TypedPoint }
 
 pub data OriginalCase {

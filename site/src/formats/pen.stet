@@ -10,6 +10,10 @@ import ./scanner { BadPathData }
 // A node that hasn't been put on the grid yet.
 pub data LooseNode { at: Spot, before: Spot, after: Spot }
 
+pub fn spots_in(strokes: [List<LooseNode>]) -> List<Spot> {
+  strokes.flat_map(stroke => stroke.flat_map(node => [node.at, node.before, node.after]))
+}
+
 // What path data says and what it draws, in its own coordinates.
 pub data Figure {
   commands: List<Command>,

@@ -2,7 +2,7 @@
 import ../geometry/finding { clear_distance }
 import ../geometry/grid { Position, ticks_per_unit }
 import ../geometry/spot { Spot }
-import ./path_data { Fit }
+import ./fitting { Fit }
 
 // How far past each side of the grid the point may be.
 const margin = 100

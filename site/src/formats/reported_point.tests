@@ -1,4 +1,5 @@
 import ./helpers { icon, sliver }
+import ./path_data
 
 fn on_grid(text: Str, drawing: Str = "") -> Spot {
   fit = path_data.fit_of(drawing)

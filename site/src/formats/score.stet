@@ -2,7 +2,7 @@
 import ../geometry/fill_rule { FillRule }
 import ../geometry/spot { Spot }
 import ./answer_key { Answer }
-import ./path_data { Fit }
+import ./fitting { Fit }
 
 // `wrong` has the numbers of the regions that the renderer fills differently.
 pub data Score { asked: Int = 0, skipped: Int = 0, wrong: List<Int> = [] }

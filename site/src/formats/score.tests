@@ -1,6 +1,7 @@
+import ./flattened_case { FlattenedCase }
 import ./helpers { compared, sliver }
 import ./original_case { OriginalCase }
-import ./flattened_case { FlattenedCase }
+import ./path_data
 
 test "a renderer that uses one rule for both is caught" {
   answers =

@@ -3,7 +3,8 @@
 import random
 import ../geometry/curve_model { along_arc, on_cubic, on_quadratic, sampled }
 import ../geometry/spot { Segment, Spot }
-import ./path_data { Fit, fit_of, read }
+import ./fitting { Fit }
+import ./path_data { fit_of, read }
 import ./scanner { BadPathData }
 
 // `written` has the points that the text gives, with its control points.

@@ -1,7 +1,8 @@
 // Puts another drawing on the board.
 import widgets/toasts
 import ../editing/drawing { Drawing }
-import ../formats/path_data { Adjustment, Placement }
+import ../formats/fitting { Placement }
+import ../formats/path_data { Adjustment }
 import ./inspection
 import ./sketch
 import ./tools

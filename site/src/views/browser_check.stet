@@ -1,10 +1,11 @@
 // Puts the test cases' questions to the browser that's showing this page.
 import browser
 import ../formats/comparison { Comparison }
-import ../formats/original_case { OriginalCase }
-import ../formats/path_data { Fit }
-import ../formats/score { Score }
+import ../formats/fitting { Fit }
 import ../formats/flattened_case { answers_for }
+import ../formats/original_case { OriginalCase }
+import ../formats/path_data
+import ../formats/score { Score }
 import ../geometry/fill_rule { FillRule }
 import ../geometry/spot { Spot }
 import ../state/comparing

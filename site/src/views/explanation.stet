@@ -3,6 +3,7 @@ import icons { Icon }
 import ../display/lens { signed, tint_of }
 import ../display/ray { Hit }
 import ../formats/comparison { Check }
+import ../formats/decimals
 import ../formats/flattened_case
 import ../geometry/fill_rule { FillRule }
 import ../geometry/tangle { Region }
@@ -10,7 +11,6 @@ import ../state/comparing
 import ../state/inspection
 import ../state/sketch
 import ../state/viewing
-import ../formats/decimals
 
 pub view Explanation() {
   <section class="explanation" aria-label="Chosen region">

@@ -7,9 +7,9 @@ import widgets/tabs
 import ../display/lens { signed }
 import ../formats/answer_key { Answer }
 import ../formats/comparison { Comparison }
+import ../formats/flattened_case { FlattenedCase }
 import ../formats/original_case { OriginalCase }
 import ../formats/reported_point { Refusal }
-import ../formats/flattened_case { FlattenedCase }
 import ../formats/test_files { Format }
 import ../geometry/fill_rule { FillRule }
 import ../geometry/finding { clear_distance }

@@ -1,8 +1,8 @@
 // The drawing's original, to copy, to cut down or to replace.
 import extra/code_view { CodeField }
 import ../editing/drawing { Drawing }
-import ../formats/path_data
 import ../formats/pasted { Pasted }
+import ../formats/path_data
 import ../state/opening
 import ../state/sketch
 
