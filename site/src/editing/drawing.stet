@@ -25,26 +25,31 @@ pub fn Drawing.of(pasted: Pasted, steps: Steps) -> Drawing {
 // Pasted data only stands for the very paths that it became, so no edit can leave it out of date.
 pub fn Drawing.original(self) -> Original {
   claim if result.is_pasted {
-    reads_as(result.text, @paths)
+    reads_as(result.text, @paths, result.fit)
   } else {
-    result == Original.drawn(@paths)
+    identical(result, Original.drawn(@paths))
   }
 
   claim if @pasted is some(pasted) and pasted.paths == @paths { result.text == pasted.text }
 
-  if @pasted is some(pasted) and pasted.paths == @paths {
-    Original { text: pasted.text, is_pasted: true }
-  } else {
-    Original.drawn(@paths)
-  }
+  pasted = @unedited_pasted() else return Original.drawn(@paths)
+  Original { text: pasted.text, is_pasted: true, fit: pasted.fit }
 }
 
 // How the original's coordinates, which the path data box uses, are placed on the grid.
-pub fn Drawing.fit(self) -> Fit { @original().placed().fit }
+pub fn Drawing.fit(self) -> Fit {
+  claim identical(result, @original().fit)
+
+  @unedited_pasted()?.fit else Fit {}
+}
+
+fn Drawing.unedited_pasted(self) -> read Pasted? {
+  if @pasted is some(pasted) and pasted.paths == @paths { pasted } else { none }
+}
 
 // After this, an edit that puts the points back doesn't bring back the pasted data.
 pub fn Drawing.forget_pasted_if_edited(edit self) {
-  if @pasted is some(pasted) and pasted.paths != @paths { @pasted = none }
+  if @unedited_pasted() is none { @pasted = none }
 }
 
 pub fn Drawing.node(self, id: NodeId) -> edit Node { @paths[id.path].nodes[id.index] }

@@ -76,5 +76,14 @@ test "reversing ends the pasted data, even of a path that's the same backward on
   expect drawing.original().is_pasted
   if each(true, false) { drawing.reverse_all() } else { drawing.reverse_path(0) }
   expect drawing.original()
-    == Original { text: "M0,0 L0,0 L0,0 Z M200,200 L200,200 Z", is_pasted: false }
+    == Original { text: "M0,0 L0,0 L0,0 Z M200,200 L200,200 Z", is_pasted: false, fit: Fit {} }
+}
+
+type FewPaths = List<Path> where node_count(it) <= max_nodes
+
+test "a drawing that wasn't pasted has the fit that reading its original would give" (
+  paths: FewPaths,
+) {
+  drawing = Drawing { paths }
+  expect drawing.fit() == path_data.read(drawing.original().text).fit
 }

@@ -4,7 +4,6 @@ import ../geometry/grid { Position }
 import ../geometry/spot { Spot }
 import ../geometry/tangle { Region, Tangle }
 import ../geometry/true_curve { TrueCurve }
-import ./fitting { Fit }
 import ./obstacle { Obstacle }
 import ./original { Original }
 
@@ -19,14 +18,13 @@ pub fn Check.other_winding(self) -> Int? {
 
 pub data Comparison {
   original: Original,
-  fit: Fit,
   obstacle: Obstacle? = none,
   is_flattened_path: Bool = false,
   checks: List<Check> = [],  // One for each region, unless there's an obstacle.
 }
 
 pub fn Comparison.of(original: Original, tangle: Tangle) -> Comparison {
-  claim result.original == original
+  claim identical(result.original, original)
   claim if result.obstacle is none {
     result.checks.map(it => (it.position, it.flattened))
       == tangle.regions.map(it => (it.probe.position, it.winding))
@@ -34,16 +32,16 @@ pub fn Comparison.of(original: Original, tangle: Tangle) -> Comparison {
     result.checks.is_empty()
   }
 
-  placed = original.placed()
-  if Obstacle.of(original.text, placed.commands, placed.fit) is some(obstacle) {
-    return Comparison { original, fit: placed.fit, obstacle }
+  figure = original.figure()
+  if Obstacle.of(original, figure.commands) is some(obstacle) {
+    return Comparison { original, obstacle }
   }
 
+  curves = original.fit.place_curves(figure.curves)
   Comparison {
     original,
-    fit: placed.fit,
-    is_flattened_path: placed.curves.all(is_grid_edge),
-    checks: tangle.regions.map(region => check_of(region, placed.curves)),
+    is_flattened_path: curves.all(is_grid_edge),
+    checks: tangle.regions.map(region => check_of(region, curves)),
   }
 }
 
@@ -56,7 +54,7 @@ fn check_of(region: Region, curves: [TrueCurve]) -> Check {
 pub fn Comparison.finding_at(self, position: Position) -> Finding {
   require @obstacle is none
 
-  Finding.at(Spot.at(position), @original.placed().curves)
+  Finding.at(Spot.at(position), @original.curves_on_grid())
 }
 
 // This allows for a float's last digits, but for less than any probe's distance from an edge.

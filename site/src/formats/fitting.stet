@@ -1,8 +1,10 @@
 // Decides how path data is moved and scaled to put it on the grid. The rules have the numbers that
 // README.md gives them under "Fitting it to the grid".
 import ../geometry/bounds { Bounds, BoxSide }
+import ../geometry/ellipse { Sweep }
 import ../geometry/grid
-import ../geometry/spot { Spot }
+import ../geometry/spot { Segment, Spot }
+import ../geometry/true_curve { TrueCurve }
 import ./pen { Figure, spots_in }
 
 // This takes path data's own coordinates to the grid's. `Fit {}` leaves them as they are.
@@ -10,6 +12,23 @@ pub data Fit { scale: F64 = 1.0, dx: F64 = 0.0, dy: F64 = 0.0 }
 
 pub fn Fit.place(self, spot: Spot) -> Spot {
   Spot { x: spot.x * @scale + @dx, y: spot.y * @scale + @dy }
+}
+
+pub fn Fit.place_curves(self, curves: [TrueCurve]) -> List<TrueCurve> {
+  curves.map(curve => @place_curve(curve))
+}
+
+fn Fit.place_curve(self, curve: TrueCurve) -> TrueCurve {
+  match curve {
+    :line(line) => :line(Segment { from: @place(line.from), to: @place(line.to) })
+    :cubic(a, b, c, d) => :cubic(@place(a), @place(b), @place(c), @place(d))
+    :arc(sweep) => :arc(Sweep {
+      ..sweep,
+      from: @place(sweep.from),
+      to: @place(sweep.to),
+      ellipse: sweep.ellipse.scaled(@scale),
+    })
+  }
 }
 
 pub fn Fit.unplace(self, on_grid: Spot) -> Spot {

@@ -4,6 +4,7 @@ import ../geometry/path { flatten }
 import ../geometry/tangle { Tangle }
 import ../geometry/true_curve { TrueCurve }
 import ./comparison { Comparison }
+import ./fitting { Fit }
 import ./original { Original }
 import ./path_data
 import ./pen { follow }
@@ -49,9 +50,12 @@ const odd_numbers = ["0", "-1", "1e15", "-1e15", "1e-300", "1e-9", "1e-10", ".5"
 
 pub fn odd_number(pick: u8) -> Str { odd_numbers[pick % odd_numbers.size] }
 
+pub fn fit_of(text: Str) -> Fit { path_data.read(text).fit }
+
 pub fn read_curves(text: Str) -> List<TrueCurve> { follow(text).curves }
 
 pub fn compared(text: Str, steps: Steps = 16) -> Comparison {
-  tangle = Tangle.of(flatten(path_data.read(text).paths, steps))
-  Comparison.of(Original { text, is_pasted: true }, tangle)
+  reading = path_data.read(text)
+  original = Original { text, is_pasted: true, fit: reading.fit }
+  Comparison.of(original, Tangle.of(flatten(reading.paths, steps)))
 }

@@ -1,6 +1,6 @@
 // Every reason why a browser couldn't draw an original that this page can read.
 import ./commands { Command, WrittenArc }
-import ./fitting { Fit }
+import ./original { Original }
 
 pub table Obstacle | reason: Str {
   too_far          | "The data lies too far off for a browser’s floats to place it."
@@ -11,10 +11,10 @@ pub table Obstacle | reason: Str {
 
 const furthest = 100000.0
 
-// Of several, this gives the first that it looks for. The commands and the fit are the text's.
-pub fn Obstacle.of(text: Str, commands: [Command], fit: Fit) -> Obstacle? {
-  if max(fit.dx.abs(), fit.dy.abs()) > furthest { return :too_far }
-  if is_misspelled(text) { return :misspelled }
+// Of several, this gives the first that it looks for. The commands are the original's.
+pub fn Obstacle.of(original: Original, commands: [Command]) -> Obstacle? {
+  if max(original.fit.dx.abs(), original.fit.dy.abs()) > furthest { return :too_far }
+  if is_misspelled(original.text) { return :misspelled }
   for command in commands {
     if command is :arc(written) and obstacle_in(written) is some(obstacle) { return obstacle }
   }

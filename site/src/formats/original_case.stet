@@ -38,7 +38,7 @@ fn at_clear_probes(comparison: Comparison) -> OriginalCase {
 
   OriginalCase {
     path: comparison.original.text,
-    fit: comparison.fit,
+    fit: comparison.original.fit,
     left_out: comparison.checks.size - answers.size,
     key: AnswerKey { answers },
   }
@@ -54,7 +54,7 @@ pub fn OriginalCase.with_reported(
   typed: TypedPoint,
 ) -> Outcome<OriginalCase?> {
   claim if not typed.text.is_blank()
-      and ReportedPoint.read(typed, comparison.fit) returns point
+      and ReportedPoint.read(typed, comparison.original.fit) returns point
       and with_point(comparison, point) returns case {
     identical(result.case, some(case)) and result.refusal is none
   } else {
@@ -63,7 +63,7 @@ pub fn OriginalCase.with_reported(
   }
 
   if typed.text.is_blank() { return Outcome { case: OriginalCase.of(comparison) } }
-  case = with_point(comparison, ReportedPoint.read(typed, comparison.fit)) catch refusal {
+  case = with_point(comparison, ReportedPoint.read(typed, comparison.original.fit)) catch refusal {
     return Outcome { case: OriginalCase.of(comparison), refusal }
   }
 

@@ -98,9 +98,6 @@ pub fn read(text: Str) -> Reading {
   reading
 }
 
-// How `read` moves and scales this data.
-pub fn fit_of(text: Str) -> Fit { read(text).fit }
-
 fn on_grid(figure: Figure, fit: Fit) -> Reading {
   strokes =
     figure.strokes.map(stroke => with_handles_on_grid(stroke.map(node => fitted_node(node, fit))))

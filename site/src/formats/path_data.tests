@@ -2,7 +2,7 @@ import random
 import ../geometry/path { flatten }
 import ../geometry/tangle { Tangle }
 import ./helpers {
-  box_with_no_arc, circle_around_triangles, half_disc, odd_number, parted_arc,
+  box_with_no_arc, circle_around_triangles, fit_of, half_disc, odd_number, parted_arc,
   small_box_with_no_arc, wide_circle,
 }
 

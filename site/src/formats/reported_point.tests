@@ -1,8 +1,7 @@
-import ./helpers { icon, sliver }
-import ./path_data
+import ./helpers { fit_of, icon, sliver }
 
 fn on_grid(text: Str, drawing: Str = "") -> Spot {
-  fit = path_data.fit_of(drawing)
+  fit = fit_of(drawing)
   Spot.at(ReportedPoint.read(TypedPoint { text, fit }, fit).position)
 }
 
@@ -46,7 +45,7 @@ test "the point is placed to within a millionth in data that's moved by 10⁹" {
 
 // The point is typed for one drawing, and read for another.
 fn refusal(text: Str, from: Str, to: Str) -> Refusal? {
-  (point, fit) = (TypedPoint { text, fit: path_data.fit_of(from) }, path_data.fit_of(to))
+  (point, fit) = (TypedPoint { text, fit: fit_of(from) }, fit_of(to))
   _ = ReportedPoint.read(point, fit) catch why { return why }
   none
 }

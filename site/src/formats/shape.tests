@@ -4,7 +4,8 @@ import random
 import ../geometry/curve_model { along_arc, on_cubic, on_quadratic, sampled }
 import ../geometry/spot { Segment, Spot }
 import ./fitting { Fit }
-import ./path_data { fit_of, read }
+import ./helpers { fit_of }
+import ./path_data { read }
 import ./scanner { BadPathData }
 
 // `written` has the points that the text gives, with its control points.

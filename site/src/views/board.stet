@@ -49,7 +49,7 @@ pub view Board() {
         <path class="inspected" d={sketch.tracing.regions[index]}/>
       }
       if viewing.shows_original {
-        <path class="overlay" d={trace_curves(comparing.original.placed().curves)}/>
+        <path class="overlay" d={trace_curves(comparing.original.curves_on_grid())}/>
       }
     </g>
     <Marks/>
