@@ -1,5 +1,5 @@
 // Drawings to start from. Each shows something that a renderer could get wrong.
-import ./formats/path_data
+import ./formats/path_reader
 import ./geometry/path { Path }
 
 pub table Example | title: Str          | lesson: Str {
@@ -13,7 +13,9 @@ pub table Example | title: Str          | lesson: Str {
 }
 
 pub fn Example.paths(self) -> List<Path> {
-  (path_data.read(source_of(self)) catch e { panic("an example is misspelled: {e.message}") }).paths
+  (path_reader.read(source_of(self)) catch e {
+    panic("an example is misspelled: {e.message}")
+  }).paths
 }
 
 fn source_of(example: Example) -> Str {
@@ -58,5 +60,5 @@ fn source_of(example: Example) -> Str {
 
 test "every example is on the grid as it's written" {
   example = Example.all[each(0..Example.all.size)]
-  expect path_data.read(source_of(example)).adjustment.placement == :kept
+  expect path_reader.read(source_of(example)).adjustment.placement == :kept
 }

@@ -1,9 +1,9 @@
-import ../formats/path_data
+import ../formats/path_reader
 import ../geometry/helpers { point }
 import ../geometry/spot { Spot }
 import ./targets { target_at }
 
-fn drawing_of(text: Str) -> Drawing { Drawing { paths: path_data.read(text).paths } }
+fn drawing_of(text: Str) -> Drawing { Drawing { paths: path_reader.read(text).paths } }
 
 type Step =
   | add(Point)
@@ -85,5 +85,5 @@ test "a drawing that wasn't pasted has the fit that reading its original would g
   paths: FewPaths,
 ) {
   drawing = Drawing { paths }
-  expect drawing.fit() == path_data.read(drawing.original().text).fit
+  expect drawing.fit() == path_reader.read(drawing.original().text).fit
 }

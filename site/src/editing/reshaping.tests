@@ -1,10 +1,11 @@
-import ../formats/path_data
+import ../formats/path_reader
+import ../formats/path_writer
 import ../geometry/helpers { point }
 
 fn edited(text: Str, change: fn(edit Path)) -> Text {
-  var path = copy path_data.read(text).paths[0]
+  var path = copy path_reader.read(text).paths[0]
   change(edit path)
-  path_data.write_path(path)
+  path_writer.write_path(path)
 }
 
 const triangle = "M100,100 L220,100 L100,220 Z"
@@ -44,7 +45,7 @@ fn points_of(path: Path) -> List<Point> {
 }
 
 test "a bent line passes through the place that it's pulled to" {
-  var path = copy path_data.read(triangle).paths[0]
+  var path = copy path_reader.read(triangle).paths[0]
   bend(edit path, 0, 0.25, 9.0, -45.0)
   expect path.curve(0).point_at(1, 4) == point(139, 55)
 }

@@ -5,7 +5,7 @@ import ./answer_key { Outcome }
 import ./flattened_case { FlattenedCase }
 import ./helpers { compared }
 import ./original_case { OriginalCase }
-import ./path_data
+import ./path_reader
 import ./reported_point { TypedPoint }
 import ./test_files { Format }
 
@@ -39,7 +39,7 @@ pub fn Export.reporting(
   steps: Steps = 16,
   format: Format = :json,
 ) -> Outcome<Text?> {
-  reading = path_data.read(text)
+  reading = path_reader.read(text)
   typed = TypedPoint { text: point, fit: reading.fit }
   if self == :flattened {
     outcome = FlattenedCase.of(reading.paths, steps).with_reported(typed, reading.fit)

@@ -9,7 +9,7 @@ import ../geometry/tangle { Tangle }
 import ../geometry/winding { is_on_path, winding_number }
 import ./answer_key { Answer, AnswerKey, Outcome, has_gained, has_right_fills }
 import ./fitting { Fit }
-import ./path_data
+import ./path_writer
 import ./plot { edges_drawn_by }
 import ./reported_point { Refusal, ReportedPoint, TypedPoint }
 
@@ -62,8 +62,8 @@ pub fn FlattenedCase.of(paths: [Path], steps: Steps) -> FlattenedCase {
 
   FlattenedCase {
     paths,
-    path: path_data.write_flattened(paths, steps),
-    source: paths.map(path_data.write_path).join(" "),
+    path: path_writer.write_flattened(paths, steps),
+    source: paths.map(path_writer.write_path).join(" "),
     steps,
     key: AnswerKey { answers },
   }

@@ -7,7 +7,7 @@ import ../geometry/winding { is_on_path, winding_number }
 import ./answer_key { Outcome }
 import ./export_helpers { Export, ReadCase, ReadProbe }
 import ./helpers as drawings { arch, arch_and_square, far_off, icon, squares }
-import ./path_data
+import ./path_reader
 import ./test_files { Format }
 
 const export = Export.flattened
@@ -41,7 +41,7 @@ test "a probe has no mark if a lone point is at its pixel's corner" {
 type FewNodes = Path where 1 <= it.nodes.size <= 4
 type FewSteps = Int where 1 <= it <= 6
 
-// `path_data.read` would drop a subpath such as "M1,1 Z", whose one edge has no length.
+// `path_reader.read` would drop a subpath such as "M1,1 Z", whose one edge has no length.
 fn edges_in(flattened: Str) -> List<Edge> {
   flattened.split('Z').list().flat_map(subpath => polygon(subpath.words().list().map(corner_in)))
 }
@@ -59,8 +59,8 @@ test "a file's answers are right for the path in that file" (
 ) {
   case = json.decode<ReadCase>(Format.json.write_flattened(FlattenedCase.of([a, b], steps)))
   edges = edges_in(case.path)
-  expect path_data.read(case.path) succeeds
-  expect path_data.read(case.source else panic("no source")).paths == [a, b]
+  expect path_reader.read(case.path) succeeds
+  expect path_reader.read(case.source else panic("no source")).paths == [a, b]
   for probe in case.probes {
     at = position(probe.x, probe.y)
     expect not is_on_path(edges, at) and probe.winding == winding_number(edges, at)

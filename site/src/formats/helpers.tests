@@ -6,7 +6,7 @@ import ../geometry/true_curve { TrueCurve }
 import ./comparison { Comparison }
 import ./fitting { Fit }
 import ./original { Original }
-import ./path_data
+import ./path_reader
 import ./pen { follow }
 
 pub const arch = "M100 300 Q250 0 400 300 Z"
@@ -50,12 +50,12 @@ const odd_numbers = ["0", "-1", "1e15", "-1e15", "1e-300", "1e-9", "1e-10", ".5"
 
 pub fn odd_number(pick: u8) -> Str { odd_numbers[pick % odd_numbers.size] }
 
-pub fn fit_of(text: Str) -> Fit { path_data.read(text).fit }
+pub fn fit_of(text: Str) -> Fit { path_reader.read(text).fit }
 
 pub fn read_curves(text: Str) -> List<TrueCurve> { follow(text).curves }
 
 pub fn compared(text: Str, steps: Steps = 16) -> Comparison {
-  reading = path_data.read(text)
+  reading = path_reader.read(text)
   original = Original { text, is_pasted: true, fit: reading.fit }
   Comparison.of(original, Tangle.of(flatten(reading.paths, steps)))
 }

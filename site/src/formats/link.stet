@@ -4,7 +4,8 @@
 import ../editing/drawing { Drawing }
 import ../geometry/curve { Steps }
 import ./pasted { Pasted }
-import ./path_data { Adjustment }
+import ./path_reader { Adjustment }
+import ./path_writer
 
 // Pasted data may have a Z anywhere, or none. So its link ends with a word that no path data has.
 const pasted_start = "pasted_"
@@ -19,7 +20,7 @@ pub fn write(drawing: Drawing) -> Text {
 // Only the last path has its Z, so a link that's cut short never ends in one. The others are closed
 // anyway when they're read.
 fn write_drawn(drawing: Drawing) -> Text {
-  "{drawing.steps} {path_data.write(drawing.paths)}"
+  "{drawing.steps} {path_writer.write(drawing.paths)}"
     .replace(" Z\n", " ")
     .replace(" ", "_")
     .replace(",", "_")

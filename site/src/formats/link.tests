@@ -46,5 +46,5 @@ test "a link that was written by hand has its data for an original" {
 
 test "a link from when each path had its Z still opens" {
   expect read("4_M0_0_L9_0_L9_9_Z_M1_1_L5_1_L5_5_Z").map(it => it.0.paths)
-    == path_data.read("M0 0 9 0 9 9 M1 1 5 1 5 5").paths
+    == path_reader.read("M0 0 9 0 9 9 M1 1 5 1 5 5").paths
 }

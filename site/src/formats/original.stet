@@ -2,7 +2,7 @@
 import ../geometry/path { Path }
 import ../geometry/true_curve { TrueCurve }
 import ./fitting { Fit }
-import ./path_data
+import ./path_writer
 import ./pen { Figure, follow }
 
 pub data Original {
@@ -13,7 +13,7 @@ pub data Original {
 
 // A drawing's own curves are on the grid already.
 pub fn Original.drawn(paths: [Path]) -> Original {
-  Original { text: paths.map(path_data.write_path).join(" "), is_pasted: false, fit: Fit {} }
+  Original { text: paths.map(path_writer.write_path).join(" "), is_pasted: false, fit: Fit {} }
 }
 
 pub fn Original.figure(self) -> Figure {

@@ -1,7 +1,7 @@
 // Path data that a person gave, and the paths that it became on the grid.
 import ../geometry/path { Path }
 import ./fitting { Fit }
-import ./path_data { Adjustment }
+import ./path_reader { Adjustment }
 
 pub type Pasted {
   pub readonly text: Text,
@@ -12,13 +12,13 @@ pub type Pasted {
   claim reads_as(@text, @paths, @fit)
 
 pub spec fn reads_as(text: Str, paths: [Path], fit: Fit) -> Bool {
-  path_data.read(text) returns reading and reading.paths == paths and identical(reading.fit, fit)
+  path_reader.read(text) returns reading and reading.paths == paths and identical(reading.fit, fit)
 }
 
 // Only the whitespace is changed.
 pub fn Pasted.read(given: Str) -> Pasted {
   text = given.words().list().join(" ")
-  reading = path_data.read(text)
+  reading = path_reader.read(text)
   Pasted { text, paths: reading.paths, fit: reading.fit, adjustment: reading.adjustment }
 }
 

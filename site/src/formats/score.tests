@@ -1,11 +1,13 @@
 import ./flattened_case { FlattenedCase }
 import ./helpers { compared, sliver }
 import ./original_case { OriginalCase }
-import ./path_data
+import ./path_reader
 
 test "a renderer that uses one rule for both is caught" {
-  answers =
-    FlattenedCase.of(path_data.read("M100 100h91v91h-91z M100 100h41v91h-41z").paths, 1).key.answers
+  answers = FlattenedCase.of(
+    path_reader.read("M100 100h91v91h-91z M100 100h41v91h-41z").paths,
+    1,
+  ).key.answers
   left_of_paint = each(100.0, 141.0)
   expect Score.of(answers, Fit {}, (at, _) => at.x > left_of_paint).verdict()
     == "is wrong at 1 of 3 probes, first in region 1"

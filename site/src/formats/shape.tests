@@ -5,7 +5,7 @@ import ../geometry/curve_model { along_arc, on_cubic, on_quadratic, sampled }
 import ../geometry/spot { Segment, Spot }
 import ./fitting { Fit }
 import ./helpers { fit_of }
-import ./path_data { read }
+import ./path_reader { read }
 import ./scanner { BadPathData }
 
 // `written` has the points that the text gives, with its control points.

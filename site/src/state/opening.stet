@@ -2,7 +2,7 @@
 import widgets/toasts
 import ../editing/drawing { Drawing }
 import ../formats/fitting { Placement }
-import ../formats/path_data { Adjustment }
+import ../formats/path_reader { Adjustment }
 import ./inspection
 import ./sketch
 import ./tools

@@ -4,7 +4,7 @@ import ../formats/comparison { Comparison }
 import ../formats/fitting { Fit }
 import ../formats/flattened_case { answers_for }
 import ../formats/original_case { OriginalCase }
-import ../formats/path_data
+import ../formats/path_writer
 import ../formats/score { Score }
 import ../geometry/fill_rule { FillRule }
 import ../geometry/spot { Spot }
@@ -15,7 +15,7 @@ data Verdict { text: Text, is_right: Bool }
 
 fn ask_browser() -> Verdict? {
   pen = OffscreenCanvas(1, 1).get_context("2d") else return none
-  path = Path2D(path_data.write_flattened(sketch.drawing.paths, sketch.drawing.steps))
+  path = Path2D(path_writer.write_flattened(sketch.drawing.paths, sketch.drawing.steps))
   score = Score.of(answers_for(sketch.tangle), Fit {}, (at, rule) => fills(pen, path, at, rule))
   original = if comparing.comparison is some(comparison) {
     ask_about_original(pen, comparison)

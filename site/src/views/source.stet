@@ -2,7 +2,7 @@
 import extra/code_view { CodeField }
 import ../editing/drawing { Drawing }
 import ../formats/pasted { Pasted }
-import ../formats/path_data
+import ../formats/path_reader
 import ../state/opening
 import ../state/sketch
 
@@ -15,7 +15,7 @@ live is_edited = @typed != @written
 live problem = problem_with(@typed)
 
 fn problem_with(text: Str) -> Text? {
-  _ = path_data.read(text) catch e { return e.message }
+  _ = path_reader.read(text) catch e { return e.message }
   none
 }
 

@@ -5,6 +5,7 @@ import ./helpers {
   box_with_no_arc, circle_around_triangles, fit_of, half_disc, odd_number, parted_arc,
   small_box_with_no_arc, wide_circle,
 }
+import ./path_writer
 
 const unchanged = Adjustment {}
 const rounded = Adjustment { is_rounded: true }
@@ -13,24 +14,7 @@ const scaled = Adjustment { placement: :scaled }
 
 fn reread(text: Str) -> (Text, Adjustment) {
   reading = read(text)
-  (write(reading.paths), reading.adjustment)
-}
-
-test "what's written reads back the same" (drawn: List<Path>) {
-  paths = drawn.filter(path => not path.nodes.is_empty())
-  if node_count(paths) > max_nodes { return }
-  expect read(write(paths)) == Reading { paths, adjustment: unchanged }
-}
-
-test "flattened path data has the very edges that are analyzed" (path: Path, steps: Steps) {
-  if path.nodes.is_empty() or path.edges(steps).size > max_nodes { return }
-  edges = flatten(read(write_flattened([path], steps)).paths, 1)
-  expect edges.filter(it => it.from != it.to) == path.edges(steps).filter(it => it.from != it.to)
-}
-
-test "a path with no nodes is left out of flattened path data" {
-  paths = [Path { nodes: [] }] + read("M1 2 3 4 5 0").paths
-  expect write_flattened(paths, 4) == "M1,2 L3,4 L5,0 Z"
+  (path_writer.write(reading.paths), reading.adjustment)
 }
 
 test "whole numbers on the grid are kept, and an open subpath is closed" {
@@ -195,7 +179,7 @@ test "odd numbers in any command are read or refused" (commands: List<(u8, List<
   expect reading.paths.all(path => not path.nodes.is_empty())
 }
 
-fn flattened(text: Str) -> Text { write_flattened(read(text).paths, 16) }
+fn flattened(text: Str) -> Text { path_writer.write_flattened(read(text).paths, 16) }
 
 test "an arc that ends where it starts is left out, though the pen got there by adding decimals" {
   (text, path, winding) = each(
