@@ -6,7 +6,8 @@ import ../geometry/true_curve { TrueCurve }
 import ./comparison { Comparison }
 import ./fitting { Fit }
 import ./original { Original }
-import ./path_reader
+import ./path_reader { Adjustment }
+import ./path_writer
 import ./pen { follow }
 
 pub const arch = "M100 300 Q250 0 400 300 Z"
@@ -58,4 +59,23 @@ pub fn compared(text: Str, steps: Steps = 16) -> Comparison {
   reading = path_reader.read(text)
   original = Original { text, is_pasted: true, fit: reading.fit }
   Comparison.of(original, Tangle.of(flatten(reading.paths, steps)))
+}
+
+pub const unchanged = Adjustment {}
+pub const rounded = Adjustment { is_rounded: true }
+pub const moved = Adjustment { placement: :moved }
+pub const scaled = Adjustment { placement: :scaled }
+
+// The data as it's written from the grid, and what was done to put it there.
+pub fn reread(text: Str) -> (Text, Adjustment) {
+  reading = path_reader.read(text)
+  (path_writer.write(reading.paths), reading.adjustment)
+}
+
+// The winding numbers of the regions that it encloses, in sorted order.
+pub fn windings(text: Str) -> List<Int> {
+  Tangle.of(flatten(path_reader.read(text).paths, 16))
+    .enclosed()
+    .map(region => region.winding)
+    .sorted()
 }

@@ -1,147 +1,13 @@
-// The board shows the shape that was pasted. These draw path data with every kind of curve, and
-// compare what's read with the slow model's outline.
-import random
-import ../geometry/curve_model { along_arc, on_cubic, on_quadratic, sampled }
-import ../geometry/spot { Segment, Spot }
+// The board shows the shape that was pasted, even if it's tiny or has odd arcs. Ordinary shapes are
+// compared with the slow model in fitting.tests.
+import ../geometry/curve_model { along_arc }
+import ../geometry/spot { Spot }
 import ./fitting { Fit }
-import ./helpers { fit_of }
+import ./helpers { box_with_no_arc, fit_of, half_disc, parted_arc, small_box_with_no_arc, windings }
 import ./path_reader { read }
+import ./path_writer
 import ./scanner { BadPathData }
-
-// `written` has the points that the text gives, with its control points.
-data Shape { text: Text, written: List<Spot>, outline: List<Spot> }
-
-// A seed gives the same shape at any size and place. Its points lie in a square of side `size`.
-fn shape_of(seed: u32, letters: Str, size: F64 = 1.0, x: F64 = 0.0, y: F64 = 0.0) -> Shape {
-  var rng = random.new(seed)
-  start = Spot { x: x + size * rng.float(), y: y + size * rng.float() }
-  var shape = Shape { text: "M{start.x} {start.y}", written: [start], outline: [start] }
-  var (from, control, last) = (start, start, u8('M'))
-  for _ in 0..1 + rng.below(4) {
-    letter = letters[rng.below(letters.size)]
-    [a, b, to] = List.filled_by(3, _ => Spot {
-      x: x + size * rng.float(),
-      y: y + size * rng.float(),
-    }) else panic("three spots")
-
-    is_mirrored = if letter == 'S' { last is 'C' | 'S' } else { last is 'Q' | 'T' }
-    mirrored = if is_mirrored { control.toward(from, 2.0) } else { from }
-    first = if letter is 'S' | 'T' { mirrored } else { a }
-    shape.text.add(" {Char(letter)}")
-    if letter == 'A' {
-      radii = Spot { x: size * (0.2 + rng.float()), y: size * (0.2 + rng.float()) }
-      (degrees, large, sweep) = (15.0 * F64(rng.below(48)), Int(rng.below(2)), Int(rng.below(2)))
-      shape.text.add("{radii.x} {radii.y} {degrees} {large} {sweep}")
-      shape.outline.append(along_arc(from, to, radii, degrees, large, sweep))
-    } else if letter is 'C' | 'S' {
-      shape.outline.append(sampled(t => Spot {
-        x: on_cubic(from.x, first.x, b.x, to.x, t),
-        y: on_cubic(from.y, first.y, b.y, to.y, t),
-      }))
-    } else if letter is 'Q' | 'T' {
-      shape.outline.append(sampled(t => Spot {
-        x: on_quadratic(from.x, first.x, to.x, t),
-        y: on_quadratic(from.y, first.y, to.y, t),
-      }))
-    } else {
-      shape.outline.push(to)
-    }
-
-    if letter is 'C' | 'Q' { shape.add_point(a) }
-    if letter is 'C' | 'S' { shape.add_point(b) }
-    shape.add_point(to)
-    (from, control, last) = (to, if letter is 'C' | 'S' { b } else { first }, letter)
-  }
-
-  shape
-}
-
-fn Shape.add_point(edit self, spot: Spot) {
-  @text.add(" {spot.x} {spot.y}")
-  @written.push(spot)
-}
-
-// The corners of the box around its outline and its written points.
-fn Shape.box(self) -> (Spot, Spot) {
-  var low = @written[0], high = @written[0]
-  for spot in @written + @outline {
-    low = Spot { x: min(low.x, spot.x), y: min(low.y, spot.y) }
-    high = Spot { x: max(high.x, spot.x), y: max(high.y, spot.y) }
-  }
-
-  (low, high)
-}
-
-// The shape as large as fits in a box, and in its top left corner.
-fn boxed(seed: u32, letters: Str, x: F64, y: F64, width: F64, height: F64) -> Shape {
-  (low, high) = shape_of(seed, letters).box()
-  size = min(width / (high.x - low.x), height / (high.y - low.y))
-  shape_of(seed, letters, size: size, x: x - low.x * size, y: y - low.y * size)
-}
-
-// Rounding shifts a curve by up to 0.71, and a cubic strays a little from its arc.
-fn expect_board_to_show(shape: Shape) {
-  fit = fit_of(shape.text)
-  outline = shape.outline.map(spot => fit.place(spot))
-  board = read(shape.text).paths[0].curves().flat_map(it => sampled(t => Spot {
-    x: on_cubic(
-      F64(it.start.x),
-      F64(it.first_control.x),
-      F64(it.second_control.x),
-      F64(it.end.x),
-      t,
-    ),
-    y: on_cubic(
-      F64(it.start.y),
-      F64(it.first_control.y),
-      F64(it.second_control.y),
-      F64(it.end.y),
-      t,
-    ),
-  }))
-
-  expect furthest_stray(outline, board) < 1.0 and furthest_stray(board, outline) < 1.0
-}
-
-fn furthest_stray(spots: [Spot], corners: [Spot]) -> F64 {
-  var furthest = 0.0
-  for i in 0..spots.size by 1 + spots.size / 40 {
-    var least = F64.infinity()
-    for j, from in corners {
-      side = Segment { from, to: corners[(j + 1) % corners.size] }
-      least = min(least, side.squared_distance(spots[i]))
-    }
-
-    furthest = max(furthest, least.sqrt())
-  }
-
-  furthest
-}
-
-const mixes = ["A", "CS", "QT", "LCSQTA"]
-
-test "data that lies on the grid stays there, if it's at least 100 across" (seed: u32) {
-  (width, height) = each((639.98, 479.98), (100.01, 100.01))
-  shape = boxed(seed, mixes[each(0..4)], 0.01, 0.01, width, height)
-  expect fit_of(shape.text) == Fit {}
-  expect_board_to_show(shape)
-}
-
-test "data that would fit on the grid is never shrunk" (seed: u32, x: i16, y: i16) {
-  shape = boxed(seed, mixes[each(0..4)], F64(x) / 4.0, F64(y) / 4.0, 639.98, 479.98)
-  expect fit_of(shape.text).scale >= 1.0
-  expect_board_to_show(shape)
-}
-
-test "data with an arc or a quadratic is enlarged if it's under 100 across" (seed: u32) {
-  shape = boxed(seed, each("A", "QT"), 200.0, 200.0, 99.9, 99.9)
-  expect fit_of(shape.text).scale >= 2.0
-  expect_board_to_show(shape)
-}
-
-test "data that's too large is shrunk, and keeps its shape" (seed: u32) {
-  expect_board_to_show(boxed(seed, mixes[each(0..4)], -50.0, 0.0, each(660.0, 9000.0), 9000.0))
-}
+import ./shape_model { Shape, expect_board_to_show }
 
 type Radius = Int where 1 <= it <= 99
 type Power = Int where 2 <= it <= 305
@@ -185,4 +51,27 @@ test "a shape of any smallness is shown, or else the page says that it was round
   side = "1e-{each(0..=20)}"
   reading = read(each("M0 0 h{side} v{side} z", "M0 0 a{side} {side} 0 0 1 {side} 0"))
   expect reading.adjustment.is_rounded or reading.paths[0].nodes.size == 3
+}
+
+fn flattened(text: Str) -> Text { path_writer.write_flattened(read(text).paths, 16) }
+
+test "an arc that ends where it starts is left out, though the pen got there by adding decimals" {
+  (text, path, winding) = each(
+    (box_with_no_arc, "M100,100 L300,100 L300,300 L100,300 Z", 1),
+    (small_box_with_no_arc, "M298,20 L342,20 L342,460 L298,460 Z", 1),
+    (parted_arc, "M620,90 L20,90 L20,390 Z", -1),
+  )
+
+  expect flattened(text) == path and windings(text) == [winding]
+}
+
+test "a tiny radius grows to make a half disc, and only 0 makes a line" {
+  expect windings(half_disc) == [1]
+  expect flattened(half_disc) == flattened("M100 300 A100 100 0 0 1 300 300Z")
+  expect flattened("M100 300 A{each("0 0", "1e-400 -0.0e9")} 0 0 1 300 300Z")
+    == "M100,300 L300,300 Z"
+}
+
+test "a circle whose ends all but meet is a disc, whatever floats make of them" {
+  expect windings("M300 100 a100 100 0 1 1 {each("-.00001", "-1e-200")} 0z") == [1]
 }

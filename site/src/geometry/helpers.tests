@@ -20,6 +20,8 @@ pub fn square(x: Int, y: Int, side: Int) -> List<Edge> {
   polygon([(x, y), (x + side, y), (x + side, y + side), (x, y + side)])
 }
 
+pub type FewCorners = List<Point> where 2 <= it.size <= 8
+
 // So few points that generated edges often overlap, and meet at their ends.
 pub type Small = Int where 0 <= it <= 4
 
