@@ -1,18 +1,16 @@
 // What lasts until a reload: the drawing, its history, and the point that a report names.
 import extra/undo
-import ../formats/fitting { Fit }
-import ../formats/reported_point { TypedPoint }
 import ./drawing { Drawing }
+import ./point_field { PointField }
 
 pub type Session {
   pub readonly drawing: Drawing,
-  pub readonly point: TypedPoint = TypedPoint {},
-  times_typed: Int = 0,
+  pub readonly field: PointField = PointField(),
   history: undo.History<Step> = undo.History<Step>.new(max_steps: 200),
 }
 
-// A drawing that was left, and the coordinates that the point was in then.
-data Step { drawing: Drawing, point_fit: Fit, times_typed: Int }
+// What Undo or Redo can come back to.
+data Step { drawing: Drawing, field: PointField }
 
 pub fn Session.new(take drawing: Drawing) -> Session { Session { drawing } }
 
@@ -21,45 +19,47 @@ pub fn Session.can_redo(self) -> Bool { @history.can_redo() }
 pub fn Session.forget_history(edit self) { @history.clear() }
 
 pub fn Session.type_point(edit self, text: Str) {
-  claim @point.text == text and identical(@point.fit, @drawing.fit())
+  claim @field.point.text == text and identical(@field.point.fit, @drawing.fit())
 
-  @point = TypedPoint { text, fit: @drawing.fit() }
-  @times_typed += 1
+  @field.enter(text, @drawing.fit())
 }
 
-// Keeps an edit as one step of the history, unless it changes only the selection.
+// Keeps an edit, which leaves the point as it is.
 pub fn Session.keep(edit self, take changed: Drawing) {
-  claim identical(@point, old @point)
+  claim identical(@field, old @field)
 
-  changed.forget_pasted_if_edited()
-  if Drawing { ..changed, selected: @drawing.selected } != @drawing { @history.record(@step()) }
-  @drawing = changed
+  @advance(Step { drawing: changed, field: @field })
 }
 
-// Replaces the drawing with other path data, an example or a link's. A point that was in the old
-// data's coordinates is taken to be in the new data's, and an outdated one stays where it was.
+// Replaces the drawing with other path data, an example or a link's.
 pub fn Session.open(edit self, take drawing: Drawing) {
-  is_outdated = @point.fit != @drawing.fit()
-  @keep(drawing)
-  if not is_outdated { @point.fit = @drawing.fit() }
+  field = @field.carried(@drawing.fit(), drawing.fit())
+  @advance(Step { drawing, field })
+}
+
+// The step that's left goes into the history, unless only the selection changes.
+fn Session.advance(edit self, take next: Step) {
+  next.drawing.forget_pasted_if_edited()
+  if Drawing { ..next.drawing, selected: @drawing.selected } != @drawing {
+    @history.record(@step())
+  }
+
+  (@drawing, @field) = (next.drawing, next.field)
 }
 
 pub fn Session.undo(edit self) {
   var step = @step()
-  if @history.undo(edit step) { @go_to(step) }
+  if @history.undo(edit step) { @return_to(step) }
 }
 
 pub fn Session.redo(edit self) {
   var step = @step()
-  if @history.redo(edit step) { @go_to(step) }
+  if @history.redo(edit step) { @return_to(step) }
 }
 
-fn Session.step(self) -> Step {
-  Step { drawing: @drawing, point_fit: @point.fit, times_typed: @times_typed }
-}
+fn Session.step(self) -> Step { Step { drawing: @drawing, field: @field } }
 
-// A point that was typed since the step was left keeps its own coordinates.
-fn Session.go_to(edit self, take step: Step) {
-  if step.times_typed == @times_typed { @point.fit = step.point_fit }
+fn Session.return_to(edit self, take step: Step) {
+  @field.restore(step.field)
   @drawing = step.drawing
 }

@@ -24,11 +24,14 @@ data Visit { shown: Data, was_used: Bool? = none }
 
 // Whether the point is used, and where it is, or else where the text that's offered would put it.
 fn look(session: Session) -> (Bool, Spot) {
-  (true, Spot.at(ReportedPoint.read(session.point, session.drawing.fit()).position)) catch why {
+  (
+    true,
+    Spot.at(ReportedPoint.read(session.field.point, session.drawing.fit()).position),
+  ) catch why {
     offer = why.reason().cut_text("place is now ").1 else panic("no place is offered")
     var retyped = copy session
     retyped.type_point(offer.cut_text(", so").0)
-    (false, Spot.at(ReportedPoint.read(retyped.point, retyped.drawing.fit()).position))
+    (false, Spot.at(ReportedPoint.read(retyped.field.point, retyped.drawing.fit()).position))
   }
 }
 

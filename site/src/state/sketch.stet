@@ -12,7 +12,7 @@ var session = Session(Drawing { paths: Example.tangle.paths() })
 var preview: Drawing? = none
 
 pub live kept = @session.drawing
-pub live point = @session.point
+pub live point = @session.field.point
 pub live drawing = @preview else @kept
 pub live is_dragging = @drawing != @kept
 live edges = flatten(@drawing.paths, @drawing.steps)
