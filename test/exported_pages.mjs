@@ -28,6 +28,8 @@ const fills = {
   alwaysEvenOdd: "fill('evenodd');",
 };
 
+const rules = ["nonzero", "evenodd"];
+
 const squares = "M100 100 H400 V400 H100 Z M200 200 H300 V300 H200 Z";
 const icon = "M12 2a10 10 0 1 0 0 20 10 10 0 0 0 0-20zm0 4.5a5.5 5.5 0 1 1 0 11 5.5 5.5 0 0 1 0-11z";
 
@@ -63,12 +65,12 @@ try {
 }
 
 async function checkLargestScribble() {
-  const pages = await exportsOf(scribble(200));
+  const pages = await flattenedPages(scribble(200));
   const lines = pages.html.split("\n").filter(line => /"winding"/.test(line));
   const [pixels, skipped] = [/"pixel"/, /"delicate"/].map(mark => lines.filter(line => mark.test(line)).length);
   const probes = lines.length - skipped;
   assert.ok(probes > 3000 && pixels > 1000, `only ${probes} probes and ${pixels} pixels`);
-  await expectPass(pages, `${probes} probes, ${pixels} pixels, ${skipped} delicate probes skipped`, 2 * (probes + pixels));
+  await expectPass(pages, `${probes} probes, ${pixels} pixels, ${skipped} delicate probes skipped`);
 
   // A page that couldn't fail would pass the checks above too.
   const wrong = pages.html.replace('"evenodd": false', '"evenodd": true');
@@ -79,42 +81,44 @@ async function checkLargestScribble() {
 }
 
 async function checkSquare() {
-  const pages = await exportsOf("M100 100 H300 V300 H100 Z");
-  await expectPass(pages, "2 probes, 2 pixels", 8);
+  const pages = await flattenedPages("M100 100 H300 V300 H100 Z");
+  const totals = "2 probes, 2 pixels";
+  await expectPass(pages, totals);
   for (const fill of [fills.nothing, fills.halfStrength, fills.nearlyOpaque, fills.gray]) {
-    await expectFailures(withFill(pages, fill), underBothRules("200, 200 should be painted"), 8);
+    await expectFailures(withFill(pages, fill), underBothRules("200, 200 should be painted"), totals);
   }
 
-  await expectFailures(withFill(pages, fills.faintLeak), underBothRules("80, 200 should be blank"), 8);
-  await expectFailures(edited(pages, "context.fill(path, rule);", ""), underBothRules("200, 200 should be painted"), 8);
+  await expectFailures(withFill(pages, fills.faintLeak), underBothRules("80, 200 should be blank"), totals);
+  await expectFailures(edited(pages, "context.fill(path, rule);", ""), underBothRules("200, 200 should be painted"), totals);
 }
 
 async function checkSquareInSquare() {
-  const pages = await exportsOf(squares);
+  const pages = await flattenedPages(squares);
   const holeIsFilled = ["evenodd fill() at pixel 250, 250 should be blank"];
-  await expectPass(pages, "3 probes, 3 pixels", 12);
-  await expectFailures(withFill(pages, fills.alwaysNonzero), holeIsFilled, 12);
-  await expectFailures(edited(pages, "context.fill(path, rule)", "context.fill(path)"), holeIsFilled, 12);
-  await expectFailures(withFill(pages, fills.alwaysEvenOdd), ["nonzero fill() at pixel 250, 250 should be painted"], 12);
+  const totals = "3 probes, 3 pixels";
+  await expectPass(pages, totals);
+  await expectFailures(withFill(pages, fills.alwaysNonzero), holeIsFilled, totals);
+  await expectFailures(edited(pages, "context.fill(path, rule)", "context.fill(path)"), holeIsFilled, totals);
+  await expectFailures(withFill(pages, fills.alwaysEvenOdd), ["nonzero fill() at pixel 250, 250 should be painted"], totals);
 }
 
 // A read past a canvas's side is blank whatever was painted, so it would hide a leak.
 async function checkProbesOffTheGrid() {
-  for (const [data, totals, subtests, pixel] of [
-    ["M0 0 H640 V480 H0 Z", "2 probes, 2 pixels", 8, "-20, 240"],
-    ["M19 100 H22 V103 H19 Z", "2 probes, 2 pixels", 8, "-1, 101"],
-    ["M100 480 H300 Z", "1 probe, 1 pixel", 4, "80, 480"],
+  for (const [data, totals, pixel] of [
+    ["M0 0 H640 V480 H0 Z", "2 probes, 2 pixels", "-20, 240"],
+    ["M19 100 H22 V103 H19 Z", "2 probes, 2 pixels", "-1, 101"],
+    ["M100 480 H300 Z", "1 probe, 1 pixel", "80, 480"],
   ]) {
-    const pages = await exportsOf(data);
-    await expectPass(pages, totals, subtests);
-    await expectFailures(withFill(pages, fills.everything), underBothRules(`${pixel} should be blank`), subtests);
+    const pages = await flattenedPages(data);
+    await expectPass(pages, totals);
+    await expectFailures(withFill(pages, fills.everything), underBothRules(`${pixel} should be blank`), totals);
   }
 }
 
 async function checkThinShapes() {
-  await expectPass(await exportsOf("M100 100 H300 V102 H100 Z"), "2 probes, 1 pixel", 6);
-  await expectPass(await exportsOf("M100 100 H300 V103 H100 Z"), "2 probes, 2 pixels", 8);
-  await expectPass(await exportsOf("M0 0 L480 479 L479 478 Z"), "1 probe, 1 pixel, 1 delicate probe skipped", 4);
+  await expectPass(await flattenedPages("M100 100 H300 V102 H100 Z"), "2 probes, 1 pixel");
+  await expectPass(await flattenedPages("M100 100 H300 V103 H100 Z"), "2 probes, 2 pixels");
+  await expectPass(await flattenedPages("M0 0 L480 479 L479 478 Z"), "1 probe, 1 pixel, 1 delicate probe skipped");
 }
 
 // This is the bug that only an Original export can catch.
@@ -124,21 +128,23 @@ async function checkStraightenedCurve() {
     constructor(data) { super(data.replace(/Q[\\d.]+ [\\d.]+ /g, "L")); }
   };`;
   const withStraightQ = pages => edited(pages, "<script>", `<script>${straightQ}</script><script>`);
-  await expectPass(withStraightQ(await exportsOf(data)), "2 probes, 2 pixels", 8);
+  const totals = "2 probes, 2 pixels";
+  await expectPass(withStraightQ(await flattenedPages(data)), totals);
 
-  const pages = await originalsOf(data);
+  const pages = await originalPages(data);
   const { html, wpt } = withStraightQ(pages);
-  await expectPass(pages, "2 probes, 2 pixels", 8);
-  assert.deepEqual((await verdictOf(html)).split("\n"), ["nonzero", "evenodd"].flatMap(rule => [
+  const failures = rules.flatMap(rule => [
     `FAIL: ${rule} fill() at pixel 250, 225 should be painted`,
     `FAIL: ${rule} at 250.5, 225.5 should be true`,
-  ]));
+  ]);
+  await expectPass(pages, totals);
+  assert.deepEqual((await verdictOf(html)).split("\n"), failures);
   const { subtests, failed } = await resultsOf(wpt);
-  assert.deepEqual([failed.length, subtests], [4, 8]);
+  assert.deepEqual([failed.length, subtests], [failures.length, subtestsFor(totals)]);
 
   // The site's own line catches it too.
   const { identifier } = await tab.send("Page.addScriptToEvaluateOnNewDocument", { source: straightQ });
-  await visit(`/index.html#16_${data.replaceAll(" ", "_")}`);
+  await openDrawing(data);
   assert.equal(
     await until("the verdict", () => tab.evaluate(`document.querySelector(".browser-check .danger")?.textContent`)),
     "This browser’s isPointInPath agrees at 2 of 2 probes. On the original, it is wrong at 1 of 2 probes, first in region 1.",
@@ -147,32 +153,33 @@ async function checkStraightenedCurve() {
 }
 
 async function checkOriginals() {
-  for (const [data, totals, subtests, steps] of [
-    ["M0 0 L900 300 L0 900 Z M300 100 L600 200 L600 10 Z", "3 probes, 3 pixels, 1 probe left out", 12],
-    ["M100 300 Q250 0 400 300 Z M240 200 H260 V220 H240 Z", "2 probes, 2 pixels", 8, 1],
-    ["M0 0 C100 33 200 66 300 99 Z", "1 probe, 1 pixel, 8 probes left out", 4],
-    ["M100 100 H300 V103 H100 Z", "2 probes, 2 pixels", 8],
-    ["M100 100 H300 V102 H100 Z", "1 probe, 1 pixel, 1 probe left out", 4],
-    ["M100 100.4 H300 V100.5 H100 Z", "1 probe, 1 pixel, 1 probe left out", 4],
-    ["M100 200 Q250 0 400 201 Q400 500 200 200 Q150 400 100 200 Z", "2 probes, 1 pixel", 6, 1],
-    ["M100120 -99910 h400 v300", "2 probes, 2 pixels", 8],
-    ["M10000.1 0 H.1 A5000 5000 0 1 0 .1 0 V5000 Z", "2 probes, 2 pixels", 8],
-    ["M300 100 a100 100 0 1 1 -.0001 0z", "2 probes, 2 pixels", 8],
+  for (const [data, totals, options] of [
+    ["M0 0 L900 300 L0 900 Z M300 100 L600 200 L600 10 Z", "3 probes, 3 pixels, 1 probe left out"],
+    ["M100 300 Q250 0 400 300 Z M240 200 H260 V220 H240 Z", "2 probes, 2 pixels", { steps: 1 }],
+    ["M0 0 C100 33 200 66 300 99 Z", "1 probe, 1 pixel, 8 probes left out"],
+    ["M100 100 H300 V103 H100 Z", "2 probes, 2 pixels"],
+    ["M100 100 H300 V102 H100 Z", "1 probe, 1 pixel, 1 probe left out"],
+    ["M100 100.4 H300 V100.5 H100 Z", "1 probe, 1 pixel, 1 probe left out"],
+    ["M100 200 Q250 0 400 201 Q400 500 200 200 Q150 400 100 200 Z", "2 probes, 1 pixel", { steps: 1 }],
+    ["M100120 -99910 h400 v300", "2 probes, 2 pixels"],
+    ["M10000.1 0 H.1 A5000 5000 0 1 0 .1 0 V5000 Z", "2 probes, 2 pixels"],
+    ["M300 100 a100 100 0 1 1 -.0001 0z", "2 probes, 2 pixels"],
   ]) {
-    await expectPass(await originalsOf(data, steps), totals, subtests);
+    await expectPass(await originalPages(data, options), totals);
   }
 }
 
 // A wrong pixel is named on the grid, though the probes are in the icon's own coordinates.
 async function checkOriginalUnderTransform() {
-  const pages = await originalsOf(icon);
+  const pages = await originalPages(icon);
   const ringIsBlank = underBothRules("149, 240 should be painted");
-  await expectPass(pages, "3 probes, 3 pixels", 12);
-  await expectFailures(withFill(pages, fills.halfStrength), ringIsBlank, 12);
-  await expectFailures(edited(pages, "context.transform(...fixture.transform);", ""), ringIsBlank, 12);
+  const totals = "3 probes, 3 pixels";
+  await expectPass(pages, totals);
+  await expectFailures(withFill(pages, fills.halfStrength), ringIsBlank, totals);
+  await expectFailures(edited(pages, "context.transform(...fixture.transform);", ""), ringIsBlank, totals);
 
-  const offTheGrid = withFill(await originalsOf("M-320 -240 h640 v480 h-640"), fills.everything);
-  await expectFailures(offTheGrid, underBothRules("-20, 240 should be blank"), 8);
+  const offTheGrid = withFill(await originalPages("M-320 -240 h640 v480 h-640"), fills.everything);
+  await expectFailures(offTheGrid, underBothRules("-20, 240 should be blank"), "2 probes, 2 pixels");
 }
 
 async function checkRandomOriginals() {
@@ -188,20 +195,17 @@ async function checkLargestOriginal() {
 
 async function checkOddArcs() {
   const circle = "M185 60 A225 225 0 1 1 455 420 A225 225 0 1 1 185 60Z";
-  for (const [data, totals, subtests] of [
-    ["M100.1 100 h200.2 A50 50 0 1 0 300.3 100 V300 H100.1 Z", "2 probes, 2 pixels", 8],
-    ["M.1 .1 h.2 A1 1 0 1 0 .3 .1 V2.1 H.1Z", "2 probes, 2 pixels", 8],
-    ["M100 300 A1e-10 1e-10 0 0 1 300 300Z", "2 probes, 2 pixels", 8],
-    [`${circle} M230 150 L410 210 L230 330Z M290 170 L350 190 L350 130Z`, "4 probes, 4 pixels", 16],
+  for (const [data, totals] of [
+    ["M100.1 100 h200.2 A50 50 0 1 0 300.3 100 V300 H100.1 Z", "2 probes, 2 pixels"],
+    ["M.1 .1 h.2 A1 1 0 1 0 .3 .1 V2.1 H.1Z", "2 probes, 2 pixels"],
+    ["M100 300 A1e-10 1e-10 0 0 1 300 300Z", "2 probes, 2 pixels"],
+    [`${circle} M230 150 L410 210 L230 330Z M290 170 L350 190 L350 130Z`, "4 probes, 4 pixels"],
   ]) {
-    for (const pages of await exportsWith("", data)) await expectPass(pages, totals, subtests);
+    for (const pages of await pagesOfBoth(data)) await expectPass(pages, totals);
   }
 
-  await open("");
-  await visit("/index.html#pasted_16_M300_100_a100_100_0_1_1_-.00001_0z_end");
-  await click("Export test");
-  await until("the disc", () => tab.evaluate(`document.querySelector("dialog")?.textContent.includes("M300,100 ")`));
-  await expectPass(await downloadPages(), "2 probes, 2 pixels", 8);
+  // A browser's floats would join this arc's ends, so it has no Original pages.
+  await expectPass(await flattenedPages("M300 100 a100 100 0 1 1 -.00001 0z"), "2 probes, 2 pixels");
 }
 
 // Chromium draws all of these as its floats allow, so no page may say that it fails.
@@ -211,10 +215,10 @@ async function checkArcsWithCloseEnds() {
   for (let i = 0; i < 24; i++) {
     const [start, stride] = [3000 + below(90000), below(3000) - 1500];
     const arc = i % 2 ? `A900 900 0 1 0 ${(start + stride) / 10} 100` : `a900 900 0 1 1 -1e-${2 + below(5)} 0`;
-    await openOriginal(`M${start / 10} 100 h${stride / 10} ${arc} v500 z`, 16);
+    await openDrawing(`M${start / 10} 100 h${stride / 10} ${arc} v500 z`);
     const warning = await tab.evaluate(`document.querySelector("dialog .warning")?.textContent`);
     if (warning) assert.match(warning, /no file for the original.* in a browser’s floats/);
-    else assert.match(await verdictOf((await downloadPages()).html), /^PASS: /);
+    else assert.match(await verdictOf((await downloadPages("Original")).html), /^PASS: /);
     outcomes.add(`${i % 2} ${Boolean(warning)}`);
   }
 
@@ -222,22 +226,22 @@ async function checkArcsWithCloseEnds() {
 }
 
 async function checkReportedPoints() {
-  for (const [data, point, totals, subtests, steps] of [
-    [squares, "210, 290", "4 probes, 3 pixels", 14],
-    [squares, "-100, 10", "4 probes, 3 pixels", 14],
-    [squares, "739.5, -99.5", "4 probes, 4 pixels", 16],
-    [icon, "12,4", "4 probes, 3 pixels", 14],
-    [icon, "12.1, 4.3", "4 probes, 3 pixels", 14],
-    [icon, "12.25, 4.25", "4 probes, 4 pixels", 16],
-    ["M100 300 Q250 0 400 300 Z M240 200 H260 V220 H240 Z", "250, 260", "3 probes, 2 pixels", 10, 1],
-    ["M100 300 Q250 0 400 300 Z", "250.5, 225.5", "2 probes, 2 pixels", 8],
+  for (const [data, point, totals, options] of [
+    [squares, "210, 290", "4 probes, 3 pixels"],
+    [squares, "-100, 10", "4 probes, 3 pixels"],
+    [squares, "739.5, -99.5", "4 probes, 4 pixels"],
+    [icon, "12,4", "4 probes, 3 pixels"],
+    [icon, "12.1, 4.3", "4 probes, 3 pixels"],
+    [icon, "12.25, 4.25", "4 probes, 4 pixels"],
+    ["M100 300 Q250 0 400 300 Z M240 200 H260 V220 H240 Z", "250, 260", "3 probes, 2 pixels", { steps: 1 }],
+    ["M100 300 Q250 0 400 300 Z", "250.5, 225.5", "2 probes, 2 pixels"],
   ]) {
-    for (const pages of await exportsWith(point, data, steps)) await expectPass(pages, totals, subtests);
+    for (const pages of await pagesOfBoth(data, { ...options, point })) await expectPass(pages, totals);
   }
 
-  const [delicate, unused] = await exportsWith("200.005, 250", squares);
-  await expectPass(delicate, "3 probes, 3 pixels, 1 delicate probe skipped", 12);
-  await expectPass(unused, "3 probes, 3 pixels", 12);
+  const [delicate, unused] = await pagesOfBoth(squares, { point: "200.005, 250" });
+  await expectPass(delicate, "3 probes, 3 pixels, 1 delicate probe skipped");
+  await expectPass(unused, "3 probes, 3 pixels");
 }
 
 // These are bugs that spoil just part of a region, so that no other probe catches them.
@@ -249,46 +253,54 @@ async function checkBugAtReportedPoint() {
       return real.call(this, path, x, y, rule) && !(x === 210.5 && y === 290.5);
     };
   }</script><script>`);
-  for (const pages of await exportsWith("210.5 290.5", squares)) {
-    await expectPass(pages, "4 probes, 4 pixels", 16);
-    await expectFailures(withFill(pages, hole), ["nonzero fill() at pixel 210, 290 should be painted"], 16);
+  const totals = "4 probes, 4 pixels";
+  for (const pages of await pagesOfBoth(squares, { point: "210.5 290.5" })) {
+    await expectPass(pages, totals);
+    await expectFailures(withFill(pages, hole), ["nonzero fill() at pixel 210, 290 should be painted"], totals);
     const { html, wpt } = withMiss(pages);
     assert.equal(await verdictOf(html), "FAIL: nonzero at 210.5, 290.5 should be true");
     assert.deepEqual((await resultsOf(wpt)).failed, ["nonzero at 210.5, 290.5, where the winding number is 2"]);
   }
 
-  for (const pages of await exportsWith("", squares)) {
-    await expectPass(withMiss(withFill(pages, hole)), "3 probes, 3 pixels", 12);
+  for (const pages of await pagesOfBoth(squares)) {
+    await expectPass(withMiss(withFill(pages, hole)), "3 probes, 3 pixels");
   }
 }
 
 async function checkReportedPointsInLargestDrawing() {
-  for (const { html } of await exportsWith("36.3, 41.7", scribble(200))) {
+  for (const { html } of await pagesOfBoth(scribble(200), { point: "36.3, 41.7" })) {
     assert.match(html, /"reported": true}\n  ]/);
     assert.match(await verdictOf(html), /^PASS: /);
   }
 }
 
 async function expectOriginalToPass(data, steps, leastProbes) {
-  const { html } = await originalsOf(data, steps);
+  const { html } = await originalPages(data, { steps });
   const verdict = await verdictOf(html);
   assert.match(verdict, /^PASS: /, `${data}\n${verdict}`);
   assert.ok(parseInt(verdict.slice("PASS: ".length)) >= leastProbes, `${data}\n${verdict}`);
 }
 
-async function expectPass({ html, wpt }, totals, subtests) {
+// `totals` is what the HTML page says after "PASS: ".
+async function expectPass({ html, wpt }, totals) {
   assert.equal(await verdictOf(html), `PASS: ${totals}`);
-  assert.deepEqual(await resultsOf(wpt), { subtests, failed: [] });
+  assert.deepEqual(await resultsOf(wpt), { subtests: subtestsFor(totals), failed: [] });
 }
 
 // A pixel's subtest is named as the other page words its failure.
-async function expectFailures({ html, wpt }, failed, subtests) {
+async function expectFailures({ html, wpt }, failed, totals) {
   assert.equal(await verdictOf(html), failed.map(line => `FAIL: ${line}`).join("\n"));
-  assert.deepEqual(await resultsOf(wpt), { subtests, failed });
+  assert.deepEqual(await resultsOf(wpt), { subtests: subtestsFor(totals), failed });
+}
+
+// A web platform test has a subtest for each probe and each pixel, under each rule.
+function subtestsFor(totals) {
+  const [, probes, pixels] = totals.match(/^(\d+) probes?, (\d+) pixels?/);
+  return (Number(probes) + Number(pixels)) * rules.length;
 }
 
 function underBothRules(failure) {
-  return ["nonzero", "evenodd"].map(rule => `${rule} fill() at pixel ${failure}`);
+  return rules.map(rule => `${rule} fill() at pixel ${failure}`);
 }
 
 function edited({ html, wpt }, from, to) {
@@ -351,40 +363,36 @@ function click(label) {
   }`));
 }
 
-async function exportsOf(data) {
-  await open("");
-  await visit(`/index.html#16_${data.replaceAll(" ", "_")}`);
-  const start = data.match(/\d+ \d+/)[0].replace(" ", ",");
-  await click("Export test");
-  await until("the drawing", () => tab.evaluate(`document.querySelector("dialog")?.textContent.includes("M${start} ")`));
-  return downloadPages();
-}
-
-async function openOriginal(data, steps) {
+// Loads the site with this path data, and leaves the export dialog open at Original. That quotes
+// the data, which shows that it has replaced the first example.
+async function openDrawing(data, { steps = 16, point = "" } = {}) {
   await open("");
   await visit(`/index.html#pasted_${steps}_${data.replaceAll(" ", "_")}_end`);
   await click("Export test");
   await click("Original");
   const hasOpened = text => text?.includes(data) || text?.includes("no file for the original");
-  await until("the original", async () => hasOpened(await tab.evaluate(`document.querySelector("dialog")?.textContent`)));
-}
-
-async function originalsOf(data, steps = 16) {
-  await openOriginal(data, steps);
-  return downloadPages();
-}
-
-// The Flattened pages and the Original ones, with this text for the reported point.
-async function exportsWith(point, data, steps = 16) {
-  await openOriginal(data, steps);
+  await until("the drawing", async () => hasOpened(await tab.evaluate(`document.querySelector("dialog")?.textContent`)));
   await tab.evaluate(`document.getElementById("reported-point").focus()`);
   await tab.send("Input.insertText", { text: point });
-  const original = await downloadPages();
-  await click("Flattened");
-  return [await downloadPages(), original];
 }
 
-async function downloadPages() {
+async function flattenedPages(data, options) {
+  await openDrawing(data, options);
+  return downloadPages("Flattened");
+}
+
+async function originalPages(data, options) {
+  await openDrawing(data, options);
+  return downloadPages("Original");
+}
+
+async function pagesOfBoth(data, options) {
+  await openDrawing(data, options);
+  return [await downloadPages("Flattened"), await downloadPages("Original")];
+}
+
+async function downloadPages(choice) {
+  await click(choice);
   return {
     html: await download("HTML page", "tangled-path.html"),
     wpt: await download("Web platform test", "tangled-path-wpt.html"),
