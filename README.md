@@ -200,7 +200,7 @@ probes are just those probes that are the middle of a pixel that no edge touches
 ([pixel.stet](site/src/geometry/pixel.stet)), and that each one's answer is right all over its pixel.
 
 **A browser that paints a pixel probe wrongly never passes.** This is only tested.
-[exported_pages.mjs](test/exported_pages.mjs) runs both pages in Chromium with a `fill()` that paints
+[flattened_pages.mjs](test/flattened_pages.mjs) runs both pages in Chromium with a `fill()` that paints
 nothing, too faintly, in the wrong color, by the wrong rule or everywhere, and with their own fill
 line taken out or missing its rule. A region whose probe isn't a pixel probe has no paint checked.
 
