@@ -111,7 +111,6 @@ fn host_of(island: Ring, faces: [Face]) -> Size {
   point = island.leftmost.grid_point() else panic("a drawing's leftmost point is an edge's end")
   host =
     faces.find_last_where(face => face.holds(point.position())) else panic("faces leave no gap")
-  proof ranks_order(place_of(point.position()), corner(point))
   proof same_turns(faces[host].rings, place_of(point.position()), corner(point))
   host
 }

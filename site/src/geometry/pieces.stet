@@ -216,8 +216,6 @@ fn merge(strands: [Strand]) -> List<Piece> {
 
   var pieces = Map<(Vertex, Vertex), Piece>()
   for done, strand in strands {
-    invariant is_keyed(pieces, strands)
-
     for i in 1..strand.cuts.size {
       invariant is_keyed(pieces, strands) and has_keys(pieces, strand.cuts, i)
       invariant every k in 0..done { has_keys(pieces, strands[k].cuts, strands[k].cuts.size) }

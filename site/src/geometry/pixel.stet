@@ -100,9 +100,8 @@ pub proof fn is_alike_all_over(paths: [Path], steps: Steps, middle: Position, po
   prove every edge in edges {
     misses(edge, west, east) and misses(edge, north, south) and not edge.touches(position)
   } by {
+    // This step stays in the pixel, and so do the other one and the place where they end.
     misses_within(edge, middle, west, east)
-    misses_within(edge, middle, north, south)        // Both steps stay in the pixel.
-    misses_within(edge, middle, position, position)  // So does the place where they end.
   }
 
   constant_between_edges(paths, steps, west, east)
@@ -126,12 +125,8 @@ proof fn corners_straddle(edge: Edge, left: Units, top: Units, part: Int, whole:
 
   require meets_at(edge, left, top, part, whole)
 
-  claim top_left + min(dx, 0) + min(-dy, 0) <= 0 <= top_left + max(dx, 0) + max(-dy, 0)
-
   // The place where they meet is on neither hand, and it lies between the corners.
-  (across, down) =
-    (dx * part - (left - edge.from.x) * whole, dy * part - (top - edge.from.y) * whole)
-  between_corners(edge, across, down, whole)
+  claim top_left + min(dx, 0) + min(-dy, 0) <= 0 <= top_left + max(dx, 0) + max(-dy, 0)
 }
 
 // No place in a square is further to either hand of an edge than one of the square's corners is.

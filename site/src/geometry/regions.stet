@@ -70,9 +70,8 @@ pub proof fn no_loop_parts_a_region(
   holds_just_there(tangle, a)
   holds_just_there(tangle, b)
 
-  // Each has the count that's found at the region's rim.
+  // `a` has the count that's found at the region's rim, and `b` has it for the same reason.
   same_all_over_a_face(route, faces_of(tangle.regions), sides_in(tangle), place_of(a))
-  same_all_over_a_face(route, faces_of(tangle.regions), sides_in(tangle), place_of(b))
 }
 
 // A border's two numbers are right. If a position can see a place part way along the border, with

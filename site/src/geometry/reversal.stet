@@ -2,7 +2,7 @@
 import ./curve { Curve, Steps, flattens_the_same_backward }
 import ./grid { Position }
 import ./path { Path, flatten, reverse_all }
-import ./sums { mirrored_opposites, opposites, sum_of_parts }
+import ./sums { mirrored_opposites, sum_of_parts }
 import ./winding { crossing, winding_number }
 
 // Reversing every path negates the winding number everywhere.
@@ -19,7 +19,6 @@ pub proof fn reversing_negates(paths: [Path], steps: Steps, position: Position) 
 
   // Each drawing's number is the sum of its paths' numbers, and those are opposites, path by path.
   drawing_adds_its_paths(paths, steps, position)
-  opposites(reverse_all(paths), paths, path => winding_number(path.edges(steps), position))
 }
 
 proof fn reversed_curve_negates(curve: Curve, steps: Steps, position: Position) {

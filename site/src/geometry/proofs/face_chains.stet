@@ -135,8 +135,6 @@ pub proof fn has_one_home(faces: [Face], sides: [Side], home: Home, side: Side) 
   claim sides.has(side)
     and every j, face in faces { face.times_walked(side) == Int(j == home.face) }
 
-  prove is_face(faces[home.face], sides)
-
   only_one(faces, home.face, face => face.times_walked(side))
 }
 

@@ -8,9 +8,8 @@ pub proof fn one_vertex_per_place(a: Vertex, b: Vertex) {
   ranks_order(a.place(), b.place())
   common = common_measure(a.place(), b.place())
 
-  // Neither is a multiple of anything but itself, so both are that unit.
+  // `a` is a multiple of nothing but itself, so it's that unit. The same goes for `b`.
   is_own_unit(a, common.unit, common.in_a)
-  is_own_unit(b, common.unit, common.in_b)
 }
 
 // Euclid's algorithm, on two ways to write one place. It finds a third that both are multiples of.

@@ -108,8 +108,6 @@ pub proof fn compare_lines(a: Line, b: Line, place: Place) {
   } else if turn < 0 {
     scaling_keeps_order(along, place.divisor, lead, -turn)
   } else {
-    unfold a.height()
-    unfold b.height()
     scaling_keeps_order(a.offset, run_a, b.offset, run_b)
   }
 }
@@ -171,7 +169,6 @@ proof fn scaling_keeps_gap(a: Int, b: Int, c: Int, d: Int) {
   (low, high) = (scaled(a, b), scaled(c, d))
 
   // Two fractions differ by at least 1 / (b * d), which the scale makes more than a whole unit.
-  product_is_bounded(b, d, 1 << 290)
   mul_monotonic(low * b, a * (1 << 600), d)
   sign_of_multiple((high + 1) * d - c * (1 << 600), b)
   sign_of_multiple(high + 1 - low, b * d)

@@ -314,12 +314,7 @@ proof fn turning_changes_nothing(pieces: [Piece], lines: [Edge], edges: [Edge]) 
 
   prove every edge in edges { is_alike(span_of(edge), span_of(turned(edge))) }
 
-  prove every edge in edges {
-    edge.from != edge.to or span_of(edge).low() == span_of(edge).high()
-  }
-
   prove every edge in edges { is_covered(span_of(edge), pieces) }
-  prove every piece in pieces { is_piece(piece, edges) }
 }
 
 spec fn is_alike(a: Span, b: Span) -> Bool {

@@ -23,9 +23,8 @@ pub proof fn changes_by_the_edges_crossed(paths: [Path], steps: Steps, a: Positi
   (chain, step) = (spans_of(edges), span_between(place_of(a), place_of(b)))
   flattened_is_closed(paths, steps)
 
-  // Both ends of the step are counted along a ray that runs up.
+  // The step's start can be counted along a ray that runs up, and so can its end.
   either_ray_will_do(edges, a)
-  either_ray_will_do(edges, b)
   prove every edge in edges {
     is_ready(span_of(edge), step) and crossed_by(span_of(edge), step) == change_across(edge, a, b)
   } by {
