@@ -6,6 +6,7 @@ import ../geometry/spot { Segment, Spot }
 import ../geometry/true_curve { TrueCurve }
 import ./commands { Command, CommandReader, WrittenArc }
 import ./scanner { BadPathData }
+import ./written { goes_nowhere }
 
 // A node that hasn't been put on the grid yet.
 pub data LooseNode { at: Spot, before: Spot, after: Spot }
@@ -47,7 +48,7 @@ fn Pen.draw(edit self, command: Command) {
     :line(end) => @line_to(end)
     :cubic(first, second, end) => @cubic_to(first.spot, second, end)
     :quadratic(control, end) => @quadratic_to(control.spot, end)
-    :arc(written) => @draw_arc(written)
+    :arc(given) => @draw_arc(given)
     :close => @close()
   }
 }
@@ -98,16 +99,16 @@ fn Pen.quadratic_to(edit self, control: Spot, end: Spot) {
 }
 
 // SVG leaves out an arc that ends where it starts.
-fn Pen.draw_arc(edit self, written: WrittenArc) {
-  (arc, end) = (written.arc, written.to.spot())
-  if written.from.is_same_point(written.to) {
+fn Pen.draw_arc(edit self, given: WrittenArc) {
+  (arc, end, step) = (given.arc, given.to.spot(), given.from.step_to(given.to))
+  if goes_nowhere(step) {
     @at = end
     return
   }
 
   if arc.radius_x == 0.0 or arc.radius_y == 0.0 { return @line_to(end) }
 
-  sweep = Sweep.of(arc, @at, end, written.from.step_to(written.to)) else fail BadPathData {
+  sweep = Sweep.of(arc, @at, end, step) else fail BadPathData {
     message: "An arc’s radius is too small for this page’s floats to enlarge it as SVG says.",
     is_undrawable: true,
   }

@@ -20,9 +20,9 @@ pub fn Score.of(answers: [Answer], fit: Fit, fills: fn(Spot, FillRule) -> Bool) 
 
     at = fit.unplace(Spot.at(answer.position))
     score.asked += 1
-    if FillRule.all.any(rule => fills(at, rule) != answer.is_filled(rule)) {
-      score.wrong.push(region)
-    }
+    is_right = fills(at, :nonzero) == answer.is_filled(:nonzero)
+      and fills(at, :even_odd) == answer.is_filled(:even_odd)
+    if not is_right { score.wrong.push(region) }
   }
 
   score

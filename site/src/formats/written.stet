@@ -64,10 +64,9 @@ pub fn WrittenSpot.step_to(self, other: WrittenSpot) -> Spot {
 }
 
 // The leeway is for the digits that were dropped.
-pub fn WrittenSpot.is_same_point(self, other: WrittenSpot) -> Bool {
-  step = @step_to(other)
-  step.x.hypot(step.y) < 1.0e-300
-}
+pub fn goes_nowhere(step: Spot) -> Bool { step.x.hypot(step.y) < 1.0e-300 }
+
+pub fn WrittenSpot.is_same_point(self, other: WrittenSpot) -> Bool { goes_nowhere(@step_to(other)) }
 
 pub fn WrittenSpot.is_same_in_floats(self, other: WrittenSpot) -> Bool {
   @x.float == other.x.float and @y.float == other.y.float
