@@ -19,7 +19,8 @@ You need Stet, and Node 22.15 or later. Run this, and open http://127.0.0.1:8080
 
        M100 100 H400 V400 H100 Z M200 200 H300 V300 H200 Z
 
-2. Look at the board. The frame is +1 and the inner square is +2, so only nonzero fills the inner one.
+2. Look at the *board*, which is the large picture. The frame is +1 and the inner square is +2, so
+   only nonzero fills the inner one.
 3. Press **Export test**. The test has three *probes*, which are points whose right answers it knows:
    one in each region, and one outside.
 4. If a bug report names a point, type it under **Reported point**, and it becomes one more probe.
@@ -123,7 +124,8 @@ overlapped, or close one.
 - In a Flattened export, the pixel probes are just those at the middle of a pixel that no edge touches,
   even along a side or at a corner. A path that's only a point counts as an edge here.
 - An Original export has its probes in the original's coordinates and with its numbers, and a
-  `transform` that takes those to the grid. Its pixel probes are those at the middle of a grid pixel.
+  `transform` that takes those to the grid. Its pixel probes are those at the middle of a grid pixel,
+  and `leftOut` counts the probes that weren't clear.
 
 ### The original
 
